@@ -1,0 +1,54 @@
+import ./samples { agreement, announcement, day }
+
+fn cut_on(on: Int, price: Price, window_days: Days = 30) -> Cut {
+  Cut { supplier: "Acme", item: "kettle", day: day(on), price, window_days }
+}
+
+test "the window covers the days before the cut, and not its own day" {
+  cut = cut_on(40, 8.50)
+  expect cut.drop("Acme", day(9), 10) == 0
+  expect cut.drop("Acme", day(10), 10) == 1.50
+  expect cut.drop("Acme", day(39), 10) == 1.50
+  expect cut.drop("Acme", day(40), 10) == 0
+  expect cut.drop("Acme", day(41), 10) == 0
+}
+
+test "a cheap unit, or another supplier's, earns nothing" {
+  cut = cut_on(40, 8.50)
+  expect cut.drop("Acme", day(20), 8.51) == 0.01
+  expect cut.drop("Acme", day(20), 8.50) == 0
+  expect cut.drop("Acme", day(20), 7) == 0
+  expect cut.drop("Bolt", day(20), 10) == 0
+}
+
+test "a rise or a repeated price isn't a cut, in whatever order they're listed" {
+  announcements = [
+    announcement(20, 9),
+    announcement(40, 8.50),
+    announcement(10, 8),
+    announcement(30, 9),
+  ]
+  expect find_cuts(announcements, [agreement(30)]) == [cut_on(10, 8), cut_on(40, 8.50)]
+}
+
+test "each supplier and item has its own run of prices" {
+  announcements = [
+    announcement(1, 1, supplier: "Bolt"),
+    announcement(2, 2, item: "mug"),
+    announcement(3, 9),
+  ]
+  expect find_cuts(announcements, [agreement(30)]).map(cut => cut.price) == [2, 9]
+}
+
+test "a cut has the window of the agreement that's in force on its day" {
+  agreements = [agreement(60, starts: 30), agreement(15, starts: 10, ends: 20)]
+  announcements = [
+    announcement(9, 9),
+    announcement(10, 8),
+    announcement(20, 7),
+    announcement(21, 6),
+    announcement(30, 5),
+  ]
+  expect find_cuts(announcements, agreements)
+    == [cut_on(10, 8, 15), cut_on(20, 7, 15), cut_on(30, 5, 60)]
+}

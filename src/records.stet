@@ -1,0 +1,18 @@
+// What a retailer's analysts supply. The order of the records in a list never matters.
+import time { Date }
+
+pub type Money = Decimal(2)
+pub type Price = Money where it >= 0, "can't be negative"
+pub type Days = Int where it >= 0, "can't be negative"
+pub type Name = Text where it.size > 0, "can't be blank"
+
+// A supplier's promise to refund the cuts that take effect from `starts` through `ends`, on units
+// that were bought at most `window_days` before the cut.
+pub data Agreement { supplier: Name, starts: Date, ends: Date?, window_days: Days }
+
+pub fn Agreement.is_in_force(self, day: Date) -> Bool {
+  @starts <= day and (if @ends is some(last) { day <= last } else { true })
+}
+
+// A supplier's wholesale price for an item, from the start of the day `effective`.
+pub data Announcement { supplier: Name, item: Name, effective: Date, price: Price }

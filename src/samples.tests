@@ -1,0 +1,27 @@
+// Short ways for tests to write records. Unless a test says otherwise, Acme supplies kettles.
+import time { Date }
+import ./records { Agreement, Announcement, Days, Price }
+
+// Day 1 is the first of January 2026.
+pub fn day(number: Int) -> Date {
+  first = Date.of(2026, 1, 1) else panic("that's a date")
+  first.plus_days(number - 1) else panic("a test's days are near 2026")
+}
+
+pub fn agreement(
+  window_days: Days,
+  starts: Int = 1,
+  ends: Int? = none,
+  supplier: Str = "Acme",
+) -> Agreement {
+  Agreement { supplier, starts: day(starts), ends: ends.map(last => day(last)), window_days }
+}
+
+pub fn announcement(
+  on: Int,
+  price: Price,
+  supplier: Str = "Acme",
+  item: Str = "kettle",
+) -> Announcement {
+  Announcement { supplier, item, effective: day(on), price }
+}
