@@ -3,6 +3,7 @@ import time { Date }
 
 pub type Money = Decimal(2)
 pub type Price = Money where it >= 0, "can't be negative"
+pub type Units = Int where it >= 1, "must be at least 1"
 pub type Days = Int where it >= 0, "can't be negative"
 pub type Name = Text where it.size > 0, "can't be blank"
 
