@@ -17,6 +17,8 @@ pub spec fn Parcel.cents_of(self, lot: Int) -> Int { @units_of(lot) * @cost.unit
 pub spec fn Pile.units_of(self, lot: Int) -> Int { @parcels.sum(parcel => parcel.units_of(lot)) }
 pub spec fn Pile.cents_of(self, lot: Int) -> Int { @parcels.sum(parcel => parcel.cents_of(lot)) }
 
+pub fn Pile.new() -> Pile { Pile {} }
+
 fn Parcel.leaves_before(self, other: Parcel) -> Bool {
   @lot < other.lot or (@lot == other.lot and @cost > other.cost)
 }

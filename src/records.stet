@@ -17,3 +17,15 @@ pub fn Agreement.is_in_force(self, day: Date) -> Bool {
 
 // A supplier's wholesale price for an item, from the start of the day `effective`.
 pub data Announcement { supplier: Name, item: Name, effective: Date, price: Price }
+
+// A purchase, which is on the supplier's truck until it has arrived at its store.
+pub data Lot {
+  id: Name,
+  supplier: Name,
+  item: Name,
+  units: Units,
+  unit_cost: Price,
+  bought: Date,
+  store: Name,
+  arrived: Date?,
+}

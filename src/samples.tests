@@ -1,6 +1,7 @@
-// Short ways for tests to write records. Unless a test says otherwise, Acme supplies kettles.
+// Short ways for tests to write records. Unless a test says otherwise, Acme supplies kettles
+// to the store North.
 import time { Date }
-import ./records { Agreement, Announcement, Days, Price }
+import ./records { Agreement, Announcement, Days, Lot, Name, Price, Units }
 
 // Day 1 is the first of January 2026.
 pub fn day(number: Int) -> Date {
@@ -12,7 +13,7 @@ pub fn agreement(
   window_days: Days,
   starts: Int = 1,
   ends: Int? = none,
-  supplier: Str = "Acme",
+  supplier: Name = "Acme",
 ) -> Agreement {
   Agreement { supplier, starts: day(starts), ends: ends.map(last => day(last)), window_days }
 }
@@ -20,8 +21,21 @@ pub fn agreement(
 pub fn announcement(
   on: Int,
   price: Price,
-  supplier: Str = "Acme",
-  item: Str = "kettle",
+  supplier: Name = "Acme",
+  item: Name = "kettle",
 ) -> Announcement {
   Announcement { supplier, item, effective: day(on), price }
+}
+
+// A lot that arrives on the day that it's bought.
+pub fn lot(
+  id: Name,
+  on: Int,
+  units: Units,
+  unit_cost: Price,
+  store: Name = "North",
+  supplier: Name = "Acme",
+  item: Name = "kettle",
+) -> Lot {
+  Lot { id, supplier, item, units, unit_cost, bought: day(on), store, arrived: day(on) }
 }

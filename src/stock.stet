@@ -1,0 +1,117 @@
+// Where each unit of one item is. A unit is never dropped, even when it's sold: it only moves from
+// one place to another.
+import ./pile { Parcel, Pile }
+import ./records { Lot, Units }
+
+pub type Place =
+  | supplier_truck(lot: Text)
+  | store(name: Text)
+  | transfer_truck(transfer: Text)
+  | customer(sale: Text)  // The units of a sale that's later returned, in whole or in part.
+  | gone                  // All other units that were sold, and those sent back to the supplier.
+
+type Piles = Map<Place, Pile>
+
+// A parcel's lot is a position in `lots`.
+pub type Stock { pub readonly lots: List<Lot> = [], pub readonly piles: Piles = Map() }
+  // Every unit that was bought is in exactly one place, and no other unit is anywhere.
+  claim every lot: Int {
+    units_of(@piles, lot) == if 0 <= lot < @lots.size { @lots[lot].units } else { 0 }
+  }
+
+spec fn units_of(piles: Piles, lot: Int) -> Int { piles.values().sum(pile => pile.units_of(lot)) }
+spec fn cents_of(piles: Piles, lot: Int) -> Int { piles.values().sum(pile => pile.cents_of(lot)) }
+
+pub fn Stock.new() -> Stock { Stock {} }
+
+// Puts a lot on its supplier's truck. Lots have to be bought in the order that they're to be sold.
+pub fn Stock.buy(edit self, lot: Lot) {
+  claim @lots == old @lots + [lot]
+
+  parcel = Parcel { lot: @lots.size, cost: lot.unit_cost, units: lot.units }
+  add(edit @piles, :supplier_truck(lot.id), parcel)
+  @lots.push(lot)
+}
+
+pub fn Stock.units_at(self, place: Place) -> Int { units_in(@piles, place) }
+
+// Moves the units that are next to leave `from`. If there are too few, it returns false.
+pub fn Stock.move(
+  edit self,
+  from: Place,
+  to: Place,
+  units: Units,
+  preferred_lot: Size? = none,
+) -> Bool {
+  claim result == ((old self).units_at(from) >= units)
+  claim if not result { identical(self, old self) }
+  claim if result {
+    every place: Place {
+      @units_at(place) == (old self).units_at(place) + gain(place, from, to, units)
+    }
+  }
+
+  if @units_at(from) < units { return false }
+  var left: Int = units
+  while left > 0 {
+    invariant 0 <= left <= units
+    invariant every lot: Int { units_of(@piles, lot) == units_of(old @piles, lot) }
+    invariant every place: Place {
+      units_in(@piles, place) == units_in(old @piles, place) + gain(place, from, to, units - left)
+    }
+
+    parcel = remove_next(edit @piles, from, left, preferred_lot)
+    add(edit @piles, to, parcel)
+    left -= parcel.units
+  }
+
+  true
+}
+
+spec fn gain(place: Place, from: Place, to: Place, units: Int) -> Int {
+  (if place == to { units } else { 0 }) - (if place == from { units } else { 0 })
+}
+
+fn units_in(piles: Piles, place: Place) -> Int {
+  if piles.get(place) is some(pile) { pile.units } else { 0 }
+}
+
+fn add(edit piles: Piles, to: Place, parcel: Parcel) {
+  claim every lot: Int {
+    units_of(piles, lot) == units_of(old piles, lot) + parcel.units_of(lot)
+  }
+
+  claim every lot: Int {
+    cents_of(piles, lot) == cents_of(old piles, lot) + parcel.cents_of(lot)
+  }
+
+  claim every place: Place {
+    units_in(piles, place)
+      == units_in(old piles, place) + if place == to { parcel.units } else { 0 }
+  }
+
+  piles.get_or_insert(to, Pile()).add(parcel)
+}
+
+fn remove_next(edit piles: Piles, from: Place, wanted: Units, preferred_lot: Size?) -> Parcel {
+  claim result.units <= wanted
+  claim every lot: Int {
+    units_of(piles, lot) == units_of(old piles, lot) - result.units_of(lot)
+  }
+
+  claim every lot: Int {
+    cents_of(piles, lot) == cents_of(old piles, lot) - result.cents_of(lot)
+  }
+
+  claim every place: Place {
+    units_in(piles, place)
+      == units_in(old piles, place) - if place == from { result.units } else { 0 }
+  }
+
+  edit source = piles.get(from) else panic("the place has units")
+  parcel = source.remove_next(wanted, preferred_lot)
+
+  // Without this, every cut would visit each truck that there has ever been.
+  if source.parcels.is_empty() { _ = piles.swap_remove(from) }
+  parcel
+}

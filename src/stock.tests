@@ -1,0 +1,35 @@
+import ./samples { lot }
+
+const north: Place = :store("North")
+
+// Each lot is delivered to North.
+fn stock_of(lots: [Lot]) -> Stock {
+  var stock = Stock {}
+  for bought in lots {
+    stock.buy(bought)
+    expect stock.move(:supplier_truck(bought.id), north, bought.units)
+  }
+
+  stock
+}
+
+test "a move takes the earliest lots, with their costs" {
+  var stock = stock_of([lot("L1", 1, 3, 10), lot("L2", 2, 5, 9)])
+  expect stock.move(north, :transfer_truck("T1"), 4)
+  expect stock.piles[:transfer_truck("T1")].parcels
+    == [Parcel { lot: 0, cost: 10, units: 3 }, Parcel { lot: 1, cost: 9, units: 1 }]
+  expect stock.piles[north].parcels == [Parcel { lot: 1, cost: 9, units: 4 }]
+}
+
+test "a move of more units than there are is refused" {
+  var stock = stock_of([lot("L1", 1, 3, 10)])
+  expect not stock.move(north, :gone, 4)
+  expect not stock.move(:store("South"), :gone, 1)
+  expect stock.units_at(north) == 3
+}
+
+test "a place that's emptied is forgotten" {
+  var stock = stock_of([lot("L1", 1, 3, 10)])
+  expect stock.move(north, :gone, 3)
+  expect stock.piles.keys() == [:gone]
+}
