@@ -1,5 +1,7 @@
 // The units of one item that are in one place, in the order that they'll leave it.
-import ./records { Price, Units }
+import time { Date }
+import ./protection { Cut }
+import ./records { Lot, Price, Units }
 
 // Units that are alike. Lots are numbered in the order that they were bought, and `cost` is what's
 // left of a unit's cost after the cuts that it has earned from.
@@ -70,4 +72,45 @@ pub fn Pile.remove_next(edit self, wanted: Units, preferred_lot: Size? = none) -
 
   @units -= parcel.units
   parcel
+}
+
+// What a parcel earned from the cut on `day`, with the cost that it had before.
+pub data Refund { day: Date, parcel: Parcel, drop: Price }
+
+pub spec fn refunded_cents(refunds: [Refund], lot: Int) -> Int {
+  refunds.sum(refund => refund.parcel.units_of(lot) * refund.drop.units)
+}
+
+fn Parcel.drop(self, cut: Cut, lots: [Lot]) -> Price {
+  cut.drop(lots[@lot].supplier, lots[@lot].bought, @cost)
+}
+
+// The parcels are the same, except that each one's cost is lower by its drop.
+pub spec fn is_marked_down(before: [Parcel], after: [Parcel], cut: Cut, lots: [Lot]) -> Bool {
+  after.size == before.size and every at, parcel in before {
+    after[at].lot == parcel.lot
+      and after[at].units == parcel.units
+      and parcel.lot < lots.size
+      and after[at].cost == parcel.cost - parcel.drop(cut, lots)
+  }
+}
+
+// Lowers the cost of each parcel that earns from the cut, and records what it earned.
+pub fn Pile.mark_down(edit self, cut: Cut, lots: [Lot], edit refunds: List<Refund>) {
+  claim @units == old @units
+  claim every lot: Int { @units_of(lot) == (old self).units_of(lot) }
+  claim every lot: Int {
+    @cents_of(lot) + refunded_cents(refunds, lot)
+      == (old self).cents_of(lot) + refunded_cents(old refunds, lot)
+  }
+
+  claim is_marked_down(old @parcels, @parcels, cut, lots)
+
+  for edit parcel in @parcels {
+    drop = parcel.drop(cut, lots)
+    if drop > 0 {
+      refunds.push(Refund { day: cut.day, parcel, drop })
+      parcel.cost -= drop
+    }
+  }
 }

@@ -1,8 +1,4 @@
-import ./samples { agreement, announcement, day }
-
-fn cut_on(on: Int, price: Price, window_days: Days = 30) -> Cut {
-  Cut { supplier: "Acme", item: "kettle", day: day(on), price, window_days }
-}
+import ./samples { agreement, announcement, cut_on, day }
 
 test "the window covers the days before the cut, and not its own day" {
   cut = cut_on(40, 8.50)

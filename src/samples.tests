@@ -1,6 +1,7 @@
 // Short ways for tests to write records. Unless a test says otherwise, Acme supplies kettles
 // to the store North.
 import time { Date }
+import ./protection { Cut }
 import ./records { Agreement, Announcement, Days, Lot, Name, Price, Units }
 
 // Day 1 is the first of January 2026.
@@ -38,4 +39,8 @@ pub fn lot(
   item: Name = "kettle",
 ) -> Lot {
   Lot { id, supplier, item, units, unit_cost, bought: day(on), store, arrived: day(on) }
+}
+
+pub fn cut_on(on: Int, price: Price, window_days: Days = 30) -> Cut {
+  Cut { supplier: "Acme", item: "kettle", day: day(on), price, window_days }
 }

@@ -1,6 +1,7 @@
 // Where each unit of one item is. A unit is never dropped, even when it's sold: it only moves from
 // one place to another.
-import ./pile { Parcel, Pile }
+import ./pile { Parcel, Pile, Refund, is_marked_down, refunded_cents }
+import ./protection { Cut }
 import ./records { Lot, Units }
 
 pub type Place =
@@ -10,13 +11,28 @@ pub type Place =
   | customer(sale: Text)  // The units of a sale that's later returned, in whole or in part.
   | gone                  // All other units that were sold, and those sent back to the supplier.
 
+pub table Place.is_unsold(self) -> Bool {
+  :supplier_truck(_) or :store(_) or :transfer_truck(_) => true
+  :customer(_) or :gone                                 => false
+}
+
 type Piles = Map<Place, Pile>
 
 // A parcel's lot is a position in `lots`.
-pub type Stock { pub readonly lots: List<Lot> = [], pub readonly piles: Piles = Map() }
+pub type Stock {
+  pub readonly lots: List<Lot> = [],
+  pub readonly piles: Piles = Map(),
+  pub readonly refunds: List<Refund> = [],
+}
   // Every unit that was bought is in exactly one place, and no other unit is anywhere.
   claim every lot: Int {
     units_of(@piles, lot) == if 0 <= lot < @lots.size { @lots[lot].units } else { 0 }
+  }
+  // No drop is refunded twice: a lot's refunds and its units' present costs add up to what was
+  // paid.
+  claim every lot: Int {
+    refunded_cents(@refunds, lot) + cents_of(@piles, lot)
+      == if 0 <= lot < @lots.size { @lots[lot].units * @lots[lot].unit_cost.units } else { 0 }
   }
 
 spec fn units_of(piles: Piles, lot: Int) -> Int { piles.values().sum(pile => pile.units_of(lot)) }
@@ -26,7 +42,7 @@ pub fn Stock.new() -> Stock { Stock {} }
 
 // Puts a lot on its supplier's truck. Lots have to be bought in the order that they're to be sold.
 pub fn Stock.buy(edit self, lot: Lot) {
-  claim @lots == old @lots + [lot]
+  claim @lots == old @lots + [lot] and @refunds == old @refunds
 
   parcel = Parcel { lot: @lots.size, cost: lot.unit_cost, units: lot.units }
   add(edit @piles, :supplier_truck(lot.id), parcel)
@@ -45,6 +61,7 @@ pub fn Stock.move(
 ) -> Bool {
   claim result == ((old self).units_at(from) >= units)
   claim if not result { identical(self, old self) }
+  claim @lots == old @lots and @refunds == old @refunds
   claim if result {
     every place: Place {
       @units_at(place) == (old self).units_at(place) + gain(place, from, to, units)
@@ -56,6 +73,7 @@ pub fn Stock.move(
   while left > 0 {
     invariant 0 <= left <= units
     invariant every lot: Int { units_of(@piles, lot) == units_of(old @piles, lot) }
+    invariant every lot: Int { cents_of(@piles, lot) == cents_of(old @piles, lot) }
     invariant every place: Place {
       units_in(@piles, place) == units_in(old @piles, place) + gain(place, from, to, units - left)
     }
@@ -70,6 +88,33 @@ pub fn Stock.move(
 
 spec fn gain(place: Place, from: Place, to: Place, units: Int) -> Int {
   (if place == to { units } else { 0 }) - (if place == from { units } else { 0 })
+}
+
+// Refunds the drop on every unsold unit that earns one, and lowers its cost by as much.
+pub fn Stock.apply(edit self, cut: Cut) {
+  // With the claims on Stock, this also settles how much each lot is refunded.
+  claim @lots == old @lots
+  claim every place, after in @piles {
+    (old @piles).get(place) is some(before) and has_had_cut(place, before, after, cut, @lots)
+  }
+
+  for place, edit pile in @piles {
+    invariant every other, after in @piles {
+      (old @piles).get(other) is some(before)
+        and if _rest.has(other) {
+          after == before
+        } else {
+          has_had_cut(other, before, after, cut, @lots)
+        }
+    }
+
+    if place.is_unsold() { pile.mark_down(cut, @lots, edit @refunds) }
+  }
+}
+
+spec fn has_had_cut(place: Place, before: Pile, after: Pile, cut: Cut, lots: [Lot]) -> Bool {
+  if place is :customer(_) | :gone { return after.parcels == before.parcels }
+  is_marked_down(before.parcels, after.parcels, cut, lots)
 }
 
 fn units_in(piles: Piles, place: Place) -> Int {

@@ -1,4 +1,4 @@
-import ./samples { lot }
+import ./samples { cut_on, day, lot }
 
 const north: Place = :store("North")
 
@@ -32,4 +32,23 @@ test "a place that's emptied is forgotten" {
   var stock = stock_of([lot("L1", 1, 3, 10)])
   expect stock.move(north, :gone, 3)
   expect stock.piles.keys() == [:gone]
+}
+
+test "a cut refunds the units in stores and on trucks, and not those that were sold" {
+  var stock = stock_of([lot("L1", 1, 15, 10)])
+  expect stock.move(north, :transfer_truck("T1"), 1)
+  expect stock.move(north, :customer("S1"), 2)
+  expect stock.move(north, :gone, 4)
+  stock.buy(lot("L2", 2, 16, 10))
+  stock.apply(cut_on(10, 9))
+  expect stock.refunds.map(refund => refund.parcel.units).sorted() == [1, 8, 16]
+}
+
+test "a second cut is claimed from the reduced cost" {
+  var stock = stock_of([lot("L1", 1, 3, 10)])
+  for cut in [cut_on(10, 9), cut_on(11, 9), cut_on(12, 6.50)] { stock.apply(cut) }
+  expect stock.refunds == [
+    Refund { day: day(10), parcel: Parcel { lot: 0, cost: 10, units: 3 }, drop: 1 },
+    Refund { day: day(12), parcel: Parcel { lot: 0, cost: 9, units: 3 }, drop: 2.50 },
+  ]
 }
