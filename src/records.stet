@@ -29,3 +29,13 @@ pub data Lot {
   store: Name,
   arrived: Date?,
 }
+
+// A sale is dated by when it was made, however late it was reported.
+pub data Sale { id: Name, item: Name, units: Units, store: Name, sold: Date }
+
+pub data Records {
+  agreements: List<Agreement> = [],
+  announcements: List<Announcement> = [],
+  lots: List<Lot> = [],
+  sales: List<Sale> = [],
+}

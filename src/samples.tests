@@ -2,7 +2,7 @@
 // to the store North.
 import time { Date }
 import ./protection { Cut }
-import ./records { Agreement, Announcement, Days, Lot, Name, Price, Units }
+import ./records { Agreement, Announcement, Days, Lot, Name, Price, Sale, Units }
 
 // Day 1 is the first of January 2026.
 pub fn day(number: Int) -> Date {
@@ -43,4 +43,8 @@ pub fn lot(
 
 pub fn cut_on(on: Int, price: Price, window_days: Days = 30) -> Cut {
   Cut { supplier: "Acme", item: "kettle", day: day(on), price, window_days }
+}
+
+pub fn sale(id: Name, on: Int, units: Units, store: Name = "North", item: Name = "kettle") -> Sale {
+  Sale { id, item, units, store, sold: day(on) }
 }

@@ -1,0 +1,35 @@
+// Why a set of records is refused.
+import time { Date }
+
+pub table Kind | noun: Str {
+  agreement    | "agreement with"
+  announcement | "announcement by"
+  lot          | "lot"
+  sale         | "sale"
+}
+
+pub type Reason =
+  | repeated_id
+  | ends_before_start
+  | overlaps(day: Date)
+  | second_price(item: Text, day: Date)
+  | arrives_before_leaving
+  | total_too_large
+
+// `id` is the record's id, or the supplier of a record that has none.
+pub data Problem { kind: Kind, id: Text, reason: Reason }
+
+Problem is Shown {
+  fn text(self) -> Text { "{@kind.noun} {@id}: {@reason.explanation()}" }
+}
+
+fn Reason.explanation(self) -> Text {
+  match self {
+    :repeated_id => "it's listed twice"
+    :ends_before_start => "it ends before it starts"
+    :overlaps(day) => "two are in force on {day}"
+    :second_price(item, day) => "{item} has two prices on {day}"
+    :arrives_before_leaving => "it arrives before it leaves"
+    :total_too_large => "it makes a total too large to hold"
+  }
+}

@@ -1,0 +1,62 @@
+// Refuses records that contradict each other, as far as that shows without replaying them.
+import time { Date }
+import ./problem { Kind, Problem, Reason }
+import ./records { Agreement, Announcement, Lot, Money, Name, Price, Records }
+
+pub fn validate(records: Records) {
+  validate_agreements(records.agreements)
+  validate_announcements(records.announcements)
+  validate_lots(records.lots)
+  require_unique(:sale, records.sales, sale => sale.id)
+}
+
+fn validate_agreements(agreements: [Agreement]) {
+  in_order = agreements.sorted_by(each => (each.supplier[..], each.starts))
+  for at, agreement in in_order {
+    Agreement { supplier, starts, .. } = agreement
+    if not agreement.is_in_force(starts) { refuse(:agreement, supplier, :ends_before_start) }
+
+    previous = in_order.get(at - 1) else continue
+    if previous.supplier == supplier and previous.is_in_force(starts) {
+      refuse(:agreement, supplier, :overlaps(starts))
+    }
+  }
+}
+
+// An announcement may be repeated, since a price that's announced again isn't a cut.
+fn validate_announcements(announcements: [Announcement]) {
+  var prices = Map<(Text, Text, Date), Price>()
+  for announcement in announcements {
+    Announcement { supplier, item, effective, price } = announcement
+    if prices.get_or_insert((supplier, item, effective), price) != price {
+      refuse(:announcement, supplier, :second_price(item, effective))
+    }
+  }
+}
+
+// No pile holds more units than were bought, and no claims add up to more than was paid. So once
+// those two totals fit, nothing that's worked out from the records can overflow.
+fn validate_lots(lots: [Lot]) {
+  require_unique(:lot, lots, lot => lot.id)
+  var units = 0, cents = 0
+  for lot in lots {
+    if lot.arrived is some(day) and day < lot.bought {
+      refuse(:lot, lot.id, :arrives_before_leaving)
+    }
+
+    too_large = Problem { kind: :lot, id: lot.id, reason: :total_too_large }
+    paid = lot.units.checked_mul(lot.unit_cost.units) else fail too_large
+    cents = cents.checked_add(paid) else fail too_large
+    units = units.checked_add(lot.units) else fail too_large
+  }
+}
+
+// A report that's sent again mustn't be counted again.
+fn require_unique<T>(kind: Kind, rows: [T], id_of: fn(T) -> Text) {
+  var seen = Set<Text>()
+  for row in rows {
+    if not seen.add(id_of(row)) { refuse(kind, id_of(row), :repeated_id) }
+  }
+}
+
+fn refuse(kind: Kind, id: Str, reason: Reason) { fail Problem { kind, id, reason } }
