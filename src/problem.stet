@@ -15,6 +15,7 @@ pub type Reason =
   | second_price(item: Text, day: Date)
   | arrives_before_leaving
   | total_too_large
+  | too_few(store: Text, item: Text, day: Date, units: Int)
 
 // `id` is the record's id, or the supplier of a record that has none.
 pub data Problem { kind: Kind, id: Text, reason: Reason }
@@ -31,5 +32,6 @@ fn Reason.explanation(self) -> Text {
     :second_price(item, day) => "{item} has two prices on {day}"
     :arrives_before_leaving => "it arrives before it leaves"
     :total_too_large => "it makes a total too large to hold"
+    :too_few(store, item, day, units) => "{store} has only {units} of {item} left on {day}"
   }
 }

@@ -1,0 +1,77 @@
+import ./samples { agreement, announcement, day, lot, sale }
+
+const acme = Records { agreements: [agreement(30)] }
+
+// Each claim as "L1 day 10: 6 x 10.00 to 8.00 = 12.00", or else the reason for refusing.
+fn claimed(records: Records, as_of: Int = 100) -> List<Text> {
+  claims = find_claims(records, day(as_of)) catch problem { return ["{problem}"] }
+  claims.map(each => {
+    Claim { units, old_cost, new_price, amount, .. } = each
+    "{each.lot} day {each.cut.day_of_year()}: {units} x {old_cost} to {new_price} = {amount}"
+  })
+}
+
+test "no records make no claims" { expect claimed(Records {}) == [] }
+
+test "each cut is claimed on what was unsold the night before, from its reduced cost" {
+  records = Records {
+    ..acme,
+    announcements: [announcement(10, 8), announcement(20, 7.50)],
+    lots: [lot("L1", 1, 10, 10)],
+    sales: [sale("S1", 9, 4), sale("S2", 10, 5)],
+  }
+
+  first = "L1 day 10: 6 x 10.00 to 8.00 = 12.00"
+  expect claimed(records) == [first, "L1 day 20: 1 x 8.00 to 7.50 = 0.50"]
+  expect claimed(records, as_of: 10) == [first]
+  expect claimed(records, as_of: 9) == []
+}
+
+test "a price that rises and falls again isn't refunded again" {
+  prices = [announcement(10, 8), announcement(15, 10), announcement(20, 8)]
+  records = Records {
+    ..acme,
+    announcements: prices,
+    lots: [lot("L1", 1, 1, 10), lot("L2", 16, 1, 10)],
+  }
+
+  expect claimed(records)
+    == ["L1 day 10: 1 x 10.00 to 8.00 = 2.00", "L2 day 20: 1 x 10.00 to 8.00 = 2.00"]
+}
+
+test "old, cheap and other suppliers' units earn nothing, but are sold in their turn" {
+  lots = [
+    lot("young", 30, 5, 10),
+    lot("cheap", 25, 5, 7),
+    lot("other", 20, 5, 10, supplier: "Bolt"),
+    lot("old", 1, 5, 10),
+  ]
+
+  records = Records { ..acme, announcements: [announcement(40, 8)], lots }
+  expect claimed(records) == ["young day 40: 5 x 10.00 to 8.00 = 10.00"]
+  expect claimed(Records { ..records, sales: [sale("S1", 35, 16)] })
+    == ["young day 40: 4 x 10.00 to 8.00 = 8.00"]
+}
+
+test "a lot earns while it's on the supplier's truck, and can't be sold until it arrives" {
+  lots = [
+    Lot { ..lot("L1", 1, 2, 10), arrived: day(15) },
+    Lot { ..lot("L2", 2, 3, 10), arrived: none },
+  ]
+  records = Records { ..acme, announcements: [announcement(10, 9)], lots }
+  expect claimed(Records { ..records, sales: [sale("S1", 15, 2)] })
+    == ["L1 day 10: 2 x 10.00 to 9.00 = 2.00", "L2 day 10: 3 x 10.00 to 9.00 = 3.00"]
+  expect claimed(Records { ..records, sales: [sale("S1", 14, 2)] })
+    == ["sale S1: North has only 0 of kettle left on 2026-01-14"]
+}
+
+test "the largest amount that can be paid can be claimed" {
+  most = Int.max_value()
+  records = Records {
+    ..acme,
+    announcements: [announcement(2, 0)],
+    lots: [lot("L1", 1, most, 0.01)],
+  }
+
+  expect find_claims(records, day(2)).map(each => each.amount.units) == [most]
+}

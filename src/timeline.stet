@@ -1,0 +1,64 @@
+// Turns records into what happened to each item, in the order that it happened.
+import time { Date }
+import ./problem { Kind }
+import ./protection { Cut, find_cuts }
+import ./records { Lot, Records, Sale, Units }
+import ./stock { Place }
+
+// Records have dates and no times, so each day is taken to go in this order. A cut sees the stock
+// as it was the night before, and goods reach a store before any leave it.
+pub type Phase = cut | purchase | arrival | sale
+
+// `kind` and `id` name the record that the move comes from.
+pub data Move { kind: Kind, id: Text, from: Place, to: Place, units: Units }
+
+pub type Action = cut(Cut) | buy(Lot) | move(Move)
+pub data Event { day: Date, phase: Phase, action: Action }
+
+type Timelines { by_item: Map<Text, List<Event>> = Map() }
+
+// Returns each item's events, earliest first. The records have to be valid.
+pub fn timelines(records: Records) -> Map<Text, List<Event>> {
+  var all = Timelines {}
+  for cut in find_cuts(records.announcements, records.agreements) {
+    all.add(cut.item, cut.day, :cut, :cut(cut))
+  }
+
+  for lot in records.lots { all.add_lot(lot) }
+  for sale in records.sales { all.add_sale(sale) }
+
+  for _, edit events in all.by_item { events.sort_with(comes_before) }
+  take all.by_item
+}
+
+fn comes_before(a: Event, b: Event) -> Bool {
+  if a.day != b.day { return a.day < b.day }
+  if a.phase != b.phase { return Int(a.phase) < Int(b.phase) }
+  a.action.id() < b.action.id()
+}
+
+fn Action.id(self) -> Str {
+  match self {
+    :cut(cut) => cut.supplier
+    :buy(lot) => lot.id
+    :move(move) => move.id
+  }
+}
+
+fn Timelines.add(edit self, item: Str, day: Date, phase: Phase, take action: Action) {
+  @by_item.get_or_insert(item, []).push(Event { day, phase, action })
+}
+
+fn Timelines.add_lot(edit self, lot: Lot) {
+  Lot { id, item, units, store, .. } = lot
+  @add(item, lot.bought, :purchase, :buy(lot))
+  if lot.arrived is some(day) {
+    delivery = Move { kind: :lot, id, from: :supplier_truck(id), to: :store(store), units }
+    @add(item, day, :arrival, :move(delivery))
+  }
+}
+
+fn Timelines.add_sale(edit self, sale: Sale) {
+  Sale { id, item, units, store, sold } = sale
+  @add(item, sold, :sale, :move(Move { kind: :sale, id, from: :store(store), to: :gone, units }))
+}
