@@ -1,4 +1,4 @@
-import ./samples { agreement, announcement, day, lot, sale }
+import ./samples { agreement, announcement, day, lot, sale, transfer }
 
 const acme = Records { agreements: [agreement(30)] }
 
@@ -74,4 +74,51 @@ test "the largest amount that can be paid can be claimed" {
   }
 
   expect find_claims(records, day(2)).map(each => each.amount.units) == [most]
+}
+
+// Ten kettles that cost 10.00, which is cut to 9.00 on day 10.
+const ten_kettles = Records {
+  ..acme,
+  announcements: [announcement(10, 9)],
+  lots: [lot("L1", 1, 10, 10)],
+}
+
+test "a moving unit is counted once, whenever it leaves and arrives" {
+  shipped = each(8..=11)
+  days_on_truck: Int? = each(0, 1, 2, 3, none)
+  trip = transfer("T1", shipped, days_on_truck.map(days => shipped + days), 4)
+  expect claimed(Records { ..ten_kettles, transfers: [trip] })
+    == ["L1 day 10: 10 x 10.00 to 9.00 = 10.00"]
+}
+
+test "a unit keeps its age when it moves" {
+  records = Records {
+    ..acme,
+    announcements: [announcement(40, 9)],
+    lots: [lot("old", 1, 5, 10), lot("young", 20, 5, 10, store: "South")],
+    transfers: [transfer("T1", 30, 32, 5)],
+    sales: [sale("S1", 35, 6, store: "South")],
+  }
+
+  expect claimed(records) == ["young day 40: 4 x 10.00 to 9.00 = 4.00"]
+}
+
+test "goods can pass through several stores and be sold in one day" {
+  transfers = [
+    transfer("T1", 5, 5, 2, from: "East", to: "West"),
+    transfer("T2", 5, 5, 3, from: "South", to: "East"),
+    transfer("T3", 5, 5, 4),
+  ]
+
+  expect claimed(Records { ..ten_kettles, transfers, sales: [sale("S1", 5, 2, store: "West")] })
+    == ["L1 day 10: 8 x 10.00 to 9.00 = 8.00"]
+}
+
+test "a unit on a truck can't be sold at either end, and a store can't ship what it lacks" {
+  records = Records { ..ten_kettles, transfers: [transfer("T1", 5, 7, 10)] }
+  store: Name = each("North", "South")
+  expect claimed(Records { ..records, sales: [sale("S1", 6, 1, store: store)] })
+    == ["sale S1: {store} has only 0 of kettle left on 2026-01-06"]
+  expect claimed(Records { ..ten_kettles, transfers: [transfer("T1", 5, each(5, 7), 11)] })
+    == ["transfer T1: North has only 10 of kettle left on 2026-01-05"]
 }

@@ -6,6 +6,7 @@ pub table Kind | noun: Str {
   announcement | "announcement by"
   lot          | "lot"
   sale         | "sale"
+  transfer     | "transfer"
 }
 
 pub type Reason =

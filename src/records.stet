@@ -33,9 +33,21 @@ pub data Lot {
 // A sale is dated by when it was made, however late it was reported.
 pub data Sale { id: Name, item: Name, units: Units, store: Name, sold: Date }
 
+// Goods that are on a truck from the day that they're shipped until they've arrived.
+pub data Transfer {
+  id: Name,
+  item: Name,
+  units: Units,
+  from: Name,
+  to: Name,
+  shipped: Date,
+  arrived: Date?,
+}
+
 pub data Records {
   agreements: List<Agreement> = [],
   announcements: List<Announcement> = [],
   lots: List<Lot> = [],
   sales: List<Sale> = [],
+  transfers: List<Transfer> = [],
 }

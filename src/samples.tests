@@ -2,7 +2,7 @@
 // to the store North.
 import time { Date }
 import ./protection { Cut }
-import ./records { Agreement, Announcement, Days, Lot, Name, Price, Sale, Units }
+import ./records { Agreement, Announcement, Days, Lot, Name, Price, Sale, Transfer, Units }
 
 // Day 1 is the first of January 2026.
 pub fn day(number: Int) -> Date {
@@ -47,4 +47,23 @@ pub fn cut_on(on: Int, price: Price, window_days: Days = 30) -> Cut {
 
 pub fn sale(id: Name, on: Int, units: Units, store: Name = "North", item: Name = "kettle") -> Sale {
   Sale { id, item, units, store, sold: day(on) }
+}
+
+pub fn transfer(
+  id: Name,
+  on: Int,
+  arrived: Int?,
+  units: Units,
+  from: Name = "North",
+  to: Name = "South",
+) -> Transfer {
+  Transfer {
+    id,
+    item: "kettle",
+    units,
+    from,
+    to,
+    shipped: day(on),
+    arrived: arrived.map(last => day(last)),
+  }
 }

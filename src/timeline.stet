@@ -2,12 +2,12 @@
 import time { Date }
 import ./problem { Kind }
 import ./protection { Cut, find_cuts }
-import ./records { Lot, Records, Sale, Units }
+import ./records { Lot, Records, Sale, Transfer, Units }
 import ./stock { Place }
 
 // Records have dates and no times, so each day is taken to go in this order. A cut sees the stock
 // as it was the night before, and goods reach a store before any leave it.
-pub type Phase = cut | purchase | arrival | sale
+pub type Phase = cut | purchase | arrival | between_stores | shipment | sale
 
 // `kind` and `id` name the record that the move comes from.
 pub data Move { kind: Kind, id: Text, from: Place, to: Place, units: Units }
@@ -26,6 +26,7 @@ pub fn timelines(records: Records) -> Map<Text, List<Event>> {
 
   for lot in records.lots { all.add_lot(lot) }
   for sale in records.sales { all.add_sale(sale) }
+  for transfer in records.transfers { all.add_transfer(transfer) }
 
   for _, edit events in all.by_item { events.sort_with(comes_before) }
   take all.by_item
@@ -61,4 +62,18 @@ fn Timelines.add_lot(edit self, lot: Lot) {
 fn Timelines.add_sale(edit self, sale: Sale) {
   Sale { id, item, units, store, sold } = sale
   @add(item, sold, :sale, :move(Move { kind: :sale, id, from: :store(store), to: :gone, units }))
+}
+
+fn Timelines.add_transfer(edit self, transfer: Transfer) {
+  Transfer { id, item, units, from, to, shipped, arrived } = transfer
+  trip = Move { kind: :transfer, id, from: :store(from), to: :store(to), units }
+
+  // No cut can find these units on the truck.
+  if arrived == shipped { return @add(item, shipped, :between_stores, :move(trip)) }
+
+  truck = Place.transfer_truck(id)
+  @add(item, shipped, :shipment, :move(Move { ..trip, to: truck }))
+  if arrived is some(day) {
+    @add(item, day, :arrival, :move(Move { ..trip, from: truck }))
+  }
 }

@@ -1,13 +1,14 @@
 // Refuses records that contradict each other, as far as that shows without replaying them.
 import time { Date }
 import ./problem { Kind, Problem, Reason }
-import ./records { Agreement, Announcement, Lot, Money, Name, Price, Records }
+import ./records { Agreement, Announcement, Lot, Money, Name, Price, Records, Transfer }
 
 pub fn validate(records: Records) {
   validate_agreements(records.agreements)
   validate_announcements(records.announcements)
   validate_lots(records.lots)
   require_unique(:sale, records.sales, sale => sale.id)
+  validate_transfers(records.transfers)
 }
 
 fn validate_agreements(agreements: [Agreement]) {
@@ -48,6 +49,15 @@ fn validate_lots(lots: [Lot]) {
     paid = lot.units.checked_mul(lot.unit_cost.units) else fail too_large
     cents = cents.checked_add(paid) else fail too_large
     units = units.checked_add(lot.units) else fail too_large
+  }
+}
+
+fn validate_transfers(transfers: [Transfer]) {
+  require_unique(:transfer, transfers, transfer => transfer.id)
+  for transfer in transfers {
+    if transfer.arrived is some(day) and day < transfer.shipped {
+      refuse(:transfer, transfer.id, :arrives_before_leaving)
+    }
   }
 }
 

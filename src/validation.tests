@@ -1,4 +1,4 @@
-import ./samples { agreement, announcement, day, lot, sale }
+import ./samples { agreement, announcement, day, lot, sale, transfer }
 
 fn refusal(records: Records) -> Text? {
   validate(records) catch problem { return "{problem}" }
@@ -33,6 +33,13 @@ test "a lot or a sale can't be listed twice" {
 test "a lot can't arrive before it's bought" {
   expect refusal(Records { lots: [Lot { ..lot("L1", 2, 5, 10), arrived: day(1) }] })
     == "lot L1: it arrives before it leaves"
+}
+
+test "a transfer can't be listed twice, or arrive before it's shipped" {
+  expect refusal(Records { transfers: [transfer("T1", 2, 3, 5), transfer("T1", 2, none, 5)] })
+    == "transfer T1: it's listed twice"
+  expect refusal(Records { transfers: [transfer("T1", 2, 1, 5)] })
+    == "transfer T1: it arrives before it leaves"
 }
 
 test "totals that would overflow are refused" {
