@@ -1,4 +1,6 @@
-import ./samples { agreement, announcement, day, lot, sale, transfer }
+import ./samples {
+  agreement, announcement, customer_return, day, lot, sale, supplier_return, transfer,
+}
 
 const acme = Records { agreements: [agreement(30)] }
 
@@ -121,4 +123,53 @@ test "a unit on a truck can't be sold at either end, and a store can't ship what
     == ["sale S1: {store} has only 0 of kettle left on 2026-01-06"]
   expect claimed(Records { ..ten_kettles, transfers: [transfer("T1", 5, each(5, 7), 11)] })
     == ["transfer T1: North has only 10 of kettle left on 2026-01-05"]
+}
+
+test "a returned unit comes back at the cost that it left with" {
+  records = Records {
+    ..ten_kettles,
+    announcements: [announcement(10, 9), announcement(20, 8)],
+    sales: [sale("S1", 5, 3), sale("S2", 11, 2)],
+    customer_returns: [
+      customer_return("R1", "S1", 10, 1, store: "South"),
+      customer_return("R2", "S2", 19, 2),
+    ],
+  }
+
+  expect claimed(records) == [
+    "L1 day 10: 7 x 10.00 to 9.00 = 7.00",
+    "L1 day 20: 1 x 10.00 to 8.00 = 2.00",
+    "L1 day 20: 7 x 9.00 to 8.00 = 7.00",
+  ]
+}
+
+test "a return doesn't make a unit young again" {
+  records = Records {
+    ..ten_kettles,
+    announcements: [announcement(40, 9)],
+    sales: [sale("S1", 5, 10)],
+    customer_returns: [customer_return("R1", "S1", 39, 10)],
+  }
+
+  expect claimed(records) == []
+}
+
+test "a unit can be sold, returned and sold again in one day" {
+  records = Records {
+    ..ten_kettles,
+    sales: [sale("S1", 5, 9), sale("S2", 5, 10)],
+    customer_returns: [customer_return("R1", "S2", 5, 10)],
+  }
+
+  expect claimed(records) == ["L1 day 10: 1 x 10.00 to 9.00 = 1.00"]
+}
+
+test "a return to the supplier takes its own lot, or else the units that were sold in its place" {
+  records = Records { ..ten_kettles, lots: [lot("L1", 1, 5, 10), lot("L2", 2, 5, 10)] }
+  expect claimed(Records { ..records, supplier_returns: [supplier_return("R1", "L2", 9, 4)] })
+    == ["L1 day 10: 5 x 10.00 to 9.00 = 5.00", "L2 day 10: 1 x 10.00 to 9.00 = 1.00"]
+
+  sold = Records { ..records, sales: [sale("S1", 3, 4)] }
+  expect claimed(Records { ..sold, supplier_returns: [supplier_return("R1", "L1", 9, 3)] })
+    == ["L2 day 10: 3 x 10.00 to 9.00 = 3.00"]
 }

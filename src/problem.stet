@@ -1,12 +1,14 @@
 // Why a set of records is refused.
 import time { Date }
 
-pub table Kind | noun: Str {
-  agreement    | "agreement with"
-  announcement | "announcement by"
-  lot          | "lot"
-  sale         | "sale"
-  transfer     | "transfer"
+pub table Kind    | noun: Str {
+  agreement       | "agreement with"
+  announcement    | "announcement by"
+  lot             | "lot"
+  sale            | "sale"
+  transfer        | "transfer"
+  customer_return | "customer return"
+  supplier_return | "supplier return"
 }
 
 pub type Reason =
@@ -16,6 +18,9 @@ pub type Reason =
   | second_price(item: Text, day: Date)
   | arrives_before_leaving
   | total_too_large
+  | unknown(kind: Kind, id: Text)
+  | returned_too_early
+  | returned_too_many
   | too_few(store: Text, item: Text, day: Date, units: Int)
 
 // `id` is the record's id, or the supplier of a record that has none.
@@ -33,6 +38,9 @@ fn Reason.explanation(self) -> Text {
     :second_price(item, day) => "{item} has two prices on {day}"
     :arrives_before_leaving => "it arrives before it leaves"
     :total_too_large => "it makes a total too large to hold"
+    :unknown(kind, id) => "there's no {kind.noun} {id}"
+    :returned_too_early => "the goods go back before they were received"
+    :returned_too_many => "more units go back than were received"
     :too_few(store, item, day, units) => "{store} has only {units} of {item} left on {day}"
   }
 }

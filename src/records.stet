@@ -44,10 +44,18 @@ pub data Transfer {
   arrived: Date?,
 }
 
+// Units of a sale that come back into stock, at any store.
+pub data CustomerReturn { id: Name, sale: Name, units: Units, store: Name, returned: Date }
+
+// Units of a lot that a store sends back to the supplier. They leave stock when they're shipped.
+pub data SupplierReturn { id: Name, lot: Name, units: Units, store: Name, shipped: Date }
+
 pub data Records {
   agreements: List<Agreement> = [],
   announcements: List<Announcement> = [],
   lots: List<Lot> = [],
   sales: List<Sale> = [],
   transfers: List<Transfer> = [],
+  customer_returns: List<CustomerReturn> = [],
+  supplier_returns: List<SupplierReturn> = [],
 }

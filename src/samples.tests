@@ -2,7 +2,10 @@
 // to the store North.
 import time { Date }
 import ./protection { Cut }
-import ./records { Agreement, Announcement, Days, Lot, Name, Price, Sale, Transfer, Units }
+import ./records {
+  Agreement, Announcement, CustomerReturn, Days, Lot, Name, Price, Sale, SupplierReturn, Transfer,
+  Units,
+}
 
 // Day 1 is the first of January 2026.
 pub fn day(number: Int) -> Date {
@@ -66,4 +69,24 @@ pub fn transfer(
     shipped: day(on),
     arrived: arrived.map(last => day(last)),
   }
+}
+
+pub fn customer_return(
+  id: Name,
+  of_sale: Name,
+  on: Int,
+  units: Units,
+  store: Name = "North",
+) -> CustomerReturn {
+  CustomerReturn { id, sale: of_sale, units, store, returned: day(on) }
+}
+
+pub fn supplier_return(
+  id: Name,
+  of_lot: Name,
+  on: Int,
+  units: Units,
+  store: Name = "North",
+) -> SupplierReturn {
+  SupplierReturn { id, lot: of_lot, units, store, shipped: day(on) }
 }

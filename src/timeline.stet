@@ -2,15 +2,22 @@
 import time { Date }
 import ./problem { Kind }
 import ./protection { Cut, find_cuts }
-import ./records { Lot, Records, Sale, Transfer, Units }
+import ./records { CustomerReturn, Lot, Records, Sale, SupplierReturn, Transfer, Units }
 import ./stock { Place }
 
 // Records have dates and no times, so each day is taken to go in this order. A cut sees the stock
 // as it was the night before, and goods reach a store before any leave it.
-pub type Phase = cut | purchase | arrival | between_stores | shipment | sale
+pub type Phase = cut | purchase | arrival | between_stores | supplier_return | shipment | sale
 
 // `kind` and `id` name the record that the move comes from.
-pub data Move { kind: Kind, id: Text, from: Place, to: Place, units: Units }
+pub data Move {
+  kind: Kind,
+  id: Text,
+  from: Place,
+  to: Place,
+  units: Units,
+  preferred_lot: Text? = none,
+}
 
 pub type Action = cut(Cut) | buy(Lot) | move(Move)
 pub data Event { day: Date, phase: Phase, action: Action }
@@ -24,8 +31,10 @@ pub fn timelines(records: Records) -> Map<Text, List<Event>> {
     all.add(cut.item, cut.day, :cut, :cut(cut))
   }
 
-  for lot in records.lots { all.add_lot(lot) }
-  for sale in records.sales { all.add_sale(sale) }
+  returns_by_lot = records.supplier_returns.group_by(each => each.lot)
+  returns_by_sale = records.customer_returns.group_by(each => each.sale)
+  for lot in records.lots { all.add_lot(lot, returns_by_lot.get(lot.id) else []) }
+  for sale in records.sales { all.add_sale(sale, returns_by_sale.get(sale.id) else []) }
   for transfer in records.transfers { all.add_transfer(transfer) }
 
   for _, edit events in all.by_item { events.sort_with(comes_before) }
@@ -35,14 +44,15 @@ pub fn timelines(records: Records) -> Map<Text, List<Event>> {
 fn comes_before(a: Event, b: Event) -> Bool {
   if a.day != b.day { return a.day < b.day }
   if a.phase != b.phase { return Int(a.phase) < Int(b.phase) }
-  a.action.id() < b.action.id()
+  a.action.tie_break() < b.action.tie_break()
 }
 
-fn Action.id(self) -> Str {
+// No two events of one item, day and phase have the same key, so the records' order never matters.
+fn Action.tie_break(self) -> (Str, Int) {
   match self {
-    :cut(cut) => cut.supplier
-    :buy(lot) => lot.id
-    :move(move) => move.id
+    :cut(cut) => (cut.supplier, 0)
+    :buy(lot) => (lot.id, 0)
+    :move(move) => (move.id, Int(move.kind))
   }
 }
 
@@ -50,18 +60,58 @@ fn Timelines.add(edit self, item: Str, day: Date, phase: Phase, take action: Act
   @by_item.get_or_insert(item, []).push(Event { day, phase, action })
 }
 
-fn Timelines.add_lot(edit self, lot: Lot) {
+fn Timelines.add_lot(edit self, lot: Lot, returns: [SupplierReturn]) {
   Lot { id, item, units, store, .. } = lot
   @add(item, lot.bought, :purchase, :buy(lot))
   if lot.arrived is some(day) {
     delivery = Move { kind: :lot, id, from: :supplier_truck(id), to: :store(store), units }
     @add(item, day, :arrival, :move(delivery))
   }
+
+  for sent in returns {
+    back = Move {
+      kind: :supplier_return,
+      id: sent.id,
+      from: :store(sent.store),
+      to: :gone,
+      units: sent.units,
+      preferred_lot: id,
+    }
+
+    @add(item, sent.shipped, :supplier_return, :move(back))
+  }
 }
 
-fn Timelines.add_sale(edit self, sale: Sale) {
-  Sale { id, item, units, store, sold } = sale
-  @add(item, sold, :sale, :move(Move { kind: :sale, id, from: :store(store), to: :gone, units }))
+fn Timelines.add_sale(edit self, sale: Sale, returns: [CustomerReturn]) {
+  Sale { id, item, store, sold, .. } = sale
+  var kept_overnight: Int = sale.units
+  for brought in returns {
+    back = Move {
+      kind: :customer_return,
+      id: brought.id,
+      from: :customer(id),
+      to: :store(brought.store),
+      units: brought.units,
+    }
+
+    // Units that come back the same day go straight from store to store, and so can be sold again.
+    if brought.returned == sold {
+      @add(item, sold, :between_stores, :move(Move { ..back, from: :store(store) }))
+      kept_overnight -= brought.units
+    } else {
+      @add(item, brought.returned, :arrival, :move(back))
+    }
+  }
+
+  if kept_overnight == 0 { return }
+  to: Place = if returns.is_empty() { :gone } else { :customer(id) }
+  @add(item, sold, :sale, :move(Move {
+    kind: :sale,
+    id,
+    from: :store(store),
+    to,
+    units: kept_overnight,
+  }))
 }
 
 fn Timelines.add_transfer(edit self, transfer: Transfer) {

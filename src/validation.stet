@@ -1,7 +1,10 @@
 // Refuses records that contradict each other, as far as that shows without replaying them.
 import time { Date }
 import ./problem { Kind, Problem, Reason }
-import ./records { Agreement, Announcement, Lot, Money, Name, Price, Records, Transfer }
+import ./records {
+  Agreement, Announcement, CustomerReturn, Lot, Price, Records, Sale, SupplierReturn, Transfer,
+  Units,
+}
 
 pub fn validate(records: Records) {
   validate_agreements(records.agreements)
@@ -9,6 +12,8 @@ pub fn validate(records: Records) {
   validate_lots(records.lots)
   require_unique(:sale, records.sales, sale => sale.id)
   validate_transfers(records.transfers)
+  validate_customer_returns(records.customer_returns, records.sales)
+  validate_supplier_returns(records.supplier_returns, records.lots)
 }
 
 fn validate_agreements(agreements: [Agreement]) {
@@ -59,6 +64,36 @@ fn validate_transfers(transfers: [Transfer]) {
       refuse(:transfer, transfer.id, :arrives_before_leaving)
     }
   }
+}
+
+fn validate_customer_returns(returns: [CustomerReturn], sales: [Sale]) {
+  require_unique(:customer_return, returns, each => each.id)
+  var by_sale = Map.of(sales, sale => (sale.id, Returnable { units: sale.units, since: sale.sold }))
+  for CustomerReturn { id, sale, units, returned, .. } in returns {
+    edit returnable =
+      by_sale.get(sale) else return refuse(:customer_return, id, :unknown(:sale, sale))
+    if returnable.deduct(units, returned) is some(reason) { refuse(:customer_return, id, reason) }
+  }
+}
+
+fn validate_supplier_returns(returns: [SupplierReturn], lots: [Lot]) {
+  require_unique(:supplier_return, returns, each => each.id)
+  var by_lot = Map.of(lots, lot => (lot.id, Returnable { units: lot.units, since: lot.arrived }))
+  for SupplierReturn { id, lot, units, shipped, .. } in returns {
+    edit returnable = by_lot.get(lot) else return refuse(:supplier_return, id, :unknown(:lot, lot))
+    if returnable.deduct(units, shipped) is some(reason) { refuse(:supplier_return, id, reason) }
+  }
+}
+
+// What may still go back of a sale or a lot. `since` is none if it hasn't been received.
+type Returnable { units: Int, since: Date? }
+
+fn Returnable.deduct(edit self, units: Units, day: Date) -> Reason? {
+  since = @since else return :returned_too_early
+  if day < since { return :returned_too_early }
+  if units > @units { return :returned_too_many }
+  @units -= units
+  none
 }
 
 // A report that's sent again mustn't be counted again.

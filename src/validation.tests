@@ -1,4 +1,6 @@
-import ./samples { agreement, announcement, day, lot, sale, transfer }
+import ./samples {
+  agreement, announcement, customer_return, day, lot, sale, supplier_return, transfer,
+}
 
 fn refusal(records: Records) -> Text? {
   validate(records) catch problem { return "{problem}" }
@@ -40,6 +42,42 @@ test "a transfer can't be listed twice, or arrive before it's shipped" {
     == "transfer T1: it's listed twice"
   expect refusal(Records { transfers: [transfer("T1", 2, 1, 5)] })
     == "transfer T1: it arrives before it leaves"
+}
+
+fn refusal_of_returns(
+  from_customers: [CustomerReturn] = [],
+  to_suppliers: [SupplierReturn] = [],
+) -> Text? {
+  refusal(Records {
+    lots: [lot("L1", 2, 5, 10), Lot { ..lot("L2", 2, 5, 10), arrived: none }],
+    sales: [sale("S1", 2, 5)],
+    customer_returns: from_customers,
+    supplier_returns: to_suppliers,
+  })
+}
+
+test "a customer can only return what was sold" {
+  first = customer_return("R1", "S1", 2, 3)
+  expect refusal_of_returns([first, customer_return("R2", "S1", 3, 2)]) is none
+  expect refusal_of_returns([first, first]) == "customer return R1: it's listed twice"
+  expect refusal_of_returns([first, customer_return("R2", "S1", 3, 3)])
+    == "customer return R2: more units go back than were received"
+  expect refusal_of_returns([customer_return("R1", "S1", 1, 1)])
+    == "customer return R1: the goods go back before they were received"
+  expect refusal_of_returns([customer_return("R1", "S2", 3, 1)])
+    == "customer return R1: there's no sale S2"
+}
+
+test "only what has arrived can go back to a supplier" {
+  first = supplier_return("R1", "L1", 2, 3)
+  expect refusal_of_returns([], [first, supplier_return("R2", "L1", 3, 2)]) is none
+  expect refusal_of_returns([], [first, first]) == "supplier return R1: it's listed twice"
+  expect refusal_of_returns([], [first, supplier_return("R2", "L1", 3, 3)])
+    == "supplier return R2: more units go back than were received"
+  expect refusal_of_returns([], [supplier_return("R1", each("L1", "L2"), 1, 1)])
+    == "supplier return R1: the goods go back before they were received"
+  expect refusal_of_returns([], [supplier_return("R1", "L3", 3, 1)])
+    == "supplier return R1: there's no lot L3"
 }
 
 test "totals that would overflow are refused" {
