@@ -1,3 +1,4 @@
+import ./model
 import ./samples {
   agreement, announcement, customer_return, day, lot, sale, supplier_return, transfer,
 }
@@ -172,4 +173,22 @@ test "a return to the supplier takes its own lot, or else the units that were so
   sold = Records { ..records, sales: [sale("S1", 3, 4)] }
   expect claimed(Records { ..sold, supplier_returns: [supplier_return("R1", "L1", 9, 3)] })
     == ["L2 day 10: 3 x 10.00 to 9.00 = 3.00"]
+}
+
+test "the claims are those of a retailer that follows every unit" (seed: u64) {
+  retailer = model.trade(seed)
+  expect find_claims(retailer.records, day(model.last_day)) == retailer.owed
+}
+
+test "the model is busy enough to be owed for a lot at two costs in one cut" {
+  var found = 0
+  for seed in 0..50 {
+    if model.trade(u64(seed)).owed
+        .chunks_by(each => (each.lot, each.cut))
+        .any(lines => lines.size > 1) {
+      found += 1
+    }
+  }
+
+  expect found > 0
 }

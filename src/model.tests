@@ -1,0 +1,224 @@
+// A retailer that trades at random and follows every unit separately. It writes down its records as
+// it goes, and what it's owed at each cut. It calls none of the library's code.
+import random
+import ./claims { Claim }
+import ./records {
+  Agreement, Announcement, CustomerReturn, Lot, Name, Price, Records, Sale, SupplierReturn,
+  Transfer,
+}
+import ./samples { day }
+
+pub const last_day = 24
+const suppliers: List<Name> = ["Acme", "Bolt"]
+const items: List<Name> = ["kettle", "mug"]
+const stores: List<Name> = ["North", "South", "East"]
+
+// `holder` is a store's name, or the id of the lot, transfer, sale or return that has the unit.
+pub data Unit { lot: Lot, cost: Price, holder: Text, is_unsold: Bool = true }
+
+pub data Retailer {
+  rng: random.Rng,
+  today: Int = 0,
+  ids_used: Int = 0,
+  units: List<Unit> = [],
+  records: Records = Records {},
+  owed: List<Claim> = [],
+}
+
+pub fn trade(seed: u64) -> Retailer {
+  var retailer = Retailer { rng: random.new(seed) }
+  retailer.sign_agreements()
+  for _ in 0..last_day { retailer.trade_for_a_day() }
+
+  retailer.owed.sort_by(each => (each.supplier[..], each.lot[..], each.cut, -each.old_cost))
+  retailer.shuffle_records()
+  retailer
+}
+
+fn Retailer.trade_for_a_day(edit self) {
+  @today += 1
+  if @rng.below(2) == 0 { @announce() }
+  for _ in 0..@rng.below(3) { @buy() }
+  @unload_trucks()
+  for _ in 0..@rng.below(3) { @take_back() }
+  for _ in 0..@rng.below(2) { @transfer(is_same_day: true) }
+  for _ in 0..@rng.below(2) { @send_back() }
+  for _ in 0..@rng.below(3) { @transfer(is_same_day: false) }
+  for _ in 0..@rng.below(4) { @sell() }
+}
+
+// Each supplier has two agreements, with a gap between them.
+fn Retailer.sign_agreements(edit self) {
+  for supplier in suppliers {
+    gap = day(8 + @rng.below(8))
+    early = Agreement { supplier, starts: day(3), ends: gap, window_days: @rng.below(12) }
+    late = Agreement { supplier, starts: day(17), ends: none, window_days: @rng.below(20) }
+    @records.agreements.extend([early, late])
+  }
+}
+
+fn Retailer.announce(edit self) {
+  supplier = @pick(suppliers)
+  item = @pick(items)
+  price = @price()
+  before = @records.announcements.filter(each => each.supplier == supplier and each.item == item)
+  @records.announcements.push(Announcement { supplier, item, effective: day(@today), price })
+  if before.last() is some(last) and last.price <= price { return }
+
+  for agreement in copy @records.agreements {
+    if agreement.supplier == supplier
+        and agreement.starts <= day(@today) <= (agreement.ends else day(999)) {
+      @refund(supplier, item, price, oldest: @today - agreement.window_days)
+    }
+  }
+}
+
+fn Retailer.refund(edit self, supplier: Name, item: Name, price: Price, oldest: Int) {
+  cut = day(@today)
+  for edit unit in @units {
+    if unit.lot.supplier != supplier or unit.lot.item != item { continue }
+    if not unit.is_unsold or unit.lot.bought < day(oldest) or unit.cost <= price { continue }
+
+    amount = unit.cost - price
+    if edit @owed.first_where(
+      each => each.lot == unit.lot.id and each.cut == cut and each.old_cost == unit.cost
+    ) is some(line) {
+      line.units += 1
+      line.amount += amount
+    } else {
+      @owed.push(Claim {
+        supplier,
+        lot: unit.lot.id,
+        item,
+        cut,
+        units: 1,
+        old_cost: unit.cost,
+        new_price: price,
+        amount,
+      })
+    }
+
+    unit.cost = price
+  }
+}
+
+fn Retailer.buy(edit self) {
+  lot = Lot {
+    id: @new_id(),
+    supplier: @pick(suppliers),
+    item: @pick(items),
+    units: 1 + @rng.below(8),
+    unit_cost: @price() + 1,
+    bought: day(@today),
+    store: @pick(stores),
+    arrived: none,
+  }
+
+  @records.lots.push(lot)
+  @units.grow_by(lot.units, Unit { lot, cost: lot.unit_cost, holder: lot.id })
+}
+
+fn Retailer.unload_trucks(edit self) {
+  var unloaded = Map<Text, Text>()
+  for edit lot in @records.lots {
+    if lot.arrived is none and @rng.below(2) == 0 {
+      lot.arrived = day(@today)
+      unloaded[lot.id] = lot.store
+    }
+  }
+
+  for edit transfer in @records.transfers {
+    if transfer.arrived is none and @rng.below(3) == 0 {
+      transfer.arrived = day(@today)
+      unloaded[transfer.id] = transfer.to
+    }
+  }
+
+  for edit unit in @units {
+    if unloaded.get(unit.holder) is some(store) { unit.holder = store }
+  }
+}
+
+fn Retailer.take_back(edit self) {
+  sale = copy (@rng.choice(@records.sales) else return)
+  store = @pick(stores)
+  units = @hand_over(sale.item, sale.id, store, is_unsold: true) else return
+  returned = CustomerReturn { id: @new_id(), sale: sale.id, units, store, returned: day(@today) }
+  @records.customer_returns.push(returned)
+}
+
+fn Retailer.transfer(edit self, is_same_day: Bool) {
+  (id, item, from, to) = (@new_id(), @pick(items), @pick(stores), @pick(stores))
+  units = @hand_over(item, from, if is_same_day { to } else { id }, is_unsold: true) else return
+  arrived = if is_same_day { day(@today) } else { none }
+  @records.transfers.push(Transfer { id, item, units, from, to, shipped: day(@today), arrived })
+}
+
+fn Retailer.send_back(edit self) {
+  lot = copy (@rng.choice(@records.lots) else return)
+  if lot.arrived is none or lot.units < 3 { return }
+  if @records.supplier_returns.any(each => each.lot == lot.id) { return }
+
+  (id, store) = (@new_id(), @pick(stores))
+  units = @hand_over(lot.item, store, id, is_unsold: false, first_lot: lot.id) else return
+  @records.supplier_returns.push(SupplierReturn {
+    id,
+    lot: lot.id,
+    units,
+    store,
+    shipped: day(@today),
+  })
+}
+
+fn Retailer.sell(edit self) {
+  (id, item, store) = (@new_id(), @pick(items), @pick(stores))
+  units = @hand_over(item, store, id, is_unsold: false) else return
+  @records.sales.push(Sale { id, item, units, store, sold: day(@today) })
+}
+
+// Hands over up to three units, and returns how many, or none if `from` has none.
+fn Retailer.hand_over(
+  edit self,
+  item: Str,
+  from: Str,
+  to: Str,
+  is_unsold: Bool,
+  first_lot: Str = "",
+) -> Int? {
+  var held = List<Int>()
+  for at, unit in @units {
+    if unit.lot.item == item and unit.holder == from { held.push(at) }
+  }
+
+  held.sort_by(at => (@units[at].lot.id != first_lot, @units[at].lot.id[..], -@units[at].cost))
+  held.truncate(1 + @rng.below(3))
+  for at in held {
+    @units[at].holder = to
+    @units[at].is_unsold = is_unsold
+  }
+
+  if held.is_empty() { none } else { held.size }
+}
+
+// Ids sort in the order that they were made.
+fn Retailer.new_id(edit self) -> Name {
+  @ids_used += 1
+  "#{@ids_used.zero_pad(4)}"
+}
+
+fn Retailer.pick(edit self, names: [Name]) -> Name { names[@rng.below(names.size)] }
+
+// Prices drift down, with rises and repeats on the way.
+fn Retailer.price(edit self) -> Price {
+  Price.units(25 * ((last_day - @today) / 2 + @rng.below(4)))
+}
+
+fn Retailer.shuffle_records(edit self) {
+  @rng.shuffle(edit @records.agreements)
+  @rng.shuffle(edit @records.announcements)
+  @rng.shuffle(edit @records.lots)
+  @rng.shuffle(edit @records.sales)
+  @rng.shuffle(edit @records.transfers)
+  @rng.shuffle(edit @records.customer_returns)
+  @rng.shuffle(edit @records.supplier_returns)
+}
