@@ -1,6 +1,7 @@
 // Short ways for tests to write records. Unless a test says otherwise, Acme supplies kettles
 // to the store North.
 import time { Date }
+import ./claims { Claim }
 import ./protection { Cut }
 import ./records {
   Agreement, Announcement, CustomerReturn, Days, Lot, Name, Price, Sale, SupplierReturn, Transfer,
@@ -89,4 +90,19 @@ pub fn supplier_return(
   store: Name = "North",
 ) -> SupplierReturn {
   SupplierReturn { id, lot: of_lot, units, store, shipped: day(on) }
+}
+
+// A claim of 1.00 a unit.
+pub fn claim_on(of_lot: Name, on: Int, units: Units, supplier: Name = "Acme") -> Claim {
+  amount = Price.units(100 * units)
+  Claim {
+    supplier,
+    lot: of_lot,
+    item: "kettle",
+    cut: day(on),
+    units,
+    old_cost: 10,
+    new_price: 9,
+    amount,
+  }
 }
