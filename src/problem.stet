@@ -9,6 +9,7 @@ pub table Kind    | noun: Str {
   transfer        | "transfer"
   customer_return | "customer return"
   supplier_return | "supplier return"
+  filed_claim     | "filed claim on"
 }
 
 pub type Reason =
@@ -21,9 +22,10 @@ pub type Reason =
   | unknown(kind: Kind, id: Text)
   | returned_too_early
   | returned_too_many
+  | cut_after(day: Date)
   | too_few(store: Text, item: Text, day: Date, units: Int)
 
-// `id` is the record's id, or the supplier of a record that has none.
+// `id` is the record's id, or else its supplier or its lot.
 pub data Problem { kind: Kind, id: Text, reason: Reason }
 
 Problem is Shown {
@@ -41,6 +43,7 @@ fn Reason.explanation(self) -> Text {
     :unknown(kind, id) => "there's no {kind.noun} {id}"
     :returned_too_early => "the goods go back before they were received"
     :returned_too_many => "more units go back than were received"
+    :cut_after(day) => "its cut is after {day}"
     :too_few(store, item, day, units) => "{store} has only {units} of {item} left on {day}"
   }
 }
