@@ -1,0 +1,35 @@
+import ./model
+import ./samples { agreement, announcement, day, lot, sale, transfer }
+
+test "stock is listed where it was the night before, at its cost after the day's cut" {
+  records = Records {
+    agreements: [agreement(30)],
+    announcements: [announcement(10, 9)],
+    lots: [Lot { ..lot("L2", 2, 5, 8), arrived: day(10) }, lot("L1", 1, 10, 10)],
+    sales: [sale("S1", 9, 1), sale("S2", 10, 2)],
+    transfers: [transfer("T1", 9, 10, 3)],
+  }
+
+  holdings = find_holdings(records, day(10))
+  expect holdings.map(
+    each => "{each.lot} {each.location.name} {each.name}: {each.units} at {each.unit_cost}"
+  )
+    == [
+      "L1 store North: 6 at 9.00",
+      "L1 transfer_truck T1: 3 at 9.00",
+      "L2 supplier_truck L2: 5 at 8.00",
+    ]
+}
+
+test "each unit is where a retailer that follows every unit has it" (seed: u64) {
+  retailer = model.trade(seed)
+  var expected = Map<(Text, Text, Price), Int>()
+  for unit in retailer.units {
+    if unit.is_unsold { expected.increment((unit.lot.id, unit.holder, unit.cost)) }
+  }
+
+  holdings = find_holdings(retailer.records, day(model.last_day + 1))
+  expect Map.of(holdings, each => ((each.lot, each.name, each.unit_cost), Int(each.units)))
+    == expected
+  expect holdings.size == expected.size
+}
