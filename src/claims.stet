@@ -1,4 +1,5 @@
 // Works out what suppliers owe. This is where a caller of the library starts.
+import csv { Csv }
 import time { Date }
 import ./records { Lot, Name, Price, Records, Units }
 import ./replay { replay }
@@ -8,7 +9,7 @@ import ./validation { validate }
 
 // What one cut earned on one lot. A lot has several claims for a cut if its units' costs differed,
 // as they do when some of them missed an earlier cut.
-pub data Claim {
+pub data Claim is Csv {
   supplier: Name,
   lot: Name,
   item: Name,

@@ -1,4 +1,5 @@
 // What a retailer's analysts supply. The order of the records in a list never matters.
+import csv { Csv }
 import time { Date }
 
 pub type Money = Decimal(2)
@@ -9,17 +10,17 @@ pub type Name = Text where it.size > 0, "can't be blank"
 
 // A supplier's promise to refund the cuts that take effect from `starts` through `ends`, on units
 // that were bought at most `window_days` before the cut.
-pub data Agreement { supplier: Name, starts: Date, ends: Date?, window_days: Days }
+pub data Agreement is Csv { supplier: Name, starts: Date, ends: Date?, window_days: Days }
 
 pub fn Agreement.is_in_force(self, day: Date) -> Bool {
   @starts <= day and (if @ends is some(last) { day <= last } else { true })
 }
 
 // A supplier's wholesale price for an item, from the start of the day `effective`.
-pub data Announcement { supplier: Name, item: Name, effective: Date, price: Price }
+pub data Announcement is Csv { supplier: Name, item: Name, effective: Date, price: Price }
 
 // A purchase, which is on the supplier's truck until it has arrived at its store.
-pub data Lot {
+pub data Lot is Csv {
   id: Name,
   supplier: Name,
   item: Name,
@@ -31,10 +32,10 @@ pub data Lot {
 }
 
 // A sale is dated by when it was made, however late it was reported.
-pub data Sale { id: Name, item: Name, units: Units, store: Name, sold: Date }
+pub data Sale is Csv { id: Name, item: Name, units: Units, store: Name, sold: Date }
 
 // Goods that are on a truck from the day that they're shipped until they've arrived.
-pub data Transfer {
+pub data Transfer is Csv {
   id: Name,
   item: Name,
   units: Units,
@@ -45,10 +46,10 @@ pub data Transfer {
 }
 
 // Units of a sale that come back into stock, at any store.
-pub data CustomerReturn { id: Name, sale: Name, units: Units, store: Name, returned: Date }
+pub data CustomerReturn is Csv { id: Name, sale: Name, units: Units, store: Name, returned: Date }
 
 // Units of a lot that a store sends back to the supplier. They leave stock when they're shipped.
-pub data SupplierReturn { id: Name, lot: Name, units: Units, store: Name, shipped: Date }
+pub data SupplierReturn is Csv { id: Name, lot: Name, units: Units, store: Name, shipped: Date }
 
 pub data Records {
   agreements: List<Agreement> = [],

@@ -1,0 +1,96 @@
+// These tests run the real main on a simulated machine that has the folder demo/.
+import server/scenarios { CommandResult, run_command, write_file }
+
+const demo = embed "../demo/"
+
+fn with_demo(scene: fn()) {
+  scenarios.run(main, autostart: false, () => {
+    for (name, contents) in demo { write_file("demo/{name}", contents) }
+    scene()
+  })
+}
+
+fn printed(lines: [Str]) -> CommandResult { CommandResult { stdout: lines.join("\n") + "\n" } }
+
+fn refused(exit_code: u8, message: Str) -> CommandResult {
+  CommandResult { exit_code, stderr: "pricedrop: {message}\n" }
+}
+
+const claims_header = "supplier,lot,item,cut,units,old_cost,new_price,amount"
+
+test "the demo's claims" with scenarios {
+  with_demo(() => {
+    expect run_command("claims demo --as-of 2026-04-01") == printed([
+      claims_header,
+      "Acme,L2,kettle,2026-03-10,100,20.00,18.00,200.00",
+      "Acme,L2,kettle,2026-04-01,72,18.00,15.50,180.00",
+      "Acme,L3,kettle,2026-04-01,50,17.00,15.50,75.00",
+      "Bolt,L4,drill,2026-03-15,12,80.00,72.00,96.00",
+    ])
+    expect run_command("claims demo --as-of 2026-03-09") == printed([claims_header])
+  })
+}
+
+test "a cut that's still to come earns nothing yet" with scenarios {
+  with_demo(() => {
+    write_file(
+      "demo/agreements.csv",
+      "supplier,starts,ends,window_days\nAcme,2026-01-01,,9999999\n",
+    )
+    write_file(
+      "demo/announcements.csv",
+      "supplier,item,effective,price\nAcme,kettle,9999-01-01,1\n",
+    )
+    expect run_command("claims demo") == printed([claims_header])
+    expect run_command("claims demo --as-of 9999-01-01").stdout.lines().size == 3
+  })
+}
+
+test "a spreadsheet's own columns, order and spaces make no difference" with scenarios {
+  with_demo(() => {
+    expected = run_command("claims demo --as-of 2026-04-01")
+    write_file(
+      "demo/supplier_returns.csv",
+      "\u{feff}lot, note, id, units, store, shipped\r\n L4 , dented, V1, 2, South , 2026-03-12\r\n",
+    )
+    expect run_command("claims demo --as-of 2026-04-01") == expected
+  })
+}
+
+table BadSale | cells: Str            | message: Str {
+  no_units    | "0,North,2026-02-01"  | "demo/sales.csv: units: must be at least 1, on line 2"
+  no_store    | "1,,2026-02-01"       | "demo/sales.csv: store: can't be blank, on line 2"
+  no_such_day | "1,North,2026-02-30"  | "demo/sales.csv: sold: must be a date, such as 2026-01-02, on line 2"
+  oversold    | "41,North,2026-02-01" | "sale S1: North has only 40 of kettle left on 2026-02-01"
+}
+
+test "a bad row is named, and nothing is claimed" with scenarios {
+  bad = each(BadSale.all)
+  with_demo(() => {
+    write_file(
+      "demo/sales.csv",
+      "id,item,units,store,sold\nS1,kettle,{bad.cells}\nS2,kettle,2,North,2026-03-11\n",
+    )
+    expect run_command("claims demo --as-of 2026-04-01") == refused(1, bad.message)
+  })
+}
+
+test "a price isn't rounded to fit" with scenarios {
+  with_demo(() => {
+    write_file(
+      "demo/announcements.csv",
+      "supplier,item,effective,price\nAcme,kettle,2026-03-10,17.995\n",
+    )
+    expect run_command("claims demo") == refused(
+      1,
+      "demo/announcements.csv: price: must be a number with at most 2 decimal places, on line 2",
+    )
+  })
+}
+
+test "a missing file is an error" with scenarios {
+  with_demo(() => {
+    expect run_command("claims nowhere")
+      == refused(2, "nowhere/agreements.csv: no such file or folder")
+  })
+}

@@ -1,0 +1,18 @@
+// Reads and writes the library's records and results as CSV, with a column for each field.
+import csv { Csv }
+
+// Spaces around a cell are dropped, so that they can't make one supplier or item look like two.
+pub fn read_rows<T: Csv + Owned>(text: Str) -> List<T> {
+  csv.decode<T>(text, ',', csv.RecordOptions { trim_cells: true, unescape_formulas: true })
+}
+
+// No cell can run as a formula in a spreadsheet, and `read_rows` reads the rows back as they were.
+pub fn write_rows<T: Csv>(rows: [T]) -> Text {
+  var sheet = csv.Writer.for_people(',', line_ending: :lf)
+  sheet.write_header<T>()
+  for row in rows {
+    sheet.write_record(row) catch _ { panic("every field fits in a cell") }
+  }
+
+  sheet.take_text()
+}
