@@ -1,4 +1,5 @@
 // Lists the unsold stock on a day, which is the evidence for that day's claims.
+import csv { Csv }
 import time { Date }
 import ./records { Lot, Price, Records, Units }
 import ./replay { replay }
@@ -9,7 +10,7 @@ import ./validation { validate }
 pub type Location = store | supplier_truck | transfer_truck
 
 // `name` is the store's name, or the id of the lot or the transfer that the truck carries.
-pub data Holding {
+pub data Holding is Csv {
   supplier: Text,
   lot: Text,
   item: Text,

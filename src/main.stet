@@ -5,9 +5,11 @@ import io
 import system
 import time { Date }
 import zone
-import ./claims { find_claims }
+import ./claims { Claim, find_claims }
+import ./holdings { find_holdings }
 import ./problem { Problem }
 import ./records { Records }
+import ./revisions { revise }
 import ./sheets { read_rows, write_rows }
 
 // Works out what suppliers owe for cutting the price of unsold stock.
@@ -17,7 +19,11 @@ data Options {
 }
 
 type Command =
-  | claims(folder: cli.File)  // print what each cut earned on each lot
+  | claims(folder: cli.File)                   // print what each cut earned on each lot
+  | lots(folder: cli.File)                     // print the total for each lot
+  | suppliers(folder: cli.File)                // print the total for each supplier
+  | revise(folder: cli.File, filed: cli.File)  // print the changes to claims that were filed
+  | stock(folder: cli.File)                    // print what's unsold at the start of the day
 
 Options is cli.Cli { as_of as "--as-of DATE", command as "COMMAND" }
 
@@ -47,6 +53,13 @@ fn run(options: Options) -> Text {
   as_of = options.as_of else today()
   match options.command {
     :claims(folder) => write_rows(find_claims(read_records(folder.path()), as_of))
+    :lots(folder) => sheets.write_lot_totals(find_claims(read_records(folder.path()), as_of))
+    :suppliers(folder) =>
+      sheets.write_supplier_totals(find_claims(read_records(folder.path()), as_of))
+    :revise(folder, filed) => sheets.write_revisions(
+      revise(read_sheet<Claim>(filed.path()), read_records(folder.path()), as_of)
+    )
+    :stock(folder) => write_rows(find_holdings(read_records(folder.path()), as_of))
   }
 }
 

@@ -1,5 +1,5 @@
 // These tests run the real main on a simulated machine that has the folder demo/.
-import server/scenarios { CommandResult, run_command, write_file }
+import server/scenarios { CommandResult, read_file, run_command, write_file }
 
 const demo = embed "../demo/"
 
@@ -92,5 +92,45 @@ test "a missing file is an error" with scenarios {
   with_demo(() => {
     expect run_command("claims nowhere")
       == refused(2, "nowhere/agreements.csv: no such file or folder")
+  })
+}
+
+test "the demo's totals" with scenarios {
+  with_demo(() => {
+    expect run_command("lots demo --as-of 2026-04-01")
+      == printed(["supplier,lot,amount", "Acme,L2,380.00", "Acme,L3,75.00", "Bolt,L4,96.00"])
+    expect run_command("suppliers demo --as-of 2026-04-01")
+      == printed(["supplier,amount", "Acme,455.00", "Bolt,96.00"])
+  })
+}
+
+test "the demo's stock at its first cut" with scenarios {
+  with_demo(() => {
+    expect run_command("stock demo --as-of 2026-03-10") == printed([
+      "supplier,lot,item,bought,location,name,units,unit_cost",
+      "Acme,L1,kettle,2026-01-05,transfer_truck,T1,10,20.00",
+      "Acme,L2,kettle,2026-02-20,store,North,80,18.00",
+      "Acme,L2,kettle,2026-02-20,transfer_truck,T1,20,18.00",
+      "Acme,L3,kettle,2026-03-08,supplier_truck,L3,50,17.00",
+      "Bolt,L4,drill,2026-03-01,store,South,14,80.00",
+    ])
+  })
+}
+
+test "printed claims can be filed, and are revised by a late report" with scenarios {
+  header = "supplier,lot,cut,filed_units,revised_units,filed_amount,revised_amount,adjustment"
+  with_demo(() => {
+    write_file("filed.csv", run_command("claims demo --as-of 2026-04-01").stdout)
+    expect run_command("revise demo filed.csv --as-of 2026-04-01") == printed([header])
+
+    sales = read_file("demo/sales.csv") else panic("the demo has sales")
+    write_file("demo/sales.csv", sales + "S5,kettle,15,North,2026-03-02\n")
+
+    // The guard against formulas puts quotes around a row that has a minus sign.
+    expect run_command("revise demo filed.csv --as-of 2026-04-01") == printed([
+      header,
+      `"Acme","L2","2026-03-10","100","95","200.00","190.00","-10.00"`,
+      `"Acme","L2","2026-04-01","72","57","180.00","142.50","-37.50"`,
+    ])
   })
 }
