@@ -1,0 +1,88 @@
+#!/usr/bin/env python3
+"""Runs each command of the built program on a year of a large chain's trade.
+
+Every store buys 40 units of every item each week, sends 5 of them to the next store, and sells 30.
+So the units in stock, and what's owed on them, can be worked out without following any of them.
+To try another size, pass the number of stores and of items.
+"""
+import csv
+import datetime
+import os
+import subprocess
+import sys
+import time
+from decimal import Decimal
+
+STORES, ITEMS = map(int, sys.argv[1:]) if len(sys.argv) > 1 else (40, 50)
+WEEKS = 52
+CUT_WEEKS = range(4, WEEKS, 4)
+PRICE, DROP = 100, 2
+
+
+def day(week, weekday):
+    return datetime.date(2025, 1, 6) + datetime.timedelta(weeks=week, days=weekday)
+
+
+def everywhere(weeks=range(WEEKS)):
+    for week in weeks:
+        for store in range(STORES):
+            for item in range(ITEMS):
+                yield f"{week}_{store}_{item}", week, store, item
+
+
+def write(name, header, rows):
+    with open(f"{name}.csv", "w") as file:
+        file.write(header + "\n")
+        file.writelines(row + "\n" for row in rows)
+
+
+def price_in(week):
+    return PRICE - DROP * (week // 4)
+
+
+def write_records():
+    write("agreements", "supplier,starts,ends,window_days", ["Acme,2025-01-01,,365"])
+    write("announcements", "supplier,item,effective,price", (
+        f"Acme,I{item},{day(week, 0)},{price_in(week)}"
+        for week in CUT_WEEKS for item in range(ITEMS)))
+    write("lots", "id,supplier,item,units,unit_cost,bought,store,arrived", (
+        f"L{key},Acme,I{item},40,{price_in(week)},{day(week, 0)},N{store},{day(week, 1)}"
+        for key, week, store, item in everywhere()))
+    write("sales", "id,item,units,store,sold", (
+        f"S{key}_{weekday},I{item},6,N{store},{day(week, weekday)}"
+        for key, week, store, item in everywhere() for weekday in range(1, 6)))
+
+    # Each truck is still on the road on Monday, when the cuts take effect.
+    write("transfers", "id,item,units,from,to,shipped,arrived", (
+        f"T{key},I{item},5,N{store},N{(store + 1) % STORES},{day(week, 6)},{day(week, 8)}"
+        for key, week, store, item in everywhere()))
+
+    # These cancel out, and no cut comes between a sale and its return.
+    write("customer_returns", "id,sale,units,store,returned", (
+        f"C{key},S{key}_1,1,N{store},{day(week, 3)}" for key, week, store, _ in everywhere()))
+    write("supplier_returns", "id,lot,units,store,shipped", (
+        f"V{key},L{key},1,N{store},{day(week, 4)}" for key, week, store, _ in everywhere()))
+
+
+def total(column, *command):
+    started = time.monotonic()
+    with open(f"{command[0]}.out", "w") as out:
+        arguments = [os.environ["PROGRAM"], *command, "--as-of", str(day(WEEKS, 0))]
+        subprocess.run(arguments, stdout=out, check=True)
+    print(f"{command[0]}: {time.monotonic() - started:.1f} s")
+    with open(f"{command[0]}.out") as out:
+        return sum(Decimal(row[column]) for row in csv.DictReader(out))
+
+
+write_records()
+shelves = STORES * ITEMS
+owed = sum(10 * week * DROP for week in CUT_WEEKS) * shelves
+for name in ["claims", "lots", "suppliers"]:
+    assert total("amount", name, ".") == owed, name
+assert total("units", "stock", ".") == 10 * WEEKS * shelves
+
+# One more unit was sold from each shelf in the first week, so every cut loses it.
+with open("sales.csv", "a") as sales:
+    for key, week, store, item in everywhere(weeks=[0]):
+        sales.write(f"late{key},I{item},1,N{store},{day(week, 2)}\n")
+assert total("adjustment", "revise", ".", "claims.out") == -len(CUT_WEEKS) * DROP * shelves
