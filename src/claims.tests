@@ -165,6 +165,30 @@ test "a unit can be sold, returned and sold again in one day" {
   expect claimed(records) == ["L1 day 10: 1 x 10.00 to 9.00 = 1.00"]
 }
 
+test "a same-day return is accepted at a store that ships all its stock that day" {
+  records = Records {
+    ..ten_kettles,
+    sales: [sale("S1", 5, 2)],
+    customer_returns: [customer_return("R1", "S1", 5, 2)],
+    transfers: [transfer(each("A1", "T1"), 5, 5, 10)],
+  }
+
+  expect claimed(records) == ["L1 day 10: 10 x 10.00 to 9.00 = 10.00"]
+}
+
+test "part of a sale can come back the same day at another store, and be sold there" {
+  records = Records {
+    ..ten_kettles,
+    sales: [sale("S1", 5, 2, store: "South"), sale("S2", 5, 10)],
+    customer_returns: [
+      customer_return("R1", "S2", 5, 3, store: "South"),
+      customer_return("R2", "S2", 6, 4),
+    ],
+  }
+
+  expect claimed(records) == ["L1 day 10: 5 x 10.00 to 9.00 = 5.00"]
+}
+
 test "a return to the supplier takes its own lot, or else the units that were sold in its place" {
   records = Records { ..ten_kettles, lots: [lot("L1", 1, 5, 10), lot("L2", 2, 5, 10)] }
   expect claimed(Records { ..records, supplier_returns: [supplier_return("R1", "L2", 9, 4)] })

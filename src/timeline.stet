@@ -96,8 +96,10 @@ fn Timelines.add_sale(edit self, sale: Sale, returns: [CustomerReturn]) {
 
     // Units that come back the same day go straight from store to store, and so can be sold again.
     if brought.returned == sold {
-      @add(item, sold, :between_stores, :move(Move { ..back, from: :store(store) }))
       kept_overnight -= brought.units
+      if brought.store != store {
+        @add(item, sold, :between_stores, :move(Move { ..back, from: :store(store) }))
+      }
     } else {
       @add(item, brought.returned, :arrival, :move(back))
     }
