@@ -199,6 +199,35 @@ test "a return to the supplier takes its own lot, or else the units that were so
     == ["L2 day 10: 3 x 10.00 to 9.00 = 3.00"]
 }
 
+test "units that went back to the supplier aren't claimed, even if they were taken to be elsewhere" {
+  records = Records {
+    ..ten_kettles,
+    lots: [lot("L1", 1, 5, 10), lot("L2", 2, 5, 10)],
+    transfers: [transfer("T1", 3, 4, 5)],
+  }
+
+  // It must have been L2 that went to South, and not L1.
+  expect claimed(Records {
+    ..records,
+    supplier_returns: [supplier_return("R1", "L2", 9, 4, store: "South")],
+  }) == ["L1 day 10: 5 x 10.00 to 9.00 = 5.00", "L2 day 10: 1 x 10.00 to 9.00 = 1.00"]
+
+  expect claimed(Records {
+    ..records,
+    supplier_returns: [supplier_return("R1", "L2", 3, 1, store: "South")],
+  }) == ["supplier return R1: South has only 0 of kettle left on 2026-01-03"]
+}
+
+test "no lot is claimed for more units than the retailer kept" (seed: u64) {
+  records = model.trade(seed).records
+  for lines in find_claims(records, day(model.last_day)).chunks_by(each => (each.lot, each.cut)) {
+    bought = records.lots.first_where(each => each.id == lines[0].lot) else panic("it was bought")
+    sent_back =
+      records.supplier_returns.filter(each => each.lot == bought.id and each.shipped < lines[0].cut)
+    expect lines.sum(each => each.units) <= bought.units - sent_back.sum(each => each.units)
+  }
+}
+
 test "the claims are those of a retailer that follows every unit" (seed: u64) {
   retailer = model.trade(seed)
   expect find_claims(retailer.records, day(model.last_day)) == retailer.owed

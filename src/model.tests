@@ -23,12 +23,14 @@ pub data Retailer {
   units: List<Unit> = [],
   records: Records = Records {},
   owed: List<Claim> = [],
+  unhappy_sales: Set<Text> = Set(),  // Some of each of these is returned, sooner or later.
 }
 
 pub fn trade(seed: u64) -> Retailer {
   var retailer = Retailer { rng: random.new(seed) }
   retailer.sign_agreements()
   for _ in 0..last_day { retailer.trade_for_a_day() }
+  retailer.record_later_returns()
 
   retailer.owed.sort_by(each => (each.supplier[..], each.lot[..], each.cut, -each.old_cost))
   retailer.shuffle_records()
@@ -141,10 +143,20 @@ fn Retailer.unload_trucks(edit self) {
 
 fn Retailer.take_back(edit self) {
   sale = copy (@rng.choice(@records.sales) else return)
+  if not @unhappy_sales.has(sale.id) { return }
+
   store = @pick(stores)
   units = @hand_over(sale.item, sale.id, store, is_unsold: true) else return
   returned = CustomerReturn { id: @new_id(), sale: sale.id, units, store, returned: day(@today) }
   @records.customer_returns.push(returned)
+}
+
+fn Retailer.record_later_returns(edit self) {
+  for sale in @unhappy_sales.keys() {
+    if @records.customer_returns.any(each => each.sale == sale) { continue }
+    later = CustomerReturn { id: @new_id(), sale, units: 1, store: "North", returned: day(99) }
+    @records.customer_returns.push(later)
+  }
 }
 
 fn Retailer.transfer(edit self, is_same_day: Bool) {
@@ -156,8 +168,9 @@ fn Retailer.transfer(edit self, is_same_day: Bool) {
 
 fn Retailer.send_back(edit self) {
   lot = copy (@rng.choice(@records.lots) else return)
-  if lot.arrived is none or lot.units < 3 { return }
-  if @records.supplier_returns.any(each => each.lot == lot.id) { return }
+  kept =
+    lot.units - @records.supplier_returns.filter(each => each.lot == lot.id).sum(each => each.units)
+  if lot.arrived is none or kept < 3 { return }
 
   (id, store) = (@new_id(), @pick(stores))
   units = @hand_over(lot.item, store, id, is_unsold: false, first_lot: lot.id) else return
@@ -168,12 +181,38 @@ fn Retailer.send_back(edit self) {
     store,
     shipped: day(@today),
   })
+
+  // While too much of the lot is still about, one of its units swaps with one that was sent.
+  loop {
+    about = @find_units(
+      unit => unit.lot.id == lot.id and (unit.is_unsold or @unhappy_sales.has(unit.holder))
+    )
+    if about.size <= kept - units { return }
+    stray = about.min_by(at => @units[at].holder[..]) else panic("there are too many")
+    other = @find_units(unit => unit.holder == id and unit.lot.id != lot.id)[0]
+    @units.edit_two(stray, other, (a, b) => {
+      swap(edit a.holder, edit b.holder)
+      swap(edit a.is_unsold, edit b.is_unsold)
+    })
+  }
+}
+
+// Returns the positions of these units, the earliest and then the dearest first.
+fn Retailer.find_units(self, is_wanted: fn(Unit) -> Bool) -> List<Int> {
+  var found = List<Int>()
+  for at, unit in @units {
+    if is_wanted(unit) { found.push(at) }
+  }
+
+  found.sort_by(at => (@units[at].lot.id[..], -@units[at].cost))
+  found
 }
 
 fn Retailer.sell(edit self) {
   (id, item, store) = (@new_id(), @pick(items), @pick(stores))
   units = @hand_over(item, store, id, is_unsold: false) else return
   @records.sales.push(Sale { id, item, units, store, sold: day(@today) })
+  if @rng.below(2) == 0 { @unhappy_sales.add(id) }
 }
 
 // Hands over up to three units, and returns how many, or none if `from` has none.
@@ -185,12 +224,8 @@ fn Retailer.hand_over(
   is_unsold: Bool,
   first_lot: Str = "",
 ) -> Int? {
-  var held = List<Int>()
-  for at, unit in @units {
-    if unit.lot.item == item and unit.holder == from { held.push(at) }
-  }
-
-  held.sort_by(at => (@units[at].lot.id != first_lot, @units[at].lot.id[..], -@units[at].cost))
+  var held = @find_units(unit => unit.lot.item == item and unit.holder == from)
+  held.sort_by(at => @units[at].lot.id != first_lot)
   held.truncate(1 + @rng.below(3))
   for at in held {
     @units[at].holder = to

@@ -25,6 +25,12 @@ fn Parcel.leaves_before(self, other: Parcel) -> Bool {
   @lot < other.lot or (@lot == other.lot and @cost > other.cost)
 }
 
+pub fn Pile.lot_units(self, lot: Size) -> Int {
+  first = @parcels.partition_point(each => each.lot < lot)
+  end = @parcels.partition_point(each => each.lot <= lot)
+  @parcels[first..end].sum(each => each.units)
+}
+
 pub fn Pile.add(edit self, parcel: Parcel) {
   claim every lot: Int {
     @units_of(lot) == (old self).units_of(lot) + parcel.units_of(lot)

@@ -1,12 +1,15 @@
 // Reconstructs an item's stock by playing its events in order.
 import time { Date }
-import ./problem { Problem }
-import ./records { Lot }
-import ./stock { Stock }
+import ./problem { Kind, Problem }
+import ./records { Lot, SupplierReturn }
+import ./send_back { send_back }
+import ./stock { Place, Stock }
 import ./timeline { Event, Move }
 
-// `lot_numbers` has each lot's position in the stock, by its id.
-type Replay { item: Str, stock: Stock, lot_numbers: Map<Text, Size> = Map() }
+type Replay { item: Str, stock: Stock, lots: Map<Text, BoughtLot> = Map() }
+
+// A lot's position in the stock, and how many of its units haven't gone back to the supplier.
+type BoughtLot { number: Size, kept: Int }
 
 // Returns the stock at the start of `day`, just after any cuts on that day.
 pub fn replay(item: Str, events: [Event], day: Date) -> Stock {
@@ -28,30 +31,35 @@ fn Replay.play(edit self, batch: [Event]) {
       :cut(cut) => @stock.apply(cut)
       :buy(lot) => @buy(lot)
       :move(move) => if not @try_move(move) { waiting.push(move) }
+      :send_back(sent) => @send_back(sent)
     }
   }
 
   while not waiting.is_empty() {
     before = waiting.size
     waiting.retain(move => not @try_move(move))
-    if waiting.size == before { fail @shortage(waiting[0], batch[0].day) }
+    if waiting.size == before {
+      fail @shortage(waiting[0].kind, waiting[0].id, waiting[0].from, batch[0].day)
+    }
   }
 }
 
 fn Replay.buy(edit self, lot: Lot) {
-  @lot_numbers[lot.id] = @stock.lots.size
+  @lots[lot.id] = BoughtLot { number: @stock.lots.size, kept: lot.units }
   @stock.buy(lot)
 }
 
-fn Replay.try_move(edit self, move: Move) -> Bool {
-  @stock.move(move.from, move.to, move.units, move.preferred_lot.map(id => @lot_numbers[id]))
+fn Replay.try_move(edit self, move: Move) -> Bool { @stock.move(move.from, move.to, move.units) }
+
+fn Replay.send_back(edit self, sent: SupplierReturn) {
+  edit lot = @lots.get(sent.lot) else panic("valid records return only lots that were bought")
+  lot.kept -= sent.units
+  if not send_back(edit @stock, :store(sent.store), lot.number, sent.units, lot.kept) {
+    fail @shortage(:supplier_return, sent.id, :store(sent.store), sent.shipped)
+  }
 }
 
-fn Replay.shortage(self, move: Move, day: Date) -> Problem {
-  :store(store) = move.from else panic("valid records never overdraw a truck or a customer")
-  Problem {
-    kind: move.kind,
-    id: move.id,
-    reason: :too_few(store, @item, day, @stock.units_at(move.from)),
-  }
+fn Replay.shortage(self, kind: Kind, id: Str, place: Place, day: Date) -> Problem {
+  :store(store) = place else panic("valid records never overdraw a truck or a customer")
+  Problem { kind, id, reason: :too_few(store, @item, day, @stock.units_at(place)) }
 }

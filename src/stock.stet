@@ -51,6 +51,10 @@ pub fn Stock.buy(edit self, lot: Lot) {
 
 pub fn Stock.units_at(self, place: Place) -> Int { units_in(@piles, place) }
 
+pub fn Stock.lot_units_at(self, place: Place, lot: Size) -> Int {
+  if @piles.get(place) is some(pile) { pile.lot_units(lot) } else { 0 }
+}
+
 // Moves the units that are next to leave `from`. If there are too few, it returns false.
 pub fn Stock.move(
   edit self,

@@ -10,16 +10,9 @@ import ./stock { Place }
 pub type Phase = cut | purchase | arrival | between_stores | supplier_return | shipment | sale
 
 // `kind` and `id` name the record that the move comes from.
-pub data Move {
-  kind: Kind,
-  id: Text,
-  from: Place,
-  to: Place,
-  units: Units,
-  preferred_lot: Text? = none,
-}
+pub data Move { kind: Kind, id: Text, from: Place, to: Place, units: Units }
 
-pub type Action = cut(Cut) | buy(Lot) | move(Move)
+pub type Action = cut(Cut) | buy(Lot) | move(Move) | send_back(SupplierReturn)
 pub data Event { day: Date, phase: Phase, action: Action }
 
 type Timelines { by_item: Map<Text, List<Event>> = Map() }
@@ -53,6 +46,7 @@ fn Action.tie_break(self) -> (Str, Int) {
     :cut(cut) => (cut.supplier, 0)
     :buy(lot) => (lot.id, 0)
     :move(move) => (move.id, Int(move.kind))
+    :send_back(sent) => (sent.id, 0)
   }
 }
 
@@ -68,18 +62,7 @@ fn Timelines.add_lot(edit self, lot: Lot, returns: [SupplierReturn]) {
     @add(item, day, :arrival, :move(delivery))
   }
 
-  for sent in returns {
-    back = Move {
-      kind: :supplier_return,
-      id: sent.id,
-      from: :store(sent.store),
-      to: :gone,
-      units: sent.units,
-      preferred_lot: id,
-    }
-
-    @add(item, sent.shipped, :supplier_return, :move(back))
-  }
+  for sent in returns { @add(item, sent.shipped, :supplier_return, :send_back(sent)) }
 }
 
 fn Timelines.add_sale(edit self, sale: Sale, returns: [CustomerReturn]) {
