@@ -4,6 +4,7 @@
 - **Whose returns?** The spec says only "returns". Both kinds are taken: a customer's, which names its sale, and the retailer's to a supplier, which names its lot.
 - **What does a unit earn after it has missed a cut,** because it was with a customer or no agreement was in force? Its cost wasn't reduced, so the next cut claims the whole gap between that cost and the new price. A supplier might argue that it owes only the latest step.
 - **Which units does a store sell?** Sales name no lot, so the earliest bought are taken to go first. That leaves the youngest in stock, which favors the retailer.
+- **Should one bad record stop every claim?** It does, and the first one is named. That includes a customer's return whose sale hasn't been reported yet.
 - **When does the protection window start?** On the day of purchase, not of delivery. A 30-day window covers a unit that was bought 1 to 30 days before the cut.
 
 ## Rules that must always hold
@@ -12,6 +13,19 @@
 3. No drop is refunded twice: what a unit has earned is what we paid for it, less its reduced cost.
 4. A unit that was bought outside the protection window, or that costs no more than the new price, earns nothing.
 5. What we filed plus its revision is what we'd claim if every report had come on time.
-6. Records that can't all be true are refused, and never turned into a claim.
+6. Records that contradict each other are refused, and never turned into a claim.
 
 ## Other rules
+- An announcement is a cut if it's below that supplier's last one for the item, or is the first.
+- A supplier has at most one agreement on a day. The one in force on the cut's day applies, even to lots that were bought before it began.
+- A cut takes effect at the start of its day. Units sold that day still earn from it, and units bought or returned by a customer that day don't.
+- After any cuts, a day goes in this order: purchases; arrivals and customers' returns; same-day transfers; returns to suppliers; other transfers; sales. Ties go by id.
+- A same-day transfer waits for any others that bring its store the units. If goods also come back to that store the same day, the ids have to be in an order that works.
+- Units that are sold and returned at one store on one day count as never having left it.
+- A unit keeps its purchase date and its cost through transfers and customers' returns. Every return from a customer goes back into stock.
+- Transfers take the earliest units, as sales do, and so does a return of part of a sale. Within a lot, the dearest units go first.
+- A return to a supplier takes its lot's units from the store, and then the store's earliest. If that would leave more of the lot than the retailer kept, the extra units swap with those, taking stores, trucks and customers in order of name or id. Earlier cuts aren't changed by that.
+- A store that sells or ships more than it has is refused only if that's before the as-of day. Every other check covers all the records.
+- A revision is refused if a filed claim's cut is after the as-of day.
+- Names are compared exactly, apart from spaces around a cell. Ids are unique within each file.
+- Money is in one currency, with two decimal places. A price with more is refused, and nothing is ever rounded.

@@ -16,7 +16,11 @@ pub data Revision {
 }
 
 // What the supplier owes beyond what was filed. It's negative if too much was claimed.
-pub fn Revision.adjustment(self) -> Money { @revised_amount - @filed_amount }
+pub fn Revision.adjustment(self) -> Money {
+  claim @filed_amount + result == @revised_amount
+
+  @revised_amount - @filed_amount
+}
 
 // Returns what has changed since `filed`, which is every claim that stands with the suppliers. It
 // fails with a `Problem` if the records contradict each other, or a filed cut is after `as_of`.
