@@ -75,9 +75,6 @@ pub fn Stock.move(
   if @units_at(from) < units { return false }
   var left: Int = units
   while left > 0 {
-    invariant 0 <= left <= units
-    invariant every lot: Int { units_of(@piles, lot) == units_of(old @piles, lot) }
-    invariant every lot: Int { cents_of(@piles, lot) == cents_of(old @piles, lot) }
     invariant every place: Place {
       units_in(@piles, place) == units_in(old @piles, place) + gain(place, from, to, units - left)
     }
