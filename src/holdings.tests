@@ -1,4 +1,5 @@
 import ./model
+import ./problem { Problem }
 import ./samples { agreement, announcement, day, lot, sale, transfer }
 
 test "stock is listed where it was the night before, at its cost after the day's cut" {
@@ -19,6 +20,25 @@ test "stock is listed where it was the night before, at its cost after the day's
       "L1 transfer_truck T1: 3 at 9.00",
       "L2 supplier_truck L2: 5 at 8.00",
     ]
+}
+
+test "records that contradict each other have no stock, even before the bad record's day" {
+  twice = Records { lots: [lot("L1", 1, 5, 10), lot("L1", 20, 5, 10)] }
+  expect find_holdings(twice, day(each(10, 30))) fails Problem {
+    kind: :lot,
+    id: "L1",
+    reason: :repeated_id,
+  }
+}
+
+test "a store that sells too much is refused only once that day is over" {
+  records = Records { lots: [lot("L1", 1, 5, 10)], sales: [sale("S1", 10, 6)] }
+  expect find_holdings(records, day(10)).map(each => each.units) == [5]
+  expect find_holdings(records, day(11)) fails Problem {
+    kind: :sale,
+    id: "S1",
+    reason: :too_few("North", "kettle", _, 5),
+  }
 }
 
 test "each unit is where a retailer that follows every unit has it" (seed: u64) {

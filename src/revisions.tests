@@ -43,6 +43,16 @@ test "a claim that was filed twice, or for the wrong amount, is put right" {
     == ["L1 day 10: 20 to 10 units, -10.00", "L2 day 10: 10 to 10 units, 0.50"]
 }
 
+test "a change in the units is reported, even if the amount stays the same" {
+  filed = [Claim { ..claim_on("L1", 10, 10), units: 5, new_price: 8 }, claim_on("L2", 10, 10)]
+  expect revised(filed, on_time, as_of: 10) == ["L1 day 10: 5 to 10 units, 0.00"]
+}
+
+test "records that contradict each other revise nothing" {
+  expect revised([], Records { ..on_time, sales: [sale("S1", 40, 1), sale("S1", 40, 1)] })
+    == ["sale S1: it's listed twice"]
+}
+
 test "filed claims that are too late or too large are refused" {
   expect revised([claim_on("L1", 20, 1)], on_time, as_of: 19)
     == ["filed claim on L1: its cut is after 2026-01-19"]
