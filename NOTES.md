@@ -19,7 +19,7 @@
 - An announcement is a cut if it's below that supplier's last one for the item, or is the first.
 - A supplier has at most one agreement on a day. The one in force on the cut's day applies, even to lots that were bought before it began.
 - A cut takes effect at the start of its day. Units sold that day still earn from it, and units bought or returned by a customer that day don't.
-- After any cuts, a day goes in this order: purchases; arrivals and customers' returns; same-day transfers; returns to suppliers; other transfers; sales. Ties go by id.
+- After any cuts, a day goes in this order: purchases; arrivals and customers' returns; same-day transfers; returns to suppliers; other transfers; sales. Ties go by id, and a transfer goes before a customer's return that has the same id.
 - A same-day transfer waits for any others that bring its store the units. If goods also come back to that store the same day, the ids have to be in an order that works.
 - Units that are sold and returned at one store on one day count as never having left it.
 - A unit keeps its purchase date and its cost through transfers and customers' returns. Every return from a customer goes back into stock.

@@ -1,0 +1,48 @@
+// What the order of a day's events decides, as it shows in the stock.
+import ./holdings { find_holdings }
+import ./records { Name }
+import ./samples { customer_return, day, lot, sale, supplier_return, transfer }
+
+// Each holding on day 10 as "L1 North 2".
+fn held(records: Records) -> List<Text> {
+  find_holdings(records, day(10)).map(each => "{each.lot} {each.name} {each.units}")
+}
+
+// Whatever leaves North first takes the one unit of A, and whatever is next takes that of B.
+const two_lots = Records { lots: [lot("A", 1, 1, 10), lot("B", 2, 1, 10)] }
+
+test "lots that are bought on one day are sold in order of id" {
+  lots = [lot("L2", 1, 1, 10), lot("L1", 1, 1, 10), lot("L3", 1, 1, 10)]
+  expect held(Records { lots, sales: [sale("S1", 5, 1)] }) == ["L2 North 1", "L3 North 1"]
+}
+
+test "transfers on one day go by id" {
+  arrived = each(5, 6)
+  transfers = [transfer("T2", 5, arrived, 1), transfer("T1", 5, arrived, 1, to: "East")]
+  expect held(Records { ..two_lots, transfers }) == ["A East 1", "B South 1"]
+}
+
+test "returns to suppliers on one day go by id, and not by their lots" {
+  // North sends back two lots that were taken to be elsewhere, so A and B went there instead.
+  lots = two_lots.lots + [lot("L1", 3, 1, 10, store: "South"), lot("L2", 3, 1, 10, store: "East")]
+  supplier_returns = [supplier_return("R2", "L1", 5, 1), supplier_return("R1", "L2", 5, 1)]
+  expect held(Records { lots, supplier_returns }) == ["A East 1", "B South 1"]
+}
+
+table SharedPhase | transfer_id: Name | expected: List<Text> {
+  lower_id        | "1"               | ["A South 1", "B East 1"]
+  same_id         | "2"               | ["A South 1", "B East 1"]
+  higher_id       | "3"               | ["A East 1", "B South 1"]
+}
+
+test "a same-day transfer and a same-day return go by id, and the transfer wins a tie" {
+  case = each(SharedPhase.all)
+  records = Records {
+    ..two_lots,
+    sales: [sale("S1", 5, 1)],
+    customer_returns: [customer_return("2", "S1", 5, 1, store: "East")],
+    transfers: [transfer(case.transfer_id, 5, 5, 1)],
+  }
+
+  expect held(records) == case.expected
+}
