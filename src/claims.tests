@@ -233,6 +233,12 @@ test "the claims are those of a retailer that follows every unit" (seed: u64) {
   expect find_claims(retailer.records, day(model.last_day)) == retailer.owed
 }
 
+test "later records make no difference to the claims up to a day" (seed: u64, number: u8) {
+  retailer = model.trade(seed)
+  as_of = day(number % model.last_day)
+  expect find_claims(retailer.records, as_of) == retailer.owed.filter(each => each.cut <= as_of)
+}
+
 test "the model is busy enough to be owed for a lot at two costs in one cut" {
   var found = 0
   for seed in 0..50 {
@@ -244,4 +250,15 @@ test "the model is busy enough to be owed for a lot at two costs in one cut" {
   }
 
   expect found > 0
+}
+
+test "the model is busy enough to have ties within a day" {
+  all = List.filled_by(20, seed => model.trade(u64(seed)).records)
+  expect all.any(records => has_tie(records.announcements, each => (each.item, each.effective)))
+  expect all.any(records => has_tie(records.supplier_returns, each => (each.store, each.shipped)))
+  expect all.any(records => has_tie(records.transfers, each => (each.from, each.shipped)))
+}
+
+fn has_tie<T: Copy>(rows: [T], key: fn(T) -> (Text, Date)) -> Bool {
+  rows.group_by(key).size < rows.size
 }

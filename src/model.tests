@@ -39,12 +39,15 @@ pub fn trade(seed: u64) -> Retailer {
 
 fn Retailer.trade_for_a_day(edit self) {
   @today += 1
-  if @rng.below(2) == 0 { @announce() }
+  for _ in 0..@rng.below(3) { @announce() }
   for _ in 0..@rng.below(3) { @buy() }
   @unload_trucks()
   for _ in 0..@rng.below(3) { @take_back() }
-  for _ in 0..@rng.below(2) { @transfer(is_same_day: true) }
-  for _ in 0..@rng.below(2) { @send_back() }
+  for _ in 0..@rng.below(3) {
+    if @rng.below(3) == 0 { @sell_and_take_back() } else { @transfer(is_same_day: true) }
+  }
+
+  for _ in 0..@rng.below(4) { @send_back() }
   for _ in 0..@rng.below(3) { @transfer(is_same_day: false) }
   for _ in 0..@rng.below(4) { @sell() }
 }
@@ -64,6 +67,7 @@ fn Retailer.announce(edit self) {
   item = @pick(items)
   price = @price()
   before = @records.announcements.filter(each => each.supplier == supplier and each.item == item)
+  if before.any(each => each.effective == day(@today)) { return }
   @records.announcements.push(Announcement { supplier, item, effective: day(@today), price })
   if before.last() is some(last) and last.price <= price { return }
 
@@ -148,6 +152,15 @@ fn Retailer.take_back(edit self) {
   store = @pick(stores)
   units = @hand_over(sale.item, sale.id, store, is_unsold: true) else return
   returned = CustomerReturn { id: @new_id(), sale: sale.id, units, store, returned: day(@today) }
+  @records.customer_returns.push(returned)
+}
+
+// A customer brings a whole sale back on the same day, to any store.
+fn Retailer.sell_and_take_back(edit self) {
+  (sale, item, store, other) = (@new_id(), @pick(items), @pick(stores), @pick(stores))
+  units = @hand_over(item, store, other, is_unsold: true) else return
+  @records.sales.push(Sale { id: sale, item, units, store, sold: day(@today) })
+  returned = CustomerReturn { id: @new_id(), sale, units, store: other, returned: day(@today) }
   @records.customer_returns.push(returned)
 }
 
