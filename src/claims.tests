@@ -117,6 +117,15 @@ test "goods can pass through several stores and be sold in one day" {
     == ["L1 day 10: 8 x 10.00 to 9.00 = 8.00"]
 }
 
+test "a same-day transfer from a store to itself moves nothing, however large it is" {
+  many = 1_000_000_000_000
+  records = Records { ..ten_kettles, lots: [lot("L1", 1, 1, 10), lot("L2", 2, many, 9)] }
+  expect claimed(Records { ..records, transfers: [transfer("T1", 5, 5, many, to: "North")] })
+    == ["L1 day 10: 1 x 10.00 to 9.00 = 1.00"]
+  expect claimed(Records { ..ten_kettles, transfers: [transfer("T1", 5, 5, 11, to: "North")] })
+    == ["transfer T1: North has only 10 of kettle left on 2026-01-05"]
+}
+
 test "a unit on a truck can't be sold at either end, and a store can't ship what it lacks" {
   records = Records { ..ten_kettles, transfers: [transfer("T1", 5, 7, 10)] }
   store: Name = each("North", "South")

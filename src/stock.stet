@@ -73,6 +73,10 @@ pub fn Stock.move(
   }
 
   if @units_at(from) < units { return false }
+
+  // The loop would take the same parcel again and again, however small it is.
+  if from == to { return true }
+
   var left: Int = units
   while left > 0 {
     invariant every place: Place {
