@@ -24,7 +24,7 @@
 - Units that are sold and returned at one store on one day count as never having left it.
 - A unit keeps its purchase date and its cost through transfers and customers' returns. Every return from a customer goes back into stock.
 - Transfers take the earliest units, as sales do, and so does a return of part of a sale. Within a lot, the dearest units go first.
-- A return to a supplier takes its lot's units from the store, and then the store's earliest. If that would leave more of the lot than the retailer kept, the extra units swap with those, taking stores, trucks and customers in order of name or id. Earlier cuts aren't changed by that.
+- A return to a supplier takes its lot's units from the store, and then the store's earliest. If that would leave more of the lot than the retailer kept, the extra units swap with those, taking stores, trucks and customers in order of name or id, and in that order if they share one. Earlier cuts aren't changed by that.
 - A store that sells or ships more than it has is refused only if that's before the as-of day. Every other check covers all the records.
 - A revision is refused if a filed claim's cut is after the as-of day.
 - Names are compared exactly, apart from spaces around a cell. Ids are unique within each file.

@@ -32,14 +32,18 @@ pub fn send_back(edit stock: Stock, store: Place, lot: Size, units: Units, kept:
 fn places_holding(stock: Stock, lot: Size) -> List<Place> {
   var places =
     stock.piles.keys().filter(place => place != :gone and stock.lot_units_at(place, lot) > 0)
-  places.sort_by(place => name_of(place))
+  places.sort_by(place => swap_order(place))
   places
 }
 
-fn name_of(place: Place) -> Str {
+// Ids are only unique within a file, so a store, a truck and a customer may share a name.
+fn swap_order(place: Place) -> (Str, Int) {
   match place {
-    :supplier_truck(name) | :store(name) | :transfer_truck(name) | :customer(name) => name
-    :gone => ""
+    :store(name) => (name, 0)
+    :supplier_truck(lot) => (lot, 1)
+    :transfer_truck(transfer) => (transfer, 2)
+    :customer(sale) => (sale, 3)
+    :gone => ("", 4)
   }
 }
 
