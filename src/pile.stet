@@ -10,6 +10,13 @@ pub data Parcel { lot: Size, cost: Price, units: Units }
 // The earliest lot comes first. Within a lot the dearest units do, which keeps claims low.
 pub type Pile { pub readonly parcels: List<Parcel> = [], pub readonly units: Int = 0 }
   claim @units == @parcels.sum(parcel => parcel.units)
+  claim is_in_order(@parcels)
+
+spec fn is_in_order(parcels: [Parcel]) -> Bool {
+  every later in 0..parcels.size {
+    every earlier in 0..later { not parcels[later].is_ahead_of(parcels[earlier], none) }
+  }
+}
 
 pub spec fn Parcel.units_of(self, lot: Int) -> Int {
   if @lot == lot { @units } else { 0 }
@@ -19,6 +26,21 @@ pub spec fn Parcel.cents_of(self, lot: Int) -> Int { @units_of(lot) * @cost.unit
 pub spec fn Pile.units_of(self, lot: Int) -> Int { @parcels.sum(parcel => parcel.units_of(lot)) }
 pub spec fn Pile.cents_of(self, lot: Int) -> Int { @parcels.sum(parcel => parcel.cents_of(lot)) }
 
+// Counts the units that have the same lot and cost as the sample.
+pub spec fn Parcel.units_like(self, sample: Parcel) -> Int {
+  if @lot == sample.lot and @cost == sample.cost { @units } else { 0 }
+}
+
+pub spec fn Pile.units_like(self, sample: Parcel) -> Int {
+  @parcels.sum(parcel => parcel.units_like(sample))
+}
+
+// The order that units leave a place in: the preferred lot, then the earliest, then the dearest.
+pub spec fn Parcel.is_ahead_of(self, other: Parcel, preferred_lot: Size?) -> Bool {
+  if @lot == other.lot { return @cost > other.cost }
+  preferred_lot == @lot or (preferred_lot != other.lot and @lot < other.lot)
+}
+
 pub fn Pile.new() -> Pile { Pile {} }
 
 fn Parcel.leaves_before(self, other: Parcel) -> Bool {
@@ -26,6 +48,8 @@ fn Parcel.leaves_before(self, other: Parcel) -> Bool {
 }
 
 pub fn Pile.lot_units(self, lot: Size) -> Int {
+  claim result == @units_of(lot)
+
   first = @parcels.partition_point(each => each.lot < lot)
   end = @parcels.partition_point(each => each.lot <= lot)
   @parcels[first..end].sum(each => each.units)
@@ -38,6 +62,10 @@ pub fn Pile.add(edit self, parcel: Parcel) {
 
   claim every lot: Int {
     @cents_of(lot) == (old self).cents_of(lot) + parcel.cents_of(lot)
+  }
+
+  claim every sample: Parcel {
+    @units_like(sample) == (old self).units_like(sample) + parcel.units_like(sample)
   }
 
   at = @parcels.partition_point(each => each.leaves_before(parcel))
@@ -62,6 +90,16 @@ pub fn Pile.remove_next(edit self, wanted: Units, preferred_lot: Size? = none) -
   claim every lot: Int {
     @cents_of(lot) == (old self).cents_of(lot) - result.cents_of(lot)
   }
+
+  claim every sample: Parcel {
+    @units_like(sample) == (old self).units_like(sample) - result.units_like(sample)
+  }
+
+  claim every sample: Parcel {
+    if sample.is_ahead_of(result, preferred_lot) { (old self).units_like(sample) == 0 }
+  }
+
+  claim if preferred_lot is some(lot) and result.lot != lot { (old self).units_of(lot) == 0 }
 
   at = if preferred_lot is some(lot) {
     @parcels.find_where(each => each.lot == lot) else 0

@@ -16,7 +16,7 @@ pub table Place.is_unsold(self) -> Bool {
   :customer(_) or :gone                                 => false
 }
 
-type Piles = Map<Place, Pile>
+pub type Piles = Map<Place, Pile>
 
 // A parcel's lot is a position in `lots`.
 pub type Stock {
@@ -52,7 +52,21 @@ pub fn Stock.buy(edit self, lot: Lot) {
 pub fn Stock.units_at(self, place: Place) -> Int { units_in(@piles, place) }
 
 pub fn Stock.lot_units_at(self, place: Place, lot: Size) -> Int {
+  claim result == lot_units_in(@piles, place, lot)
+
   if @piles.get(place) is some(pile) { pile.lot_units(lot) } else { 0 }
+}
+
+pub spec fn lot_units_in(piles: Piles, place: Place, lot: Int) -> Int {
+  claim result >= 0
+
+  if piles.get(place) is some(pile) { pile.units_of(lot) } else { 0 }
+}
+
+spec fn units_like(piles: Piles, place: Place, sample: Parcel) -> Int {
+  claim result >= 0
+
+  if piles.get(place) is some(pile) { pile.units_like(sample) } else { 0 }
 }
 
 // Moves the units that are next to leave `from`. If there are too few, it returns false.
@@ -72,6 +86,12 @@ pub fn Stock.move(
     }
   }
 
+  claim only_moved(old @piles, @piles, from, to)
+  claim took_the_first(old @piles, @piles, from, preferred_lot)
+  claim if result and from != to and preferred_lot is some(lot) {
+    lot_units_in(@piles, from, lot) == max(lot_units_in(old @piles, from, lot) - units, 0)
+  }
+
   if @units_at(from) < units { return false }
 
   // The loop would take the same parcel again and again, however small it is.
@@ -83,6 +103,13 @@ pub fn Stock.move(
       units_in(@piles, place) == units_in(old @piles, place) + gain(place, from, to, units - left)
     }
 
+    invariant only_moved(old @piles, @piles, from, to)
+    invariant took_the_first(old @piles, @piles, from, preferred_lot)
+    invariant if preferred_lot is some(lot) {
+      lot_units_in(@piles, from, lot)
+        == max(lot_units_in(old @piles, from, lot) - (units - left), 0)
+    }
+
     parcel = remove_next(edit @piles, from, left, preferred_lot)
     add(edit @piles, to, parcel)
     left -= parcel.units
@@ -91,7 +118,35 @@ pub fn Stock.move(
   true
 }
 
-spec fn gain(place: Place, from: Place, to: Place, units: Int) -> Int {
+// What left `from` is now at `to`, with the same lots and costs, and no other place has changed.
+pub spec fn only_moved(before: Piles, after: Piles, from: Place, to: Place) -> Bool {
+  every place: Place {
+    (every sample: Parcel {
+      moved = units_like(before, from, sample) - units_like(after, from, sample)
+      moved >= 0
+        and units_like(after, place, sample)
+          == units_like(before, place, sample) + gain(place, from, to, moved)
+    })
+      and every lot: Int {
+        moved = lot_units_in(before, from, lot) - lot_units_in(after, from, lot)
+        moved >= 0
+          and lot_units_in(after, place, lot)
+            == lot_units_in(before, place, lot) + gain(place, from, to, moved)
+      }
+  }
+}
+
+// No unit is left at `from` that was ahead of one that was taken.
+spec fn took_the_first(before: Piles, after: Piles, from: Place, preferred_lot: Size?) -> Bool {
+  every taken: Parcel, other: Parcel {
+    if units_like(after, from, taken) < units_like(before, from, taken)
+        and other.is_ahead_of(taken, preferred_lot) {
+      units_like(after, from, other) == 0
+    }
+  }
+}
+
+pub spec fn gain(place: Place, from: Place, to: Place, units: Int) -> Int {
   (if place == to { units } else { 0 }) - (if place == from { units } else { 0 })
 }
 
@@ -126,6 +181,21 @@ fn units_in(piles: Piles, place: Place) -> Int {
   if piles.get(place) is some(pile) { pile.units } else { 0 }
 }
 
+// One place has gained the parcel, or lost it if `sign` is -1, and no other has changed.
+spec fn has_gained(before: Piles, after: Piles, changed: Place, parcel: Parcel, sign: Int) -> Bool {
+  every place: Place {
+    times = if place == changed { sign } else { 0 }
+    (every sample: Parcel {
+      units_like(after, place, sample)
+        == units_like(before, place, sample) + times * parcel.units_like(sample)
+    })
+      and every lot: Int {
+        lot_units_in(after, place, lot)
+          == lot_units_in(before, place, lot) + times * parcel.units_of(lot)
+      }
+  }
+}
+
 fn add(edit piles: Piles, to: Place, parcel: Parcel) {
   claim every lot: Int {
     units_of(piles, lot) == units_of(old piles, lot) + parcel.units_of(lot)
@@ -139,6 +209,8 @@ fn add(edit piles: Piles, to: Place, parcel: Parcel) {
     units_in(piles, place)
       == units_in(old piles, place) + if place == to { parcel.units } else { 0 }
   }
+
+  claim has_gained(old piles, piles, to, parcel, 1)
 
   piles.get_or_insert(to, Pile()).add(parcel)
 }
@@ -156,6 +228,15 @@ fn remove_next(edit piles: Piles, from: Place, wanted: Units, preferred_lot: Siz
   claim every place: Place {
     units_in(piles, place)
       == units_in(old piles, place) - if place == from { result.units } else { 0 }
+  }
+
+  claim has_gained(old piles, piles, from, result, -1)
+  claim every sample: Parcel {
+    if sample.is_ahead_of(result, preferred_lot) { units_like(old piles, from, sample) == 0 }
+  }
+
+  claim if preferred_lot is some(lot) and result.lot != lot {
+    lot_units_in(old piles, from, lot) == 0
   }
 
   edit source = piles.get(from) else panic("the place has units")
