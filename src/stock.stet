@@ -63,6 +63,16 @@ pub spec fn lot_units_in(piles: Piles, place: Place, lot: Int) -> Int {
   if piles.get(place) is some(pile) { pile.units_of(lot) } else { 0 }
 }
 
+// How many of a lot's units a cut could still find, now or after a customer has returned them.
+pub spec fn Stock.units_left(self, lot: Int) -> Int {
+  if 0 <= lot < @lots.size { @lots[lot].units - lot_units_in(@piles, :gone, lot) } else { 0 }
+}
+
+pub proof fn none_left(stock: Stock, lot: Int) {
+  require every place: Place { place == :gone or lot_units_in(stock.piles, place, lot) == 0 }
+  claim stock.units_left(lot) == 0
+}
+
 spec fn units_like(piles: Piles, place: Place, sample: Parcel) -> Int {
   claim result >= 0
 
