@@ -125,17 +125,28 @@ pub spec fn refunded_cents(refunds: [Refund], lot: Int) -> Int {
   refunds.sum(refund => refund.parcel.units_of(lot) * refund.drop.units)
 }
 
-fn Parcel.drop(self, cut: Cut, lots: [Lot]) -> Price {
-  cut.drop(lots[@lot].supplier, lots[@lot].bought, @cost)
+pub spec fn refunded_units(refunds: [Refund], sample: Parcel) -> Int {
+  refunds.sum(refund => refund.parcel.units_like(sample))
 }
 
-// The parcels are the same, except that each one's cost is lower by its drop.
+// Whether these units earn from the cut, if they're unsold.
+pub spec fn Parcel.qualifies(self, cut: Cut, lots: [Lot]) -> Bool {
+  lots.get(@lot) is some(lot) and cut.covers(lot) and @cost > cut.price
+}
+
+pub spec fn Refund.is_from(self, cut: Cut, lots: [Lot]) -> Bool {
+  @day == cut.day
+    and @parcel.qualifies(cut, lots)
+    and @parcel.cost.units - @drop.units == cut.price.units
+}
+
+// The parcels are the same, except that those that qualify now cost the new price.
 pub spec fn is_marked_down(before: [Parcel], after: [Parcel], cut: Cut, lots: [Lot]) -> Bool {
   after.size == before.size and every at, parcel in before {
     after[at].lot == parcel.lot
       and after[at].units == parcel.units
       and parcel.lot < lots.size
-      and after[at].cost == parcel.cost - parcel.drop(cut, lots)
+      and after[at].cost == if parcel.qualifies(cut, lots) { cut.price } else { parcel.cost }
   }
 }
 
@@ -149,9 +160,18 @@ pub fn Pile.mark_down(edit self, cut: Cut, lots: [Lot], edit refunds: List<Refun
   }
 
   claim is_marked_down(old @parcels, @parcels, cut, lots)
+  claim (old refunds).is_prefix_of(refunds)
+  claim every refund in refunds[(old refunds).size..] {
+    refund.is_from(cut, lots) and (old @parcels).has(refund.parcel)
+  }
+
+  claim every sample: Parcel {
+    refunded_units(refunds, sample) - refunded_units(old refunds, sample)
+      == if sample.qualifies(cut, lots) { (old self).units_like(sample) } else { 0 }
+  }
 
   for edit parcel in @parcels {
-    drop = parcel.drop(cut, lots)
+    drop = cut.drop(lots[parcel.lot].supplier, lots[parcel.lot].bought, parcel.cost)
     if drop > 0 {
       refunds.push(Refund { day: cut.day, parcel, drop })
       parcel.cost -= drop

@@ -1,9 +1,14 @@
 // Decides which announcements are protected cuts, and what a unit earns from one.
 import time { Date }
-import ./records { Agreement, Announcement, Days, Price }
+import ./records { Agreement, Announcement, Days, Lot, Price }
 
 // A lowered price that an agreement protects. It takes effect at the start of its day.
 pub data Cut { supplier: Text, item: Text, day: Date, price: Price, window_days: Days }
+
+// The lot is the supplier's, and was bought before the cut and within its window.
+pub spec fn Cut.covers(self, lot: Lot) -> Bool {
+  lot.supplier == @supplier and 1 <= @day.day_number() - lot.bought.day_number() <= @window_days
+}
 
 // What a unit earns from this cut if it's unsold. `cost` is its cost after any earlier cuts.
 pub fn Cut.drop(self, supplier: Str, bought: Date, cost: Price) -> Price {

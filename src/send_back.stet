@@ -10,6 +10,7 @@ pub fn send_back(edit stock: Stock, store: Place, lot: Size, units: Units, kept:
   claim result == ((old stock).units_at(store) >= units)
   claim if not result { identical(stock, old stock) }
   claim stock.lots == old stock.lots and stock.refunds == old stock.refunds
+  claim stock.cuts == old stock.cuts
 
   // The store has that many fewer units, and every other place has as many as it had.
   claim if result {

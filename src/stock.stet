@@ -1,6 +1,6 @@
 // Where each unit of one item is. A unit is never dropped, even when it's sold: it only moves from
 // one place to another.
-import ./pile { Parcel, Pile, Refund, is_marked_down, refunded_cents }
+import ./pile { Parcel, Pile, Refund, is_marked_down, refunded_cents, refunded_units }
 import ./protection { Cut }
 import ./records { Lot, Units }
 
@@ -23,6 +23,7 @@ pub type Stock {
   pub readonly lots: List<Lot> = [],
   pub readonly piles: Piles = Map(),
   pub readonly refunds: List<Refund> = [],
+  pub readonly cuts: ProofOnly<List<Cut>> = proof_only([]),  // Those that have been applied.
 }
   // Every unit that was bought is in exactly one place, and no other unit is anywhere.
   claim every lot: Int {
@@ -34,6 +35,21 @@ pub type Stock {
     refunded_cents(@refunds, lot) + cents_of(@piles, lot)
       == if 0 <= lot < @lots.size { @lots[lot].units * @lots[lot].unit_cost.units } else { 0 }
   }
+  // No unit costs more than was paid for it, and each refund is what one of the cuts earned.
+  claim is_within_cost(@piles, @lots)
+  claim every refund in @refunds {
+    was_paid_for(refund.parcel, @lots) and any cut in @cuts { refund.is_from(cut, @lots) }
+  }
+
+spec fn was_paid_for(parcel: Parcel, lots: [Lot]) -> Bool {
+  lots.get(parcel.lot) is some(lot) and parcel.cost <= lot.unit_cost
+}
+
+spec fn is_within_cost(piles: Piles, lots: [Lot]) -> Bool {
+  every _, pile in piles {
+    every parcel in pile.parcels { was_paid_for(parcel, lots) }
+  }
+}
 
 spec fn units_of(piles: Piles, lot: Int) -> Int { piles.values().sum(pile => pile.units_of(lot)) }
 spec fn cents_of(piles: Piles, lot: Int) -> Int { piles.values().sum(pile => pile.cents_of(lot)) }
@@ -42,7 +58,7 @@ pub fn Stock.new() -> Stock { Stock {} }
 
 // Puts a lot on its supplier's truck. Lots have to be bought in the order that they're to be sold.
 pub fn Stock.buy(edit self, lot: Lot) {
-  claim @lots == old @lots + [lot] and @refunds == old @refunds
+  claim @lots == old @lots + [lot] and @refunds == old @refunds and @cuts == old @cuts
 
   parcel = Parcel { lot: @lots.size, cost: lot.unit_cost, units: lot.units }
   add(edit @piles, :supplier_truck(lot.id), parcel)
@@ -89,7 +105,7 @@ pub fn Stock.move(
 ) -> Bool {
   claim result == ((old self).units_at(from) >= units)
   claim if not result { identical(self, old self) }
-  claim @lots == old @lots and @refunds == old @refunds
+  claim @lots == old @lots and @refunds == old @refunds and @cuts == old @cuts
   claim if result {
     every place: Place {
       @units_at(place) == (old self).units_at(place) + gain(place, from, to, units)
@@ -113,6 +129,7 @@ pub fn Stock.move(
       units_in(@piles, place) == units_in(old @piles, place) + gain(place, from, to, units - left)
     }
 
+    invariant is_within_cost(@piles, @lots)
     invariant only_moved(old @piles, @piles, from, to)
     invariant took_the_first(old @piles, @piles, from, preferred_lot)
     invariant if preferred_lot is some(lot) {
@@ -163,12 +180,25 @@ pub spec fn gain(place: Place, from: Place, to: Place, units: Int) -> Int {
 // Refunds the drop on every unsold unit that earns one, and lowers its cost by as much.
 pub fn Stock.apply(edit self, cut: Cut) {
   // With the claims on Stock, this also settles how much each lot is refunded.
-  claim @lots == old @lots
+  claim @lots == old @lots and @cuts == old @cuts + [cut]
   claim every place, after in @piles {
     (old @piles).get(place) is some(before) and has_had_cut(place, before, after, cut, @lots)
   }
 
+  // It adds refunds for this cut alone, on all the unsold units that qualify, and on each once.
+  claim (old @refunds).is_prefix_of(@refunds)
+  claim every refund in @refunds[(old @refunds).size..] { refund.is_from(cut, @lots) }
+  claim every sample: Parcel {
+    refunded_units(@refunds, sample) - refunded_units(old @refunds, sample)
+      == if sample.qualifies(cut, @lots) { unsold_like(old @piles, sample) } else { 0 }
+  }
+
   for place, edit pile in @piles {
+    invariant (old @refunds).is_prefix_of(@refunds)
+    invariant every refund in @refunds[(old @refunds).size..] {
+      refund.is_from(cut, @lots) and was_paid_for(refund.parcel, @lots)
+    }
+
     invariant every other, after in @piles {
       (old @piles).get(other) is some(before)
         and if _rest.has(other) {
@@ -180,6 +210,16 @@ pub fn Stock.apply(edit self, cut: Cut) {
 
     if place.is_unsold() { pile.mark_down(cut, @lots, edit @refunds) }
   }
+
+  @cuts = proof_only(@cuts + [cut])
+}
+
+spec fn unsold_like(piles: Piles, sample: Parcel) -> Int {
+  piles.entry_list().sum(entry => if entry.key is :customer(_) | :gone {
+    0
+  } else {
+    entry.value.units_like(sample)
+  })
 }
 
 spec fn has_had_cut(place: Place, before: Pile, after: Pile, cut: Cut, lots: [Lot]) -> Bool {
