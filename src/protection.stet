@@ -26,14 +26,98 @@ pub fn Cut.drop(self, supplier: Str, bought: Date, cost: Price) -> Price {
   if supplier == @supplier and is_young and cost > @price { cost - @price } else { 0 }
 }
 
+pub spec fn Cut.was_announced_as(self, announcement: Announcement) -> Bool {
+  announcement.supplier == @supplier
+    and announcement.item == @item
+    and announcement.effective == @day
+    and announcement.price == @price
+}
+
+pub spec fn promises(agreement: Agreement, supplier: Str, day: Date) -> Bool {
+  agreement.supplier == supplier and agreement.starts <= day <= (agreement.ends else day)
+}
+
+// The supplier announced this price for this day, and had promised this window for it.
+pub spec fn Cut.is_backed_by(self, announcements: [Announcement], agreements: [Agreement]) -> Bool {
+  (any announcement in announcements { @was_announced_as(announcement) })
+    and any agreement in agreements {
+      promises(agreement, @supplier, @day) and agreement.window_days == @window_days
+    }
+}
+
+spec fn are_alike(a: Announcement, b: Announcement) -> Bool {
+  a.supplier == b.supplier and a.item == b.item
+}
+
+pub spec fn has_one_price_a_day(announcements: [Announcement]) -> Bool {
+  every a in announcements {
+    every b in announcements {
+      if are_alike(a, b) and a.effective == b.effective { a.price == b.price }
+    }
+  }
+}
+
+// Any earlier price that's no higher than this one had been replaced before this one's day.
+pub spec fn lowers_price(new: Announcement, announcements: [Announcement]) -> Bool {
+  every earlier in announcements {
+    if are_alike(earlier, new)
+        and earlier.effective < new.effective
+        and earlier.price <= new.price {
+      any between in announcements {
+        are_alike(between, new) and earlier.effective < between.effective < new.effective
+      }
+    }
+  }
+}
+
+spec fn cuts_due(
+  each: Announcement,
+  announcements: [Announcement],
+  agreements: [Agreement],
+) -> Int {
+  is_protected = any agreement in agreements { promises(agreement, each.supplier, each.effective) }
+  if is_protected and lowers_price(each, announcements) { 1 } else { 0 }
+}
+
 // Returns the protected cuts, earliest first. An item's first announcement counts as a cut, since
 // the only earlier prices that are known are those of its lots.
 pub fn find_cuts(announcements: [Announcement], agreements: [Agreement]) -> List<Cut> {
+  claim every cut in result { cut.is_backed_by(announcements, agreements) }
+
+  // An announcement makes one cut if it lowers the price under an agreement, and otherwise none.
+  claim if has_one_price_a_day(announcements) {
+    every each in announcements {
+      result.count(cut => cut.was_announced_as(each)) == cuts_due(each, announcements, agreements)
+    }
+  }
+
   by_supplier = agreements.group_by(agreement => agreement.supplier)
   var latest = Map<(Text, Text), Price>(), cuts = List<Cut>()
-  for announcement in announcements.sorted_by(each => each.effective) {
+  by_date = announcements.sorted_by(each => each.effective)
+  for at, announcement in by_date {
+    invariant every cut in cuts { cut.is_backed_by(announcements, agreements) }
+    invariant every i in 0..at { latest.has((by_date[i].supplier, by_date[i].item)) }
+    invariant every key, price in latest {
+      any i in 0..at {
+        (by_date[i].supplier, by_date[i].item) == key
+          and by_date[i].price == price
+          and every j in i + 1..at { not are_alike(by_date[i], by_date[j]) }
+      }
+    }
+
+    invariant if has_one_price_a_day(announcements) {
+      every each in announcements {
+        cuts.count(cut => cut.was_announced_as(each))
+          == if by_date[..at].has(each) { cuts_due(each, announcements, agreements) } else { 0 }
+      }
+    }
+
     Announcement { supplier, item, effective, price } = announcement
     is_cut = if latest.get((supplier, item)) is some(before) { price < before } else { true }
+    prove if has_one_price_a_day(announcements) {
+      is_cut == (not by_date[..at].has(announcement) and lowers_price(announcement, announcements))
+    }
+
     latest[(supplier, item)] = price
     if not is_cut { continue }
 
