@@ -5,7 +5,7 @@ import ./records { Lot, Name, Price, Records, Units }
 import ./replay { replay }
 import ./stock { Stock }
 import ./timeline { timelines }
-import ./validation { validate }
+import ./validation { is_consistent, validate }
 
 // What one cut earned on one lot. A lot has several claims for a cut if its units' costs differed,
 // as they do when some of them missed an earlier cut.
@@ -23,6 +23,8 @@ pub data Claim is Csv {
 // Returns the claims for the cuts up to and including `as_of`, by supplier, lot and date. It fails
 // with a `Problem` if the records contradict each other.
 pub fn find_claims(records: Records, as_of: Date) -> List<Claim> {
+  claim if succeeds { is_consistent(records) }
+
   validate(records)
   var claims = List<Claim>()
   for item, events in timelines(records) { claims.append(claims_on(replay(item, events, as_of))) }

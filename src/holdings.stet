@@ -5,7 +5,7 @@ import ./records { Lot, Price, Records, Units }
 import ./replay { replay }
 import ./stock { Place }
 import ./timeline { timelines }
-import ./validation { validate }
+import ./validation { is_consistent, validate }
 
 pub type Location = store | supplier_truck | transfer_truck
 
@@ -24,6 +24,8 @@ pub data Holding is Csv {
 // Returns what's unsold at the start of `day`, by supplier, lot and location. Costs are as that
 // day's cuts left them. It fails with a `Problem` if the records contradict each other.
 pub fn find_holdings(records: Records, day: Date) -> List<Holding> {
+  claim if succeeds { is_consistent(records) }
+
   validate(records)
   var holdings = List<Holding>()
   for item, events in timelines(records) {

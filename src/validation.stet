@@ -1,12 +1,85 @@
 // Refuses records that contradict each other, as far as that shows without replaying them.
 import time { Date }
 import ./problem { Kind, Problem, Reason }
+import ./protection { has_one_price_a_day }
 import ./records {
   Agreement, Announcement, CustomerReturn, Lot, Price, Records, Sale, SupplierReturn, Transfer,
   Units,
 }
 
+pub spec fn is_consistent(records: Records) -> Bool {
+  are_apart(records.agreements)
+    and has_one_price_a_day(records.announcements)
+    and are_sound_lots(records.lots)
+    and are_distinct(records.sales.map(sale => sale.id))
+    and are_sound_transfers(records.transfers)
+    and were_sold(records.customer_returns, records.sales)
+    and were_received(records.supplier_returns, records.lots)
+}
+
+// Each agreement is in force for at least a day, and a supplier never has two at once.
+spec fn are_apart(agreements: [Agreement]) -> Bool {
+  (every each in agreements { each.starts <= (each.ends else each.starts) })
+    and every i, a in agreements {
+      every j, b in agreements { i == j or not overlap(a, b) }
+    }
+}
+
+spec fn overlap(a: Agreement, b: Agreement) -> Bool {
+  a.supplier == b.supplier
+    and a.starts <= (b.ends else a.starts)
+    and b.starts <= (a.ends else b.starts)
+}
+
+spec fn are_sound_lots(lots: [Lot]) -> Bool {
+  are_distinct(lots.map(lot => lot.id))
+    and (every lot in lots { lot.bought <= (lot.arrived else lot.bought) })
+    and lots.sum(lot => lot.units) <= Int.max_value()
+    and lots.sum(lot => lot.units * lot.unit_cost.units) <= Int.max_value()
+}
+
+spec fn are_sound_transfers(transfers: [Transfer]) -> Bool {
+  are_distinct(transfers.map(transfer => transfer.id))
+    and every each in transfers { each.shipped <= (each.arrived else each.shipped) }
+}
+
+// Each return is of an earlier sale, and no more comes back than was sold.
+spec fn were_sold(rows: [CustomerReturn], sales: [Sale]) -> Bool {
+  are_distinct(rows.map(each => each.id))
+    and (every each in rows {
+      any sale in sales { sale.id == each.sale and sale.sold <= each.returned }
+    })
+    and every sale in sales { brought_back(rows, sale.id) <= sale.units }
+}
+
+spec fn brought_back(rows: [CustomerReturn], sale: Str) -> Int {
+  rows.sum(each => if each.sale == sale { each.units } else { 0 })
+}
+
+// Each return is of a lot that has arrived, and no more goes back than was bought.
+spec fn were_received(rows: [SupplierReturn], lots: [Lot]) -> Bool {
+  are_distinct(rows.map(each => each.id))
+    and (every each in rows {
+      any lot in lots {
+        lot.id == each.lot and lot.arrived is some(day) and day <= each.shipped
+      }
+    })
+    and every lot in lots { sent_back(rows, lot.id) <= lot.units }
+}
+
+spec fn sent_back(rows: [SupplierReturn], lot: Str) -> Int {
+  rows.sum(each => if each.lot == lot { each.units } else { 0 })
+}
+
+spec fn are_distinct(ids: [Text]) -> Bool {
+  every later in 0..ids.size {
+    every earlier in 0..later { ids[earlier] != ids[later] }
+  }
+}
+
 pub fn validate(records: Records) {
+  claim succeeds == is_consistent(records)
+
   validate_agreements(records.agreements)
   validate_announcements(records.announcements)
   validate_lots(records.lots)
@@ -17,8 +90,13 @@ pub fn validate(records: Records) {
 }
 
 fn validate_agreements(agreements: [Agreement]) {
+  claim succeeds == are_apart(agreements)
+
   in_order = agreements.sorted_by(each => (each.supplier[..], each.starts))
+  prove are_apart(in_order) == are_apart(agreements)
   for at, agreement in in_order {
+    invariant are_apart(in_order[..at])
+
     Agreement { supplier, starts, .. } = agreement
     if not agreement.is_in_force(starts) { refuse(:agreement, supplier, :ends_before_start) }
 
@@ -31,8 +109,20 @@ fn validate_agreements(agreements: [Agreement]) {
 
 // An announcement may be repeated, since a price that's announced again isn't a cut.
 fn validate_announcements(announcements: [Announcement]) {
+  claim succeeds == has_one_price_a_day(announcements)
+
   var prices = Map<(Text, Text, Date), Price>()
-  for announcement in announcements {
+  for at, announcement in announcements {
+    invariant every each in announcements[..at] {
+      prices.get((each.supplier, each.item, each.effective)) == each.price
+    }
+
+    invariant every key, price in prices {
+      any each in announcements {
+        (each.supplier, each.item, each.effective) == key and each.price == price
+      }
+    }
+
     Announcement { supplier, item, effective, price } = announcement
     if prices.get_or_insert((supplier, item, effective), price) != price {
       refuse(:announcement, supplier, :second_price(item, effective))
@@ -43,6 +133,8 @@ fn validate_announcements(announcements: [Announcement]) {
 // No pile holds more units than were bought, and no claims add up to more than was paid. So once
 // those two totals fit, nothing that's worked out from the records can overflow.
 fn validate_lots(lots: [Lot]) {
+  claim succeeds == are_sound_lots(lots)
+
   require_unique(:lot, lots, lot => lot.id)
   var units = 0, cents = 0
   for lot in lots {
@@ -58,6 +150,8 @@ fn validate_lots(lots: [Lot]) {
 }
 
 fn validate_transfers(transfers: [Transfer]) {
+  claim succeeds == are_sound_transfers(transfers)
+
   require_unique(:transfer, transfers, transfer => transfer.id)
   for transfer in transfers {
     if transfer.arrived is some(day) and day < transfer.shipped {
@@ -66,20 +160,48 @@ fn validate_transfers(transfers: [Transfer]) {
   }
 }
 
-fn validate_customer_returns(returns: [CustomerReturn], sales: [Sale]) {
-  require_unique(:customer_return, returns, each => each.id)
+fn validate_customer_returns(rows: [CustomerReturn], sales: [Sale]) {
+  claim if are_distinct(sales.map(sale => sale.id)) { succeeds == were_sold(rows, sales) }
+
+  require_unique(:customer_return, rows, each => each.id)
   var by_sale = Map.of(sales, sale => (sale.id, Returnable { units: sale.units, since: sale.sold }))
-  for CustomerReturn { id, sale, units, returned, .. } in returns {
+  for at, CustomerReturn { id, sale, units, returned, .. } in rows {
+    invariant every key, _ in by_sale {
+      any each in sales { each.id == key }
+    }
+
+    invariant if are_distinct(sales.map(each => each.id)) {
+      were_sold(rows[..at], sales) and every each in sales {
+        by_sale.get(each.id) is some(left)
+          and left.since == each.sold
+          and left.units == each.units - brought_back(rows[..at], each.id)
+      }
+    }
+
     edit returnable =
       by_sale.get(sale) else return refuse(:customer_return, id, :unknown(:sale, sale))
     if returnable.deduct(units, returned) is some(reason) { refuse(:customer_return, id, reason) }
   }
 }
 
-fn validate_supplier_returns(returns: [SupplierReturn], lots: [Lot]) {
-  require_unique(:supplier_return, returns, each => each.id)
+fn validate_supplier_returns(rows: [SupplierReturn], lots: [Lot]) {
+  claim if are_distinct(lots.map(lot => lot.id)) { succeeds == were_received(rows, lots) }
+
+  require_unique(:supplier_return, rows, each => each.id)
   var by_lot = Map.of(lots, lot => (lot.id, Returnable { units: lot.units, since: lot.arrived }))
-  for SupplierReturn { id, lot, units, shipped, .. } in returns {
+  for at, SupplierReturn { id, lot, units, shipped, .. } in rows {
+    invariant every key, _ in by_lot {
+      any each in lots { each.id == key }
+    }
+
+    invariant if are_distinct(lots.map(each => each.id)) {
+      were_received(rows[..at], lots) and every each in lots {
+        by_lot.get(each.id) is some(left)
+          and left.since == each.arrived
+          and left.units == each.units - sent_back(rows[..at], each.id)
+      }
+    }
+
     edit returnable = by_lot.get(lot) else return refuse(:supplier_return, id, :unknown(:lot, lot))
     if returnable.deduct(units, shipped) is some(reason) { refuse(:supplier_return, id, reason) }
   }
@@ -98,6 +220,8 @@ fn Returnable.deduct(edit self, units: Units, day: Date) -> Reason? {
 
 // A report that's sent again mustn't be counted again.
 fn require_unique<T>(kind: Kind, rows: [T], id_of: fn(T) -> Text) {
+  claim succeeds == are_distinct(rows.map(id_of))
+
   var seen = Set<Text>()
   for row in rows {
     if not seen.add(id_of(row)) { refuse(kind, id_of(row), :repeated_id) }
