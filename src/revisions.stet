@@ -25,6 +25,14 @@ pub fn Revision.adjustment(self) -> Money {
 // Returns what has changed since `filed`, which is every claim that stands with the suppliers. It
 // fails with a `Problem` if the records contradict each other, or a filed cut is after `as_of`.
 pub fn revise(filed: [Claim], records: Records, as_of: Date) -> List<Revision> {
+  claim if succeeds {
+    find_claims(records, as_of) returns owed and settles(result, filed, owed)
+  }
+
+  claim if succeeds {
+    every line in filed { line.cut <= as_of }
+  }
+
   validate_filed(filed, as_of)
   differences(filed, find_claims(records, as_of))
 }
@@ -54,6 +62,10 @@ spec fn claimed_cents(claims: [Claim], subject: Subject) -> Int {
   })
 }
 
+spec fn claimed_units(claims: [Claim], subject: Subject) -> Int {
+  claims.sum(line => if (line.supplier, line.lot, line.cut) == subject { line.units } else { 0 })
+}
+
 spec fn adjusted_cents(revisions: [Revision], subject: Subject) -> Int {
   revisions.sum(each => if (each.supplier, each.lot, each.cut) == subject {
     each.revised_amount.units - each.filed_amount.units
@@ -62,24 +74,48 @@ spec fn adjusted_cents(revisions: [Revision], subject: Subject) -> Int {
   })
 }
 
-spec fn is_keyed_by_subject(revisions: Map<Subject, Revision>) -> Bool {
-  every subject, each in revisions { (each.supplier, each.lot, each.cut) == subject }
+// The revision shows what was filed for its lot and cut, and what's owed.
+spec fn Revision.compares(self, filed: [Claim], owed: [Claim]) -> Bool {
+  subject = (@supplier, @lot, @cut)
+  @filed_units == claimed_units(filed, subject)
+    and @filed_amount.units == claimed_cents(filed, subject)
+    and @revised_units == claimed_units(owed, subject)
+    and @revised_amount.units == claimed_cents(owed, subject)
+}
+
+// A lot and a cut have one revision if their units or their amount has changed, and otherwise none.
+// What was filed, plus the adjustments, is what's owed.
+spec fn settles(revisions: [Revision], filed: [Claim], owed: [Claim]) -> Bool {
+  (every each in revisions { each.compares(filed, owed) })
+    and revisions.all_distinct(each => (each.supplier, each.lot, each.cut))
+    and every subject: Subject {
+      is_same = claimed_units(filed, subject) == claimed_units(owed, subject)
+        and claimed_cents(filed, subject) == claimed_cents(owed, subject)
+      revisions.any(each => (each.supplier, each.lot, each.cut) == subject) != is_same
+        and claimed_cents(filed, subject) + adjusted_cents(revisions, subject)
+          == claimed_cents(owed, subject)
+    }
+}
+
+spec fn is_tally_of(revisions: Map<Subject, Revision>, filed: [Claim], owed: [Claim]) -> Bool {
+  every subject: Subject {
+    if revisions.get(subject) is some(each) {
+      (each.supplier, each.lot, each.cut) == subject and each.compares(filed, owed)
+    } else {
+      claimed_units(filed, subject) == 0
+        and claimed_cents(filed, subject) == 0
+        and claimed_units(owed, subject) == 0
+        and claimed_cents(owed, subject) == 0
+    }
+  }
 }
 
 fn differences(filed: [Claim], revised: [Claim]) -> List<Revision> {
-  // What was filed, plus the adjustments, is what's owed.
-  claim every subject: Subject {
-    claimed_cents(filed, subject) + adjusted_cents(result, subject)
-      == claimed_cents(revised, subject)
-  }
-
-  claim every each in result {
-    each.filed_units != each.revised_units or each.filed_amount != each.revised_amount
-  }
+  claim settles(result, filed, revised)
 
   var by_subject = Map<Subject, Revision>()
   for at, line in filed {
-    invariant is_keyed_by_subject(by_subject)
+    invariant is_tally_of(by_subject, filed[..at], [])
     invariant every subject: Subject {
       adjusted_cents(by_subject.values(), subject) == -claimed_cents(filed[..at], subject)
     }
@@ -91,7 +127,7 @@ fn differences(filed: [Claim], revised: [Claim]) -> List<Revision> {
   }
 
   for at, line in revised {
-    invariant is_keyed_by_subject(by_subject)
+    invariant is_tally_of(by_subject, filed, revised[..at])
     invariant every subject: Subject {
       adjusted_cents(by_subject.values(), subject)
         == claimed_cents(revised[..at], subject) - claimed_cents(filed, subject)
@@ -103,7 +139,30 @@ fn differences(filed: [Claim], revised: [Claim]) -> List<Revision> {
     revision.revised_amount += line.amount
   }
 
+  prove is_tally_of(by_subject, filed, revised)
+  prove every key, each in by_subject {
+    (each.supplier, each.lot, each.cut) == key and each.compares(filed, revised)
+  }
+
+  prove every each in by_subject.values() { each.compares(filed, revised) }
+  prove every i, each in by_subject.values() {
+    (each.supplier, each.lot, each.cut) == by_subject.keys()[i]
+  }
+
+  prove by_subject.values().all_distinct(each => (each.supplier, each.lot, each.cut))
   var changed = by_subject.values().filter(each => each.is_change())
+  prove every each in changed { each.compares(filed, revised) }
+  prove changed.all_distinct(each => (each.supplier, each.lot, each.cut))
+  prove every subject: Subject {
+    changed.any(each => (each.supplier, each.lot, each.cut) == subject)
+      == (by_subject.get(subject) is some(found) and found.is_change())
+  }
+
+  prove every subject: Subject {
+    adjusted_cents(changed, subject) == adjusted_cents(by_subject.values(), subject)
+  }
+
+  prove settles(changed, filed, revised)
   changed.sort_by(each => (each.supplier[..], each.lot[..], each.cut))
   changed
 }
