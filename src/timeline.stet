@@ -17,8 +17,36 @@ pub data Event { day: Date, phase: Phase, action: Action }
 
 type Timelines { by_item: Map<Text, List<Event>> = Map() }
 
+// The order that NOTES.md gives: by day, by the part of the day, by id, and then by the id's file.
+pub spec fn Event.rank(self) -> (Date, Int, Text, Int) {
+  part = match @phase {
+    :cut => 0
+    :purchase => 1
+    :arrival => 2
+    :between_stores => 3
+    :supplier_return => 4
+    :shipment => 5
+    :sale => 6
+  }
+
+  match @action {
+    :cut(cut) => (@day, part, cut.supplier, 0)
+    :buy(lot) => (@day, part, lot.id, 0)
+    :move(move) => (@day, part, move.id, Int(move.kind))
+    :send_back(sent) => (@day, part, sent.id, 0)
+  }
+}
+
+pub spec fn is_in_order(events: [Event]) -> Bool {
+  every later in 0..events.size {
+    every earlier in 0..later { events[earlier].rank() <= events[later].rank() }
+  }
+}
+
 // Returns each item's events, earliest first. The records have to be valid.
 pub fn timelines(records: Records) -> Map<Text, List<Event>> {
+  claim every _, events in result { is_in_order(events) }
+
   var all = Timelines {}
   for cut in find_cuts(records.announcements, records.agreements) {
     all.add(cut.item, cut.day, :cut, :cut(cut))
@@ -35,6 +63,8 @@ pub fn timelines(records: Records) -> Map<Text, List<Event>> {
 }
 
 fn comes_before(a: Event, b: Event) -> Bool {
+  claim result == (a.rank() < b.rank())
+
   if a.day != b.day { return a.day < b.day }
   if a.phase != b.phase { return Int(a.phase) < Int(b.phase) }
   a.action.tie_break() < b.action.tie_break()
