@@ -1,9 +1,10 @@
 // Turns records into what happened to each item, in the order that it happened.
 import time { Date }
+import ./books { Account }
 import ./problem { Kind }
 import ./protection { Cut, find_cuts }
 import ./records { CustomerReturn, Lot, Records, Sale, SupplierReturn, Transfer, Units }
-import ./stock { Place }
+import ./stock { Place, gain }
 
 // Records have dates and no times, so each day is taken to go in this order. A cut sees the stock
 // as it was the night before, and goods reach a store before any leave it.
@@ -43,23 +44,59 @@ pub spec fn is_in_order(events: [Event]) -> Bool {
   }
 }
 
+pub spec fn Action.change_at(self, place: Place) -> Int {
+  match self {
+    :cut(_) => 0
+    :buy(lot) => if place is :supplier_truck(id) and id == lot.id { lot.units } else { 0 }
+    :move(move) => gain(place, move.from, move.to, move.units)
+    :send_back(sent) => gain(place, :store(sent.store), :gone, sent.units)
+  }
+}
+
+// How many units the events before `day` leave at a place.
+pub spec fn net_change(events: [Event], place: Place, day: Date) -> Int {
+  events.sum(event => if event.day < day { event.action.change_at(place) } else { 0 })
+}
+
+pub spec fn events_of(by_item: Map<Text, List<Event>>, item: Str) -> [Event] {
+  if by_item.get(item) is some(events) { events } else { [] }
+}
+
+spec fn Timelines.net(self, account: Account) -> Int {
+  net_change(events_of(@by_item, account.item), account.place, account.day)
+}
+
 // Returns each item's events, earliest first. The records have to be valid.
 pub fn timelines(records: Records) -> Map<Text, List<Event>> {
   claim every _, events in result { is_in_order(events) }
 
+  // The events move just what the records say, on the days that they say.
+  claim every account: Account {
+    net_change(events_of(result, account.item), account.place, account.day)
+      == account.balance(records)
+  }
+
   var all = Timelines {}
   for cut in find_cuts(records.announcements, records.agreements) {
+    invariant every account: Account { all.net(account) == 0 }
+
     all.add(cut.item, cut.day, :cut, :cut(cut))
   }
 
-  returns_by_lot = records.supplier_returns.group_by(each => each.lot)
-  returns_by_sale = records.customer_returns.group_by(each => each.sale)
-  for lot in records.lots { all.add_lot(lot, returns_by_lot.get(lot.id) else []) }
-  for sale in records.sales { all.add_sale(sale, returns_by_sale.get(sale.id) else []) }
-  for transfer in records.transfers { all.add_transfer(transfer) }
-
-  for _, edit events in all.by_item { events.sort_with(comes_before) }
+  all.add_lots(records.lots, records.supplier_returns)
+  all.add_sales(records.sales, records.customer_returns)
+  all.add_transfers(records.transfers)
+  all.sort()
   take all.by_item
+}
+
+fn Timelines.sort(edit self) {
+  claim every _, events in @by_item { is_in_order(events) }
+  claim every item: Text {
+    is_permutation(events_of(@by_item, item), events_of(old @by_item, item))
+  }
+
+  for _, edit events in @by_item { events.sort_with(comes_before) }
 }
 
 fn comes_before(a: Event, b: Event) -> Bool {
@@ -81,10 +118,36 @@ fn Action.tie_break(self) -> (Str, Int) {
 }
 
 fn Timelines.add(edit self, item: Str, day: Date, phase: Phase, take action: Action) {
+  claim every other: Text {
+    events_of(@by_item, other)
+      == events_of(old @by_item, other)
+        + if other == item { [Event { day, phase, action: old action }] } else { [] }
+  }
+
   @by_item.get_or_insert(item, []).push(Event { day, phase, action })
 }
 
-fn Timelines.add_lot(edit self, lot: Lot, returns: [SupplierReturn]) {
+fn Timelines.add_lots(edit self, lots: [Lot], sent_back: [SupplierReturn]) {
+  claim every account: Account {
+    @net(account) == (old self).net(account) + account.of_lots(lots, sent_back)
+  }
+
+  by_lot = sent_back.group_by(each => each.lot)
+  for at, lot in lots {
+    invariant every account: Account {
+      @net(account) == (old self).net(account) + account.of_lots(lots[..at], sent_back)
+    }
+
+    prove (by_lot.get(lot.id) else []) == sent_back.filter(each => each.lot == lot.id)
+    @add_lot(lot, by_lot.get(lot.id) else [])
+  }
+}
+
+fn Timelines.add_lot(edit self, lot: Lot, sent_back: [SupplierReturn]) {
+  claim every account: Account {
+    @net(account) == (old self).net(account) + account.of_lot(lot, sent_back)
+  }
+
   Lot { id, item, units, store, .. } = lot
   @add(item, lot.bought, :purchase, :buy(lot))
   if lot.arrived is some(day) {
@@ -92,13 +155,44 @@ fn Timelines.add_lot(edit self, lot: Lot, returns: [SupplierReturn]) {
     @add(item, day, :arrival, :move(delivery))
   }
 
-  for sent in returns { @add(item, sent.shipped, :supplier_return, :send_back(sent)) }
+  for sent in sent_back { @add(item, sent.shipped, :supplier_return, :send_back(sent)) }
 }
 
-fn Timelines.add_sale(edit self, sale: Sale, returns: [CustomerReturn]) {
+fn Timelines.add_sales(edit self, sales: [Sale], brought_back: [CustomerReturn]) {
+  claim every account: Account {
+    @net(account) == (old self).net(account) + account.of_sales(sales, brought_back)
+  }
+
+  by_sale = brought_back.group_by(each => each.sale)
+  for at, sale in sales {
+    invariant every account: Account {
+      @net(account) == (old self).net(account) + account.of_sales(sales[..at], brought_back)
+    }
+
+    prove (by_sale.get(sale.id) else []) == brought_back.filter(each => each.sale == sale.id)
+    @add_sale(sale, by_sale.get(sale.id) else [])
+  }
+}
+
+fn Timelines.add_sale(edit self, sale: Sale, brought_back: [CustomerReturn]) {
+  claim every account: Account {
+    @net(account) == (old self).net(account) + account.of_sale(sale, brought_back)
+  }
+
   Sale { id, item, store, sold, .. } = sale
   var kept_overnight: Int = sale.units
-  for brought in returns {
+  for at, brought in brought_back {
+    invariant every account: Account {
+      still_to_leave = if account.item == item {
+        account.entry(:store(store), sold, kept_overnight)
+      } else {
+        0
+      }
+
+      @net(account)
+        == (old self).net(account) + account.of_sale(sale, brought_back[..at]) + still_to_leave
+    }
+
     back = Move {
       kind: :customer_return,
       id: brought.id,
@@ -119,7 +213,7 @@ fn Timelines.add_sale(edit self, sale: Sale, returns: [CustomerReturn]) {
   }
 
   if kept_overnight == 0 { return }
-  to: Place = if returns.is_empty() { :gone } else { :customer(id) }
+  to: Place = if brought_back.is_empty() { :gone } else { :customer(id) }
   @add(item, sold, :sale, :move(Move {
     kind: :sale,
     id,
@@ -129,7 +223,25 @@ fn Timelines.add_sale(edit self, sale: Sale, returns: [CustomerReturn]) {
   }))
 }
 
+fn Timelines.add_transfers(edit self, transfers: [Transfer]) {
+  claim every account: Account {
+    @net(account) == (old self).net(account) + account.of_transfers(transfers)
+  }
+
+  for at, transfer in transfers {
+    invariant every account: Account {
+      @net(account) == (old self).net(account) + account.of_transfers(transfers[..at])
+    }
+
+    @add_transfer(transfer)
+  }
+}
+
 fn Timelines.add_transfer(edit self, transfer: Transfer) {
+  claim every account: Account {
+    @net(account) == (old self).net(account) + account.of_transfer(transfer)
+  }
+
   Transfer { id, item, units, from, to, shipped, arrived } = transfer
   trip = Move { kind: :transfer, id, from: :store(from), to: :store(to), units }
 
