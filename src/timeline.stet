@@ -17,6 +17,52 @@ pub type Action = cut(Cut) | buy(Lot) | move(Move) | send_back(SupplierReturn)
 pub data Event { day: Date, phase: Phase, action: Action }
 
 type Timelines { by_item: Map<Text, List<Event>> = Map() }
+  claim every _, events in @by_item {
+    every event in events { event.is_sound() }
+  }
+
+// Cuts and purchases are on their own days, only cuts start a day, and nothing that's gone moves.
+pub spec fn Event.is_sound(self) -> Bool {
+  match @action {
+    :cut(cut) => @phase == :cut and @day == cut.day
+    :buy(lot) => @phase == :purchase and @day == lot.bought
+    :move(move) => @phase != :cut and move.from != :gone
+    :send_back(_) => @phase != :cut
+  }
+}
+
+pub spec fn times_bought(events: [Event], lot: Lot) -> Int {
+  events.count(event => event.action is :buy(bought) and bought == lot)
+}
+
+pub spec fn times_cut(events: [Event], cut: Cut) -> Int {
+  events.count(event => event.action is :cut(made) and made == cut)
+}
+
+// Apart from moves and returns, only the purchases of these lots have been added.
+spec fn Timelines.has_bought(self, lots: [Lot], before: Timelines) -> Bool {
+  every item: Text {
+    (now, then) = (events_of(@by_item, item), events_of(before.by_item, item))
+    (every cut: Cut { times_cut(now, cut) == times_cut(then, cut) }) and every lot: Lot {
+      times_bought(now, lot) - times_bought(then, lot)
+        == if lot.item == item { lots.count_of(lot) } else { 0 }
+    }
+  }
+}
+
+// The timelines have these lots and cuts, each under its item, and no others.
+pub spec fn has_just(by_item: Map<Text, List<Event>>, lots: [Lot], cuts: [Cut]) -> Bool {
+  every item: Text {
+    (every lot: Lot {
+      times_bought(events_of(by_item, item), lot)
+        == if lot.item == item { lots.count_of(lot) } else { 0 }
+    })
+      and every cut: Cut {
+        times_cut(events_of(by_item, item), cut)
+          == if cut.item == item { cuts.count_of(cut) } else { 0 }
+      }
+  }
+}
 
 // The order that NOTES.md gives: by day, by the part of the day, by id, and then by the id's file.
 pub spec fn Event.rank(self) -> (Date, Int, Text, Int) {
@@ -68,7 +114,11 @@ spec fn Timelines.net(self, account: Account) -> Int {
 
 // Returns each item's events, earliest first. The records have to be valid.
 pub fn timelines(records: Records) -> Map<Text, List<Event>> {
-  claim every _, events in result { is_in_order(events) }
+  claim every _, events in result {
+    is_in_order(events) and every event in events { event.is_sound() }
+  }
+
+  claim has_just(result, records.lots, find_cuts(records.announcements, records.agreements))
 
   // The events move just what the records say, on the days that they say.
   claim every account: Account {
@@ -77,15 +127,19 @@ pub fn timelines(records: Records) -> Map<Text, List<Event>> {
   }
 
   var all = Timelines {}
-  for cut in find_cuts(records.announcements, records.agreements) {
+  protected = find_cuts(records.announcements, records.agreements)
+  for at, cut in protected {
+    invariant has_just(all.by_item, [], protected[..at])
     invariant every account: Account { all.net(account) == 0 }
 
     all.add(cut.item, cut.day, :cut, :cut(cut))
   }
 
   all.add_lots(records.lots, records.supplier_returns)
+  prove has_just(all.by_item, records.lots, protected)
   all.add_sales(records.sales, records.customer_returns)
   all.add_transfers(records.transfers)
+  prove has_just(all.by_item, records.lots, protected)
   all.sort()
   take all.by_item
 }
@@ -118,6 +172,7 @@ fn Action.tie_break(self) -> (Str, Int) {
 }
 
 fn Timelines.add(edit self, item: Str, day: Date, phase: Phase, take action: Action) {
+  proved require Event { day, phase, action }.is_sound()
   claim every other: Text {
     events_of(@by_item, other)
       == events_of(old @by_item, other)
@@ -128,12 +183,14 @@ fn Timelines.add(edit self, item: Str, day: Date, phase: Phase, take action: Act
 }
 
 fn Timelines.add_lots(edit self, lots: [Lot], sent_back: [SupplierReturn]) {
+  claim @has_bought(lots, old self)
   claim every account: Account {
     @net(account) == (old self).net(account) + account.of_lots(lots, sent_back)
   }
 
   by_lot = sent_back.group_by(each => each.lot)
   for at, lot in lots {
+    invariant @has_bought(lots[..at], old self)
     invariant every account: Account {
       @net(account) == (old self).net(account) + account.of_lots(lots[..at], sent_back)
     }
@@ -144,6 +201,7 @@ fn Timelines.add_lots(edit self, lots: [Lot], sent_back: [SupplierReturn]) {
 }
 
 fn Timelines.add_lot(edit self, lot: Lot, sent_back: [SupplierReturn]) {
+  claim @has_bought([lot], old self)
   claim every account: Account {
     @net(account) == (old self).net(account) + account.of_lot(lot, sent_back)
   }
@@ -159,6 +217,7 @@ fn Timelines.add_lot(edit self, lot: Lot, sent_back: [SupplierReturn]) {
 }
 
 fn Timelines.add_sales(edit self, sales: [Sale], brought_back: [CustomerReturn]) {
+  claim @has_bought([], old self)
   claim every account: Account {
     @net(account) == (old self).net(account) + account.of_sales(sales, brought_back)
   }
@@ -175,6 +234,7 @@ fn Timelines.add_sales(edit self, sales: [Sale], brought_back: [CustomerReturn])
 }
 
 fn Timelines.add_sale(edit self, sale: Sale, brought_back: [CustomerReturn]) {
+  claim @has_bought([], old self)
   claim every account: Account {
     @net(account) == (old self).net(account) + account.of_sale(sale, brought_back)
   }
@@ -224,6 +284,7 @@ fn Timelines.add_sale(edit self, sale: Sale, brought_back: [CustomerReturn]) {
 }
 
 fn Timelines.add_transfers(edit self, transfers: [Transfer]) {
+  claim @has_bought([], old self)
   claim every account: Account {
     @net(account) == (old self).net(account) + account.of_transfers(transfers)
   }
@@ -238,6 +299,7 @@ fn Timelines.add_transfers(edit self, transfers: [Transfer]) {
 }
 
 fn Timelines.add_transfer(edit self, transfer: Transfer) {
+  claim @has_bought([], old self)
   claim every account: Account {
     @net(account) == (old self).net(account) + account.of_transfer(transfer)
   }
