@@ -1,10 +1,11 @@
 // Reconstructs an item's stock by playing its events in order.
 import time { Date }
 import ./problem { Kind, Problem }
+import ./protection { Cut }
 import ./records { Lot, SupplierReturn }
 import ./send_back { send_back }
-import ./stock { Place, Stock }
-import ./timeline { Event, Move }
+import ./stock { Place, Stock, gain }
+import ./timeline { Event, Move, is_in_order, net_change, times_bought, times_cut }
 
 type Replay { item: Str, stock: Stock, lots: Map<Text, BoughtLot> = Map() }
 
@@ -13,20 +14,101 @@ type BoughtLot { number: Size, kept: Int }
 
 // Returns the stock at the start of `day`, just after any cuts on that day.
 pub fn replay(item: Str, events: [Event], day: Date) -> Stock {
-  var state = Replay { item, stock: Stock() }
-  for batch in events.chunks_by(event => (event.day, event.phase)) {
-    if batch[0].day > day or (batch[0].day == day and batch[0].phase != :cut) { break }
-    state.play(batch)
+  proved require is_in_order(events) and every event in events { event.is_sound() }
+  claim if succeeds {
+    every place: Place { result.units_at(place) == net_change(events, place, day) }
   }
 
+  claim if succeeds {
+    every lot: Lot {
+      result.lots.count_of(lot) == if lot.bought < day { times_bought(events, lot) } else { 0 }
+    }
+  }
+
+  claim if succeeds {
+    every cut: Cut {
+      result.cuts.count_of(cut) == if cut.day <= day { times_cut(events, cut) } else { 0 }
+    }
+  }
+
+  // A cut finds in each place what the events of the days before it left there.
+  claim before Stock.apply(stock, cut) {
+    every place: Place { stock.units_at(place) == net_change(events, place, cut.day) }
+  }
+
+  var state = Replay { item, stock: Stock() }
+  spec var done = 0
+  batches = events.chunks_by(event => (event.day, event.phase))
+  for at, batch in batches {
+    invariant 0 <= done <= events.size
+      and events[done..].chunks_by(event => (event.day, event.phase)) == batches[at..]
+    invariant has_played(events[..done], Stock(), state.stock, [])
+    invariant every event in events[..done] { is_due(event, day) }
+
+    prove events[done..done + batch.size] == batch
+    prove every event in batch { event.day == batch[0].day and event.phase == batch[0].phase }
+    if batch[0].day > day or (batch[0].day == day and batch[0].phase != :cut) { break }
+    prove if batch[0].phase == :cut {
+      every place: Place {
+        state.stock.units_at(place) == net_change(events, place, batch[0].day)
+      }
+    } by {
+      only_earlier_days_move(events, done, batch[0].day)
+    }
+
+    prove every event in batch { event.is_sound() }
+    spec earlier = state.stock
+    state.play(batch)
+    prove events[..done + batch.size] == events[..done] + batch
+    proof played_in_turn(events[..done], batch, Stock(), earlier, state.stock)
+    spec done += batch.size
+  }
+
+  prove every event in events[done..] { not is_due(event, day) }
+  proof only_earlier_days_move(events, done, day)
+  proof only_the_due_count(events, done, day)
   take state.stock
+}
+
+spec fn is_due(event: Event, day: Date) -> Bool {
+  event.day < day or (event.day == day and event.phase == :cut)
+}
+
+spec fn has_played(events: [Event], before: Stock, after: Stock, waiting: [Move]) -> Bool {
+  (every place: Place {
+    after.units_at(place) + changes(waiting, place)
+      == before.units_at(place) + events.sum(event => event.action.change_at(place))
+  })
+    and (every lot: Lot {
+      after.lots.count_of(lot) == before.lots.count_of(lot) + times_bought(events, lot)
+    })
+    and every cut: Cut {
+      after.cuts.count_of(cut) == before.cuts.count_of(cut) + times_cut(events, cut)
+    }
+}
+
+spec fn changes(moves: [Move], place: Place) -> Int {
+  moves.sum(move => gain(place, move.from, move.to, move.units))
 }
 
 // Plays the events of one phase of a day. A move that's short of units waits for the others, since
 // goods may pass through several stores in a day.
 fn Replay.play(edit self, batch: [Event]) {
+  claim if succeeds { has_played(batch, old @stock, @stock, []) }
+  claim before Stock.apply(stock, cut) {
+    (any event in batch { event.action == :cut(cut) })
+      and if batch.all(event => event.action is :cut(_)) {
+        every place: Place { stock.units_at(place) == (old @stock).units_at(place) }
+      }
+  }
+
   var waiting = List<Move>()
-  for event in batch {
+  for at, event in batch {
+    invariant has_played(batch[..at], old @stock, @stock, waiting)
+    invariant if batch.all(each => each.action is :cut(_)) {
+      every place: Place { @stock.units_at(place) == (old @stock).units_at(place) }
+    }
+
     match event.action {
       :cut(cut) => @stock.apply(cut)
       :buy(lot) => @buy(lot)
@@ -36,12 +118,36 @@ fn Replay.play(edit self, batch: [Event]) {
   }
 
   while not waiting.is_empty() {
+    invariant has_played(batch, old @stock, @stock, waiting)
+
     before = waiting.size
-    waiting.retain(move => not @try_move(move))
+    waiting = @retry(waiting)
     if waiting.size == before {
       fail @shortage(waiting[0].kind, waiting[0].id, waiting[0].from, batch[0].day)
     }
   }
+}
+
+// Makes the moves that it can, and returns the others.
+fn Replay.retry(edit self, take moves: List<Move>) -> List<Move> {
+  claim @stock.lots == old @stock.lots and @stock.cuts == old @stock.cuts
+  claim every place: Place {
+    @stock.units_at(place) + changes(result, place)
+      == (old @stock).units_at(place) + changes(old moves, place)
+  }
+
+  var waiting = List<Move>()
+  for at, move in take moves {
+    invariant @stock.lots == old @stock.lots and @stock.cuts == old @stock.cuts
+    invariant every place: Place {
+      @stock.units_at(place) + changes(waiting, place)
+        == (old @stock).units_at(place) + changes((old moves)[..at], place)
+    }
+
+    if not @try_move(move) { waiting.push(move) }
+  }
+
+  waiting
 }
 
 fn Replay.buy(edit self, lot: Lot) {
@@ -62,4 +168,48 @@ fn Replay.send_back(edit self, sent: SupplierReturn) {
 fn Replay.shortage(self, kind: Kind, id: Str, place: Place, day: Date) -> Problem {
   :store(store) = place else panic("valid records never overdraw a truck or a customer")
   Problem { kind, id, reason: :too_few(store, @item, day, @stock.units_at(place)) }
+}
+
+proof fn played_in_turn(first: [Event], second: [Event], start: Stock, middle: Stock, end: Stock) {
+  require has_played(first, start, middle, []), has_played(second, middle, end, [])
+  claim has_played(first + second, start, end, [])
+}
+
+proof fn only_earlier_days_move(events: [Event], done: Int, day: Date) {
+  require 0 <= done <= events.size and every event in events { event.is_sound() }
+  require every event in events[..done] { is_due(event, day) }
+  require every event in events[done..] { event.day >= day }
+  claim every place: Place {
+    net_change(events, place, day) == events[..done].sum(event => event.action.change_at(place))
+  }
+
+  prove events == events[..done] + events[done..]
+  prove every place: Place { net_change(events[done..], place, day) == 0 }
+  prove every place: Place {
+    net_change(events[..done], place, day)
+      == events[..done].sum(event => event.action.change_at(place))
+  }
+}
+
+proof fn only_the_due_count(events: [Event], done: Int, day: Date) {
+  require 0 <= done <= events.size and every event in events { event.is_sound() }
+  require every event in events[..done] { is_due(event, day) }
+  require every event in events[done..] { not is_due(event, day) }
+  claim every lot: Lot {
+    times_bought(events[..done], lot)
+      == if lot.bought < day { times_bought(events, lot) } else { 0 }
+  }
+
+  claim every cut: Cut {
+    times_cut(events[..done], cut) == if cut.day <= day { times_cut(events, cut) } else { 0 }
+  }
+
+  prove events == events[..done] + events[done..]
+  prove every lot: Lot {
+    times_bought(if lot.bought < day { events[done..] } else { events[..done] }, lot) == 0
+  }
+
+  prove every cut: Cut {
+    times_cut(if cut.day <= day { events[done..] } else { events[..done] }, cut) == 0
+  }
 }

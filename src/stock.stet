@@ -59,13 +59,22 @@ pub fn Stock.new() -> Stock { Stock {} }
 // Puts a lot on its supplier's truck. Lots have to be bought in the order that they're to be sold.
 pub fn Stock.buy(edit self, lot: Lot) {
   claim @lots == old @lots + [lot] and @refunds == old @refunds and @cuts == old @cuts
+  claim every place: Place {
+    @units_at(place)
+      == (old self).units_at(place) + if place == :supplier_truck(lot.id) { lot.units } else { 0 }
+  }
 
   parcel = Parcel { lot: @lots.size, cost: lot.unit_cost, units: lot.units }
   add(edit @piles, :supplier_truck(lot.id), parcel)
   @lots.push(lot)
 }
 
-pub fn Stock.units_at(self, place: Place) -> Int { units_in(@piles, place) }
+pub fn Stock.units_at(self, place: Place) -> Int {
+  claim result
+    == if @piles.get(place) is some(pile) { pile.parcels.sum(each => each.units) } else { 0 }
+
+  units_in(@piles, place)
+}
 
 pub fn Stock.lot_units_at(self, place: Place, lot: Size) -> Int {
   claim result == lot_units_in(@piles, place, lot)
@@ -181,6 +190,7 @@ pub spec fn gain(place: Place, from: Place, to: Place, units: Int) -> Int {
 pub fn Stock.apply(edit self, cut: Cut) {
   // With the claims on Stock, this also settles how much each lot is refunded.
   claim @lots == old @lots and @cuts == old @cuts + [cut]
+  claim every place: Place { @units_at(place) == (old self).units_at(place) }
   claim every place, after in @piles {
     (old @piles).get(place) is some(before) and has_had_cut(place, before, after, cut, @lots)
   }
