@@ -1,12 +1,12 @@
 // Works out what suppliers owe. This is where a caller of the library starts.
 import csv { Csv }
 import time { Date }
-import ./pile { Refund }
+import ./pile { Refund, refunded_cents }
 import ./protection { Cut, find_cuts }
 import ./records { Lot, Name, Price, Records, Units }
 import ./replay { replay }
 import ./stock { Stock }
-import ./timeline { timelines }
+import ./timeline { events_of, timelines }
 import ./validation { is_consistent, validate }
 
 // What one cut earned on one lot. A lot has several claims for a cut if its units' costs differed,
@@ -45,6 +45,49 @@ pub spec fn Claim.is_justified(self, records: Records, as_of: Date) -> Bool {
   }
 }
 
+// One lot's lines add up to its refunds: in money, and in units for each cut and each cost.
+pub spec fn match_refunds(claims: [Claim], refunds: [Refund], lots: [Lot], id: Str) -> Bool {
+  cents_claimed(claims, id) == cents_refunded(refunds, lots, id) and every day: Date, cost: Price {
+    units_claimed(claims, id, day, cost) == units_refunded(refunds, lots, id, day, cost)
+  }
+}
+
+pub spec fn cents_claimed(claims: [Claim], id: Str) -> Int {
+  claims.sum(line => if line.lot == id { line.amount.units } else { 0 })
+}
+
+spec fn units_claimed(claims: [Claim], id: Str, day: Date, cost: Price) -> Int {
+  claims.sum(line => if line.lot == id and line.cut == day and line.old_cost == cost {
+    line.units
+  } else {
+    0
+  })
+}
+
+spec fn cents_refunded(refunds: [Refund], lots: [Lot], id: Str) -> Int {
+  refunds.sum(refund => if has_id(lots, refund.parcel.lot, id) {
+    refund.parcel.units * refund.drop.units
+  } else {
+    0
+  })
+}
+
+spec fn units_refunded(refunds: [Refund], lots: [Lot], id: Str, day: Date, cost: Price) -> Int {
+  refunds.sum(
+    refund => if has_id(lots, refund.parcel.lot, id)
+        and refund.day == day
+        and refund.parcel.cost == cost {
+      refund.parcel.units
+    } else {
+      0
+    }
+  )
+}
+
+spec fn has_id(lots: [Lot], number: Int, id: Str) -> Bool {
+  lots.get(number) is some(lot) and lot.id == id
+}
+
 // Returns the claims for the cuts up to and including `as_of`, by supplier, lot and date. It fails
 // with a `Problem` if the records contradict each other.
 pub fn find_claims(records: Records, as_of: Date) -> List<Claim> {
@@ -53,9 +96,34 @@ pub fn find_claims(records: Records, as_of: Date) -> List<Claim> {
     every line in result { line.is_justified(records, as_of) }
   }
 
+  // Every refund that a replay of the lot's item finds is claimed, and nothing else is.
+  claim if succeeds {
+    every lot in records.lots {
+      replay(lot.item, events_of(timelines(records), lot.item), as_of) returns stock
+        and match_refunds(result, stock.refunds, stock.lots, lot.id)
+    }
+  }
+
+  // However many cuts there are, no supplier is asked for more than it was paid for a lot.
+  claim if succeeds {
+    every lot in records.lots {
+      cents_claimed(result, lot.id) <= lot.units * lot.unit_cost.units
+    }
+  }
+
   validate(records)
   var claims = List<Claim>()
-  for item, events in timelines(records) {
+  by_item = timelines(records)
+  prove every lot in records.lots { by_item.has(lot.item) }
+  for item, events in by_item {
+    invariant every line in claims { not _rest.has(line.item) }
+    invariant every lot in records.lots {
+      _rest.has(lot.item)
+        or (cents_claimed(claims, lot.id) <= lot.units * lot.unit_cost.units
+          and replay(lot.item, events_of(by_item, lot.item), as_of) returns stock
+          and match_refunds(claims, stock.refunds, stock.lots, lot.id))
+    }
+
     invariant every line in claims { line.is_justified(records, as_of) }
 
     stock = replay(item, events, as_of)
@@ -70,7 +138,24 @@ pub fn find_claims(records: Records, as_of: Date) -> List<Claim> {
         and cut.is_backed_by(records.announcements, records.agreements)
     }
 
-    claims.append(claims_on(stock))
+    lines = claims_on(stock)
+    prove every line in lines { line.item == item and line.is_justified(records, as_of) }
+    prove every lot in records.lots {
+      if lot.item == item {
+        every line in claims { line.lot != lot.id }
+      } else {
+        every line in lines { line.lot != lot.id }
+      }
+    }
+
+    prove every lot in records.lots {
+      cents_claimed(lines, lot.id) <= lot.units * lot.unit_cost.units
+    } by {
+      prove records.lots.count_of(lot) <= 1
+      refunds_are_within_cost(stock, lot)
+    }
+
+    claims.append(lines)
   }
 
   claims.sort_by(each => (each.supplier[..], each.lot[..], each.cut, -each.old_cost))
@@ -85,29 +170,27 @@ fn claims_on(stock: Stock) -> List<Claim> {
     }
   }
 
-  var claims = List<Claim>()
-  for terms, units in units_by_terms(stock.refunds) {
-    invariant every line in claims {
-      any lot in stock.lots {
-        any cut in stock.cuts { line.is_earned(lot, cut) }
-      }
+  claim every id: Text { match_refunds(result, stock.refunds, stock.lots, id) }
+
+  var lines = Map<Terms, Claim>()
+  for at, refund in stock.refunds {
+    invariant are_keyed_by_terms(lines, stock.lots)
+    invariant every terms, _ in lines {
+      any each in stock.refunds { terms_of(each) == terms }
     }
 
-    Terms { lot, cut, old_cost, drop } = terms
-    Lot { id, supplier, item, .. } = stock.lots[lot]
-    claims.push(Claim {
-      supplier,
-      lot: id,
-      item,
-      cut,
-      units,
-      old_cost,
-      new_price: old_cost - drop,
-      amount: drop * units,
-    })
+    invariant every id: Text {
+      match_refunds(lines.values(), stock.refunds[..at], stock.lots, id)
+    }
+
+    add_refund(edit lines, refund, stock.lots)
   }
 
-  claims
+  prove every terms, line in lines {
+    any cut in stock.cuts { line.is_earned(stock.lots[terms.lot], cut) }
+  }
+
+  lines.values()
 }
 
 data Terms { lot: Size, cut: Date, old_cost: Price, drop: Price }
@@ -116,19 +199,65 @@ fn terms_of(refund: Refund) -> Terms {
   Terms { lot: refund.parcel.lot, cut: refund.day, old_cost: refund.parcel.cost, drop: refund.drop }
 }
 
-fn units_by_terms(refunds: [Refund]) -> Map<Terms, Int> {
-  claim every terms, _ in result {
-    any refund in refunds { terms_of(refund) == terms }
+spec fn are_keyed_by_terms(lines: Map<Terms, Claim>, lots: [Lot]) -> Bool {
+  every terms, line in lines {
+    lots.get(terms.lot) is some(lot)
+      and line.supplier == lot.supplier
+      and line.lot == lot.id
+      and line.item == lot.item
+      and line.cut == terms.cut
+      and line.old_cost == terms.old_cost
+      and line.new_price.units == terms.old_cost.units - terms.drop.units
+      and line.amount.units == line.units * terms.drop.units
+  }
+}
+
+fn add_refund(edit lines: Map<Terms, Claim>, refund: Refund, lots: [Lot]) {
+  proved require are_keyed_by_terms(lines, lots)
+  claim are_keyed_by_terms(lines, lots)
+  claim every terms, _ in lines { terms == terms_of(refund) or (old lines).has(terms) }
+  claim every id: Text {
+    cents_claimed(lines.values(), id)
+      == cents_claimed((old lines).values(), id) + cents_refunded([refund], lots, id)
   }
 
-  var units = Map<Terms, Int>()
-  for refund in refunds {
-    invariant every terms, _ in units {
-      any each in refunds { terms_of(each) == terms }
-    }
-
-    units.get_or_insert(terms_of(refund), 0) += refund.parcel.units
+  claim every id: Text, day: Date, cost: Price {
+    units_claimed(lines.values(), id, day, cost)
+      == units_claimed((old lines).values(), id, day, cost)
+        + units_refunded([refund], lots, id, day, cost)
   }
 
-  units
+  Refund { day, parcel, drop } = refund
+  amount = drop * parcel.units
+  if edit lines.get(terms_of(refund)) is some(line) {
+    line.units += parcel.units
+    line.amount += amount
+    return
+  }
+
+  Lot { id, supplier, item, .. } = lots[parcel.lot]
+  lines[terms_of(refund)] = Claim {
+    supplier,
+    lot: id,
+    item,
+    cut: day,
+    units: parcel.units,
+    old_cost: parcel.cost,
+    new_price: parcel.cost - drop,
+    amount,
+  }
+}
+
+proof fn refunds_are_within_cost(stock: Stock, lot: Lot) {
+  require stock.lots.count_of(lot) <= 1
+    and every other in stock.lots { other.id != lot.id or other == lot }
+  claim cents_refunded(stock.refunds, stock.lots, lot.id) <= lot.units * lot.unit_cost.units
+
+  if stock.lots.find_where(each => each == lot) is some(number) {
+    prove every at in number + 1..stock.lots.size { stock.lots[at] != lot }
+    prove every at: Int { has_id(stock.lots, at, lot.id) == (at == number) }
+    prove cents_refunded(stock.refunds, stock.lots, lot.id) == refunded_cents(stock.refunds, number)
+  } else {
+    prove cents_refunded(stock.refunds, stock.lots, lot.id) == 0
+  }
 }
