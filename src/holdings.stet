@@ -1,9 +1,10 @@
 // Lists the unsold stock on a day, which is the evidence for that day's claims.
 import csv { Csv }
 import time { Date }
+import ./books { Account }
 import ./records { Lot, Price, Records, Units }
 import ./replay { replay }
-import ./stock { Place }
+import ./stock { Place, Stock }
 import ./timeline { timelines }
 import ./validation { is_consistent, validate }
 
@@ -21,37 +22,103 @@ pub data Holding is Csv {
   unit_cost: Price,
 }
 
+spec fn Holding.place(self) -> Place {
+  match @location {
+    :store => :store(@name)
+    :supplier_truck => :supplier_truck(@name)
+    :transfer_truck => :transfer_truck(@name)
+  }
+}
+
+pub spec fn units_listed(holdings: [Holding], item: Str, place: Place) -> Int {
+  holdings.sum(each => if each.item == item and each.place() == place { each.units } else { 0 })
+}
+
 // Returns what's unsold at the start of `day`, by supplier, lot and location. Costs are as that
 // day's cuts left them. It fails with a `Problem` if the records contradict each other.
 pub fn find_holdings(records: Records, day: Date) -> List<Holding> {
   claim if succeeds { is_consistent(records) }
 
-  validate(records)
-  var holdings = List<Holding>()
-  for item, events in timelines(records) {
-    stock = replay(item, events, day)
-    for place, pile in stock.piles {
-      (location, name) = locate(place) else continue
-
-      // A cut can bring two parcels of a lot to the same cost.
-      for alike in pile.parcels.chunks_by(parcel => (parcel.lot, parcel.cost)) {
-        Lot { id, supplier, bought, .. } = stock.lots[alike[0].lot]
-        units = alike.sum(parcel => parcel.units)
-        holdings.push(Holding {
-          supplier,
-          lot: id,
-          item,
-          bought,
-          location,
-          name,
-          units,
-          unit_cost: alike[0].cost,
-        })
+  // Each store and truck is listed with all that the records put there, and no more.
+  claim if succeeds {
+    every account: Account {
+      if account.day == day {
+        units_listed(result, account.item, account.place) == account.balance(records)
       }
     }
   }
 
+  validate(records)
+  var holdings = List<Holding>()
+  by_item = timelines(records)
+  for item, events in by_item {
+    invariant every account: Account {
+      if account.day == day {
+        units_listed(holdings, account.item, account.place)
+          == if _rest.has(account.item) { 0 } else { account.balance(records) }
+      }
+    }
+
+    holdings.append(holdings_in(replay(item, events, day), item))
+  }
+
   holdings.sort_by(each => (each.supplier[..], each.lot[..], Int(each.location), each.name[..]))
+  holdings
+}
+
+fn holdings_in(stock: Stock, item: Str) -> List<Holding> {
+  claim every other: Text, place: Place {
+    units_listed(result, other, place)
+      == if other == item and place.is_unsold() { stock.units_at(place) } else { 0 }
+  }
+
+  var holdings = List<Holding>()
+  for place, pile in stock.piles {
+    invariant every other: Text, done: Place {
+      units_listed(holdings, other, done)
+        == if other == item and done.is_unsold() and not _rest.has(done) {
+          stock.units_at(done)
+        } else {
+          0
+        }
+    }
+
+    (location, name) = locate(place) else continue
+    spec earlier = holdings
+
+    // A cut can bring two parcels of a lot to the same cost.
+    runs = pile.parcels.chunks_by(parcel => (parcel.lot, parcel.cost))
+    proof sum_by_pieces(
+      pile.parcels,
+      pile.parcels.chunks_by(parcel => (parcel.lot, parcel.cost)),
+      parcel => parcel.units,
+    )
+    for at, alike in runs {
+      invariant every other: Text, done: Place {
+        units_listed(holdings, other, done)
+          == units_listed(earlier, other, done)
+            + if other == item and done == place {
+              runs[..at].sum(run => run.sum(parcel => parcel.units))
+            } else {
+              0
+            }
+      }
+
+      Lot { id, supplier, bought, .. } = stock.lots[alike[0].lot]
+      units = alike.sum(parcel => parcel.units)
+      holdings.push(Holding {
+        supplier,
+        lot: id,
+        item,
+        bought,
+        location,
+        name,
+        units,
+        unit_cost: alike[0].cost,
+      })
+    }
+  }
+
   holdings
 }
 
