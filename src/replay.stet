@@ -8,6 +8,10 @@ import ./stock { Place, Stock, gain }
 import ./timeline { Event, Move, is_in_order, net_change, times_bought, times_cut }
 
 type Replay { item: Str, stock: Stock, lots: Map<Text, BoughtLot> = Map() }
+  // No later cut can find more of a lot than the retailer kept. Valid records never keep under 0.
+  claim every _, lot in @lots {
+    lot.number < @stock.lots.size and (lot.kept < 0 or @stock.units_left(lot.number) <= lot.kept)
+  }
 
 // A lot's position in the stock, and how many of its units haven't gone back to the supplier.
 type BoughtLot { number: Size, kept: Int }
@@ -94,6 +98,7 @@ spec fn changes(moves: [Move], place: Place) -> Int {
 // Plays the events of one phase of a day. A move that's short of units waits for the others, since
 // goods may pass through several stores in a day.
 fn Replay.play(edit self, batch: [Event]) {
+  proved require every event in batch { event.is_sound() }
   claim if succeeds { has_played(batch, old @stock, @stock, []) }
   claim before Stock.apply(stock, cut) {
     (any event in batch { event.action == :cut(cut) })
@@ -130,6 +135,8 @@ fn Replay.play(edit self, batch: [Event]) {
 
 // Makes the moves that it can, and returns the others.
 fn Replay.retry(edit self, take moves: List<Move>) -> List<Move> {
+  proved require every move in moves { move.from != :gone }
+  claim every move in result { move.from != :gone }
   claim @stock.lots == old @stock.lots and @stock.cuts == old @stock.cuts
   claim every place: Place {
     @stock.units_at(place) + changes(result, place)
@@ -151,18 +158,30 @@ fn Replay.retry(edit self, take moves: List<Move>) -> List<Move> {
 }
 
 fn Replay.buy(edit self, lot: Lot) {
+  claim @lots[lot.id].kept == lot.units and @stock.lots[@lots[lot.id].number] == lot
+
   @lots[lot.id] = BoughtLot { number: @stock.lots.size, kept: lot.units }
   @stock.buy(lot)
 }
 
-fn Replay.try_move(edit self, move: Move) -> Bool { @stock.move(move.from, move.to, move.units) }
+fn Replay.try_move(edit self, move: Move) -> Bool {
+  proved require move.from != :gone
+
+  @stock.move(move.from, move.to, move.units)
+}
 
 fn Replay.send_back(edit self, sent: SupplierReturn) {
+  claim if succeeds {
+    @lots[sent.lot].kept == (old @lots)[sent.lot].kept - sent.units
+  }
+
   edit lot = @lots.get(sent.lot) else panic("valid records return only lots that were bought")
-  lot.kept -= sent.units
-  if not send_back(edit @stock, :store(sent.store), lot.number, sent.units, lot.kept) {
+  kept = lot.kept - sent.units
+  if not send_back(edit @stock, :store(sent.store), lot.number, sent.units, kept) {
     fail @shortage(:supplier_return, sent.id, :store(sent.store), sent.shipped)
   }
+
+  lot.kept = kept
 }
 
 fn Replay.shortage(self, kind: Kind, id: Str, place: Place, day: Date) -> Problem {

@@ -64,6 +64,10 @@ pub fn Stock.buy(edit self, lot: Lot) {
       == (old self).units_at(place) + if place == :supplier_truck(lot.id) { lot.units } else { 0 }
   }
 
+  claim every number: Int {
+    lot_units_in(@piles, :gone, number) == lot_units_in(old @piles, :gone, number)
+  }
+
   parcel = Parcel { lot: @lots.size, cost: lot.unit_cost, units: lot.units }
   add(edit @piles, :supplier_truck(lot.id), parcel)
   @lots.push(lot)
@@ -191,6 +195,7 @@ pub fn Stock.apply(edit self, cut: Cut) {
   // With the claims on Stock, this also settles how much each lot is refunded.
   claim @lots == old @lots and @cuts == old @cuts + [cut]
   claim every place: Place { @units_at(place) == (old self).units_at(place) }
+  claim every lot: Int { @units_left(lot) == (old self).units_left(lot) }
   claim every place, after in @piles {
     (old @piles).get(place) is some(before) and has_had_cut(place, before, after, cut, @lots)
   }
