@@ -35,6 +35,9 @@ pub fn replay(item: Str, events: [Event], day: Date) -> Stock {
     }
   }
 
+  // Lots leave a place in the order of their numbers, which is the order that they were bought in.
+  claim if succeeds { is_earliest_first(result.lots) }
+
   // A cut finds in each place what the events of the days before it left there.
   claim before Stock.apply(stock, cut) {
     every place: Place { stock.units_at(place) == net_change(events, place, cut.day) }
@@ -48,6 +51,7 @@ pub fn replay(item: Str, events: [Event], day: Date) -> Stock {
       and events[done..].chunks_by(event => (event.day, event.phase)) == batches[at..]
     invariant has_played(events[..done], Stock(), state.stock, [])
     invariant every event in events[..done] { is_due(event, day) }
+    invariant state.stock.lots == purchases(events[..done])
 
     prove events[done..done + batch.size] == batch
     prove every event in batch { event.day == batch[0].day and event.phase == batch[0].phase }
@@ -71,7 +75,18 @@ pub fn replay(item: Str, events: [Event], day: Date) -> Stock {
   prove every event in events[done..] { not is_due(event, day) }
   proof only_earlier_days_move(events, done, day)
   proof only_the_due_count(events, done, day)
+  proof bought_in_order(events[..done])
   take state.stock
+}
+
+spec fn is_earliest_first(lots: [Lot]) -> Bool {
+  every later, b in lots {
+    every a in lots[..later] { (a.bought, a.id) <= (b.bought, b.id) }
+  }
+}
+
+spec fn purchases(events: [Event]) -> [Lot] {
+  events.flat_map(event => if event.action is :buy(lot) { [lot] } else { [] })
 }
 
 spec fn is_due(event: Event, day: Date) -> Bool {
@@ -100,6 +115,7 @@ spec fn changes(moves: [Move], place: Place) -> Int {
 fn Replay.play(edit self, batch: [Event]) {
   proved require every event in batch { event.is_sound() }
   claim if succeeds { has_played(batch, old @stock, @stock, []) }
+  claim if succeeds { @stock.lots == old @stock.lots + purchases(batch) }
   claim before Stock.apply(stock, cut) {
     (any event in batch { event.action == :cut(cut) })
       and if batch.all(event => event.action is :cut(_)) {
@@ -110,6 +126,7 @@ fn Replay.play(edit self, batch: [Event]) {
   var waiting = List<Move>()
   for at, event in batch {
     invariant has_played(batch[..at], old @stock, @stock, waiting)
+    invariant @stock.lots == old @stock.lots + purchases(batch[..at])
     invariant if batch.all(each => each.action is :cut(_)) {
       every place: Place { @stock.units_at(place) == (old @stock).units_at(place) }
     }
@@ -124,6 +141,7 @@ fn Replay.play(edit self, batch: [Event]) {
 
   while not waiting.is_empty() {
     invariant has_played(batch, old @stock, @stock, waiting)
+    invariant @stock.lots == old @stock.lots + purchases(batch)
 
     before = waiting.size
     waiting = @retry(waiting)
@@ -231,4 +249,14 @@ proof fn only_the_due_count(events: [Event], done: Int, day: Date) {
   prove every cut: Cut {
     times_cut(if cut.day <= day { events[done..] } else { events[..done] }, cut) == 0
   }
+}
+
+proof fn bought_in_order(events: [Event]) {
+  require is_in_order(events) and every event in events { event.is_sound() }
+  claim is_earliest_first(purchases(events))
+  claim every lot in purchases(events) {
+    any event in events { event.action == :buy(lot) }
+  }
+
+  if events.size > 0 { bought_in_order(events[..events.size - 1]) }
 }
