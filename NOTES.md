@@ -5,6 +5,7 @@
 - **What does a unit earn after it has missed a cut,** because it was with a customer or no agreement was in force? Its cost wasn't reduced, so the next cut claims the whole gap between that cost and the new price. A supplier might argue that it owes only the latest step.
 - **Which units does a store sell?** Sales name no lot, so the earliest bought are taken to go first. That leaves the youngest in stock, which favors the retailer.
 - **Should one bad record stop every claim?** It does, and the first one is named. That includes a customer's return whose sale hasn't been reported yet.
+- **May a customer's return change a claim from before it?** Today it can, if a return to the supplier came in between. Once any of a sale comes back, its units count among those that the retailer still had of their lot, so the supplier's return may swap other units than it did. `revise` reports the change.
 - **When does the protection window start?** On the day of purchase, not of delivery. A 30-day window covers a unit that was bought 1 to 30 days before the cut.
 
 ## Rules that must always hold

@@ -242,7 +242,7 @@ test "the claims are those of a retailer that follows every unit" (seed: u64) {
   expect find_claims(retailer.records, day(model.last_day)) == retailer.owed
 }
 
-test "later records make no difference to the claims up to a day" (seed: u64, number: u8) {
+test "the claims as of any day are those for the cuts up to it" (seed: u64, number: u8) {
   retailer = model.trade(seed)
   as_of = day(number % model.last_day)
   expect find_claims(retailer.records, as_of) == retailer.owed.filter(each => each.cut <= as_of)

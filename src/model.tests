@@ -19,6 +19,7 @@ pub data Unit { lot: Lot, cost: Price, holder: Text, is_unsold: Bool = true }
 pub data Retailer {
   rng: random.Rng,
   today: Int = 0,
+  parts_left: Int = 0,  // How many parts of today are still to come.
   ids_used: Int = 0,
   units: List<Unit> = [],
   records: Records = Records {},
@@ -40,15 +41,21 @@ pub fn trade(seed: u64) -> Retailer {
 fn Retailer.trade_for_a_day(edit self) {
   @today += 1
   for _ in 0..@rng.below(3) { @announce() }
+  @parts_left = 5
   for _ in 0..@rng.below(3) { @buy() }
   @unload_trucks()
+  @parts_left -= 1
   for _ in 0..@rng.below(3) { @take_back() }
+  @parts_left -= 1
   for _ in 0..@rng.below(3) {
     if @rng.below(3) == 0 { @sell_and_take_back() } else { @transfer(is_same_day: true) }
   }
 
+  @parts_left -= 1
   for _ in 0..@rng.below(4) { @send_back() }
+  @parts_left -= 1
   for _ in 0..@rng.below(3) { @transfer(is_same_day: false) }
+  @parts_left -= 1
   for _ in 0..@rng.below(4) { @sell() }
 }
 
@@ -248,10 +255,11 @@ fn Retailer.hand_over(
   if held.is_empty() { none } else { held.size }
 }
 
-// Ids sort in the order that they were made.
+// Ids sort in the order that they were made, except that a later part of a day has lower ones. So
+// going by id alone gives the wrong answer.
 fn Retailer.new_id(edit self) -> Name {
   @ids_used += 1
-  "#{@ids_used.zero_pad(4)}"
+  "#{@today.zero_pad(2)}.{@parts_left}.{@ids_used.zero_pad(4)}"
 }
 
 fn Retailer.pick(edit self, names: [Name]) -> Name { names[@rng.below(names.size)] }

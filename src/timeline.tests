@@ -1,7 +1,10 @@
 // What the order of a day's events decides, as it shows in the stock.
 import ./holdings { find_holdings }
+import ./problem { Problem }
 import ./records { Name }
-import ./samples { customer_return, day, lot, sale, supplier_return, transfer }
+import ./samples {
+  agreement, announcement, customer_return, day, lot, sale, supplier_return, transfer,
+}
 
 // Each holding on day 10 as "L1 North 2".
 fn held(records: Records) -> List<Text> {
@@ -10,6 +13,35 @@ fn held(records: Records) -> List<Text> {
 
 // Whatever leaves North first takes the one unit of A, and whatever is next takes that of B.
 const two_lots = Records { lots: [lot("A", 1, 1, 10), lot("B", 2, 1, 10)] }
+
+test "each kind of record has its own part of the day" {
+  records = Records {
+    agreements: [agreement(30)],
+    announcements: [announcement(5, 9)],
+    lots: [lot("L1", 5, 9, 10), lot("L0", 1, 9, 10)],
+    sales: [sale("S0", 2, 1), sale("S1", 5, 2)],
+    transfers: [transfer("T0", 4, 5, 1), transfer("T1", 5, 5, 1), transfer("T2", 5, 6, 1)],
+    customer_returns: [
+      customer_return("C0", "S0", 5, 1),
+      customer_return("C1", "S1", 5, 1, store: "South"),
+    ],
+    supplier_returns: [supplier_return("R1", "L0", 5, 1)],
+  }
+
+  events = timelines(records)["kettle"].filter(event => event.day == day(5))
+  expect events.map(event => "{event.phase.name} {event.action.tie_break().0}") == [
+    "cut Acme",
+    "purchase L1",
+    "arrival C0",
+    "arrival L1",
+    "arrival T0",
+    "between_stores C1",
+    "between_stores T1",
+    "supplier_return R1",
+    "shipment T2",
+    "sale S1",
+  ]
+}
 
 test "lots that are bought on one day are sold in order of id" {
   lots = [lot("L2", 1, 1, 10), lot("L1", 1, 1, 10), lot("L3", 1, 1, 10)]
@@ -45,4 +77,34 @@ test "a same-day transfer and a same-day return go by id, and the transfer wins 
   }
 
   expect held(records) == case.expected
+}
+
+test "transfers that wait for their units still go by id" {
+  transfers = [
+    transfer("T3", 5, 5, 2),
+    transfer("T2", 5, 5, 1, from: "South", to: "West"),
+    transfer("T1", 5, 5, 1, from: "South", to: "East"),
+  ]
+
+  expect held(Records { ..two_lots, transfers }) == ["A East 1", "B West 1"]
+  expect held(Records { ..two_lots, transfers: transfers[1..] }) fails Problem {
+    kind: :transfer,
+    id: "T1",
+    ..,
+  }
+}
+
+test "a customer's return can change which units an earlier return to the supplier took" {
+  // A unit of L1 was sold, and one is taken to be in East, when North sends one back.
+  records = Records {
+    lots: [lot("L1", 1, 2, 10, store: "East"), lot("L2", 2, 1, 10)],
+    sales: [sale("S1", 3, 1, store: "East")],
+    supplier_returns: [supplier_return("R1", "L1", 5, 1)],
+  }
+
+  expect held(records) == ["L1 East 1"]
+
+  // Once the sold unit is known to come back, it could be claimed too, so one of them has to go.
+  expect held(Records { ..records, customer_returns: [customer_return("C1", "S1", 20, 1)] })
+    == ["L2 East 1"]
 }
