@@ -22,6 +22,11 @@ test "stock is listed where it was the night before, at its cost after the day's
     ]
 }
 
+test "a lot's stores are listed before its trucks, whatever their names" {
+  records = Records { lots: [lot("L1", 1, 3, 10)], transfers: [transfer("A1", 2, none, 1)] }
+  expect find_holdings(records, day(3)).map(each => each.name) == ["North", "A1"]
+}
+
 test "records that contradict each other have no stock, even before the bad record's day" {
   twice = Records { lots: [lot("L1", 1, 5, 10), lot("L1", 20, 5, 10)] }
   expect find_holdings(twice, day(each(10, 30))) fails Problem {
@@ -52,4 +57,7 @@ test "each unit is where a retailer that follows every unit has it" (seed: u64) 
   expect Map.of(holdings, each => ((each.lot, each.name, each.unit_cost), Int(each.units)))
     == expected
   expect holdings.size == expected.size
+  expect holdings
+    .map(each => (each.supplier, each.lot, Int(each.location), each.name, -each.unit_cost))
+    .is_sorted()
 }

@@ -48,6 +48,22 @@ test "a change in the units is reported, even if the amount stays the same" {
   expect revised(filed, on_time, as_of: 10) == ["L1 day 10: 5 to 10 units, 0.00"]
 }
 
+test "revisions are listed by supplier, lot and cut, however they were filed" {
+  filed = [
+    claim_on("L0", 10, 1, supplier: "Bolt"),
+    claim_on("L2", 10, 1),
+    claim_on("L1", 20, 1),
+    claim_on("L1", 10, 1),
+  ]
+
+  expect revised(filed, Records {}) == [
+    "L1 day 10: 1 to 0 units, -1.00",
+    "L1 day 20: 1 to 0 units, -1.00",
+    "L2 day 10: 1 to 0 units, -1.00",
+    "L0 day 10: 1 to 0 units, -1.00",
+  ]
+}
+
 test "records that contradict each other revise nothing" {
   expect revised([], Records { ..on_time, sales: [sale("S1", 40, 1), sale("S1", 40, 1)] })
     == ["sale S1: it's listed twice"]
