@@ -1,5 +1,5 @@
 // These tests run the real main on a simulated machine that has the folder demo/.
-import server/scenarios { CommandResult, read_file, run_command, write_file }
+import server/scenarios { CommandResult, read_file, remove_file, run_command, write_file }
 
 const demo = embed "../demo/"
 
@@ -92,6 +92,59 @@ test "a missing file is an error" with scenarios {
   with_demo(() => {
     expect run_command("claims nowhere")
       == refused(2, "nowhere/agreements.csv: no such file or folder")
+  })
+}
+
+test "no file is taken to be empty because it's missing" with scenarios {
+  name = demo[each(0..demo.size)].0
+  with_demo(() => {
+    remove_file("demo/{name}")
+    expect run_command("claims demo") == refused(2, "demo/{name}: no such file or folder")
+  })
+}
+
+test "every command refuses records that contradict each other" with scenarios {
+  command = each("claims demo", "lots demo", "suppliers demo", "stock demo", "revise demo none.csv")
+  with_demo(() => {
+    write_file("none.csv", claims_header + "\n")
+    sales = read_file("demo/sales.csv") else panic("the demo has sales")
+    write_file("demo/sales.csv", sales + "S1,kettle,1,North,2026-02-01\n")
+    expect run_command(command) == refused(1, "sale S1: it's listed twice")
+  })
+}
+
+test "a negative window or price is refused" with scenarios {
+  with_demo(() => {
+    write_file(
+      "demo/announcements.csv",
+      "supplier,item,effective,price\nAcme,kettle,2026-03-10,-0.01\n",
+    )
+    expect run_command("claims demo")
+      == refused(1, "demo/announcements.csv: price: can't be negative, on line 2")
+
+    write_file("demo/agreements.csv", "supplier,starts,ends,window_days\nAcme,2026-01-01,,-1\n")
+    expect run_command("claims demo")
+      == refused(1, "demo/agreements.csv: window_days: can't be negative, on line 2")
+  })
+}
+
+test "a wrong option is an error" with scenarios {
+  with_demo(() => {
+    result = run_command("claims demo --as-of yesterday")
+    expect result.exit_code == 2 and result.stdout == "" and result.stderr.contains("--as-of")
+  })
+}
+
+// The simulated clock starts on the morning of 2027-03-01.
+test "today's cut is claimed, and tomorrow's isn't" with scenarios {
+  with_demo(() => {
+    write_file("demo/agreements.csv", "supplier,starts,ends,window_days\nBolt,2026-01-01,,999\n")
+    write_file(
+      "demo/announcements.csv",
+      "supplier,item,effective,price\nBolt,drill,2027-03-01,79\nBolt,drill,2027-03-02,78\n",
+    )
+    expect run_command("claims demo")
+      == printed([claims_header, "Bolt,L4,drill,2027-03-01,12,80.00,79.00,12.00"])
   })
 }
 
