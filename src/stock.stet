@@ -100,6 +100,19 @@ pub spec fn Stock.units_left(self, lot: Int) -> Int {
 pub proof fn none_left(stock: Stock, lot: Int) {
   require every place: Place { place == :gone or lot_units_in(stock.piles, place, lot) == 0 }
   claim stock.units_left(lot) == 0
+
+  entries = stock.piles.entry_list()
+  prove every entry in entries {
+    entry.value.units_of(lot) == lot_units_in(stock.piles, entry.key, lot)
+  }
+
+  prove units_of(stock.piles, lot) == entries.sum(entry => entry.value.units_of(lot))
+  if entries.find_where(entry => entry.key == :gone) is some(at) {
+    prove every other in 0..entries.size { other == at or entries[other].value.units_of(lot) == 0 }
+    prove entries.sum(entry => entry.value.units_of(lot)) == entries[at].value.units_of(lot)
+  } else {
+    prove entries.sum(entry => entry.value.units_of(lot)) == 0
+  }
 }
 
 spec fn units_like(piles: Piles, place: Place, sample: Parcel) -> Int {
