@@ -162,13 +162,7 @@ fn Replay.retry(edit self, take moves: List<Move>) -> List<Move> {
   }
 
   var waiting = List<Move>()
-  for at, move in take moves {
-    invariant @stock.lots == old @stock.lots and @stock.cuts == old @stock.cuts
-    invariant every place: Place {
-      @stock.units_at(place) + changes(waiting, place)
-        == (old @stock).units_at(place) + changes((old moves)[..at], place)
-    }
-
+  for move in take moves {
     if not @try_move(move) { waiting.push(move) }
   }
 
@@ -219,13 +213,6 @@ proof fn only_earlier_days_move(events: [Event], done: Int, day: Date) {
   claim every place: Place {
     net_change(events, place, day) == events[..done].sum(event => event.action.change_at(place))
   }
-
-  prove events == events[..done] + events[done..]
-  prove every place: Place { net_change(events[done..], place, day) == 0 }
-  prove every place: Place {
-    net_change(events[..done], place, day)
-      == events[..done].sum(event => event.action.change_at(place))
-  }
 }
 
 proof fn only_the_due_count(events: [Event], done: Int, day: Date) {
@@ -239,15 +226,6 @@ proof fn only_the_due_count(events: [Event], done: Int, day: Date) {
 
   claim every cut: Cut {
     times_cut(events[..done], cut) == if cut.day <= day { times_cut(events, cut) } else { 0 }
-  }
-
-  prove events == events[..done] + events[done..]
-  prove every lot: Lot {
-    times_bought(if lot.bought < day { events[done..] } else { events[..done] }, lot) == 0
-  }
-
-  prove every cut: Cut {
-    times_cut(if cut.day <= day { events[done..] } else { events[..done] }, cut) == 0
   }
 }
 

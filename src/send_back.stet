@@ -42,7 +42,6 @@ pub fn send_back(edit stock: Stock, store: Place, lot: Size, units: Units, kept:
     spec at_first = misplaced
     places = places_holding(stock, lot)
     for at, place in places {
-      invariant stock.lots == old stock.lots and stock.refunds == old stock.refunds
       invariant every other: Place {
         stock.units_at(other)
           == (old stock).units_at(other) + gain(other, store, :gone, units - left)

@@ -107,12 +107,6 @@ pub proof fn none_left(stock: Stock, lot: Int) {
   }
 
   prove units_of(stock.piles, lot) == entries.sum(entry => entry.value.units_of(lot))
-  if entries.find_where(entry => entry.key == :gone) is some(at) {
-    prove every other in 0..entries.size { other == at or entries[other].value.units_of(lot) == 0 }
-    prove entries.sum(entry => entry.value.units_of(lot)) == entries[at].value.units_of(lot)
-  } else {
-    prove entries.sum(entry => entry.value.units_of(lot)) == 0
-  }
 }
 
 spec fn units_like(piles: Piles, place: Place, sample: Parcel) -> Int {

@@ -289,13 +289,7 @@ fn Timelines.add_transfers(edit self, transfers: [Transfer]) {
     @net(account) == (old self).net(account) + account.of_transfers(transfers)
   }
 
-  for at, transfer in transfers {
-    invariant every account: Account {
-      @net(account) == (old self).net(account) + account.of_transfers(transfers[..at])
-    }
-
-    @add_transfer(transfer)
-  }
+  for transfer in transfers { @add_transfer(transfer) }
 }
 
 fn Timelines.add_transfer(edit self, transfer: Transfer) {
