@@ -2,7 +2,7 @@
 import csv { Csv }
 import time { Date }
 import ./pile { Refund, refunded_cents }
-import ./protection { Cut, find_cuts }
+import ./protection { Cut }
 import ./records { Lot, Name, Price, Records, Units }
 import ./replay { replay }
 import ./stock { Stock }
@@ -34,6 +34,7 @@ pub spec fn Claim.is_earned(self, lot: Lot, cut: Cut) -> Bool {
     and @amount.units == @units * (@old_cost.units - @new_price.units)
 }
 
+// The records have its lot, its price and an agreement that covers it.
 pub spec fn Claim.is_justified(self, records: Records, as_of: Date) -> Bool {
   any lot in records.lots {
     any cut: Cut {
@@ -193,6 +194,7 @@ fn claims_on(stock: Stock) -> List<Claim> {
   lines.values()
 }
 
+// What the refunds on one line have in common.
 data Terms { lot: Size, cut: Date, old_cost: Price, drop: Price }
 
 fn terms_of(refund: Refund) -> Terms {

@@ -8,7 +8,8 @@ import ./stock { Place, Stock, gain }
 import ./timeline { Event, Move, is_in_order, net_change, times_bought, times_cut }
 
 type Replay { item: Str, stock: Stock, lots: Map<Text, BoughtLot> = Map() }
-  // No later cut can find more of a lot than the retailer kept. Valid records never keep under 0.
+  // No later cut can find more of a lot than the retailer kept. `kept` is only negative if more
+  // went back than was bought, which `validate` refuses.
   claim every _, lot in @lots {
     lot.number < @stock.lots.size and (lot.kept < 0 or @stock.units_left(lot.number) <= lot.kept)
   }
@@ -19,6 +20,8 @@ type BoughtLot { number: Size, kept: Int }
 // Returns the stock at the start of `day`, just after any cuts on that day.
 pub fn replay(item: Str, events: [Event], day: Date) -> Stock {
   proved require is_in_order(events) and every event in events { event.is_sound() }
+
+  // Each move, purchase and cut that's due has been played once, and no later one has.
   claim if succeeds {
     every place: Place { result.units_at(place) == net_change(events, place, day) }
   }
@@ -93,6 +96,7 @@ spec fn is_due(event: Event, day: Date) -> Bool {
   event.day < day or (event.day == day and event.phase == :cut)
 }
 
+// The stock has had all these events, apart from the moves that are still waiting.
 spec fn has_played(events: [Event], before: Stock, after: Stock, waiting: [Move]) -> Bool {
   (every place: Place {
     after.units_at(place) + changes(waiting, place)

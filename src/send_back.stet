@@ -38,7 +38,6 @@ pub fn send_back(edit stock: Stock, store: Place, lot: Size, units: Units, kept:
   var left = units - own
   var misplaced = stock.lots[lot].units - stock.lot_units_at(:gone, lot) - kept
   if misplaced > 0 {
-    spec start = stock
     spec at_first = misplaced
     places = places_holding(stock, lot)
     for at, place in places {

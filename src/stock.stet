@@ -166,7 +166,7 @@ pub fn Stock.move(
 }
 
 // What left `from` is now at `to`, with the same lots and costs, and no other place has changed.
-pub spec fn only_moved(before: Piles, after: Piles, from: Place, to: Place) -> Bool {
+spec fn only_moved(before: Piles, after: Piles, from: Place, to: Place) -> Bool {
   every place: Place {
     (every sample: Parcel {
       moved = units_like(before, from, sample) - units_like(after, from, sample)

@@ -7,6 +7,7 @@ import ./records {
   Units,
 }
 
+// The checks below accept just the records that this describes.
 pub spec fn is_consistent(records: Records) -> Bool {
   are_apart(records.agreements)
     and has_one_price_a_day(records.announcements)
