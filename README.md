@@ -48,14 +48,34 @@ It's every module in src/ but main, and reads no files and no clock. Fill in a `
 src/sheets.stet reads and writes all of these as CSV.
 
 ## What's proved
-- However an item's stock is bought, moved and cut, each lot's units in all places add up to the number that was bought. None is lost or counted twice.
+The proofs start from a `Records` and end at the library's results. They're about calls that return, so they don't rule out a panic or a call that never ends.
+
+**The claims that you file**
+- Each line is for a lot in the records, at a price that its supplier announced for that item and day, no later than the as-of day. An agreement was in force, and the lot was bought within its window. The old cost is above that price, and no more than was paid.
+- Each line's amount is its units times its drop.
+- A lot's lines add up to the refunds that the replay found for it: in money, and in units for each cut and cost. They never add up to more than was paid for the lot.
+
+**Cuts and refunds**
+- An announcement makes one cut if it's the first or lowers the price, and an agreement is in force. Otherwise it makes none. Each cut up to the as-of day is applied once.
+- A cut finds as many units in each store and on each truck as the records put there before its day.
+- It refunds each of those once if it's that supplier's, within the window and dearer than the new price, and lowers its cost to that price. It refunds and lowers no other unit, and none that's sold or sent back.
 - Each lot's refunds and its units' reduced costs add up to what was paid for it, so no drop is refunded twice.
-- A cut lowers a unit in a store or on a truck to the new price if it's that supplier's, within the window and dearer than that price. It lowers no other unit, and none that's sold or sent back.
-- For each lot and cut, the amount that was filed plus its adjustment is the amount that's now claimed.
+
+**Stock**
+- Each lot's units in all places add up to the number that was bought. None is lost or counted twice.
+- The stock list has as many units of an item in each store and on each truck as the records put there before that day.
+- A move takes the earliest bought units, and within a lot the dearest, unless it's told to take one lot first. They keep their lot and their cost.
+- A return to a supplier lowers only its own store's count. It leaves no more of its lot than the retailer kept, and takes none of that lot from elsewhere unless it has to.
+- An item's events are sorted by day, by part of the day, and by id.
+
+**Revisions, totals and refusals**
+- A lot and a cut have one revision if their units or their amount has changed, and otherwise none. It shows what was filed and what's now claimed, and the amount filed plus its adjustment is the amount now claimed.
 - The totals by lot and by supplier are the sums of their claims.
+- Claims, stock and revisions come only from records that pass the checks before the replay. Those refuse a repeated id, an agreement that overlaps another or ends before it starts, two prices on a day, an arrival before its departure, a return that's unknown, early or too large, and totals that would overflow. They refuse nothing else.
 
 ## What's only tested
-- Turning records into cuts and moves: which announcements are protected cuts, the order of events, and which units a sale, a transfer or a return takes. So is turning the refunds into lines of a claim. Claims and stock are compared with those of a simulated retailer that follows every unit, and test/large_chain.py checks a year of a large chain.
-- That no lot is claimed for more units than the retailer kept.
-- Refusing records that contradict each other or whose totals would overflow, which is checked on every call.
+- Which lots end up in which place over a whole history, and so the exact amounts. The proofs above count a place's units, and cover each step alone. They don't say which part of the day a record falls in, in what order waiting transfers go, whether a sale's units can come back, or which units a supplier's return swaps. Claims and stock are compared with those of a simulated retailer that follows every unit, and test/large_chain.py checks a year of a large chain.
+- That a cut's lines for a lot never have more units than the retailer kept.
+- That a store is found short only when it is, and which record a refusal names. A store's count, and the totals of filed claims, are checked on every call.
+- The lots and costs in the stock list, and the order of the lines in every result.
 - Reading and writing CSV, and the command.
