@@ -227,6 +227,22 @@ test "units that went back to the supplier aren't claimed, even if they were tak
   }) == ["supplier return R1: South has only 0 of kettle left on 2026-01-03"]
 }
 
+test "a customer's return doesn't change what an earlier cut earned" {
+  // Half of L1 is sold in East, and North sends back as many. That leaves the other half to claim.
+  records = Records {
+    ..ten_kettles,
+    lots: [lot("L1", 1, 200, 10), lot("L2", 2, 100, 10, supplier: "Bolt")],
+    transfers: [transfer("T1", 3, 4, 200, to: "East")],
+    sales: [sale("S1", 5, 100, store: "East")],
+    supplier_returns: [supplier_return("R1", "L1", 6, 100)],
+  }
+
+  owed: List<Text> = ["L1 day 10: 100 x 10.00 to 9.00 = 100.00"]
+  expect claimed(records) == owed
+  expect claimed(Records { ..records, customer_returns: [customer_return("C1", "S1", 300, 1)] })
+    == owed
+}
+
 test "no lot is claimed for more units than the retailer kept" (seed: u64) {
   records = model.trade(seed).records
   for lines in find_claims(records, day(model.last_day)).chunks_by(each => (each.lot, each.cut)) {
