@@ -1,3 +1,4 @@
+import ./holdings { find_holdings }
 import ./model
 import ./samples {
   agreement, announcement, customer_return, day, lot, sale, supplier_return, transfer,
@@ -262,6 +263,36 @@ test "the claims as of any day are those for the cuts up to it" (seed: u64, numb
   retailer = model.trade(seed)
   as_of = day(number % model.last_day)
   expect find_claims(retailer.records, as_of) == retailer.owed.filter(each => each.cut <= as_of)
+}
+
+// The records as they'd be on the morning of `today`, if no report were late.
+fn known_on(records: Records, today: Date) -> Records {
+  var known = copy records
+  known.announcements.retain(each => each.effective <= today)
+  known.lots.retain(each => each.bought < today)
+  known.sales.retain(each => each.sold < today)
+  known.transfers.retain(each => each.shipped < today)
+  known.customer_returns.retain(each => each.returned < today)
+  known.supplier_returns.retain(each => each.shipped < today)
+  for edit each in known.lots {
+    if (each.arrived else today) >= today { each.arrived = none }
+  }
+
+  for edit each in known.transfers {
+    if (each.arrived else today) >= today { each.arrived = none }
+  }
+
+  known
+}
+
+test "nothing that happens later changes a day's claims or its stock" (seed: u64) {
+  records = model.trade(seed).records
+  for number in 6..=model.last_day by 3 {
+    today = day(number)
+    known = known_on(records, today)
+    expect find_claims(records, today) == find_claims(known, today)
+    expect find_holdings(records, today) == find_holdings(known, today)
+  }
 }
 
 test "the model is busy enough to be owed for a lot at two costs in one cut" {

@@ -24,6 +24,20 @@ pub fn send_back(edit stock: Stock, store: Place, lot: Size, units: Units, kept:
     stock.units_left(lot) == min((old stock).units_left(lot) - min(units, here), kept)
   }
 
+  // Sold units never push unsold ones out: the lot loses units in another store or on a truck only
+  // if no customer is left with any.
+  claim if store != :gone and (old stock).units_left(lot) <= kept + units {
+    every other: Place, sold: Place {
+      if other.is_unsold()
+          and other != store
+          and lot_units_in(stock.piles, other, lot) < lot_units_in(old stock.piles, other, lot)
+          and not sold.is_unsold()
+          and sold != :gone {
+        lot_units_in(stock.piles, sold, lot) == 0
+      }
+    }
+  }
+
   // Nothing that was gone comes back.
   claim if store != :gone {
     every any_lot: Int { stock.units_left(any_lot) <= (old stock).units_left(any_lot) }
