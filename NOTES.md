@@ -5,7 +5,6 @@
 - **What does a unit earn after it has missed a cut,** because it was with a customer or no agreement was in force? Its cost wasn't reduced, so the next cut claims the whole gap between that cost and the new price. A supplier might argue that it owes only the latest step.
 - **Which units does a store sell?** Sales name no lot, so the earliest bought are taken to go first. That leaves the youngest in stock, which favors the retailer.
 - **Should one bad record stop every claim?** It does, and the first one is named. That includes a customer's return whose sale hasn't been reported yet.
-- **May a customer's return change a claim from before it?** Today it can, if a return to the supplier came in between. Once any of a sale comes back, its units count among those that the retailer still had of their lot, so the supplier's return may swap other units than it did. `revise` reports the change.
 - **When does the protection window start?** On the day of purchase, not of delivery. A 30-day window covers a unit that was bought 1 to 30 days before the cut.
 
 ## Rules that must always hold
@@ -15,6 +14,7 @@
 4. A unit that was bought outside the protection window, or that costs no more than the new price, earns nothing.
 5. What we filed plus its revision is what we'd claim if every report had come on time.
 6. Records that contradict each other are refused, and never turned into a claim.
+7. Nothing that happens on or after a cut's day changes what it earned.
 
 ## Other rules
 - An announcement is a cut if it's below that supplier's last one for the item, or is the first.
@@ -25,7 +25,8 @@
 - Units that are sold and returned at one store on one day count as never having left it.
 - A unit keeps its purchase date and its cost through transfers and customers' returns. Every return from a customer goes back into stock.
 - Transfers take the earliest units, as sales do, and so does a return of part of a sale. Within a lot, the dearest units go first.
-- A return to a supplier takes its lot's units from the store, and then the store's earliest. If that would leave more of the lot than the retailer kept, the extra units swap with those, taking stores, trucks and customers in order of name or id, and in that order if they share one. Earlier cuts aren't changed by that.
+- A return to a supplier takes its lot's units from the store, and then the store's earliest. If that would leave more of the lot unsold than the retailer kept, the extra units swap with those. Stores and trucks go in order of name or id, and the store first if they share one.
+- Units of that lot that had been sold by then come back as that lot only while the retailer kept enough of it. Any later ones come back as the units that were sent in their place. Customers' returns go by day and then id.
 - A store that sells or ships more than it has is refused only if that's before the as-of day. Every other check covers all the records.
 - A revision is refused if a filed claim's cut is after the as-of day.
 - Names are compared exactly, apart from spaces around a cell. Ids are unique within each file.

@@ -154,6 +154,16 @@ test "a returned unit comes back at the cost that it left with" {
   ]
 }
 
+test "a sale that's too large is refused as a whole, even if some of it comes back" {
+  records = Records {
+    ..ten_kettles,
+    sales: [sale("S1", 5, 11)],
+    customer_returns: [customer_return("R1", "S1", 6, 2)],
+  }
+
+  expect claimed(records) == ["sale S1: North has only 10 of kettle left on 2026-01-05"]
+}
+
 test "a return doesn't make a unit young again" {
   records = Records {
     ..ten_kettles,

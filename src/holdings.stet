@@ -129,6 +129,6 @@ fn locate(place: Place) -> (Location, Text)? {
     :store(name) => (:store, name)
     :supplier_truck(lot) => (:supplier_truck, lot)
     :transfer_truck(transfer) => (:transfer_truck, transfer)
-    :customer(_) | :gone => none
+    :till(_) | :customer(_, _) | :gone => none
   }
 }

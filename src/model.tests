@@ -16,6 +16,10 @@ const stores: List<Name> = ["North", "South", "East"]
 // `holder` is a store's name, or the id of the lot, transfer, sale or return that has the unit.
 pub data Unit { lot: Lot, cost: Price, holder: Text, is_unsold: Bool = true }
 
+// A return to the supplier, after the first `sales` sales. Customers can bring back just `room` of
+// the lot's units from those, and any more must be the units that were sent in the lot's place.
+pub data Shipment { id: Text, lot: Text, sales: Int, room: Int }
+
 pub data Retailer {
   rng: random.Rng,
   today: Int = 0,
@@ -24,6 +28,7 @@ pub data Retailer {
   units: List<Unit> = [],
   records: Records = Records {},
   owed: List<Claim> = [],
+  sent_back: List<Shipment> = [],
   unhappy_sales: Set<Text> = Set(),  // Some of each of these is returned, sooner or later.
 }
 
@@ -153,13 +158,26 @@ fn Retailer.unload_trucks(edit self) {
 }
 
 fn Retailer.take_back(edit self) {
-  sale = copy (@rng.choice(@records.sales) else return)
+  if @records.sales.is_empty() { return }
+  number = @rng.below(@records.sales.size)
+  sale = copy @records.sales[number]
   if not @unhappy_sales.has(sale.id) { return }
 
-  store = @pick(stores)
-  units = @hand_over(sale.item, sale.id, store, is_unsold: true) else return
-  returned = CustomerReturn { id: @new_id(), sale: sale.id, units, store, returned: day(@today) }
+  (id, store) = (@new_id(), @pick(stores))
+  units = @hand_over(sale.item, sale.id, id, is_unsold: true) else return
+  returned = CustomerReturn { id, sale: sale.id, units, store, returned: day(@today) }
   @records.customer_returns.push(returned)
+
+  for at, sent in copy @sent_back {
+    if sent.sales <= number { continue }
+    own = @find_units(unit => unit.holder == id and unit.lot.id == sent.lot)
+    for stray in own.first_items(max(own.size - sent.room, 0)) { @swap_with_sent(stray, sent) }
+    @sent_back[at].room = max(sent.room - own.size, 0)
+  }
+
+  for edit unit in @units {
+    if unit.holder == id { unit.holder = store }
+  }
 }
 
 // A customer brings a whole sale back on the same day, to any store.
@@ -202,19 +220,30 @@ fn Retailer.send_back(edit self) {
     shipped: day(@today),
   })
 
-  // While too much of the lot is still about, one of its units swaps with one that was sent.
+  // While too much of the lot is still unsold, one of its units swaps with one that was sent.
   loop {
-    about = @find_units(
-      unit => unit.lot.id == lot.id and (unit.is_unsold or @unhappy_sales.has(unit.holder))
+    unsold = @find_units(unit => unit.lot.id == lot.id and unit.is_unsold)
+    sent = Shipment {
+      id,
+      lot: lot.id,
+      sales: @records.sales.size,
+      room: kept - units - unsold.size,
+    }
+
+    if sent.room >= 0 { return @sent_back.push(sent) }
+    @swap_with_sent(
+      unsold.min_by(at => @units[at].holder[..]) else panic("there are too many"),
+      sent,
     )
-    if about.size <= kept - units { return }
-    stray = about.min_by(at => @units[at].holder[..]) else panic("there are too many")
-    other = @find_units(unit => unit.holder == id and unit.lot.id != lot.id)[0]
-    @units.edit_two(stray, other, (a, b) => {
-      swap(edit a.holder, edit b.holder)
-      swap(edit a.is_unsold, edit b.is_unsold)
-    })
   }
+}
+
+fn Retailer.swap_with_sent(edit self, stray: Int, sent: Shipment) {
+  other = @find_units(unit => unit.holder == sent.id and unit.lot.id != sent.lot)[0]
+  @units.edit_two(stray, other, (a, b) => {
+    swap(edit a.holder, edit b.holder)
+    swap(edit a.is_unsold, edit b.is_unsold)
+  })
 }
 
 // Returns the positions of these units, the earliest and then the dearest first.

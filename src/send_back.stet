@@ -49,40 +49,37 @@ pub fn send_back(edit stock: Stock, store: Place, lot: Size, units: Units, kept:
 
   // Units of the lot that were taken to be elsewhere must really have been here, and the store's
   // earliest units must have gone there in their place.
+  var gaps = remove_strays(edit stock, lot, kept)
+  gaps.sort_by(gap => swap_order(gap.place))
   var left = units - own
-  var misplaced = stock.lots[lot].units - stock.lot_units_at(:gone, lot) - kept
-  if misplaced > 0 {
-    spec at_first = misplaced
-    places = places_holding(stock, lot)
-    for at, place in places {
-      invariant every other: Place {
-        stock.units_at(other)
-          == (old stock).units_at(other) + gain(other, store, :gone, units - left)
-      }
+  spec emptied = stock
+  prove every gap in gaps { gap.place != :gone }
+  prove if store != :gone and own < units { lot_units_in(stock.piles, store, lot) == 0 }
+  prove if store != :gone and own == units and (old stock).units_left(lot) <= kept + units {
+    gaps.is_empty()
+  }
 
-      invariant if store != :gone {
-        every any_lot: Int { stock.units_left(any_lot) <= (old stock).units_left(any_lot) }
-      }
-
-      invariant 0 <= misplaced and left - misplaced == units - own - at_first
-      invariant if store != :gone and own < units {
-        lot_units_in(stock.piles, store, lot) == 0
-          and stock.units_left(lot) == kept + misplaced
-          and (misplaced == 0 or every other: Place {
-            other == :gone or places[at..].has(other) or lot_units_in(stock.piles, other, lot) == 0
-          })
-      }
-
-      swapped = min(misplaced, stock.lot_units_at(place, lot))
-      shift(edit stock, place, :gone, swapped, lot)
-      shift(edit stock, store, place, swapped)
-      misplaced -= swapped
-      left -= swapped
+  for at, gap in gaps {
+    invariant left == units - own - gaps[..at].sum(each => each.units)
+    invariant every other: Place {
+      stock.units_at(other)
+        == emptied.units_at(other)
+          + missing_from(gaps[..at], other)
+          - if other == store { units - own - left } else { 0 }
     }
 
-    prove if store != :gone and own < units and misplaced > 0 { stock.units_left(lot) == 0 } by {
-      none_left(stock, lot)
+    invariant if store != :gone {
+      every any_lot: Int { stock.units_left(any_lot) == emptied.units_left(any_lot) }
     }
+
+    invariant if lot_units_in(emptied.piles, store, lot) == 0 {
+      every other: Place {
+        lot_units_in(stock.piles, other, lot) == lot_units_in(emptied.piles, other, lot)
+      }
+    }
+
+    shift(edit stock, store, gap.place, gap.units)
+    left -= gap.units
   }
 
   // The rest of the lot was taken to be sold, so these must have been sold in its place.
@@ -90,25 +87,103 @@ pub fn send_back(edit stock: Stock, store: Place, lot: Size, units: Units, kept:
   true
 }
 
+// How many units were taken from a place, which is still to get others instead.
+data Gap { place: Place, units: Size }
+
+spec fn missing_from(gaps: [Gap], place: Place) -> Int {
+  gaps.sum(gap => if gap.place == place { gap.units } else { 0 })
+}
+
+// Takes units of the lot from wherever they are, until no more than `kept` are left.
+fn remove_strays(edit stock: Stock, lot: Size, kept: Int) -> List<Gap> {
+  claim stock.lots == old stock.lots and stock.refunds == old stock.refunds
+  claim stock.cuts == old stock.cuts
+  claim every gap in result { gap.place != :gone }
+  claim if (old stock).units_left(lot) <= kept { result.is_empty() }
+  claim if 0 <= kept {
+    stock.units_left(lot) == min((old stock).units_left(lot), kept)
+  }
+
+  claim has_lost(old stock, stock, lot, result)
+  claim took_sold_first(old stock, stock, lot)
+
+  var misplaced = stock.lots[lot].units - stock.lot_units_at(:gone, lot) - kept
+  var gaps = List<Gap>()
+  if misplaced <= 0 { return gaps }
+
+  places = places_holding(stock, lot)
+  for at, place in places {
+    invariant every gap in gaps { gap.place != :gone }
+    invariant has_lost(old stock, stock, lot, gaps)
+    invariant took_sold_first(old stock, stock, lot)
+    invariant 0 <= misplaced and stock.units_left(lot) == kept + misplaced
+    invariant misplaced == 0 or every other: Place {
+      other == :gone or places[at..].has(other) or lot_units_in(stock.piles, other, lot) == 0
+    }
+
+    units = min(misplaced, stock.lot_units_at(place, lot))
+    shift(edit stock, place, :gone, units, lot)
+    gaps.push(Gap { place, units })
+    misplaced -= units
+  }
+
+  prove if misplaced > 0 { stock.units_left(lot) == 0 } by { none_left(stock, lot) }
+  gaps
+}
+
+// The gaps' units are gone, and no place has gained any units of the lot.
+spec fn has_lost(before: Stock, after: Stock, lot: Int, gaps: [Gap]) -> Bool {
+  (every place: Place {
+    after.units_at(place) + missing_from(gaps, place)
+      == before.units_at(place) + if place == :gone { gaps.sum(gap => gap.units) } else { 0 }
+  })
+    and (every place: Place {
+      place == :gone
+        or lot_units_in(after.piles, place, lot) <= lot_units_in(before.piles, place, lot)
+    })
+    and every any_lot: Int { after.units_left(any_lot) <= before.units_left(any_lot) }
+}
+
+spec fn took_sold_first(before: Stock, after: Stock, lot: Int) -> Bool {
+  every unsold: Place, sold: Place {
+    if unsold.is_unsold()
+        and lot_units_in(after.piles, unsold, lot) < lot_units_in(before.piles, unsold, lot)
+        and not sold.is_unsold()
+        and sold != :gone {
+      lot_units_in(after.piles, sold, lot) == 0
+    }
+  }
+}
+
+// Customers come first, and the last to come back is the first of those. So whether a sale will
+// come back makes no difference to anything before it does.
 fn places_holding(stock: Stock, lot: Size) -> List<Place> {
   claim every place: Place {
     result.has(place) == (place != :gone and lot_units_in(stock.piles, place, lot) > 0)
   }
 
-  var places =
-    stock.piles.keys().filter(place => place != :gone and stock.lot_units_at(place, lot) > 0)
-  places.sort_by(place => swap_order(place))
-  places
+  claim every at, place in result {
+    if place.is_unsold() {
+      every later in result[at..] { later.is_unsold() }
+    }
+  }
+
+  places = stock.piles.keys().filter(place => place != :gone and stock.lot_units_at(place, lot) > 0)
+  var sold = places.filter(place => not place.is_unsold())
+  var unsold = places.filter(place => place.is_unsold())
+  sold.sort_with((a, b) => swap_order(a) > swap_order(b))
+  unsold.sort_by(place => swap_order(place))
+  sold + unsold
 }
 
-// Ids are only unique within a file, so a store, a truck and a customer may share a name.
-fn swap_order(place: Place) -> (Str, Int) {
+// Stores and trucks go by name, which they may share, and then customers as they come back.
+fn swap_order(place: Place) -> (Int, Int, Str, Int) {
   match place {
-    :store(name) => (name, 0)
-    :supplier_truck(lot) => (lot, 1)
-    :transfer_truck(transfer) => (transfer, 2)
-    :customer(sale) => (sale, 3)
-    :gone => ("", 4)
+    :store(name) => (0, 0, name, 0)
+    :supplier_truck(lot) => (0, 0, lot, 1)
+    :transfer_truck(transfer) => (0, 0, transfer, 2)
+    :customer(returned, id) => (1, returned.day_number(), id, 0)
+    :till(_) | :gone => (2, 0, "", 0)
   }
 }
 

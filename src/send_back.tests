@@ -1,4 +1,4 @@
-import ./samples { lot }
+import ./samples { day, lot }
 
 const north: Place = :store("North")
 
@@ -12,13 +12,16 @@ fn stock_with_strays(places: [Place]) -> Stock {
   stock
 }
 
-table Strays | first: Place         | second: Place {
-  by_name    | :customer("1")       | :store("2")
-  store      | :store("7")          | :transfer_truck("7")
-  truck      | :transfer_truck("7") | :customer("7")
+// The stray in the first place is swapped, and the one in the second is left.
+table Strays    | first: Place           | second: Place {
+  by_name       | :transfer_truck("1")   | :store("2")
+  same_name     | :store("7")            | :transfer_truck("7")
+  sold          | :customer(day(9), "7") | :transfer_truck("1")
+  back_later    | :customer(day(9), "1") | :customer(day(8), "2")
+  back_same_day | :customer(day(9), "2") | :customer(day(9), "1")
 }
 
-test "strays are swapped by name, and a store, a truck and a customer that share one in that order" {
+test "the strays that come back last are swapped first, and then those in stock, by name" {
   strays = each(Strays.all)
   var places = [strays.first, strays.second]
   if each(false, true) { places.reverse() }

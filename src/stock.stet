@@ -1,5 +1,6 @@
 // Where each unit of one item is. A unit is never dropped, even when it's sold: it only moves from
 // one place to another.
+import time { Date }
 import ./pile { Parcel, Pile, Refund, is_marked_down, refunded_cents, refunded_units }
 import ./protection { Cut }
 import ./records { Lot, Units }
@@ -8,12 +9,13 @@ pub type Place =
   | supplier_truck(lot: Text)
   | store(name: Text)
   | transfer_truck(transfer: Text)
-  | customer(sale: Text)  // The units of a sale that's later returned, in whole or in part.
-  | gone                  // All other units that were sold, and those sent back to the supplier.
+  | till(sale: Text)  // A sale's units, while those that will come back are set apart.
+  | customer(returned: Date, id: Text)  // The units that this customer's return will bring back.
+  | gone  // All other units that were sold, and those sent back to the supplier.
 
 pub table Place.is_unsold(self) -> Bool {
   :supplier_truck(_) or :store(_) or :transfer_truck(_) => true
-  :customer(_) or :gone                                 => false
+  :till(_) or :customer(_, _) or :gone                  => false
 }
 
 pub type Piles = Map<Place, Pile>
@@ -237,7 +239,7 @@ pub fn Stock.apply(edit self, cut: Cut) {
 }
 
 spec fn unsold_like(piles: Piles, sample: Parcel) -> Int {
-  piles.entry_list().sum(entry => if entry.key is :customer(_) | :gone {
+  piles.entry_list().sum(entry => if entry.key is :till(_) | :customer(_, _) | :gone {
     0
   } else {
     entry.value.units_like(sample)
@@ -245,7 +247,7 @@ spec fn unsold_like(piles: Piles, sample: Parcel) -> Int {
 }
 
 spec fn has_had_cut(place: Place, before: Pile, after: Pile, cut: Cut, lots: [Lot]) -> Bool {
-  if place is :customer(_) | :gone { return after.parcels == before.parcels }
+  if place is :till(_) | :customer(_, _) | :gone { return after.parcels == before.parcels }
   is_marked_down(before.parcels, after.parcels, cut, lots)
 }
 

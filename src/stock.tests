@@ -37,7 +37,7 @@ test "a place that's emptied is forgotten" {
 test "a cut refunds the units in stores and on trucks, and not those that were sold" {
   var stock = stock_of([lot("L1", 1, 15, 10)])
   expect stock.move(north, :transfer_truck("T1"), 1)
-  expect stock.move(north, :customer("S1"), 2)
+  expect stock.move(north, :customer(day(20), "C1"), 2)
   expect stock.move(north, :gone, 4)
   stock.buy(lot("L2", 2, 16, 10))
   stock.apply(cut_on(10, 9))

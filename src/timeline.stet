@@ -161,7 +161,8 @@ fn comes_before(a: Event, b: Event) -> Bool {
   a.action.tie_break() < b.action.tie_break()
 }
 
-// No two events of one item, day and phase have the same key, so the records' order never matters.
+// No two records of one item, day and phase have the same key, so their order never matters. One
+// sale's moves do, and the sort leaves them in the order that they were added.
 fn Action.tie_break(self) -> (Str, Int) {
   match self {
     :cut(cut) => (cut.supplier, 0)
@@ -256,7 +257,7 @@ fn Timelines.add_sale(edit self, sale: Sale, brought_back: [CustomerReturn]) {
     back = Move {
       kind: :customer_return,
       id: brought.id,
-      from: :customer(id),
+      from: :customer(brought.returned, brought.id),
       to: :store(brought.store),
       units: brought.units,
     }
@@ -273,7 +274,8 @@ fn Timelines.add_sale(edit self, sale: Sale, brought_back: [CustomerReturn]) {
   }
 
   if kept_overnight == 0 { return }
-  to: Place = if brought_back.is_empty() { :gone } else { :customer(id) }
+  later = brought_back.filter(each => each.returned != sold)
+  to: Place = if later.is_empty() { :gone } else { :till(id) }
   @add(item, sold, :sale, :move(Move {
     kind: :sale,
     id,
@@ -281,6 +283,26 @@ fn Timelines.add_sale(edit self, sale: Sale, brought_back: [CustomerReturn]) {
     to,
     units: kept_overnight,
   }))
+
+  if not later.is_empty() { @set_apart(sale, kept_overnight, later) }
+}
+
+// Shares out a sale's units at the till. The first return gets the earliest, and so on, and those
+// that never come back are gone.
+fn Timelines.set_apart(edit self, sale: Sale, units: Units, returns: [CustomerReturn]) {
+  claim @has_bought([], old self)
+  claim every account: Account { @net(account) == (old self).net(account) }
+
+  Sale { id, item, sold, .. } = sale
+  var left: Int = units
+  for each in returns.sorted_by(each => (each.returned, each.id[..])) {
+    to = Place.customer(each.returned, each.id)
+    @add(item, sold, :sale, :move(Move { kind: :sale, id, from: :till(id), to, units: each.units }))
+    left -= each.units
+  }
+
+  if left == 0 { return }
+  @add(item, sold, :sale, :move(Move { kind: :sale, id, from: :till(id), to: :gone, units: left }))
 }
 
 fn Timelines.add_transfers(edit self, transfers: [Transfer]) {

@@ -94,7 +94,7 @@ test "transfers that wait for their units still go by id" {
   }
 }
 
-test "a customer's return can change which units an earlier return to the supplier took" {
+test "a customer's return doesn't change which units an earlier return to the supplier took" {
   // A unit of L1 was sold, and one is taken to be in East, when North sends one back.
   records = Records {
     lots: [lot("L1", 1, 2, 10, store: "East"), lot("L2", 2, 1, 10)],
@@ -104,7 +104,10 @@ test "a customer's return can change which units an earlier return to the suppli
 
   expect held(records) == ["L1 East 1"]
 
-  // Once the sold unit is known to come back, it could be claimed too, so one of them has to go.
   expect held(Records { ..records, customer_returns: [customer_return("C1", "S1", 20, 1)] })
-    == ["L2 East 1"]
+    == ["L1 East 1"]
+
+  // The retailer kept just one of L1, so the unit that was sold must have been the one of L2.
+  expect held(Records { ..records, customer_returns: [customer_return("C1", "S1", 8, 1)] })
+    == ["L1 East 1", "L2 North 1"]
 }
