@@ -168,9 +168,19 @@ fn places_holding(stock: Stock, lot: Size) -> List<Place> {
     }
   }
 
-  places = stock.piles.keys().filter(place => place != :gone and stock.lot_units_at(place, lot) > 0)
-  var sold = places.filter(place => not place.is_unsold())
-  var unsold = places.filter(place => place.is_unsold())
+  var sold = List<Place>(), unsold = List<Place>()
+  for place, pile in stock.piles {
+    invariant every other: Place {
+      is_found =
+        not _rest.has(other) and other != :gone and lot_units_in(stock.piles, other, lot) > 0
+      sold.has(other) == (is_found and not other.is_unsold())
+        and unsold.has(other) == (is_found and other.is_unsold())
+    }
+
+    if place == :gone or pile.lot_units(lot) == 0 { continue }
+    if place.is_unsold() { unsold.push(place) } else { sold.push(place) }
+  }
+
   sold.sort_with((a, b) => swap_order(a) > swap_order(b))
   unsold.sort_by(place => swap_order(place))
   sold + unsold
