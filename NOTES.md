@@ -1,19 +1,23 @@
 # Notes
 
 ## Open questions about the spec
+- **Should a return to the supplier correct an earlier cut?** It doesn't, so we can claim for units that the records later show were sold. Say we buy 10 old and 10 young units, sell 10, claim a cut on the young ones, and then send all the old ones back. The young ones must have been those sold, but the claim stands, and `revise` reports nothing. Correcting it would give up rule 7.
+- **Should a store be able to send back a lot that never reached it?** It can, as long as it has enough of the item. Its own units then swap with that lot's, even if they're another supplier's and no transfer links the stores. So a mistyped lot or store can change claims with no warning. Refusing it would stop every claim when a transfer goes unreported.
+- **What if goods leave a store, come back and leave again in one day?** The ids have to be in an order that works, or true records are refused as a shortage. Ids sort as text, so T8, T9 and T10 aren't in order. Checking only each day's totals would accept those, but also a round trip of goods that the store never had.
+- **Should a supplier or an item that matches no lot be refused?** It isn't, since a price list may have goods that we never bought. So an agreement with "ACME", for lots from "Acme", earns nothing, with no warning.
 - **Whose returns?** The spec says only "returns". Both kinds are taken: a customer's, which names its sale, and the retailer's to a supplier, which names its lot.
-- **What does a unit earn after it has missed a cut,** because it was with a customer or no agreement was in force? Its cost wasn't reduced, so the next cut claims the whole gap between that cost and the new price. A supplier might argue that it owes only the latest step.
+- **What does a unit earn after it has missed a cut,** because it was with a customer or no agreement was in force? Its cost wasn't reduced, so the next cut claims the whole gap between that cost and the new price. A supplier might argue that it owes only the latest step: on a unit that cost 10.00, a cut from 9.00 to 8.99 can earn 1.01.
 - **Which units does a store sell?** Sales name no lot, so the earliest bought are taken to go first. That leaves the youngest in stock, which favors the retailer.
 - **Should one bad record stop every claim?** It does, and the first one is named. That includes a customer's return whose sale hasn't been reported yet.
 - **When does the protection window start?** On the day of purchase, not of delivery. A 30-day window covers a unit that was bought 1 to 30 days before the cut.
 
 ## Rules that must always hold
 1. Every unit that we bought is counted exactly once, whether it's in a store, on a truck or gone.
-2. We claim only for units that were unsold when the cut took effect, and for all of those that qualify.
+2. We claim only for units that were unsold when the cut took effect, going by what had happened until then, and for all of those that qualify.
 3. No drop is refunded twice: what a unit has earned is what we paid for it, less its reduced cost.
 4. A unit that was bought outside the protection window, or that costs no more than the new price, earns nothing.
 5. What we filed plus its revision is what we'd claim if every report had come on time.
-6. Records that contradict each other are refused, and never turned into a claim.
+6. Records whose ids, dates, prices or counts contradict each other are refused, and never turned into a claim.
 7. Nothing that happens on or after a cut's day changes what it earned.
 
 ## Other rules
@@ -21,7 +25,7 @@
 - A supplier has at most one agreement on a day. The one in force on the cut's day applies, even to lots that were bought before it began.
 - A cut takes effect at the start of its day. Units sold that day still earn from it, and units bought or returned by a customer that day don't.
 - After any cuts, a day goes in this order: purchases; arrivals and customers' returns; same-day transfers; returns to suppliers; other transfers; sales. Ties go by id, and a transfer goes before a customer's return that has the same id.
-- A same-day transfer waits for any others that bring its store the units. If goods also come back to that store the same day, the ids have to be in an order that works.
+- A same-day transfer waits for any others that bring its store the units.
 - Units that are sold and returned at one store on one day count as never having left it.
 - A unit keeps its purchase date and its cost through transfers and customers' returns. Every return from a customer goes back into stock.
 - Transfers take the earliest units, as sales do, and so does a return of part of a sale. Within a lot, the dearest units go first.
@@ -29,5 +33,6 @@
 - Units of that lot that had been sold by then come back as that lot only while the retailer kept enough of it. Any later ones come back as the units that were sent in their place. Customers' returns go by day and then id.
 - A store that sells or ships more than it has is refused only if that's before the as-of day. Every other check covers all the records.
 - A revision is refused if a filed claim's cut is after the as-of day.
+- A file that's cut short is refused only if its last row no longer reads. One that's cut at the end of a row, or within a price, can't be told from a whole one.
 - Names are compared exactly, apart from spaces around a cell. Ids are unique within each file.
 - Money is in one currency, with two decimal places. A price with more is refused, and nothing is ever rounded.

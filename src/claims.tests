@@ -1,5 +1,6 @@
 import ./holdings { find_holdings }
 import ./model
+import ./records { Transfer }
 import ./samples {
   agreement, announcement, customer_return, day, lot, sale, supplier_return, transfer,
 }
@@ -236,6 +237,41 @@ test "units that went back to the supplier aren't claimed, even if they were tak
     ..records,
     supplier_returns: [supplier_return("R1", "L2", 3, 1, store: "South")],
   }) == ["supplier return R1: South has only 0 of kettle left on 2026-01-03"]
+}
+
+// NOTES.md asks the owner about these three.
+test "a return to the supplier doesn't correct an earlier cut" {
+  // All of the old lot goes back, so it must have been the young one that was sold.
+  records = Records {
+    ..acme,
+    announcements: [announcement(40, 8)],
+    lots: [lot("old", 1, 10, 10), lot("young", 20, 10, 10)],
+    sales: [sale("S1", 35, 10)],
+    supplier_returns: [supplier_return("R1", "old", 45, 10)],
+  }
+
+  expect claimed(records) == ["young day 40: 10 x 10.00 to 8.00 = 20.00"]
+}
+
+test "a store can send back a lot that never reached it" {
+  records = Records {
+    ..ten_kettles,
+    lots: [lot("L1", 1, 10, 10), lot("L2", 2, 10, 10, store: "South")],
+    supplier_returns: [supplier_return("R1", "L1", 5, 10, store: "South")],
+  }
+
+  expect claimed(records) == ["L2 day 10: 10 x 10.00 to 9.00 = 10.00"]
+}
+
+test "goods that leave a store, come back and leave again in a day need ids in that order" {
+  round_trip = [transfer("T08", 5, 5, 10), transfer("T09", 5, 5, 10, from: "South", to: "North")]
+  onward = transfer("T10", 5, 5, 10, to: "East")
+  expect claimed(Records { ..ten_kettles, transfers: round_trip + [onward] })
+    == ["L1 day 10: 10 x 10.00 to 9.00 = 10.00"]
+  expect claimed(Records {
+    ..ten_kettles,
+    transfers: round_trip + [Transfer { ..onward, id: "T07" }],
+  }) == ["transfer T08: North has only 0 of kettle left on 2026-01-05"]
 }
 
 test "a customer's return doesn't change what an earlier cut earned" {
