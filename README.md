@@ -33,7 +33,7 @@ All seven files have to be there, even if some have only their header. A column 
 | customer_returns.csv | id, sale, units, store, returned |
 | supplier_returns.csv | id, lot, units, store, shipped |
 
-A million records take about 3 seconds and 600 MB.
+A million records take about 3 seconds and 650 MB.
 
 ## The library
 It's every module in src/ but main, and reads no files and no clock. Fill in a `Records` (src/records.stet), and call these. The first three fail with a `Problem` that names the record at fault.
@@ -65,7 +65,7 @@ The proofs start from a `Records` and end at the library's results. They're abou
 - Each lot's units in all places add up to the number that was bought. None is lost or counted twice.
 - The stock list has as many units of an item in each store and on each truck as the records put there before that day.
 - A move takes the earliest bought units, and within a lot the dearest, unless it's told to take one lot first. They keep their lot and their cost.
-- A return to a supplier lowers only its own store's count. It leaves no more of its lot than the retailer kept, and takes none of that lot from elsewhere unless it has to.
+- A return to a supplier lowers only its own store's count. It leaves no more of its lot than the retailer kept. It takes none of that lot from another store or a truck unless more than that would be left unsold.
 - An item's events are sorted by day, by part of the day, and by id.
 
 **Revisions, totals and refusals**
@@ -74,8 +74,10 @@ The proofs start from a `Records` and end at the library's results. They're abou
 - Claims, stock and revisions come only from records that pass the checks before the replay. Those refuse a repeated id, an agreement that overlaps another or ends before it starts, two prices on a day, an arrival before its departure, a return that's unknown, early or too large, and totals that would overflow. They refuse nothing else.
 
 ## What's only tested
-- Which lots end up in which place over a whole history, and so the exact amounts. The proofs above count a place's units, and cover each step alone. They don't say which part of the day a record falls in, in what order waiting transfers go, whether a sale's units can come back, or which units a supplier's return swaps. Claims and stock are compared with those of a simulated retailer that follows every unit, and test/large_chain.py checks a year of a large chain.
+- Which lots end up in which place over a whole history, and so the exact amounts. The proofs above count a place's units, and cover each step alone. They don't say which part of the day a record falls in, in what order waiting transfers go, which of a sale's units come back, or which units a supplier's return swaps in. Claims and stock are compared with those of a simulated retailer that follows every unit, and test/large_chain.py checks a year of a large chain.
+- That nothing on or after a cut's day changes what it earned.
 - That a cut's lines for a lot never have more units than the retailer kept.
-- That a store is found short only when it is, and which record a refusal names. A store's count, and the totals of filed claims, are checked on every call.
+- That the replay accepts true records, and which record a refusal names. It can refuse true ones if goods leave a store and come back in one day, as NOTES.md says. A store's count, and the totals of filed claims, are checked on every call.
 - The lots and costs in the stock list, and the order of the lines in every result.
+- That a recall across a large chain takes seconds, in test/large_recall.py.
 - Reading and writing CSV, and the command.

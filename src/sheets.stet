@@ -11,7 +11,8 @@ pub fn read_rows<T: Csv + Owned>(text: Str) -> List<T> {
   csv.decode<T>(text, ',', csv.RecordOptions { trim_cells: true, unescape_formulas: true })
 }
 
-// No cell can run as a formula in a spreadsheet, and `read_rows` reads the rows back as they were.
+// No cell can run as a formula in a spreadsheet. `read_rows` reads the rows back as they were,
+// apart from any spaces around a name.
 pub fn write_rows<T: Csv>(rows: [T]) -> Text {
   var sheet = csv.Writer.for_people(',', line_ending: :lf)
   sheet.write_header<T>()
