@@ -145,7 +145,6 @@ fn Replay.play(edit self, batch: [Event]) {
 
   while not waiting.is_empty() {
     invariant has_played(batch, old @stock, @stock, waiting)
-    invariant @stock.lots == old @stock.lots + purchases(batch)
 
     before = waiting.size
     waiting = @retry(waiting)

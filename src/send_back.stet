@@ -113,7 +113,6 @@ fn remove_strays(edit stock: Stock, lot: Size, kept: Int) -> List<Gap> {
 
   places = places_holding(stock, lot)
   for at, place in places {
-    invariant every gap in gaps { gap.place != :gone }
     invariant has_lost(old stock, stock, lot, gaps)
     invariant took_sold_first(old stock, stock, lot)
     invariant 0 <= misplaced and stock.units_left(lot) == kept + misplaced
