@@ -187,3 +187,70 @@ test "printed claims can be filed, and are revised by a late report" with scenar
     ])
   })
 }
+
+// The rows of each file, without its header.
+data Books {
+  agreements: List<Text> = ["Acme,2026-01-01,,90"],
+  announcements: List<Text> = ["Acme,kettle,2026-03-01,19.00"],
+  lots: List<Text>,
+  sales: List<Text> = [],
+  transfers: List<Text> = [],
+  customer_returns: List<Text> = [],
+  supplier_returns: List<Text> = [],
+}
+
+fn write_sheet(name: Str, header: Str, rows: [Text]) {
+  write_file("books/{name}.csv", "{header}\n" + rows.map(row => "{row}\n").join(""))
+}
+
+fn with_books(books: Books, scene: fn()) {
+  scenarios.run(main, autostart: false, () => {
+    write_sheet("agreements", "supplier,starts,ends,window_days", books.agreements)
+    write_sheet("announcements", "supplier,item,effective,price", books.announcements)
+    write_sheet("lots", "id,supplier,item,units,unit_cost,bought,store,arrived", books.lots)
+    write_sheet("sales", "id,item,units,store,sold", books.sales)
+    write_sheet("transfers", "id,item,units,from,to,shipped,arrived", books.transfers)
+    write_sheet("customer_returns", "id,sale,units,store,returned", books.customer_returns)
+    write_sheet("supplier_returns", "id,lot,units,store,shipped", books.supplier_returns)
+    scene()
+  })
+}
+
+test "a cut after a rise that wasn't announced is claimed" with scenarios {
+  books = Books {
+    announcements: ["Acme,kettle,2026-01-05,15.50", "Acme,kettle,2026-03-01,19.00"],
+    lots: ["L1,Acme,kettle,100,22.00,2026-02-01,North,2026-02-03"],
+  }
+
+  with_books(books, () => {
+    expect run_command("claims books --as-of 2026-03-31")
+      == printed([claims_header, "Acme,L1,kettle,2026-03-01,100,22.00,19.00,300.00"])
+  })
+}
+
+test "only a dearer lot that was bought since the last announcement shows a cut" with scenarios {
+  books = Books {
+    announcements: [
+      "Acme,kettle,2026-01-05,15.50",
+      "Acme,kettle,2026-02-01,19.00",
+      "Acme,kettle,2026-03-01,19.00",
+      "Acme,mug,2025-12-28,8.00",
+      "Acme,mug,2026-02-01,8.50",
+    ],
+    lots: [
+      "K1,Acme,kettle,10,22.00,2026-01-05,North,2026-01-07",
+      "K2,Acme,kettle,4,20.00,2026-02-10,North,",
+      "M1,Acme,mug,10,9.00,2025-12-20,North,2025-12-22",
+      "M2,Acme,mug,10,8.50,2026-01-10,North,2026-01-12",
+      "M3,Acme,mug,10,9.50,2026-02-01,North,2026-02-03",
+    ],
+  }
+
+  with_books(books, () => {
+    expect run_command("claims books --as-of 2026-03-31") == printed([
+      claims_header,
+      "Acme,K1,kettle,2026-02-01,10,22.00,19.00,30.00",
+      "Acme,K2,kettle,2026-03-01,4,20.00,19.00,4.00",
+    ])
+  })
+}
