@@ -28,6 +28,7 @@ pub data Retailer {
   units: List<Unit> = [],
   records: Records = Records {},
   owed: List<Claim> = [],
+  highest: Map<(Text, Text), Price> = Map(),  // A supplier's last announced price, or more if paid.
   sent_back: List<Shipment> = [],
   unhappy_sales: Set<Text> = Set(),  // Some of each of these is returned, sooner or later.
 }
@@ -81,7 +82,7 @@ fn Retailer.announce(edit self) {
   before = @records.announcements.filter(each => each.supplier == supplier and each.item == item)
   if before.any(each => each.effective == day(@today)) { return }
   @records.announcements.push(Announcement { supplier, item, effective: day(@today), price })
-  if before.last() is some(last) and last.price <= price { return }
+  if @highest.put((supplier, item), price) is some(known) and known <= price { return }
 
   for agreement in copy @records.agreements {
     if agreement.supplier == supplier
@@ -133,6 +134,10 @@ fn Retailer.buy(edit self) {
   }
 
   @records.lots.push(lot)
+  if edit @highest.get((lot.supplier, lot.item)) is some(known) {
+    known = max(known, lot.unit_cost)
+  }
+
   @units.grow_by(lot.units, Unit { lot, cost: lot.unit_cost, holder: lot.id })
 }
 

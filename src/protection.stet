@@ -70,24 +70,43 @@ pub spec fn lowers_price(new: Announcement, announcements: [Announcement]) -> Bo
   }
 }
 
+// We paid more than this price for a lot, and this is the first announcement since that day.
+spec fn undercuts_a_lot(new: Announcement, announcements: [Announcement], lots: [Lot]) -> Bool {
+  any lot in lots {
+    lot.supplier == new.supplier
+      and lot.item == new.item
+      and lot.unit_cost > new.price
+      and lot.bought < new.effective
+      and every between in announcements {
+        not (are_alike(between, new) and lot.bought < between.effective < new.effective)
+      }
+  }
+}
+
+spec fn shows_a_cut(new: Announcement, announcements: [Announcement], lots: [Lot]) -> Bool {
+  lowers_price(new, announcements) or undercuts_a_lot(new, announcements, lots)
+}
+
 spec fn cuts_due(
   each: Announcement,
   announcements: [Announcement],
   agreements: [Agreement],
+  lots: [Lot],
 ) -> Int {
   is_protected = any agreement in agreements { promises(agreement, each.supplier, each.effective) }
-  if is_protected and lowers_price(each, announcements) { 1 } else { 0 }
+  if is_protected and shows_a_cut(each, announcements, lots) { 1 } else { 0 }
 }
 
 // Returns the protected cuts, earliest first. An item's first announcement counts as a cut, since
 // the only earlier prices that are known are those of its lots.
-pub fn find_cuts(announcements: [Announcement], agreements: [Agreement]) -> List<Cut> {
+pub fn find_cuts(announcements: [Announcement], agreements: [Agreement], lots: [Lot]) -> List<Cut> {
   claim every cut in result { cut.is_backed_by(announcements, agreements) }
 
-  // An announcement makes one cut if it lowers the price under an agreement, and otherwise none.
+  // An announcement makes one cut if it shows one under an agreement, and otherwise none.
   claim if has_one_price_a_day(announcements) {
     every each in announcements {
-      result.count(cut => cut.was_announced_as(each)) == cuts_due(each, announcements, agreements)
+      result.count(cut => cut.was_announced_as(each))
+        == cuts_due(each, announcements, agreements, lots)
     }
   }
 
@@ -108,14 +127,19 @@ pub fn find_cuts(announcements: [Announcement], agreements: [Agreement]) -> List
     invariant if has_one_price_a_day(announcements) {
       every each in announcements {
         cuts.count(cut => cut.was_announced_as(each))
-          == if by_date[..at].has(each) { cuts_due(each, announcements, agreements) } else { 0 }
+          == if by_date[..at].has(each) {
+            cuts_due(each, announcements, agreements, lots)
+          } else {
+            0
+          }
       }
     }
 
     Announcement { supplier, item, effective, price } = announcement
     is_cut = if latest.get((supplier, item)) is some(before) { price < before } else { true }
     prove if has_one_price_a_day(announcements) {
-      is_cut == (not by_date[..at].has(announcement) and lowers_price(announcement, announcements))
+      is_cut
+        == (not by_date[..at].has(announcement) and shows_a_cut(announcement, announcements, lots))
     }
 
     latest[(supplier, item)] = price

@@ -24,7 +24,7 @@ test "a rise or a repeated price isn't a cut, in whatever order they're listed" 
     announcement(10, 8),
     announcement(30, 9),
   ]
-  expect find_cuts(announcements, [agreement(30)]) == [cut_on(10, 8), cut_on(40, 8.50)]
+  expect find_cuts(announcements, [agreement(30)], []) == [cut_on(10, 8), cut_on(40, 8.50)]
 }
 
 test "each supplier and item has its own run of prices" {
@@ -33,7 +33,7 @@ test "each supplier and item has its own run of prices" {
     announcement(2, 2, item: "mug"),
     announcement(3, 9),
   ]
-  expect find_cuts(announcements, [agreement(30)]).map(cut => cut.price) == [2, 9]
+  expect find_cuts(announcements, [agreement(30)], []).map(cut => cut.price) == [2, 9]
 }
 
 test "a cut has the window of the agreement that's in force on its day" {
@@ -45,6 +45,6 @@ test "a cut has the window of the agreement that's in force on its day" {
     announcement(21, 6),
     announcement(30, 5),
   ]
-  expect find_cuts(announcements, agreements)
+  expect find_cuts(announcements, agreements, [])
     == [cut_on(10, 8, 15), cut_on(20, 7, 15), cut_on(30, 5, 60)]
 }

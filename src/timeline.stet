@@ -118,7 +118,11 @@ pub fn timelines(records: Records) -> Map<Text, List<Event>> {
     is_in_order(events) and every event in events { event.is_sound() }
   }
 
-  claim has_just(result, records.lots, find_cuts(records.announcements, records.agreements))
+  claim has_just(
+    result,
+    records.lots,
+    find_cuts(records.announcements, records.agreements, records.lots),
+  )
 
   // The events move just what the records say, on the days that they say.
   claim every account: Account {
@@ -127,7 +131,7 @@ pub fn timelines(records: Records) -> Map<Text, List<Event>> {
   }
 
   var all = Timelines {}
-  protected = find_cuts(records.announcements, records.agreements)
+  protected = find_cuts(records.announcements, records.agreements, records.lots)
   for at, cut in protected {
     invariant has_just(all.by_item, [], protected[..at])
     invariant every account: Account { all.net(account) == 0 }
