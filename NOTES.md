@@ -19,9 +19,10 @@
 5. What we filed plus its revision is what we'd claim if every report had come on time.
 6. Records whose ids, dates, prices or counts contradict each other are refused, and never turned into a claim.
 7. Nothing that happens on or after a cut's day changes what it earned.
+8. Every cut that the records show under an agreement is claimed.
 
 ## Other rules
-- An announcement is a cut if it's below that supplier's last one for the item, or is the first.
+- An announcement is a cut if it's below that supplier's last one for the item, or is the first. It's also a cut if we bought that item from that supplier for more, on or after the last one's day and before its own, even if it repeats the last price.
 - A supplier has at most one agreement on a day. The one in force on the cut's day applies, even to lots that were bought before it began.
 - A cut takes effect at the start of its day. Units sold that day still earn from it, and units bought or returned by a customer that day don't.
 - After any cuts, a day goes in this order: purchases; arrivals and customers' returns; same-day transfers; returns to suppliers; other transfers; sales. Ties go by id, and a transfer goes before a customer's return that has the same id.

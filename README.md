@@ -56,7 +56,7 @@ The proofs start from a `Records` and end at the library's results. They're abou
 - A lot's lines add up to the refunds that the replay found for it: in money, and in units for each cut and cost. They never add up to more than was paid for the lot.
 
 **Cuts and refunds**
-- An announcement makes one cut if it's the first or lowers the price, and an agreement is in force. Otherwise it makes none. Each cut up to the as-of day is applied once.
+- An announcement makes one cut if an agreement is in force, and it's the first, or is below the last one, or is below the cost of a lot that was bought from the last one's day until the day before its own. Otherwise it makes none. Each cut up to the as-of day is applied once.
 - A cut finds as many units in each store and on each truck as the records put there before its day.
 - It refunds each of those once if it's that supplier's, within the window and dearer than the new price, and lowers its cost to that price. It refunds and lowers no other unit, and none that's sold or sent back.
 - Each lot's refunds and its units' reduced costs add up to what was paid for it, so no drop is refunded twice.

@@ -44,6 +44,22 @@ test "a price that rises and falls again isn't refunded again" {
     == ["L1 day 10: 1 x 10.00 to 8.00 = 2.00", "L2 day 20: 1 x 10.00 to 8.00 = 2.00"]
 }
 
+test "a cut that only a lot shows is claimed on the other lots too, and no drop is refunded twice" {
+  records = Records {
+    ..acme,
+    announcements: [announcement(5, 8), announcement(20, 9), announcement(25, 9)],
+    lots: [lot("L1", 1, 2, 10), lot("L2", 10, 1, 10)],
+    sales: [sale("S1", 4, 1)],
+    customer_returns: [customer_return("R1", "S1", 6, 1)],
+  }
+
+  expect claimed(records) == [
+    "L1 day 5: 1 x 10.00 to 8.00 = 2.00",
+    "L1 day 20: 1 x 10.00 to 9.00 = 1.00",
+    "L2 day 20: 1 x 10.00 to 9.00 = 1.00",
+  ]
+}
+
 test "old, cheap and other suppliers' units earn nothing, but are sold in their turn" {
   lots = [
     lot("young", 30, 5, 10),

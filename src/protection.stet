@@ -84,6 +84,7 @@ spec fn undercuts_a_lot(new: Announcement, announcements: [Announcement], lots: 
 }
 
 spec fn shows_a_cut(new: Announcement, announcements: [Announcement], lots: [Lot]) -> Bool {
+  opaque
   lowers_price(new, announcements) or undercuts_a_lot(new, announcements, lots)
 }
 
@@ -93,12 +94,14 @@ spec fn cuts_due(
   agreements: [Agreement],
   lots: [Lot],
 ) -> Int {
+  opaque
   is_protected = any agreement in agreements { promises(agreement, each.supplier, each.effective) }
   if is_protected and shows_a_cut(each, announcements, lots) { 1 } else { 0 }
 }
 
 // Returns the protected cuts, earliest first. An item's first announcement counts as a cut, since
-// the only earlier prices that are known are those of its lots.
+// the only earlier prices that are known are those of its lots. Suppliers don't always announce a
+// rise, so a lot's cost also counts as an earlier price.
 pub fn find_cuts(announcements: [Announcement], agreements: [Agreement], lots: [Lot]) -> List<Cut> {
   claim every cut in result { cut.is_backed_by(announcements, agreements) }
 
@@ -111,15 +114,16 @@ pub fn find_cuts(announcements: [Announcement], agreements: [Agreement], lots: [
   }
 
   by_supplier = agreements.group_by(agreement => agreement.supplier)
-  var latest = Map<(Text, Text), Price>(), cuts = List<Cut>()
+  purchases = Purchases(lots)
+  var latest = Map<(Text, Text), Announcement>(), cuts = List<Cut>()
   by_date = announcements.sorted_by(each => each.effective)
   for at, announcement in by_date {
     invariant every cut in cuts { cut.is_backed_by(announcements, agreements) }
     invariant every i in 0..at { latest.has((by_date[i].supplier, by_date[i].item)) }
-    invariant every key, price in latest {
+    invariant every key, last in latest {
       any i in 0..at {
         (by_date[i].supplier, by_date[i].item) == key
-          and by_date[i].price == price
+          and by_date[i] == last
           and every j in i + 1..at { not are_alike(by_date[i], by_date[j]) }
       }
     }
@@ -136,19 +140,108 @@ pub fn find_cuts(announcements: [Announcement], agreements: [Agreement], lots: [
     }
 
     Announcement { supplier, item, effective, price } = announcement
-    is_cut = if latest.get((supplier, item)) is some(before) { price < before } else { true }
+    is_cut = if latest.get((supplier, item)) is some(last) {
+      prove announcements.has(last)
+        and are_alike(last, announcement)
+        and last.effective <= effective
+      prove every between in announcements {
+        not (are_alike(between, announcement) and last.effective < between.effective < effective)
+      }
+
+      prove by_date[..at].has(last)
+      prove if has_one_price_a_day(announcements) {
+        by_date[..at].has(announcement) == (last.effective == effective)
+      }
+
+      proof follows_the_last(announcement, last, announcements, lots)
+      price < last.price or purchases.cost_more_than(announcement, since: last.effective)
+    } else {
+      prove lowers_price(announcement, announcements)
+      prove shows_a_cut(announcement, announcements, lots)
+      true
+    }
+
     prove if has_one_price_a_day(announcements) {
       is_cut
         == (not by_date[..at].has(announcement) and shows_a_cut(announcement, announcements, lots))
     }
 
-    latest[(supplier, item)] = price
+    prove every each: Announcement {
+      by_date[..at + 1].has(each) == (by_date[..at].has(each) or each == announcement)
+    }
+
+    latest[(supplier, item)] = announcement
     if not is_cut { continue }
+
+    prove if has_one_price_a_day(announcements)
+        and not (by_supplier.get(supplier) else []).any(each => each.is_in_force(effective)) {
+      cuts_due(announcement, announcements, agreements, lots) == 0
+    }
 
     promised = by_supplier.get(supplier) else continue
     agreement = promised.first_where(each => each.is_in_force(effective)) else continue
+    prove agreements.has(agreement) and promises(agreement, supplier, effective)
+    prove if has_one_price_a_day(announcements) {
+      cuts_due(announcement, announcements, agreements, lots) == 1
+    }
+
     cuts.push(Cut { supplier, item, day: effective, price, window_days: agreement.window_days })
   }
 
   cuts
+}
+
+spec fn is_dearer(lot: Lot, new: Announcement, since: Date) -> Bool {
+  lot.supplier == new.supplier
+    and lot.item == new.item
+    and since <= lot.bought < new.effective
+    and lot.unit_cost > new.price
+}
+
+// Each supplier's lots of each item, earliest first.
+type Purchases { by_item: Map<(Text, Text), List<Lot>>, lots: ProofOnly<List<Lot>> }
+  claim every lot in @lots {
+    @by_item.get((lot.supplier, lot.item)) is some(group) and group.has(lot)
+  }
+  claim every key, group in @by_item {
+    every later, lot in group {
+      @lots.has(lot)
+        and key == (lot.supplier, lot.item)
+        and every earlier in group[..later] { earlier.bought <= lot.bought }
+    }
+  }
+
+fn Purchases.new(lots: [Lot]) -> Purchases {
+  claim result.lots == lots
+
+  var by_item: Map<(Text, Text), List<Lot>> = lots.group_by(lot => (lot.supplier, lot.item))
+  for _, edit group in by_item { group.sort_by(lot => lot.bought) }
+  Purchases { by_item, lots: proof_only(lots) }
+}
+
+// Whether we paid more than the new price, on or after `since` and before it took effect.
+fn Purchases.cost_more_than(self, new: Announcement, since: Date) -> Bool {
+  claim result == any lot in @lots { is_dearer(lot, new, since) }
+
+  lots = @by_item.get((new.supplier, new.item)) else return false
+  first = lots.partition_point(lot => lot.bought < since)
+  end = lots.partition_point(lot => lot.bought < new.effective)
+  first < end and lots[first..end].any(lot => lot.unit_cost > new.price)
+}
+
+proof fn follows_the_last(
+  new: Announcement,
+  last: Announcement,
+  announcements: [Announcement],
+  lots: [Lot],
+) {
+  require announcements.has(last) and are_alike(last, new)
+  require every between in announcements {
+    not (are_alike(between, new) and last.effective < between.effective < new.effective)
+  }
+
+  claim if has_one_price_a_day(announcements) and last.effective < new.effective {
+    shows_a_cut(new, announcements, lots)
+      == (new.price < last.price or any lot in lots { is_dearer(lot, new, last.effective) })
+  }
 }

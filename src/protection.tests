@@ -1,4 +1,4 @@
-import ./samples { agreement, announcement, cut_on, day }
+import ./samples { agreement, announcement, cut_on, day, lot }
 
 test "the window covers the days before the cut, and not its own day" {
   cut = cut_on(40, 8.50)
@@ -17,7 +17,7 @@ test "a cheap unit, or another supplier's, earns nothing" {
   expect cut.drop("Bolt", day(20), 10) == 0
 }
 
-test "a rise or a repeated price isn't a cut, in whatever order they're listed" {
+test "a rise or a repeated price alone isn't a cut, in whatever order they're listed" {
   announcements = [
     announcement(20, 9),
     announcement(40, 8.50),
@@ -25,6 +25,25 @@ test "a rise or a repeated price isn't a cut, in whatever order they're listed" 
     announcement(30, 9),
   ]
   expect find_cuts(announcements, [agreement(30)], []) == [cut_on(10, 8), cut_on(40, 8.50)]
+}
+
+test "a dearer lot shows a cut from the day of one announcement until the day before the next" {
+  bought = each(9, 10, 19, 20)
+  price: Price = each(8, 9)
+  announcements = [announcement(20, price), announcement(10, 8), announcement(20, price)]
+  cuts = find_cuts(announcements, [agreement(30)], [lot("L1", bought, 1, 9.01)])
+  expect cuts[1..] == if bought is 10 | 19 { [cut_on(20, price)] } else { [] }
+}
+
+test "a lot at the new price, of another item or from another supplier shows no cut" {
+  lots = [
+    lot("L1", 15, 1, 9),
+    lot("L2", 15, 1, 10, item: "mug"),
+    lot("L3", 15, 1, 10, supplier: "Bolt"),
+  ]
+
+  expect find_cuts([announcement(10, 8), announcement(20, 9)], [agreement(30)], lots)
+    == [cut_on(10, 8)]
 }
 
 test "each supplier and item has its own run of prices" {

@@ -108,7 +108,7 @@ fn validate_agreements(agreements: [Agreement]) {
   }
 }
 
-// An announcement may be repeated, since a price that's announced again isn't a cut.
+// An announcement may be repeated, since the same price on the same day makes no second cut.
 fn validate_announcements(announcements: [Announcement]) {
   claim succeeds == has_one_price_a_day(announcements)
 
