@@ -255,7 +255,7 @@ test "units that went back to the supplier aren't claimed, even if they were tak
   }) == ["supplier return R1: South has only 0 of kettle left on 2026-01-03"]
 }
 
-// NOTES.md asks the owner about these three.
+// NOTES.md asks the owner about these two.
 test "a return to the supplier doesn't correct an earlier cut" {
   // All of the old lot goes back, so it must have been the young one that was sold.
   records = Records {
@@ -267,16 +267,6 @@ test "a return to the supplier doesn't correct an earlier cut" {
   }
 
   expect claimed(records) == ["young day 40: 10 x 10.00 to 8.00 = 20.00"]
-}
-
-test "a store can send back a lot that never reached it" {
-  records = Records {
-    ..ten_kettles,
-    lots: [lot("L1", 1, 10, 10), lot("L2", 2, 10, 10, store: "South")],
-    supplier_returns: [supplier_return("R1", "L1", 5, 10, store: "South")],
-  }
-
-  expect claimed(records) == ["L2 day 10: 10 x 10.00 to 9.00 = 10.00"]
 }
 
 test "goods that leave a store, come back and leave again in a day need ids in that order" {

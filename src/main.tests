@@ -254,3 +254,52 @@ test "only a dearer lot that was bought since the last announcement shows a cut"
     ])
   })
 }
+
+const acme_in_north = "A1,Acme,kettle,10,22.00,2026-02-01,North,2026-02-03"
+
+test "every command refuses a return of a lot that never reached the store" with scenarios {
+  command =
+    each("claims books", "lots books", "suppliers books", "stock books", "revise books none")
+  as_of = each("2026-01-01", "2026-03-31")
+  books = Books {
+    lots: [acme_in_north, "B1,Bolt,kettle,10,21.00,2026-02-01,South,2026-02-03"],
+    supplier_returns: ["V1,A1,10,South,2026-02-10"],
+  }
+
+  with_books(books, () => {
+    write_file("none", claims_header + "\n")
+    expect run_command("{command} --as-of {as_of}")
+      == refused(1, "supplier return V1: lot A1 couldn't have reached South by 2026-02-10")
+  })
+}
+
+test "a lot can't go on by a truck that left before it came" with scenarios {
+  books = Books {
+    lots: [acme_in_north, "B1,Bolt,kettle,10,21.00,2026-02-01,East,2026-02-03"],
+    transfers: [
+      "T1,kettle,3,East,South,2026-02-04,2026-02-05",
+      "T2,kettle,3,North,East,2026-02-04,2026-02-05",
+    ],
+    supplier_returns: ["V1,A1,2,South,2026-04-10"],
+  }
+
+  with_books(books, () => {
+    expect run_command("claims books --as-of 2026-03-31")
+      == refused(1, "supplier return V1: lot A1 couldn't have reached South by 2026-04-10")
+  })
+}
+
+test "a lot can reach a store by truck and then with a customer" with scenarios {
+  books = Books {
+    lots: [acme_in_north, "B1,Bolt,kettle,10,21.00,2026-01-20,East,2026-01-22"],
+    sales: ["S1,kettle,2,East,2026-02-05"],
+    transfers: ["T1,kettle,3,North,East,2026-02-03,2026-02-05"],
+    customer_returns: ["C1,S1,2,South,2026-02-10"],
+    supplier_returns: ["V1,A1,2,South,2026-02-10"],
+  }
+
+  with_books(books, () => {
+    expect run_command("claims books --as-of 2026-03-31")
+      == printed([claims_header, "Acme,A1,kettle,2026-03-01,8,22.00,19.00,24.00"])
+  })
+}
