@@ -6,6 +6,7 @@ import ./records {
   Agreement, Announcement, CustomerReturn, Lot, Price, Records, Sale, SupplierReturn, Transfer,
   Units,
 }
+import ./routes { could_reach }
 
 // The checks below accept just the records that this describes.
 pub spec fn is_consistent(records: Records) -> Bool {
@@ -16,6 +17,7 @@ pub spec fn is_consistent(records: Records) -> Bool {
     and are_sound_transfers(records.transfers)
     and were_sold(records.customer_returns, records.sales)
     and were_received(records.supplier_returns, records.lots)
+    and were_within_reach(records)
 }
 
 // Each agreement is in force for at least a day, and a supplier never has two at once.
@@ -66,6 +68,15 @@ spec fn were_received(rows: [SupplierReturn], lots: [Lot]) -> Bool {
       }
     })
     and every lot in lots { sent_back(rows, lot.id) <= lot.units }
+}
+
+// Each return's lot could have been in the store that sends it back.
+spec fn were_within_reach(records: Records) -> Bool {
+  every each in records.supplier_returns {
+    every lot in records.lots {
+      if lot.id == each.lot { could_reach(lot, each.store, each.shipped, records) }
+    }
+  }
 }
 
 spec fn sent_back(rows: [SupplierReturn], lot: Str) -> Int {
