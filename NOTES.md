@@ -2,7 +2,6 @@
 
 ## Open questions about the spec
 - **Should a return to the supplier correct an earlier cut?** It doesn't, so we can claim for units that the records later show were sold. Say we buy 10 old and 10 young units, sell 10, claim a cut on the young ones, and then send all the old ones back. The young ones must have been those sold, but the claim stands, and `revise` reports nothing. Correcting it would give up rule 7.
-- **Should a store be able to send back a lot that never reached it?** It can, as long as it has enough of the item. Its own units then swap with that lot's, even if they're another supplier's and no transfer links the stores. So a mistyped lot or store can change claims with no warning. Refusing it would stop every claim when a transfer goes unreported.
 - **What if goods leave a store, come back and leave again in one day?** The ids have to be in an order that works, or true records are refused as a shortage. Ids sort as text, so T8, T9 and T10 aren't in order. Checking only each day's totals would accept those, but also a round trip of goods that the store never had.
 - **Should a supplier or an item that matches no lot be refused?** It isn't, since a price list may have goods that we never bought. So an agreement with "ACME", for lots from "Acme", earns nothing, with no warning.
 - **Whose returns?** The spec says only "returns". Both kinds are taken: a customer's, which names its sale, and the retailer's to a supplier, which names its lot.
@@ -17,7 +16,7 @@
 3. No drop is refunded twice: what a unit has earned is what we paid for it, less its reduced cost.
 4. A unit that was bought outside the protection window, or that costs no more than the new price, earns nothing.
 5. What we filed plus its revision is what we'd claim if every report had come on time.
-6. Records whose ids, dates, prices or counts contradict each other are refused, and never turned into a claim.
+6. Records that contradict each other are refused, and never turned into a claim. That includes a lot that's sent back from a store that it couldn't have reached.
 7. Nothing that happens on or after a cut's day changes what it earned.
 8. Every cut that the records show under an agreement is claimed.
 

@@ -33,6 +33,8 @@ All seven files have to be there, even if some have only their header. A column 
 | customer_returns.csv | id, sale, units, store, returned |
 | supplier_returns.csv | id, lot, units, store, shipped |
 
+A return to a supplier is refused, whatever the as-of day, unless its lot could have reached that store by the day that it's shipped. A lot could be in its own store from the day that it arrived. From any store where it could be, it could go on by a transfer of that item that has arrived, or by a sale of that item that's returned at another store, if that leaves on or after the day that the lot could have got there. Only stores and dates count, and not numbers of units. So after a transfer of one unit, a mistyped return of a hundred can still get through.
+
 A million records take about 3 seconds and 650 MB.
 
 ## The library
@@ -71,7 +73,7 @@ The proofs start from a `Records` and end at the library's results. They're abou
 **Revisions, totals and refusals**
 - A lot and a cut have one revision if their units or their amount has changed, and otherwise none. It shows what was filed and what's now claimed, and the amount filed plus its adjustment is the amount now claimed.
 - The totals by lot and by supplier are the sums of their claims.
-- Claims, stock and revisions come only from records that pass the checks before the replay. Those refuse a repeated id, an agreement that overlaps another or ends before it starts, two prices on a day, an arrival before its departure, a return that's unknown, early or too large, and totals that would overflow. They refuse nothing else.
+- Claims, stock and revisions come only from records that pass the checks before the replay. Those refuse a repeated id, an agreement that overlaps another or ends before it starts, two prices on a day, an arrival before its departure, a return that's unknown, early or too large, a return to a supplier from a store that its lot couldn't have reached, and totals that would overflow. They refuse nothing else.
 
 ## What's only tested
 - Which lots end up in which place over a whole history, and so the exact amounts. The proofs above count a place's units, and cover each step alone. They don't say which part of the day a record falls in, in what order waiting transfers go, which of a sale's units come back, or which units a supplier's return swaps in. Claims and stock are compared with those of a simulated retailer that follows every unit, and test/large_chain.py checks a year of a large chain.

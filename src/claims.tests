@@ -252,7 +252,13 @@ test "units that went back to the supplier aren't claimed, even if they were tak
   expect claimed(Records {
     ..records,
     supplier_returns: [supplier_return("R1", "L2", 3, 1, store: "South")],
-  }) == ["supplier return R1: South has only 0 of kettle left on 2026-01-03"]
+  }) == ["supplier return R1: lot L2 couldn't have reached South by 2026-01-03"]
+
+  expect claimed(Records {
+    ..records,
+    sales: [sale("S1", 4, 5, store: "South")],
+    supplier_returns: [supplier_return("R1", "L2", 5, 1, store: "South")],
+  }) == ["supplier return R1: South has only 0 of kettle left on 2026-01-05"]
 }
 
 // NOTES.md asks the owner about these two.
@@ -358,6 +364,13 @@ test "the model is busy enough to be owed for a lot at two costs in one cut" {
   }
 
   expect found > 0
+}
+
+test "the model is busy enough to send lots back from other stores than their own" {
+  records = model.trade(0).records
+  expect records.supplier_returns.any(
+    sent => records.lots.any(each => each.id == sent.lot and each.store != sent.store)
+  )
 }
 
 test "the model is busy enough to have ties within a day" {

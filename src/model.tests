@@ -30,7 +30,8 @@ pub data Retailer {
   owed: List<Claim> = [],
   highest: Map<(Text, Text), Price> = Map(),  // A supplier's last announced price, or more if paid.
   sent_back: List<Shipment> = [],
-  unhappy_sales: Set<Text> = Set(),  // Some of each of these is returned, sooner or later.
+  visits: Map<Text, Set<Text>> = Map(),  // The lots that each holder may have had, by the records.
+  unhappy_sales: Set<Text> = Set(),      // Some of each of these is returned, sooner or later.
 }
 
 pub fn trade(seed: u64) -> Retailer {
@@ -147,6 +148,7 @@ fn Retailer.unload_trucks(edit self) {
     if lot.arrived is none and @rng.below(2) == 0 {
       lot.arrived = day(@today)
       unloaded[lot.id] = lot.store
+      @visits.get_or_insert(lot.store, Set()).add(lot.id)
     }
   }
 
@@ -155,6 +157,10 @@ fn Retailer.unload_trucks(edit self) {
       transfer.arrived = day(@today)
       unloaded[transfer.id] = transfer.to
     }
+  }
+
+  for transfer in copy @records.transfers {
+    if unloaded.has(transfer.id) { @pass_on(transfer.item, transfer.id, transfer.to) }
   }
 
   for edit unit in @units {
@@ -172,6 +178,7 @@ fn Retailer.take_back(edit self) {
   units = @hand_over(sale.item, sale.id, id, is_unsold: true) else return
   returned = CustomerReturn { id, sale: sale.id, units, store, returned: day(@today) }
   @records.customer_returns.push(returned)
+  @pass_on(sale.item, id, store)
 
   for at, sent in copy @sent_back {
     if sent.sales <= number { continue }
@@ -215,7 +222,8 @@ fn Retailer.send_back(edit self) {
     lot.units - @records.supplier_returns.filter(each => each.lot == lot.id).sum(each => each.units)
   if lot.arrived is none or kept < 3 { return }
 
-  (id, store) = (@new_id(), @pick(stores))
+  id = @new_id()
+  store = @pick(stores.filter(each => @visits.get(each) is some(lots) and lots.has(lot.id)))
   units = @hand_over(lot.item, store, id, is_unsold: false, first_lot: lot.id) else return
   @records.supplier_returns.push(SupplierReturn {
     id,
@@ -286,7 +294,18 @@ fn Retailer.hand_over(
     @units[at].is_unsold = is_unsold
   }
 
-  if held.is_empty() { none } else { held.size }
+  if held.is_empty() { return none }
+  @pass_on(item, from, to)
+  held.size
+}
+
+// The records don't say which units moved, so they could be of any lot that `from` may have had.
+fn Retailer.pass_on(edit self, item: Str, from: Str, to: Str) {
+  for lot in @records.lots {
+    if lot.item == item and @visits.get(from) is some(lots) and lots.has(lot.id) {
+      @visits.get_or_insert(to, Set()).add(lot.id)
+    }
+  }
 }
 
 // Ids sort in the order that they were made, except that a later part of a day has lower ones. So

@@ -22,6 +22,7 @@ pub type Reason =
   | unknown(kind: Kind, id: Text)
   | returned_too_early
   | returned_too_many
+  | out_of_reach(lot: Text, store: Text, day: Date)
   | cut_after(day: Date)
   | too_few(store: Text, item: Text, day: Date, units: Int)
 
@@ -43,6 +44,7 @@ fn Reason.explanation(self) -> Text {
     :unknown(kind, id) => "there's no {kind.noun} {id}"
     :returned_too_early => "the goods go back before they were received"
     :returned_too_many => "more units go back than were received"
+    :out_of_reach(lot, store, day) => "lot {lot} couldn't have reached {store} by {day}"
     :cut_after(day) => "its cut is after {day}"
     :too_few(store, item, day, units) => "{store} has only {units} of {item} left on {day}"
   }

@@ -56,9 +56,10 @@ test "transfers on one day go by id" {
 
 test "returns to suppliers on one day go by id, and not by their lots" {
   // North sends back two lots that were taken to be elsewhere, so A and B went there instead.
-  lots = two_lots.lots + [lot("L1", 3, 1, 10, store: "South"), lot("L2", 3, 1, 10, store: "East")]
+  lots = [lot("L1", 1, 1, 10), lot("L2", 2, 1, 10), lot("A", 3, 1, 10), lot("B", 4, 1, 10)]
+  transfers = [transfer("T1", 1, 1, 1), transfer("T2", 2, 2, 1, to: "East")]
   supplier_returns = [supplier_return("R2", "L1", 5, 1), supplier_return("R1", "L2", 5, 1)]
-  expect held(Records { lots, supplier_returns }) == ["A East 1", "B South 1"]
+  expect held(Records { lots, transfers, supplier_returns }) == ["A East 1", "B South 1"]
 }
 
 table SharedPhase | transfer_id: Name | expected: List<Text> {
@@ -97,7 +98,8 @@ test "transfers that wait for their units still go by id" {
 test "a customer's return doesn't change which units an earlier return to the supplier took" {
   // A unit of L1 was sold, and one is taken to be in East, when North sends one back.
   records = Records {
-    lots: [lot("L1", 1, 2, 10, store: "East"), lot("L2", 2, 1, 10)],
+    lots: [lot("L1", 1, 2, 10), lot("L2", 2, 1, 10)],
+    transfers: [transfer("T1", 1, 1, 2, to: "East")],
     sales: [sale("S1", 3, 1, store: "East")],
     supplier_returns: [supplier_return("R1", "L1", 5, 1)],
   }

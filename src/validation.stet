@@ -6,7 +6,7 @@ import ./records {
   Agreement, Announcement, CustomerReturn, Lot, Price, Records, Sale, SupplierReturn, Transfer,
   Units,
 }
-import ./routes { could_reach }
+import ./routes { Routes, could_reach, starts_at_its_store }
 
 // The checks below accept just the records that this describes.
 pub spec fn is_consistent(records: Records) -> Bool {
@@ -99,6 +99,7 @@ pub fn validate(records: Records) {
   validate_transfers(records.transfers)
   validate_customer_returns(records.customer_returns, records.sales)
   validate_supplier_returns(records.supplier_returns, records.lots)
+  validate_routes(records)
 }
 
 fn validate_agreements(agreements: [Agreement]) {
@@ -216,6 +217,37 @@ fn validate_supplier_returns(rows: [SupplierReturn], lots: [Lot]) {
 
     edit returnable = by_lot.get(lot) else return refuse(:supplier_return, id, :unknown(:lot, lot))
     if returnable.deduct(units, shipped) is some(reason) { refuse(:supplier_return, id, reason) }
+  }
+}
+
+fn validate_routes(records: Records) {
+  proved require are_distinct(records.lots.map(lot => lot.id))
+  proved require were_received(records.supplier_returns, records.lots)
+  claim succeeds == were_within_reach(records)
+
+  lots = Map.of(records.lots, lot => (lot.id, lot))
+  prove every lot in records.lots { lots.get(lot.id) == lot }
+  prove every each in records.supplier_returns {
+    lots.get(each.lot) is some(lot)
+      and records.lots.has(lot)
+      and lot.id == each.lot
+      and lot.arrived is some(day)
+      and day <= each.shipped
+  }
+
+  prove every each in records.supplier_returns {
+    could_reach(lots[each.lot], lots[each.lot].store, each.shipped, records)
+  } by {
+    starts_at_its_store(lots[each.lot], each.shipped, records)
+  }
+
+  if records.supplier_returns.all(each => each.store == lots[each.lot].store) { return }
+
+  routes = Routes(records)
+  for SupplierReturn { id, lot, store, shipped, .. } in records.supplier_returns {
+    if not routes.can_bring(lots[lot], store, shipped) {
+      refuse(:supplier_return, id, :out_of_reach(lot, store, shipped))
+    }
   }
 }
 
