@@ -141,7 +141,7 @@ test "a same-day transfer from a store to itself moves nothing, however large it
   expect claimed(Records { ..records, transfers: [transfer("T1", 5, 5, many, to: "North")] })
     == ["L1 day 10: 1 x 10.00 to 9.00 = 1.00"]
   expect claimed(Records { ..ten_kettles, transfers: [transfer("T1", 5, 5, 11, to: "North")] })
-    == ["transfer T1: North has only 10 of kettle left on 2026-01-05"]
+    == ["L1 day 10: 10 x 10.00 to 9.00 = 10.00"]
 }
 
 test "a unit on a truck can't be sold at either end, and a store can't ship what it lacks" {
@@ -261,7 +261,6 @@ test "units that went back to the supplier aren't claimed, even if they were tak
   }) == ["supplier return R1: South has only 0 of kettle left on 2026-01-05"]
 }
 
-// NOTES.md asks the owner about these two.
 test "a return to the supplier doesn't correct an earlier cut" {
   // All of the old lot goes back, so it must have been the young one that was sold.
   records = Records {
@@ -275,15 +274,17 @@ test "a return to the supplier doesn't correct an earlier cut" {
   expect claimed(records) == ["young day 40: 10 x 10.00 to 8.00 = 20.00"]
 }
 
-test "goods that leave a store, come back and leave again in a day need ids in that order" {
+test "goods can leave a store, come back and leave again in a day, whatever their ids" {
   round_trip = [transfer("T08", 5, 5, 10), transfer("T09", 5, 5, 10, from: "South", to: "North")]
-  onward = transfer("T10", 5, 5, 10, to: "East")
+  onward = transfer(each("T07", "T10"), 5, 5, 10, to: "East")
   expect claimed(Records { ..ten_kettles, transfers: round_trip + [onward] })
     == ["L1 day 10: 10 x 10.00 to 9.00 = 10.00"]
-  expect claimed(Records {
-    ..ten_kettles,
-    transfers: round_trip + [Transfer { ..onward, id: "T07" }],
-  }) == ["transfer T08: North has only 0 of kettle left on 2026-01-05"]
+}
+
+test "a refusal names the store that's short, and not one that waits for its goods" {
+  transfers = [transfer("T1", 5, 5, 11, from: "South", to: "East"), transfer("T2", 5, 5, 11)]
+  expect claimed(Records { ..ten_kettles, transfers })
+    == ["transfer T2: North has only 10 of kettle left on 2026-01-05"]
 }
 
 test "a customer's return doesn't change what an earlier cut earned" {
