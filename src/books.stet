@@ -1,6 +1,7 @@
 // How many units the records put in a store or on a truck at the start of a day: all that came in
 // before then, less all that went out. Only claims use this, and it follows no unit.
 import time { Date }
+import ./problem { Problem }
 import ./records { CustomerReturn, Lot, Records, Sale, SupplierReturn, Transfer }
 import ./stock { Place }
 
@@ -52,4 +53,11 @@ pub spec fn Account.of_transfer(self, transfer: Transfer) -> Int {
 // Units count if they came or went at this place, before this day.
 pub spec fn Account.entry(self, place: Place, date: Date?, units: Int) -> Int {
   if place == @place and date is some(day) and day < @day { units } else { 0 }
+}
+
+// The problem names a store, an item and a day, and that day's records leave the store below zero.
+pub spec fn is_true_shortage(problem: Problem, records: Records) -> Bool {
+  problem.reason is :too_few(store, item, day, _)
+    and day.plus_days(1) is some(morning)
+    and Account { item, place: :store(store), day: morning }.balance(records) < 0
 }

@@ -1,7 +1,9 @@
 // Works out what suppliers owe. This is where a caller of the library starts.
 import csv { Csv }
 import time { Date }
+import ./books { is_true_shortage }
 import ./pile { Refund, refunded_cents }
+import ./problem { Problem }
 import ./protection { Cut }
 import ./records { Lot, Name, Price, Records, Units }
 import ./replay { replay }
@@ -93,6 +95,10 @@ spec fn has_id(lots: [Lot], number: Int, id: Str) -> Bool {
 // with a `Problem` if the records contradict each other.
 pub fn find_claims(records: Records, as_of: Date) -> List<Claim> {
   claim if succeeds { is_consistent(records) }
+  claim if fails Problem(problem) {
+    not is_consistent(records) or is_true_shortage(problem, records)
+  }
+
   claim if succeeds {
     every line in result { line.is_justified(records, as_of) }
   }

@@ -1,7 +1,8 @@
 // Lists the unsold stock on a day, which is the evidence for that day's claims.
 import csv { Csv }
 import time { Date }
-import ./books { Account }
+import ./books { Account, is_true_shortage }
+import ./problem { Problem }
 import ./records { Lot, Price, Records, Units }
 import ./replay { replay }
 import ./stock { Place, Stock }
@@ -38,6 +39,9 @@ pub spec fn units_listed(holdings: [Holding], item: Str, place: Place) -> Int {
 // day's cuts left them. It fails with a `Problem` if the records contradict each other.
 pub fn find_holdings(records: Records, day: Date) -> List<Holding> {
   claim if succeeds { is_consistent(records) }
+  claim if fails Problem(problem) {
+    not is_consistent(records) or is_true_shortage(problem, records)
+  }
 
   // Each store and truck is listed with all that the records put there, and no more.
   claim if succeeds {

@@ -58,6 +58,7 @@ fn Retailer.trade_for_a_day(edit self) {
     if @rng.below(3) == 0 { @sell_and_take_back() } else { @transfer(is_same_day: true) }
   }
 
+  if @rng.below(4) == 0 { @record_round_trip() }
   @parts_left -= 1
   for _ in 0..@rng.below(4) { @send_back() }
   @parts_left -= 1
@@ -214,6 +215,24 @@ fn Retailer.transfer(edit self, is_same_day: Bool) {
   units = @hand_over(item, from, if is_same_day { to } else { id }, is_unsold: true) else return
   arrived = if is_same_day { day(@today) } else { none }
   @records.transfers.push(Transfer { id, item, units, from, to, shipped: day(@today), arrived })
+}
+
+// Far more goods than the retailer has go from one store to another and back, so nothing moves.
+fn Retailer.record_round_trip(edit self) {
+  (item, first, second) = (@pick(items), @pick(stores), @pick(stores))
+  for (from, to) in [(first, second), (second, first)] {
+    @records.transfers.push(Transfer {
+      id: @new_id(),
+      item,
+      units: 1000,
+      from,
+      to,
+      shipped: day(@today),
+      arrived: day(@today),
+    })
+
+    @pass_on(item, from, to)
+  }
 }
 
 fn Retailer.send_back(edit self) {

@@ -46,6 +46,14 @@ pub fn replay(item: Str, events: [Event], day: Date) -> Stock {
     every place: Place { stock.units_at(place) == net_change(events, place, cut.day) }
   }
 
+  // It fails only for a store that ends a day below zero, and names that store and day.
+  claim if fails Problem(problem) {
+    problem.reason is :too_few(store, short_of, short_on, _)
+      and short_of == item
+      and short_on.plus_days(1) is some(morning)
+      and net_change(events, :store(store), morning) < 0
+  }
+
   var state = Replay { item, stock: Stock() }
   spec var done = 0
   batches = events.chunks_by(event => (event.day, event.phase))

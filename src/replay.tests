@@ -1,6 +1,10 @@
+import random
+import ./holdings { find_holdings }
 import ./model
-import ./samples { day }
+import ./records { Name, Records }
+import ./samples { customer_return, day, lot, sale, supplier_return, transfer }
 import ./timeline { timelines }
+import ./validation { validate }
 
 // Each cut and each swap looks at every place, so the places mustn't pile up as the years go by.
 test "a replay keeps track of just the sold units that are still to come back" (
@@ -20,4 +24,96 @@ test "a replay keeps track of just the sold units that are still to come back" (
   sold = Set.of(records.sales.filter(each => each.sold < today).map(each => each.id))
   to_come = records.customer_returns.filter(each => sold.has(each.sale) and each.returned >= today)
   expect tracked == to_come.sum(each => each.units)
+}
+
+const stores: List<Name> = ["North", "South", "East", "West"]
+const last_day = 3
+
+// A few busy days, with no regard for the stock and with ids in any order. Many of the moves are
+// parts of one journey, so that the days often add up.
+fn busy_days(seed: u64) -> Records {
+  var rng = random.new(seed), records = Records {}
+  for store in stores {
+    records.lots.push(lot(store, 1 + rng.below(4) / 3, 1 + rng.below(6), 10, store))
+  }
+
+  for number in 0..1 + rng.below(6) {
+    (today, units) = (1 + rng.below(last_day), 1 + rng.below(5))
+    var journey = List.filled_by(2 + rng.below(3), _ => stores[rng.below(stores.size)])
+    if rng.below(3) > 0 { journey.push(journey[0]) }
+    for step in 1..journey.size {
+      (id, from, to) = ("{rng.below(99)}.{number}.{step}", journey[step - 1], journey[step])
+      arrived = today + rng.below(12) / 11
+      if rng.below(4) == 0 {
+        records.sales.push(sale(id, today, units + rng.below(4) / 3, from))
+        records.customer_returns.push(customer_return(id, id, arrived, units, to))
+      } else {
+        records.transfers.push(transfer(id, today, arrived, units, from, to))
+      }
+    }
+  }
+
+  sent = records.lots[rng.below(stores.size)]
+  records.supplier_returns = [supplier_return("R1", sent.id, 2 + rng.below(2), 1, sent.store)]
+  records
+}
+
+// The units that a store has at the end of a day, by adding up its records.
+fn closing_units(records: Records, store: Str, today: Date) -> Int {
+  Records { lots, sales, transfers, customer_returns, supplier_returns, .. } = records
+  entries: List<(Name, Date?, Int)> = lots.map(each => (each.store, each.arrived, each.units))
+    + sales.map(each => (each.store, each.sold, -each.units))
+    + transfers.map(each => (each.from, each.shipped, -each.units))
+    + transfers.map(each => (each.to, each.arrived, each.units))
+    + customer_returns.map(each => (each.store, each.returned, each.units))
+    + supplier_returns.map(each => (each.store, each.shipped, -each.units))
+  entries.sum(((at, on, units)) => if at == store and on is some(date) and date <= today {
+    units
+  } else {
+    0
+  })
+}
+
+test "records are refused just if a store ends a day below zero, and that store is named" (
+  seed: u64,
+) {
+  records = busy_days(seed)
+  for number in 1..=last_day {
+    today = day(number)
+    holdings = find_holdings(records, day(number + 1)) catch problem {
+      expect problem.reason is :too_few(store, "kettle", on, _)
+        and on == today
+        and closing_units(records, store, today) < 0
+      return
+    }
+
+    for store in stores {
+      held = holdings.filter(each => each.location == :store and each.name == store)
+      expect held.sum(each => each.units) == closing_units(records, store, today)
+    }
+  }
+}
+
+test "a guess never puts a lot in a store that it couldn't have reached" (seed: u64) {
+  records = Records { ..busy_days(seed), supplier_returns: [] }
+  holdings = find_holdings(records, day(last_day + 1)) catch Problem {
+    reason: :too_few(_, _, _, _),
+    ..,
+  } {
+    return
+  }
+
+  for each in holdings.filter(each => each.location == :store) {
+    sent = supplier_return("R1", each.lot, last_day, 1, each.name)
+    expect validate(Records { ..records, supplier_returns: [sent] }) succeeds
+  }
+}
+
+test "the busy days are often accepted, and often refused" {
+  var refused = 0
+  for seed in 0..100 {
+    _ = find_holdings(busy_days(u64(seed)), day(last_day + 1)) catch _ { refused += 1 }
+  }
+
+  expect 20 <= refused <= 80
 }
