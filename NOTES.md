@@ -2,7 +2,6 @@
 
 ## Open questions about the spec
 - **Should a return to the supplier correct an earlier cut?** It doesn't, so we can claim for units that the records later show were sold. Say we buy 10 old and 10 young units, sell 10, claim a cut on the young ones, and then send all the old ones back. The young ones must have been those sold, but the claim stands, and `revise` reports nothing. Correcting it would give up rule 7.
-- **What if goods leave a store, come back and leave again in one day?** The ids have to be in an order that works, or true records are refused as a shortage. Ids sort as text, so T8, T9 and T10 aren't in order. Checking only each day's totals would accept those, but also a round trip of goods that the store never had.
 - **Should a supplier or an item that matches no lot be refused?** It isn't, since a price list may have goods that we never bought. So an agreement with "ACME", for lots from "Acme", earns nothing, with no warning.
 - **Whose returns?** The spec says only "returns". Both kinds are taken: a customer's, which names its sale, and the retailer's to a supplier, which names its lot.
 - **What does a unit earn after it has missed a cut,** because it was with a customer or no agreement was in force? Its cost wasn't reduced, so the next cut claims the whole gap between that cost and the new price. A supplier might argue that it owes only the latest step: on a unit that cost 10.00, a cut from 9.00 to 8.99 can earn 1.01.
@@ -19,19 +18,20 @@
 6. Records that contradict each other are refused, and never turned into a claim. That includes a lot that's sent back from a store that it couldn't have reached.
 7. Nothing that happens on or after a cut's day changes what it earned.
 8. Every cut that the records show under an agreement is claimed.
+9. Records are refused for a shortage only when a store ends a day below zero, whatever their ids, and the refusal names such a store.
 
 ## Other rules
 - An announcement is a cut if it's below that supplier's last one for the item, or is the first. It's also a cut if we bought that item from that supplier for more, on or after the last one's day and before its own, even if it repeats the last price.
 - A supplier has at most one agreement on a day. The one in force on the cut's day applies, even to lots that were bought before it began.
 - A cut takes effect at the start of its day. Units sold that day still earn from it, and units bought or returned by a customer that day don't.
 - After any cuts, a day goes in this order: purchases; arrivals and customers' returns; same-day transfers; returns to suppliers; other transfers; sales. Ties go by id, and a transfer goes before a customer's return that has the same id.
-- A same-day transfer waits for any others that bring its store the units.
+- A sale that's returned at another store on the same day counts as a same-day transfer, with the return's id.
 - Units that are sold and returned at one store on one day count as never having left it.
 - A unit keeps its purchase date and its cost through transfers and customers' returns. Every return from a customer goes back into stock.
 - Transfers take the earliest units, as sales do, and so does a return of part of a sale. Within a lot, the dearest units go first.
 - A return to a supplier takes its lot's units from the store, and then the store's earliest. If that would leave more of the lot unsold than the retailer kept, the extra units swap with those. Stores and trucks go in order of name or id, and the store first if they share one.
 - Units of that lot that had been sold by then come back as that lot only while the retailer kept enough of it. Any later ones come back as the units that were sent in their place. Customers' returns go by day and then id.
-- A store that sells or ships more than it has is refused only if that's before the as-of day. Every other check covers all the records.
+- A store that ends a day below zero is refused only if that's before the as-of day. Every other check covers all the records.
 - A revision is refused if a filed claim's cut is after the as-of day.
 - A file that's cut short is refused only if its last row no longer reads. One that's cut at the end of a row, or within a price, can't be told from a whole one.
 - Names are compared exactly, apart from spaces around a cell. Ids are unique within each file.

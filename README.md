@@ -35,6 +35,8 @@ All seven files have to be there, even if some have only their header. A column 
 
 A return to a supplier is refused, whatever the as-of day, unless its lot could have reached that store by the day that it's shipped. A lot could be in its own store from the day that it arrived. From any store where it could be, it could go on by a transfer of that item that has arrived, or by a sale of that item that's returned at another store, if that leaves on or after the day that the lot could have got there. Only stores and dates count, and not numbers of units. So after a transfer of one unit, a mistyped return of a hundred can still get through.
 
+A store is short only if a day's records, all taken together, leave it below zero of an item. Same-day transfers go in order of id, and one that lacks the units waits for the others. If they get stuck, which units move is a guess: those that would go all the way round a loop of the waiting transfers are taken to have stayed where they were, and the rest move as usual. Loops are found by following those transfers from store to store, the lowest id first. So a same-day round trip is accepted even if the store never had the goods.
+
 A million records take about 3 seconds and 650 MB.
 
 ## The library
@@ -74,12 +76,13 @@ The proofs start from a `Records` and end at the library's results. They're abou
 - A lot and a cut have one revision if their units or their amount has changed, and otherwise none. It shows what was filed and what's now claimed, and the amount filed plus its adjustment is the amount now claimed.
 - The totals by lot and by supplier are the sums of their claims.
 - Claims, stock and revisions come only from records that pass the checks before the replay. Those refuse a repeated id, an agreement that overlaps another or ends before it starts, two prices on a day, an arrival before its departure, a return that's unknown, early or too large, a return to a supplier from a store that its lot couldn't have reached, and totals that would overflow. They refuse nothing else.
+- After those checks, claims and stock are refused only for a store that ends a day below zero of an item, and the refusal names that store, item and day.
 
 ## What's only tested
-- Which lots end up in which place over a whole history, and so the exact amounts. The proofs above count a place's units, and cover each step alone. They don't say which part of the day a record falls in, in what order waiting transfers go, which of a sale's units come back, or which units a supplier's return swaps in. Claims and stock are compared with those of a simulated retailer that follows every unit, and test/large_chain.py checks a year of a large chain.
+- Which lots end up in which place over a whole history, and so the exact amounts. The proofs above count a place's units, and cover each step alone. They don't say just which part of the day a record falls in, in what order waiting transfers go, which round trips are canceled, which of a sale's units come back, or which units a supplier's return swaps in. Claims and stock are compared with those of a simulated retailer that follows every unit, and test/large_chain.py checks a year of a large chain.
 - That nothing on or after a cut's day changes what it earned.
 - That a cut's lines for a lot never have more units than the retailer kept.
-- That the replay accepts true records, and which record a refusal names. It can refuse true ones if goods leave a store and come back in one day, as NOTES.md says. A store's count, and the totals of filed claims, are checked on every call.
+- That every store that ends a day below zero is refused, that canceling round trips leaves no loop, and which record a refusal names. A store's count, and the totals of filed claims, are checked on every call.
 - The lots and costs in the stock list, and the order of the lines in every result.
 - That a recall across a large chain takes seconds, in test/large_recall.py.
 - Reading and writing CSV, and the command.

@@ -3,8 +3,9 @@ import time { Date }
 import ./problem { Kind, Problem }
 import ./protection { Cut }
 import ./records { Lot, SupplierReturn }
+import ./round_trips { changes, without_round_trips }
 import ./send_back { send_back }
-import ./stock { Place, Stock, gain }
+import ./stock { Place, Stock }
 import ./timeline { Event, Move, is_in_order, net_change, times_bought, times_cut }
 
 type Replay { item: Str, stock: Stock, lots: Map<Text, BoughtLot> = Map() }
@@ -63,6 +64,7 @@ pub fn replay(item: Str, events: [Event], day: Date) -> Stock {
     invariant has_played(events[..done], Stock(), state.stock, [])
     invariant every event in events[..done] { is_due(event, day) }
     invariant state.stock.lots == purchases(events[..done])
+    invariant state.item == item
 
     prove events[done..done + batch.size] == batch
     prove every event in batch { event.day == batch[0].day and event.phase == batch[0].phase }
@@ -77,6 +79,21 @@ pub fn replay(item: Str, events: [Event], day: Date) -> Stock {
 
     prove every event in batch { event.is_sound() }
     spec earlier = state.stock
+    prove every store: Text {
+      if earlier.units_at(:store(store)) + batch.sum(event => event.action.change_at(:store(store)))
+          < 0 {
+        batch[0].day.plus_days(1) is some(morning)
+          and net_change(events, :store(store), morning) < 0
+      }
+    } by {
+      prove done + batch.size == events.size
+        or (events[done + batch.size].day, events[done + batch.size].phase)
+          != (batch[0].day, batch[0].phase)
+      prove earlier.units_at(:store(store))
+        == events[..done].sum(event => event.action.change_at(:store(store)))
+      stays_short(events, done, done + batch.size, store, day)
+    }
+
     state.play(batch)
     prove events[..done + batch.size] == events[..done] + batch
     proof played_in_turn(events[..done], batch, Stock(), earlier, state.stock)
@@ -118,14 +135,25 @@ spec fn has_played(events: [Event], before: Stock, after: Stock, waiting: [Move]
     }
 }
 
-spec fn changes(moves: [Move], place: Place) -> Int {
-  moves.sum(move => gain(place, move.from, move.to, move.units))
+// The problem names a store that these events of one day, all taken together, leave below zero.
+spec fn is_overdrawn(problem: Problem, item: Str, before: Stock, batch: [Event]) -> Bool {
+  problem.reason is :too_few(store, short_of, day, _)
+    and short_of == item
+    and batch.first() is some(first)
+    and day == first.day
+    and before.units_at(:store(store)) + batch.sum(event => event.action.change_at(:store(store)))
+      < 0
 }
 
 // Plays the events of one phase of a day. A move that's short of units waits for the others, since
-// goods may pass through several stores in a day.
+// goods may pass through several stores in a day, or leave one and come back.
 fn Replay.play(edit self, batch: [Event]) {
-  proved require every event in batch { event.is_sound() }
+  proved require every event in batch {
+    event.is_sound() and event.day == batch[0].day and event.phase == batch[0].phase
+  }
+
+  claim @item == old @item
+  claim if fails Problem(problem) { is_overdrawn(problem, old @item, old @stock, batch) }
   claim if succeeds { has_played(batch, old @stock, @stock, []) }
   claim if succeeds { @stock.lots == old @stock.lots + purchases(batch) }
   claim before Stock.apply(stock, cut) {
@@ -139,8 +167,22 @@ fn Replay.play(edit self, batch: [Event]) {
   for at, event in batch {
     invariant has_played(batch[..at], old @stock, @stock, waiting)
     invariant @stock.lots == old @stock.lots + purchases(batch[..at])
+    invariant @item == old @item
+    invariant batch.size == 0 or batch[0].phase != :supplier_return or waiting.is_empty()
     invariant if batch.all(each => each.action is :cut(_)) {
       every place: Place { @stock.units_at(place) == (old @stock).units_at(place) }
+    }
+
+    prove if event.action is :send_back(sent) {
+      store = Place.store(sent.store)
+      (old @stock).units_at(store) + batch.sum(each => each.action.change_at(store))
+        <= @stock.units_at(store) - sent.units
+    } by {
+      if event.action is :send_back(sent) {
+        store = Place.store(sent.store)
+        prove every each in batch[at + 1..] { each.action.change_at(store) <= 0 }
+        prove batch[at + 1..].sum(each => each.action.change_at(store)) <= 0
+      }
     }
 
     match event.action {
@@ -151,14 +193,46 @@ fn Replay.play(edit self, batch: [Event]) {
     }
   }
 
-  while not waiting.is_empty() {
-    invariant has_played(batch, old @stock, @stock, waiting)
+  if waiting.is_empty() { return }
+  waiting = @settle(waiting)
+  waiting = @settle(without_round_trips(waiting))
+  if waiting.is_empty() { return }
+
+  // A store that's still waiting for goods may only be short because another one is.
+  awaiting = Set.of(waiting.map(move => move.to))
+  short = waiting.first_where(move => not awaiting.has(move.from)) else panic("no loop is left")
+  prove every move in waiting { move.to != short.from }
+  prove changes(waiting, short.from) <= -short.units
+  fail @shortage(short.kind, short.id, short.from, batch[0].day)
+}
+
+// Retries the moves until none of the rest can be made, and returns those.
+fn Replay.settle(edit self, take moves: List<Move>) -> List<Move> {
+  proved require every move in moves { move.from != :gone }
+  claim every move in result {
+    move.from != :gone and @stock.units_at(move.from) < move.units
+  }
+
+  claim @item == old @item and @stock.lots == old @stock.lots and @stock.cuts == old @stock.cuts
+  claim every place: Place {
+    @stock.units_at(place) + changes(result, place)
+      == (old @stock).units_at(place) + changes(old moves, place)
+  }
+
+  var waiting = take moves
+  loop {
+    invariant every move in waiting { move.from != :gone }
+    invariant @item == old @item
+      and @stock.lots == old @stock.lots
+      and @stock.cuts == old @stock.cuts
+    invariant every place: Place {
+      @stock.units_at(place) + changes(waiting, place)
+        == (old @stock).units_at(place) + changes(old moves, place)
+    }
 
     before = waiting.size
     waiting = @retry(waiting)
-    if waiting.size == before {
-      fail @shortage(waiting[0].kind, waiting[0].id, waiting[0].from, batch[0].day)
-    }
+    if waiting.size == before { return waiting }
   }
 }
 
@@ -166,6 +240,11 @@ fn Replay.play(edit self, batch: [Event]) {
 fn Replay.retry(edit self, take moves: List<Move>) -> List<Move> {
   proved require every move in moves { move.from != :gone }
   claim every move in result { move.from != :gone }
+  claim result.size <= (old moves).size and @item == old @item
+  claim if result.size == (old moves).size {
+    every move in result { @stock.units_at(move.from) < move.units }
+  }
+
   claim @stock.lots == old @stock.lots and @stock.cuts == old @stock.cuts
   claim every place: Place {
     @stock.units_at(place) + changes(result, place)
@@ -173,7 +252,12 @@ fn Replay.retry(edit self, take moves: List<Move>) -> List<Move> {
   }
 
   var waiting = List<Move>()
-  for move in take moves {
+  for at, move in take moves {
+    invariant waiting.size <= at
+    invariant if waiting.size == at {
+      every each in waiting { @stock.units_at(each.from) < each.units }
+    }
+
     if not @try_move(move) { waiting.push(move) }
   }
 
@@ -248,4 +332,41 @@ proof fn bought_in_order(events: [Event]) {
   }
 
   if events.size > 0 { bought_in_order(events[..events.size - 1]) }
+}
+
+// A store that one part of a day leaves below zero gets nothing more that day.
+proof fn stays_short(events: [Event], start: Int, end: Int, store: Text, until: Date) {
+  require is_in_order(events) and every event in events { event.is_sound() }
+  require 0 <= start < end <= events.size
+  require every event in events[start..end] {
+    (event.day, event.phase) == (events[start].day, events[start].phase) and is_due(event, until)
+  }
+
+  require end == events.size
+    or (events[end].day, events[end].phase) != (events[start].day, events[start].phase)
+  require events[..start].sum(event => event.action.change_at(:store(store))) >= 0
+  require events[..start].sum(event => event.action.change_at(:store(store)))
+      + events[start..end].sum(event => event.action.change_at(:store(store)))
+    < 0
+  claim events[start].day.plus_days(1) is some(morning)
+    and net_change(events, :store(store), morning) < 0
+
+  (day, phase, place) = (events[start].day, events[start].phase, Place.store(store))
+  prove any event in events[start..end] { event.action.change_at(place) < 0 }
+  prove phase is not :cut | :purchase | :arrival
+  prove day < until
+  prove day.plus_days(1) is not none
+  if day.plus_days(1) is some(morning) {
+    prove every other: Date { (other < morning) == (other <= day) }
+    prove every event in events[..end] { event.day < morning }
+    prove every event in events[end..] {
+      event.day >= morning or event.action.change_at(place) <= 0
+    }
+
+    prove net_change(events[..end], place, morning)
+      == events[..end].sum(event => event.action.change_at(place))
+    prove net_change(events[end..], place, morning) <= 0
+    prove net_change(events, place, morning)
+      == net_change(events[..end], place, morning) + net_change(events[end..], place, morning)
+  }
 }

@@ -21,13 +21,19 @@ type Timelines { by_item: Map<Text, List<Event>> = Map() }
     every event in events { event.is_sound() }
   }
 
-// Cuts and purchases are on their own days, only cuts start a day, and nothing that's gone moves.
+// Events are on their own days, only cuts start a day, and nothing that's gone moves. Stores only
+// gain units before the same-day transfers, and only lose them afterwards.
 pub spec fn Event.is_sound(self) -> Bool {
   match @action {
     :cut(cut) => @phase == :cut and @day == cut.day
     :buy(lot) => @phase == :purchase and @day == lot.bought
-    :move(move) => @phase != :cut and move.from != :gone
-    :send_back(_) => @phase != :cut
+    :move(move) => move.from != :gone and match @phase {
+      :arrival => move.from is not :store(_)
+      :between_stores => true
+      :shipment | :sale => move.to is not :store(_)
+      :cut | :purchase | :supplier_return => false
+    }
+    :send_back(sent) => @phase == :supplier_return and @day == sent.shipped
   }
 }
 

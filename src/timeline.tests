@@ -95,6 +95,14 @@ test "transfers that wait for their units still go by id" {
   }
 }
 
+test "a round trip moves goods if its stores have them, and otherwise leaves them where they were" {
+  lots = [lot("A", 2, 1, 10), lot("B", 1, 1, 10, store: "South")]
+  units = each(1, 2)
+  transfers = [transfer("T1", 5, 5, units), transfer("T2", 5, 5, units, from: "South", to: "North")]
+  expect held(Records { lots, transfers })
+    == if units == 1 { ["A South 1", "B North 1"] } else { ["A North 1", "B South 1"] }
+}
+
 test "a customer's return doesn't change which units an earlier return to the supplier took" {
   // A unit of L1 was sold, and one is taken to be in East, when North sends one back.
   records = Records {
