@@ -331,3 +331,18 @@ test "a store is short if too few of its goods come back" with scenarios {
       == refused(1, "transfer T8: North has only 0 of kettle left on 2026-02-10")
   })
 }
+
+test "a misspelt supplier gets a warning, and the others' claims are printed" with scenarios {
+  books = Books {
+    agreements: ["ACME,2026-01-01,,90", "Bolt,2026-01-01,,90"],
+    announcements: ["Acme,kettle,2026-03-01,19.00", "Bolt,mug,2026-03-01,7.00"],
+    lots: [acme_in_north, "B1,Bolt,mug,10,8.00,2026-02-01,North,2026-02-03"],
+  }
+
+  with_books(books, () => {
+    expect run_command("claims books --as-of 2026-03-31") == CommandResult {
+      ..printed([claims_header, "Bolt,B1,mug,2026-03-01,10,8.00,7.00,10.00"]),
+      stderr: "pricedrop: warning: no lot is from the supplier ACME\n",
+    }
+  })
+}
