@@ -255,11 +255,14 @@ test "only a dearer lot that was bought since the last announcement shows a cut"
   })
 }
 
+const commands: List<Text> = [
+  "claims books", "lots books", "suppliers books", "stock books", "revise books none",
+]
+
 const acme_in_north = "A1,Acme,kettle,10,22.00,2026-02-01,North,2026-02-03"
 
 test "every command refuses a return of a lot that never reached the store" with scenarios {
-  command =
-    each("claims books", "lots books", "suppliers books", "stock books", "revise books none")
+  command = each(commands)
   as_of = each("2026-01-01", "2026-03-31")
   books = Books {
     lots: [acme_in_north, "B1,Bolt,kettle,10,21.00,2026-02-01,South,2026-02-03"],
@@ -343,6 +346,40 @@ test "a misspelt supplier gets a warning, and the others' claims are printed" wi
     expect run_command("claims books --as-of 2026-03-31") == CommandResult {
       ..printed([claims_header, "Bolt,B1,mug,2026-03-01,10,8.00,7.00,10.00"]),
       stderr: "pricedrop: warning: no lot is from the supplier ACME\n",
+    }
+  })
+}
+
+// Which files name a supplier.
+data Mentions { in_agreements: Bool, in_announcements: Bool, in_lots: Bool }
+
+const spellings: List<Text> = ["ACME", "Acme", "Acme Ltd", "acme"]
+
+test "every command warns once of each supplier that has no lot, in order of name" (
+  mentions: [Mentions; 4],
+) with scenarios {
+  var books = Books { agreements: [], announcements: [], lots: [] }, warnings = ""
+  for at, name in spellings {
+    Mentions { in_agreements, in_announcements, in_lots } = mentions[at]
+    if in_agreements { books.agreements.insert(0, "{name},2026-01-01,,90") }
+    if in_announcements {
+      for item in ["kettle", "never bought"] {
+        books.announcements.insert(0, "{name},{item},2026-03-01,19")
+      }
+    }
+
+    if in_lots {
+      books.lots.push("L{at},{name},kettle,1,22,2026-02-01,North,")
+    } else if in_agreements or in_announcements {
+      warnings.add("pricedrop: warning: no lot is from the supplier {name}\n")
+    }
+  }
+
+  with_books(books, () => {
+    write_file("none", claims_header + "\n")
+    for command in commands {
+      result = run_command("{command} --as-of 2026-02-15")
+      expect (result.exit_code, result.stderr) == (0, warnings)
     }
   })
 }
