@@ -2,7 +2,6 @@
 
 ## Open questions about the spec
 - **Should a return to the supplier correct an earlier cut?** It doesn't, so we can claim for units that the records later show were sold. Say we buy 10 old and 10 young units, sell 10, claim a cut on the young ones, and then send all the old ones back. The young ones must have been those sold, but the claim stands, and `revise` reports nothing. Correcting it would give up rule 7.
-- **Should a supplier or an item that matches no lot be refused?** It isn't, since a price list may have goods that we never bought. So an agreement with "ACME", for lots from "Acme", earns nothing, with no warning.
 - **Whose returns?** The spec says only "returns". Both kinds are taken: a customer's, which names its sale, and the retailer's to a supplier, which names its lot.
 - **What does a unit earn after it has missed a cut,** because it was with a customer or no agreement was in force? Its cost wasn't reduced, so the next cut claims the whole gap between that cost and the new price. A supplier might argue that it owes only the latest step: on a unit that cost 10.00, a cut from 9.00 to 8.99 can earn 1.01.
 - **Which units does a store sell?** Sales name no lot, so the earliest bought are taken to go first. That leaves the youngest in stock, which favors the retailer.

@@ -12,6 +12,8 @@ Build it with `stet release -o out/pricedrop`. It reads a folder of CSV files, s
 
 Every command takes `--as-of`, and leaves out cuts after that day, or else after today. It exits with 1 for a bad record, 2 for a wrong option or a file that can't be read, and 3 if output was lost.
 
+If agreements or announcements name a supplier that no lot has, such as "ACME" for "Acme", a command that succeeds warns on standard error, with a line for each such name, in order of name. Its output and exit code are the same. An item that was never bought gets no warning, since price lists are full of those, so a misspelt item goes unnoticed.
+
 Keep the claims that you file. When a late report arrives, add its rows to the records, and `revise` prints what has changed. Here 15 more kettles turn out to have been sold, and two claims fall by 10.00 and 37.50:
 
     mkdir -p tmp && cp -r demo tmp/books
@@ -48,6 +50,7 @@ It's every module in src/ but main, and reads no files and no clock. Fill in a `
 | `revisions.revise(filed, records, as_of)` | the changes to the claims that were filed |
 | `holdings.find_holdings(records, day)` | the unsold stock at the start of a day |
 | `totals.totals_by_supplier(claims)`, `totals.totals_by_lot(claims)` | the claims added up |
+| `warnings.unknown_suppliers(records)` | the names that the command warns of |
 
 src/sheets.stet reads and writes all of these as CSV.
 
@@ -72,11 +75,12 @@ The proofs start from a `Records` and end at the library's results. They're abou
 - A return to a supplier lowers only its own store's count. It leaves no more of its lot than the retailer kept. It takes none of that lot from another store or a truck unless more than that would be left unsold.
 - An item's events are sorted by day, by part of the day, and by id.
 
-**Revisions, totals and refusals**
+**Revisions, totals, refusals and warnings**
 - A lot and a cut have one revision if their units or their amount has changed, and otherwise none. It shows what was filed and what's now claimed, and the amount filed plus its adjustment is the amount now claimed.
 - The totals by lot and by supplier are the sums of their claims.
 - Claims, stock and revisions come only from records that pass the checks before the replay. Those refuse a repeated id, an agreement that overlaps another or ends before it starts, two prices on a day, an arrival before its departure, a return that's unknown, early or too large, a return to a supplier from a store that its lot couldn't have reached, and totals that would overflow. They refuse nothing else.
 - After those checks, claims and stock are refused only for a store that ends a day below zero of an item, and the refusal names that store, item and day.
+- The unknown suppliers are just those that an agreement or an announcement names and no lot has, once each and in order.
 
 ## What's only tested
 - Which lots end up in which place over a whole history, and so the exact amounts. The proofs above count a place's units, and cover each step alone. They don't say just which part of the day a record falls in, in what order waiting transfers go, which round trips are canceled, which of a sale's units come back, or which units a supplier's return swaps in. Claims and stock are compared with those of a simulated retailer that follows every unit, and test/large_chain.py checks a year of a large chain.

@@ -11,6 +11,7 @@ import ./problem { Problem }
 import ./records { Records }
 import ./revisions { revise }
 import ./sheets { read_rows, write_rows }
+import ./warnings { unknown_suppliers }
 
 // Works out what suppliers owe for cutting the price of unsold stock.
 data Options {
@@ -49,17 +50,25 @@ fn read_records(folder: Path) -> Records {
 
 fn today() -> Date { zone.local(system.time_zone()).to_local(Clock.now()).date }
 
-fn run(options: Options) -> Text {
+data Answer { output: Text, unknown_suppliers: List<Text> }
+
+fn answer<E>(folder: cli.File, write: fn(Records) -> Text fails E) -> Answer {
+  records = read_records(folder.path())
+  Answer { output: write(records), unknown_suppliers: unknown_suppliers(records) }
+}
+
+fn run(options: Options) -> Answer {
   as_of = options.as_of else today()
   match options.command {
-    :claims(folder) => write_rows(find_claims(read_records(folder.path()), as_of))
-    :lots(folder) => sheets.write_lot_totals(find_claims(read_records(folder.path()), as_of))
+    :claims(folder) => answer(folder, records => write_rows(find_claims(records, as_of)))
+    :lots(folder) => answer(folder, records => sheets.write_lot_totals(find_claims(records, as_of)))
     :suppliers(folder) =>
-      sheets.write_supplier_totals(find_claims(read_records(folder.path()), as_of))
-    :revise(folder, filed) => sheets.write_revisions(
-      revise(read_sheet<Claim>(filed.path()), read_records(folder.path()), as_of)
-    )
-    :stock(folder) => write_rows(find_holdings(read_records(folder.path()), as_of))
+      answer(folder, records => sheets.write_supplier_totals(find_claims(records, as_of)))
+    :revise(folder, file) => {
+      filed = read_sheet<Claim>(file.path())
+      answer(folder, records => sheets.write_revisions(revise(filed, records, as_of)))
+    }
+    :stock(folder) => answer(folder, records => write_rows(find_holdings(records, as_of)))
   }
 }
 
@@ -69,7 +78,7 @@ fn report(exit_code: u8, message: Str) -> u8 {
 
 fn main() -> u8 {
   options = cli.read<Options>("pricedrop") catch e { return cli.report(e) }
-  output = run(options) catch e {
+  found = run(options) catch e {
     return match e {
       Problem(problem) => report(1, "{problem}")
       BadSheet(bad) => report(1, bad.message)
@@ -78,6 +87,13 @@ fn main() -> u8 {
     }
   }
 
-  io.with_stdout(add => add(output)) catch e { return report(3, "the output is incomplete: {e}") }
+  io.with_stdout(add => add(found.output)) catch e {
+    return report(3, "the output is incomplete: {e}")
+  }
+
+  for name in found.unknown_suppliers {
+    Log.line("pricedrop: warning: no lot is from the supplier {system.unquoted_line(name)}")
+  }
+
   0
 }

@@ -383,3 +383,18 @@ test "every command warns once of each supplier that has no lot, in order of nam
     }
   })
 }
+
+test "a command that fails gives no warning" with scenarios {
+  with_books(Books { lots: [], sales: ["S1,kettle,1,North,2026-02-01"] }, () => {
+    expect run_command("claims books")
+      == refused(1, "sale S1: North has only 0 of kettle left on 2026-02-01")
+  })
+}
+
+test "a warning is one line, whatever the name" with scenarios {
+  books = Books { agreements: ["\"Acme\nLtd\",2026-01-01,,90"], lots: [acme_in_north] }
+  with_books(books, () => {
+    expect run_command("claims books").stderr
+      == "pricedrop: warning: no lot is from the supplier Acme\\x0aLtd\n"
+  })
+}
