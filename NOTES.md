@@ -1,12 +1,7 @@
 # Notes
 
 ## Open questions about the spec
-- **Should a return to the supplier correct an earlier cut?** It doesn't, so we can claim for units that the records later show were sold. Say we buy 10 old and 10 young units, sell 10, claim a cut on the young ones, and then send all the old ones back. The young ones must have been those sold, but the claim stands, and `revise` reports nothing. Correcting it would give up rule 7.
-- **Whose returns?** The spec says only "returns". Both kinds are taken: a customer's, which names its sale, and the retailer's to a supplier, which names its lot.
-- **What does a unit earn after it has missed a cut,** because it was with a customer or no agreement was in force? Its cost wasn't reduced, so the next cut claims the whole gap between that cost and the new price. A supplier might argue that it owes only the latest step: on a unit that cost 10.00, a cut from 9.00 to 8.99 can earn 1.01.
-- **Which units does a store sell?** Sales name no lot, so the earliest bought are taken to go first. That leaves the youngest in stock, which favors the retailer.
-- **Should one bad record stop every claim?** It does, and the first one is named. That includes a customer's return whose sale hasn't been reported yet.
-- **When does the protection window start?** On the day of purchase, not of delivery. A 30-day window covers a unit that was bought 1 to 30 days before the cut.
+None.
 
 ## Rules that must always hold
 1. Every unit that we bought is counted exactly once, whether it's in a store, on a truck or gone.
@@ -21,15 +16,19 @@
 
 ## Other rules
 - An announcement is a cut if it's below that supplier's last one for the item, or is the first. It's also a cut if we bought that item from that supplier for more, on or after the last one's day and before its own, even if it repeats the last price.
+- The protection window starts on the day of purchase, not of delivery. A 30-day window covers a unit that was bought 1 to 30 days before the cut.
+- A unit that missed a cut, because it was with a customer or no agreement was in force, keeps its cost. The next cut claims the whole gap: on a unit that cost 10.00, a cut from 9.00 to 8.99 can earn 1.01.
 - A supplier has at most one agreement on a day. The one in force on the cut's day applies, even to lots that were bought before it began.
 - A cut takes effect at the start of its day. Units sold that day still earn from it, and units bought or returned by a customer that day don't.
 - After any cuts, a day goes in this order: purchases; arrivals and customers' returns; same-day transfers; returns to suppliers; other transfers; sales. Ties go by id, and a transfer goes before a customer's return that has the same id.
 - A sale that's returned at another store on the same day counts as a same-day transfer, with the return's id.
 - Units that are sold and returned at one store on one day count as never having left it.
 - A unit keeps its purchase date and its cost through transfers and customers' returns. Every return from a customer goes back into stock.
-- Transfers take the earliest units, as sales do, and so does a return of part of a sale. Within a lot, the dearest units go first.
+- There are two kinds of return: a customer's, which names its sale, and the retailer's to a supplier, which names its lot.
+- Sales and transfers take the earliest bought units, and so does a return of part of a sale. Within a lot, the dearest units go first.
 - A return to a supplier takes its lot's units from the store, and then the store's earliest. If that would leave more of the lot unsold than the retailer kept, the extra units swap with those. Stores and trucks go in order of name or id, and the store first if they share one.
 - Units of that lot that had been sold by then come back as that lot only while the retailer kept enough of it. Any later ones come back as the units that were sent in their place. Customers' returns go by day and then id.
+- One bad record stops every claim, and the first one is named. That includes a customer's return whose sale hasn't been reported yet.
 - A store that ends a day below zero is refused only if that's before the as-of day. Every other check covers all the records.
 - A revision is refused if a filed claim's cut is after the as-of day.
 - A file that's cut short is refused only if its last row no longer reads. One that's cut at the end of a row, or within a price, can't be told from a whole one.

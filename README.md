@@ -1,6 +1,6 @@
 # Supplier price drop claims
 
-A library, with a small command, that works out what suppliers owe a retailer when they cut the price of goods that it has already bought. It replays purchases, sales, transfers and returns to find which units were unsold at each cut, including those on trucks. Each one that's young enough earns the gap between its cost and the new price, and that price becomes its cost. NOTES.md has the finer rules and the open questions.
+A library, with a small command, that works out what suppliers owe a retailer when they cut the price of goods that it has already bought. It replays purchases, sales, transfers and returns to find which units were unsold at each cut, including those on trucks. Each one that's young enough earns the gap between its cost and the new price, and that price becomes its cost. NOTES.md has the finer rules.
 
 ## The command
 Build it with `stet release -o out/pricedrop`. It reads a folder of CSV files, such as demo/, and prints CSV.
@@ -35,11 +35,14 @@ All seven files have to be there, even if some have only their header. A column 
 | customer_returns.csv | id, sale, units, store, returned |
 | supplier_returns.csv | id, lot, units, store, shipped |
 
+A million records take about 3 seconds and 650 MB.
+
+## What the records can't show
+**A return to a supplier doesn't correct an earlier cut, which can leave a claim too high.** Say we buy 10 old and 10 young units, sell 10, claim a cut on the young ones, and then send all the old ones back. The young ones must have been those sold, but the claim stands, and `revise` reports nothing.
+
 A return to a supplier is refused, whatever the as-of day, unless its lot could have reached that store by the day that it's shipped. A lot could be in its own store from the day that it arrived. From any store where it could be, it could go on by a transfer of that item that has arrived, or by a sale of that item that's returned at another store, if that leaves on or after the day that the lot could have got there. Only stores and dates count, and not numbers of units. So after a transfer of one unit, a mistyped return of a hundred can still get through.
 
 A store is short only if a day's records, all taken together, leave it below zero of an item. Same-day transfers go in order of id, and one that lacks the units waits for the others. If they get stuck, which units move is a guess: those that would go all the way round a loop of the waiting transfers are taken to have stayed where they were, and the rest move as usual. Loops are found by following those transfers from store to store, the lowest id first. So a same-day round trip is accepted even if the store never had the goods.
-
-A million records take about 3 seconds and 650 MB.
 
 ## The library
 It's every module in src/ but main, and reads no files and no clock. Fill in a `Records` (src/records.stet), and call these. The first three fail with a `Problem` that names the record at fault.
