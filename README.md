@@ -91,5 +91,5 @@ The proofs start from a `Records` and end at the library's results. They're abou
 - That a cut's lines for a lot never have more units than the retailer kept.
 - That every store that ends a day below zero is refused, that canceling round trips leaves no loop, and which record a refusal names. A store's count, and the totals of filed claims, are checked on every call.
 - The lots and costs in the stock list, and the order of the lines in every result.
-- That a recall across a large chain takes seconds, in test/large_recall.py.
+- That a recall across a large chain takes seconds, in test/large_recall.py, as do routes and round trips through a warehouse, in test/large_warehouse.py.
 - Reading and writing CSV, and the command.
