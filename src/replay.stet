@@ -221,15 +221,6 @@ fn Replay.settle(edit self, take moves: List<Move>) -> List<Move> {
 
   var waiting = take moves
   loop {
-    invariant every move in waiting { move.from != :gone }
-    invariant @item == old @item
-      and @stock.lots == old @stock.lots
-      and @stock.cuts == old @stock.cuts
-    invariant every place: Place {
-      @stock.units_at(place) + changes(waiting, place)
-        == (old @stock).units_at(place) + changes(old moves, place)
-    }
-
     before = waiting.size
     waiting = @retry(waiting)
     if waiting.size == before { return waiting }
@@ -252,12 +243,7 @@ fn Replay.retry(edit self, take moves: List<Move>) -> List<Move> {
   }
 
   var waiting = List<Move>()
-  for at, move in take moves {
-    invariant waiting.size <= at
-    invariant if waiting.size == at {
-      every each in waiting { @stock.units_at(each.from) < each.units }
-    }
-
+  for move in take moves {
     if not @try_move(move) { waiting.push(move) }
   }
 

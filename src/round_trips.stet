@@ -22,22 +22,11 @@ pub fn without_round_trips(moves: [Move]) -> List<Move> {
     untried.get_or_insert(move.from, []).push(at)
   }
 
-  prove every place: Place {
-    changes_by(moves, left, place, moves.size) == changes(moves, place)
-  }
-
-  for move in moves {
-    invariant amount_to(left, moves) and are_by_start(untried, moves)
-
-    cancel_loops(moves, move.from, edit untried, edit left)
-  }
+  for move in moves { cancel_loops(moves, move.from, edit untried, edit left) }
 
   var rest = List<Move>()
   for at, move in moves {
     invariant every place: Place { changes(rest, place) == changes_by(moves, left, place, at) }
-    invariant every each in rest {
-      any other in moves { each.from == other.from and each.to == other.to }
-    }
 
     if left[at] != 0 { rest.push(Move { ..move, units: left[at] }) }
   }

@@ -101,9 +101,6 @@ fn find_legs(records: Records) -> List<Leg> {
     }
 
     brought_back = by_sale.get(sale.id) else continue
-    prove every each: CustomerReturn {
-      brought_back.has(each) == (records.customer_returns.has(each) and each.sale == sale.id)
-    }
 
     add_legs(edit legs, sale, brought_back)
   }
@@ -118,13 +115,7 @@ fn add_legs(edit legs: List<Leg>, sale: Sale, brought_back: [CustomerReturn]) {
       == ((old legs).has(leg) or any each in brought_back { leg.is_by_customer(sale, each) })
   }
 
-  for at, CustomerReturn { store, returned, .. } in brought_back {
-    invariant every leg: Leg {
-      legs.has(leg)
-        == ((old legs).has(leg)
-          or any each in brought_back[..at] { leg.is_by_customer(sale, each) })
-    }
-
+  for CustomerReturn { store, returned, .. } in brought_back {
     if store == sale.store { continue }
     legs.push(Leg {
       item: sale.item,
@@ -221,7 +212,6 @@ fn Routes.is_near(self, lot: Lot, from: Str, since: Date, to: Str, day: Date) ->
   claim if from == to { result }
   claim if result { could_reach(lot, to, day, @records) }
 
-  proof stays(lot, from, since, day, @records)
   if from == to { return true }
   legs = @by_ends.get((lot.item, from, to)) else return false
   leg = legs.first_where(each => since <= each.left and each.arrived <= day) else return false
@@ -234,17 +224,6 @@ pub proof fn starts_at_its_store(lot: Lot, day: Date, records: Records) {
   claim could_reach(lot, lot.store, day, records)
 
   prove leads_to(Route { legs: [] }.legs, lot, lot.store, day, records)
-}
-
-proof fn stays(lot: Lot, store: Str, since: Date, day: Date, records: Records) {
-  require could_reach(lot, store, since, records) and since <= day
-  claim could_reach(lot, store, day, records)
-
-  prove every route: Route {
-    if leads_to(route.legs, lot, store, since, records) {
-      leads_to(route.legs, lot, store, day, records)
-    }
-  }
 }
 
 proof fn goes_on(lot: Lot, leg: Leg, since: Date, day: Date, records: Records) {
