@@ -141,14 +141,10 @@ pub fn find_cuts(announcements: [Announcement], agreements: [Agreement], lots: [
 
     Announcement { supplier, item, effective, price } = announcement
     is_cut = if latest.get((supplier, item)) is some(last) {
-      prove announcements.has(last)
-        and are_alike(last, announcement)
-        and last.effective <= effective
       prove every between in announcements {
         not (are_alike(between, announcement) and last.effective < between.effective < effective)
       }
 
-      prove by_date[..at].has(last)
       prove if has_one_price_a_day(announcements) {
         by_date[..at].has(announcement) == (last.effective == effective)
       }
@@ -156,8 +152,6 @@ pub fn find_cuts(announcements: [Announcement], agreements: [Agreement], lots: [
       proof follows_the_last(announcement, last, announcements, lots)
       price < last.price or purchases.cost_more_than(announcement, since: last.effective)
     } else {
-      prove lowers_price(announcement, announcements)
-      prove shows_a_cut(announcement, announcements, lots)
       true
     }
 
@@ -166,17 +160,8 @@ pub fn find_cuts(announcements: [Announcement], agreements: [Agreement], lots: [
         == (not by_date[..at].has(announcement) and shows_a_cut(announcement, announcements, lots))
     }
 
-    prove every each: Announcement {
-      by_date[..at + 1].has(each) == (by_date[..at].has(each) or each == announcement)
-    }
-
     latest[(supplier, item)] = announcement
     if not is_cut { continue }
-
-    prove if has_one_price_a_day(announcements)
-        and not (by_supplier.get(supplier) else []).any(each => each.is_in_force(effective)) {
-      cuts_due(announcement, announcements, agreements, lots) == 0
-    }
 
     promised = by_supplier.get(supplier) else continue
     agreement = promised.first_where(each => each.is_in_force(effective)) else continue

@@ -34,6 +34,7 @@ spec fn leads_to(legs: [Leg], lot: Lot, store: Str, day: Date, records: Records)
     and leads_to(legs[..legs.size - 1], lot, last.from, last.left, records)
 }
 
+// A route may have any number of legs.
 spec data Route { legs: List<Leg> }
 
 pub spec fn could_reach(lot: Lot, store: Str, day: Date, records: Records) -> Bool {
@@ -101,7 +102,6 @@ fn find_legs(records: Records) -> List<Leg> {
     }
 
     brought_back = by_sale.get(sale.id) else continue
-
     add_legs(edit legs, sale, brought_back)
   }
 
