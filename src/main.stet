@@ -8,7 +8,7 @@ import zone
 import ./claims { Claim, find_claims }
 import ./holdings { find_holdings }
 import ./problem { Problem }
-import ./records { Records }
+import ./records { Count, Records }
 import ./revisions { revise }
 import ./sheets { read_rows, write_rows }
 import ./warnings { unknown_suppliers }
@@ -35,7 +35,7 @@ fn read_sheet<T: Csv + Owned>(path: Path) -> List<T> {
   read_rows<T>(text) catch e { fail BadSheet { message: "{path}: {e}" } }
 }
 
-// Every file has to be there, since a missing list of sales would pass for unsold stock.
+// Only the counts may be left out, since a missing list of sales would pass for unsold stock.
 fn read_records(folder: Path) -> Records {
   Records {
     agreements: read_sheet("{folder}/agreements.csv"),
@@ -45,6 +45,7 @@ fn read_records(folder: Path) -> Records {
     transfers: read_sheet("{folder}/transfers.csv"),
     customer_returns: read_sheet("{folder}/customer_returns.csv"),
     supplier_returns: read_sheet("{folder}/supplier_returns.csv"),
+    counts: read_sheet<Count>("{folder}/counts.csv") catch io.Error { reason: :missing, .. } { [] },
   }
 }
 

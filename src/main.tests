@@ -197,6 +197,7 @@ data Books {
   transfers: List<Text> = [],
   customer_returns: List<Text> = [],
   supplier_returns: List<Text> = [],
+  counts: List<Text>? = none,
 }
 
 fn write_sheet(name: Str, header: Str, rows: [Text]) {
@@ -212,6 +213,7 @@ fn with_books(books: Books, scene: fn()) {
     write_sheet("transfers", "id,item,units,from,to,shipped,arrived", books.transfers)
     write_sheet("customer_returns", "id,sale,units,store,returned", books.customer_returns)
     write_sheet("supplier_returns", "id,lot,units,store,shipped", books.supplier_returns)
+    if books.counts is some(rows) { write_sheet("counts", "id,item,units,store,counted", rows) }
     scene()
   })
 }
@@ -396,5 +398,29 @@ test "a warning is one line, whatever the name" with scenarios {
   with_books(books, () => {
     expect run_command("claims books").stderr
       == "pricedrop: warning: no lot is from the supplier Acme\\x0aLtd\n"
+  })
+}
+
+const ten_in_north = "L1,Acme,kettle,10,22.00,2026-02-01,North,2026-02-03"
+
+table BadCount | row: Str                       | message: Str {
+  same_id      | "K1,mug,8,South,2026-04-11"    | "count K1: it's listed twice"
+  same_shelf   | "K2,kettle,8,North,2026-04-10" | "count K2: North has two counts of kettle on 2026-04-10"
+  negative     | "K2,mug,-1,North,2026-04-10"   | "books/counts.csv: units: can't be negative, on line 3"
+}
+
+test "every command refuses a bad count, whatever the as-of day" with scenarios {
+  (command, bad) = (each(commands), each(BadCount.all))
+  books = Books { lots: [ten_in_north], counts: ["K1,kettle,8,North,2026-04-10", bad.row] }
+  with_books(books, () => {
+    write_file("none", claims_header + "\n")
+    expect run_command("{command} --as-of 2026-03-31") == refused(1, bad.message)
+  })
+}
+
+test "counts that can't be read aren't taken to be absent" with scenarios {
+  with_books(Books { lots: [ten_in_north] }, () => {
+    write_file("books/counts.csv/north.csv", "")
+    expect run_command("claims books") == refused(2, "books/counts.csv: it's a folder")
   })
 }

@@ -9,6 +9,7 @@ pub table Kind    | noun: Str {
   transfer        | "transfer"
   customer_return | "customer return"
   supplier_return | "supplier return"
+  count           | "count"
   filed_claim     | "filed claim on"
 }
 
@@ -17,6 +18,7 @@ pub type Reason =
   | ends_before_start
   | overlaps(day: Date)
   | second_price(item: Text, day: Date)
+  | second_count(item: Text, store: Text, day: Date)
   | arrives_before_leaving
   | total_too_large
   | unknown(kind: Kind, id: Text)
@@ -39,6 +41,7 @@ fn Reason.explanation(self) -> Text {
     :ends_before_start => "it ends before it starts"
     :overlaps(day) => "two are in force on {day}"
     :second_price(item, day) => "{item} has two prices on {day}"
+    :second_count(item, store, day) => "{store} has two counts of {item} on {day}"
     :arrives_before_leaving => "it arrives before it leaves"
     :total_too_large => "it makes a total too large to hold"
     :unknown(kind, id) => "there's no {kind.noun} {id}"

@@ -5,6 +5,7 @@ import time { Date }
 pub type Money = Decimal(2)
 pub type Price = Money where it >= 0, "can't be negative"
 pub type Units = Int where it >= 1, "must be at least 1"
+pub type Quantity = Int where it >= 0, "can't be negative"
 pub type Days = Int where it >= 0, "can't be negative"
 pub type Name = Text where it.size > 0, "can't be blank"
 
@@ -51,6 +52,9 @@ pub data CustomerReturn is Csv { id: Name, sale: Name, units: Units, store: Name
 // Units of a lot that a store sends back to the supplier. They leave stock when they're shipped.
 pub data SupplierReturn is Csv { id: Name, lot: Name, units: Units, store: Name, shipped: Date }
 
+// The units in a store at the end of the day `counted`, after its sales. Trucks aren't included.
+pub data Count is Csv { id: Name, item: Name, units: Quantity, store: Name, counted: Date }
+
 pub data Records {
   agreements: List<Agreement> = [],
   announcements: List<Announcement> = [],
@@ -59,4 +63,5 @@ pub data Records {
   transfers: List<Transfer> = [],
   customer_returns: List<CustomerReturn> = [],
   supplier_returns: List<SupplierReturn> = [],
+  counts: List<Count> = [],
 }

@@ -4,8 +4,8 @@ import time { Date }
 import ./claims { Claim }
 import ./protection { Cut }
 import ./records {
-  Agreement, Announcement, CustomerReturn, Days, Lot, Name, Price, Sale, SupplierReturn, Transfer,
-  Units,
+  Agreement, Announcement, Count, CustomerReturn, Days, Lot, Name, Price, Quantity, Sale,
+  SupplierReturn, Transfer, Units,
 }
 
 // Day 1 is the first of January 2026.
@@ -90,6 +90,16 @@ pub fn supplier_return(
   store: Name = "North",
 ) -> SupplierReturn {
   SupplierReturn { id, lot: of_lot, units, store, shipped: day(on) }
+}
+
+pub fn count(
+  id: Name,
+  on: Int,
+  units: Quantity,
+  store: Name = "North",
+  item: Name = "kettle",
+) -> Count {
+  Count { id, item, units, store, counted: day(on) }
 }
 
 // A claim of 1.00 a unit.

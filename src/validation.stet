@@ -3,8 +3,8 @@ import time { Date }
 import ./problem { Kind, Problem, Reason }
 import ./protection { has_one_price_a_day }
 import ./records {
-  Agreement, Announcement, CustomerReturn, Lot, Price, Records, Sale, SupplierReturn, Transfer,
-  Units,
+  Agreement, Announcement, Count, CustomerReturn, Lot, Price, Records, Sale, SupplierReturn,
+  Transfer, Units,
 }
 import ./routes { Routes, could_reach, starts_at_its_store }
 
@@ -18,6 +18,7 @@ pub spec fn is_consistent(records: Records) -> Bool {
     and were_sold(records.customer_returns, records.sales)
     and were_received(records.supplier_returns, records.lots)
     and were_within_reach(records)
+    and are_sound_counts(records.counts, records.lots)
 }
 
 // Each agreement is in force for at least a day, and a supplier never has two at once.
@@ -79,6 +80,12 @@ spec fn were_within_reach(records: Records) -> Bool {
   }
 }
 
+spec fn are_sound_counts(counts: [Count], lots: [Lot]) -> Bool {
+  are_distinct(counts.map(count => count.id))
+    and counts.all_distinct(count => (count.item, count.store, count.counted))
+    and lots.sum(lot => lot.units) + counts.sum(count => count.units) <= Int.max_value()
+}
+
 spec fn sent_back(rows: [SupplierReturn], lot: Str) -> Int {
   rows.sum(each => if each.lot == lot { each.units } else { 0 })
 }
@@ -100,6 +107,7 @@ pub fn validate(records: Records) {
   validate_customer_returns(records.customer_returns, records.sales)
   validate_supplier_returns(records.supplier_returns, records.lots)
   validate_routes(records)
+  validate_counts(records.counts, records.lots)
 }
 
 fn validate_agreements(agreements: [Agreement]) {
@@ -143,8 +151,8 @@ fn validate_announcements(announcements: [Announcement]) {
   }
 }
 
-// No pile holds more units than were bought, and no claims add up to more than was paid. So once
-// those two totals fit, nothing that's worked out from the records can overflow.
+// No pile holds more units of lots than were bought, and no claims add up to more than was paid. So
+// once those two totals fit, nothing that's worked out from the lots can overflow.
 fn validate_lots(lots: [Lot]) {
   claim succeeds == are_sound_lots(lots)
 
@@ -248,6 +256,22 @@ fn validate_routes(records: Records) {
     if not routes.can_bring(lots[lot], store, shipped) {
       refuse(:supplier_return, id, :out_of_reach(lot, store, shipped))
     }
+  }
+}
+
+// Any unit that's counted may be an extra one, so it has to fit in a pile with all the others.
+fn validate_counts(counts: [Count], lots: [Lot]) {
+  proved require are_sound_lots(lots)
+  claim succeeds == are_sound_counts(counts, lots)
+
+  require_unique(:count, counts, count => count.id)
+  var seen = Set<(Text, Text, Date)>(), total = lots.sum(lot => lot.units)
+  for Count { id, item, units, store, counted } in counts {
+    if not seen.add((item, store, counted)) {
+      refuse(:count, id, :second_count(item, store, counted))
+    }
+
+    total = total.checked_add(units) else return refuse(:count, id, :total_too_large)
   }
 }
 

@@ -1,5 +1,5 @@
 import ./samples {
-  agreement, announcement, customer_return, day, lot, sale, supplier_return, transfer,
+  agreement, announcement, count, customer_return, day, lot, sale, supplier_return, transfer,
 }
 
 fn refusal(records: Records) -> Text? {
@@ -87,4 +87,22 @@ test "totals that would overflow are refused" {
   expect refusal(Records { lots: [lot("L2", 1, most, 0.02)] }) == message
   expect refusal(Records { lots: [lot("L1", 1, most, 0), lot("L2", 1, 1, 0)] }) == message
   expect refusal(Records { lots: [lot("L1", 1, most / 2, 0.02), lot("L2", 1, 1, 0.02)] }) == message
+}
+
+test "a store counts an item at most once a day, and no count is listed twice" {
+  first = count("K1", 5, 3)
+  others = [count("K2", 6, 3), count("K3", 5, 3, store: "South"), count("K4", 5, 0, item: "mug")]
+  expect refusal(Records { counts: others + [first] }) is none
+  expect refusal(Records { counts: [first, count("K1", 6, 3)] }) == "count K1: it's listed twice"
+  expect refusal(Records { counts: [first, count("K2", 5, each(3, 4))] })
+    == "count K2: North has two counts of kettle on 2026-01-05"
+}
+
+test "counts that could overflow a total are refused" {
+  most = Int.max_value()
+  message = "count K2: it makes a total too large to hold"
+  lots = [lot("L1", 1, 1, 10)]
+  expect refusal(Records { lots, counts: [count("K2", 5, most - 1)] }) is none
+  expect refusal(Records { lots, counts: [count("K2", 5, most)] }) == message
+  expect refusal(Records { counts: [count("K1", 5, most), count("K2", 5, 1, "South")] }) == message
 }
