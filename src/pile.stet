@@ -14,7 +14,9 @@ pub type Pile { pub readonly parcels: List<Parcel> = [], pub readonly units: Int
 
 spec fn is_in_order(parcels: [Parcel]) -> Bool {
   every later in 0..parcels.size {
-    every earlier in 0..later { not parcels[later].is_ahead_of(parcels[earlier], none) }
+    every earlier in 0..later {
+      not parcels[later].is_ahead_of(parcels[earlier], :earliest_first)
+    }
   }
 }
 
@@ -35,10 +37,17 @@ pub spec fn Pile.units_like(self, sample: Parcel) -> Int {
   @parcels.sum(parcel => parcel.units_like(sample))
 }
 
-// The order that units leave a place in: the preferred lot, then the earliest, then the dearest.
-pub spec fn Parcel.is_ahead_of(self, other: Parcel, preferred_lot: Size?) -> Bool {
+// Which units leave a place first. `latest_first` is the exact reverse of `earliest_first`.
+pub type Order = earliest_first | lot_first(Size) | latest_first
+
+// Units leave in this order: any preferred lot, then the earliest, then the dearest, or in reverse.
+pub spec fn Parcel.is_ahead_of(self, other: Parcel, order: Order) -> Bool {
+  if order == :latest_first {
+    return if @lot == other.lot { @cost < other.cost } else { @lot > other.lot }
+  }
+
   if @lot == other.lot { return @cost > other.cost }
-  preferred_lot == @lot or (preferred_lot != other.lot and @lot < other.lot)
+  order == :lot_first(@lot) or (order != :lot_first(other.lot) and @lot < other.lot)
 }
 
 pub fn Pile.new() -> Pile { Pile {} }
@@ -78,9 +87,8 @@ pub fn Pile.add(edit self, parcel: Parcel) {
   @units += parcel.units
 }
 
-// Removes the next parcel to leave, or as much of it as is wanted. That's one of the preferred lot
-// if there's any here, and otherwise one of the earliest.
-pub fn Pile.remove_next(edit self, wanted: Units, preferred_lot: Size? = none) -> Parcel {
+// Removes the next parcel to leave, or as much of it as is wanted.
+pub fn Pile.remove_next(edit self, wanted: Units, order: Order = :earliest_first) -> Parcel {
   require @units > 0
   claim result.units <= wanted and @units == old @units - result.units
   claim every lot: Int {
@@ -96,15 +104,15 @@ pub fn Pile.remove_next(edit self, wanted: Units, preferred_lot: Size? = none) -
   }
 
   claim every sample: Parcel {
-    if sample.is_ahead_of(result, preferred_lot) { (old self).units_like(sample) == 0 }
+    if sample.is_ahead_of(result, order) { (old self).units_like(sample) == 0 }
   }
 
-  claim if preferred_lot is some(lot) and result.lot != lot { (old self).units_of(lot) == 0 }
+  claim if order is :lot_first(lot) and result.lot != lot { (old self).units_of(lot) == 0 }
 
-  at = if preferred_lot is some(lot) {
-    @parcels.find_where(each => each.lot == lot) else 0
-  } else {
-    0
+  at = match order {
+    :earliest_first => 0
+    :lot_first(lot) => @parcels.find_where(each => each.lot == lot) else 0
+    :latest_first => @parcels.size - 1
   }
 
   parcel = Parcel { ..@parcels[at], units: min(wanted, @parcels[at].units) }

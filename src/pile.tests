@@ -21,6 +21,13 @@ test "the earliest lot leaves first, a parcel at a time" {
 
 test "a preferred lot leaves first while there's any of it" {
   var pile = pile_of([parcel(1, 8, 3), parcel(2, 9, 1), parcel(3, 7, 1)])
-  expect pile.remove_next(2, preferred_lot: 2) == parcel(2, 9, 1)
-  expect pile.remove_next(2, preferred_lot: 2) == parcel(1, 8, 2)
+  expect pile.remove_next(2, :lot_first(2)) == parcel(2, 9, 1)
+  expect pile.remove_next(2, :lot_first(2)) == parcel(1, 8, 2)
+}
+
+test "in reverse, the latest lot leaves first, and within it the cheapest units" {
+  var pile = pile_of([parcel(1, 7, 3), parcel(2, 8, 1), parcel(2, 9, 4)])
+  expect pile.remove_next(2, :latest_first) == parcel(2, 8, 1)
+  expect pile.remove_next(3, :latest_first) == parcel(2, 9, 3)
+  expect pile.parcels == [parcel(1, 7, 3), parcel(2, 9, 1)]
 }

@@ -1,5 +1,6 @@
 // Takes a return to the supplier out of stock. It names its lot, so it's the one record that can
 // show that "earliest first" was the wrong guess about which units went where.
+import ./pile { Order }
 import ./records { Units }
 import ./stock { Place, Stock, gain, lot_units_in, none_left }
 
@@ -45,7 +46,7 @@ pub fn send_back(edit stock: Stock, store: Place, lot: Size, units: Units, kept:
 
   if stock.units_at(store) < units { return false }
   own = min(units, stock.lot_units_at(store, lot))
-  shift(edit stock, store, :gone, own, lot)
+  shift(edit stock, store, :gone, own, :lot_first(lot))
 
   // Units of the lot that were taken to be elsewhere must really have been here, and the store's
   // earliest units must have gone there in their place.
@@ -121,7 +122,7 @@ fn remove_strays(edit stock: Stock, lot: Size, kept: Int) -> List<Gap> {
     }
 
     units = min(misplaced, stock.lot_units_at(place, lot))
-    shift(edit stock, place, :gone, units, lot)
+    shift(edit stock, place, :gone, units, :lot_first(lot))
     gaps.push(Gap { place, units })
     misplaced -= units
   }
@@ -196,6 +197,6 @@ fn swap_order(place: Place) -> (Int, Int, Str, Int) {
   }
 }
 
-fn shift(edit stock: Stock, from: Place, to: Place, units: Int, lot: Size? = none) {
-  if units != 0 and not stock.move(from, to, units, lot) { panic("the units were counted first") }
+fn shift(edit stock: Stock, from: Place, to: Place, units: Int, order: Order = :earliest_first) {
+  if units != 0 and not stock.move(from, to, units, order) { panic("the units were counted first") }
 }

@@ -1,7 +1,7 @@
 // Where each unit of one item is. A unit is never dropped, even when it's sold: it only moves from
 // one place to another.
 import time { Date }
-import ./pile { Parcel, Pile, Refund, is_marked_down, refunded_cents, refunded_units }
+import ./pile { Order, Parcel, Pile, Refund, is_marked_down, refunded_cents, refunded_units }
 import ./protection { Cut }
 import ./records { Lot, Units }
 
@@ -123,7 +123,7 @@ pub fn Stock.move(
   from: Place,
   to: Place,
   units: Units,
-  preferred_lot: Size? = none,
+  order: Order = :earliest_first,
 ) -> Bool {
   claim result == ((old self).units_at(from) >= units)
   claim if not result { identical(self, old self) }
@@ -135,8 +135,8 @@ pub fn Stock.move(
   }
 
   claim only_moved(old @piles, @piles, from, to)
-  claim took_the_first(old @piles, @piles, from, preferred_lot)
-  claim if result and from != to and preferred_lot is some(lot) {
+  claim took_the_first(old @piles, @piles, from, order)
+  claim if result and from != to and order is :lot_first(lot) {
     lot_units_in(@piles, from, lot) == max(lot_units_in(old @piles, from, lot) - units, 0)
   }
 
@@ -153,13 +153,13 @@ pub fn Stock.move(
 
     invariant is_within_cost(@piles, @lots)
     invariant only_moved(old @piles, @piles, from, to)
-    invariant took_the_first(old @piles, @piles, from, preferred_lot)
-    invariant if preferred_lot is some(lot) {
+    invariant took_the_first(old @piles, @piles, from, order)
+    invariant if order is :lot_first(lot) {
       lot_units_in(@piles, from, lot)
         == max(lot_units_in(old @piles, from, lot) - (units - left), 0)
     }
 
-    parcel = remove_next(edit @piles, from, left, preferred_lot)
+    parcel = remove_next(edit @piles, from, left, order)
     add(edit @piles, to, parcel)
     left -= parcel.units
   }
@@ -186,10 +186,10 @@ spec fn only_moved(before: Piles, after: Piles, from: Place, to: Place) -> Bool 
 }
 
 // No unit is left at `from` that was ahead of one that was taken.
-spec fn took_the_first(before: Piles, after: Piles, from: Place, preferred_lot: Size?) -> Bool {
+spec fn took_the_first(before: Piles, after: Piles, from: Place, order: Order) -> Bool {
   every taken: Parcel, other: Parcel {
     if units_like(after, from, taken) < units_like(before, from, taken)
-        and other.is_ahead_of(taken, preferred_lot) {
+        and other.is_ahead_of(taken, order) {
       units_like(after, from, other) == 0
     }
   }
@@ -289,7 +289,7 @@ fn add(edit piles: Piles, to: Place, parcel: Parcel) {
   piles.get_or_insert(to, Pile()).add(parcel)
 }
 
-fn remove_next(edit piles: Piles, from: Place, wanted: Units, preferred_lot: Size?) -> Parcel {
+fn remove_next(edit piles: Piles, from: Place, wanted: Units, order: Order) -> Parcel {
   claim result.units <= wanted
   claim every lot: Int {
     units_of(piles, lot) == units_of(old piles, lot) - result.units_of(lot)
@@ -306,15 +306,15 @@ fn remove_next(edit piles: Piles, from: Place, wanted: Units, preferred_lot: Siz
 
   claim has_gained(old piles, piles, from, result, -1)
   claim every sample: Parcel {
-    if sample.is_ahead_of(result, preferred_lot) { units_like(old piles, from, sample) == 0 }
+    if sample.is_ahead_of(result, order) { units_like(old piles, from, sample) == 0 }
   }
 
-  claim if preferred_lot is some(lot) and result.lot != lot {
+  claim if order is :lot_first(lot) and result.lot != lot {
     lot_units_in(old piles, from, lot) == 0
   }
 
   edit source = piles.get(from) else panic("the place has units")
-  parcel = source.remove_next(wanted, preferred_lot)
+  parcel = source.remove_next(wanted, order)
 
   // Without this, every cut would visit each truck that there has ever been.
   if source.parcels.is_empty() { _ = piles.swap_remove(from) }
