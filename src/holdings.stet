@@ -2,6 +2,7 @@
 import csv { Csv }
 import time { Date }
 import ./books { Account, is_true_shortage }
+import ./pile { no_lot }
 import ./problem { Problem }
 import ./records { Lot, Price, Records, Units }
 import ./replay { replay }
@@ -11,16 +12,17 @@ import ./validation { is_consistent, validate }
 
 pub type Location = store | supplier_truck | transfer_truck
 
-// `name` is the store's name, or the id of the lot or the transfer that the truck carries.
+// `name` is the store's name, or the id of the lot or the transfer that the truck carries. Extra
+// units have an empty supplier and lot, and no date or cost.
 pub data Holding is Csv {
   supplier: Text,
   lot: Text,
   item: Text,
-  bought: Date,
+  bought: Date?,
   location: Location,
   name: Text,
   units: Units,
-  unit_cost: Price,
+  unit_cost: Price?,
 }
 
 spec fn Holding.place(self) -> Place {
@@ -35,8 +37,9 @@ pub spec fn units_listed(holdings: [Holding], item: Str, place: Place) -> Int {
   holdings.sum(each => if each.item == item and each.place() == place { each.units } else { 0 })
 }
 
-// Returns what's unsold at the start of `day`, by supplier, lot and location. Costs are as that
-// day's cuts left them. It fails with a `Problem` if the records contradict each other.
+// Returns what's unsold at the start of `day`, by supplier, lot, item and location, so extra units
+// come first. Costs are as that day's cuts left them. It fails with a `Problem` if the records
+// contradict each other.
 pub fn find_holdings(records: Records, day: Date) -> List<Holding> {
   claim if succeeds { is_consistent(records) }
   claim if fails Problem(problem) {
@@ -66,7 +69,9 @@ pub fn find_holdings(records: Records, day: Date) -> List<Holding> {
     holdings.append(holdings_in(replay(item, events, day), item))
   }
 
-  holdings.sort_by(each => (each.supplier[..], each.lot[..], Int(each.location), each.name[..]))
+  holdings.sort_by(
+    each => (each.supplier[..], each.lot[..], each.item[..], Int(each.location), each.name[..])
+  )
   holdings
 }
 
@@ -108,18 +113,24 @@ fn holdings_in(stock: Stock, item: Str) -> List<Holding> {
             }
       }
 
-      Lot { id, supplier, bought, .. } = stock.lots[alike[0].lot]
       units = alike.sum(parcel => parcel.units)
-      holdings.push(Holding {
-        supplier,
-        lot: id,
+      extra = Holding {
+        supplier: "",
+        lot: "",
         item,
-        bought,
+        bought: none,
         location,
         name,
         units,
-        unit_cost: alike[0].cost,
-      })
+        unit_cost: none,
+      }
+
+      if alike[0].lot == no_lot {
+        holdings.push(extra)
+      } else {
+        Lot { id, supplier, bought, .. } = stock.lots[alike[0].lot]
+        holdings.push(Holding { ..extra, supplier, lot: id, bought, unit_cost: alike[0].cost })
+      }
     }
   }
 
@@ -133,6 +144,6 @@ fn locate(place: Place) -> (Location, Text)? {
     :store(name) => (:store, name)
     :supplier_truck(lot) => (:supplier_truck, lot)
     :transfer_truck(transfer) => (:transfer_truck, transfer)
-    :till(_) | :customer(_, _) | :gone => none
+    :missing(_) | :till(_) | :customer(_, _) | :gone => none
   }
 }

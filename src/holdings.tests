@@ -13,7 +13,7 @@ test "stock is listed where it was the night before, at its cost after the day's
 
   holdings = find_holdings(records, day(10))
   expect holdings.map(
-    each => "{each.lot} {each.location.name} {each.name}: {each.units} at {each.unit_cost}"
+    each => "{each.lot} {each.location.name} {each.name}: {each.units} at {each.unit_cost else 0}"
   )
     == [
       "L1 store North: 6 at 9.00",
@@ -48,7 +48,7 @@ test "a store that sells too much is refused only once that day is over" {
 
 test "each unit is where a retailer that follows every unit has it" (seed: u64) {
   retailer = model.trade(seed)
-  var expected = Map<(Text, Text, Price), Int>()
+  var expected = Map<(Text, Text, Price?), Int>()
   for unit in retailer.units {
     if unit.is_unsold { expected.increment((unit.lot.id, unit.holder, unit.cost)) }
   }
@@ -58,6 +58,6 @@ test "each unit is where a retailer that follows every unit has it" (seed: u64) 
     == expected
   expect holdings.size == expected.size
   expect holdings
-    .map(each => (each.supplier, each.lot, Int(each.location), each.name, -each.unit_cost))
+    .map(each => (each.supplier, each.lot, Int(each.location), each.name, -(each.unit_cost else 0)))
     .is_sorted()
 }

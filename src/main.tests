@@ -424,3 +424,98 @@ test "counts that can't be read aren't taken to be absent" with scenarios {
     expect run_command("claims books") == refused(2, "books/counts.csv: it's a folder")
   })
 }
+
+const two_cuts: List<Text> = ["Acme,kettle,2026-02-15,20.00", "Acme,kettle,2026-03-01,19.00"]
+const stock_header = "supplier,lot,item,bought,location,name,units,unit_cost"
+
+test "missing units earn nothing after their count, which leaves out the trucks" with scenarios {
+  books = Books {
+    announcements: two_cuts,
+    lots: [
+      "L1,Acme,kettle,10,22.00,2026-01-10,North,2026-01-12",
+      "L2,Acme,kettle,10,21.00,2026-02-01,North,2026-02-03",
+    ],
+    sales: ["S1,kettle,2,North,2026-02-15"],
+    transfers: ["T1,kettle,4,North,South,2026-02-14,2026-02-18"],
+    counts: ["K1,kettle,9,North,2026-02-15"],
+  }
+
+  with_books(books, () => {
+    expect run_command("claims books --as-of 2026-03-31") == printed([
+      claims_header,
+      "Acme,L1,kettle,2026-02-15,10,22.00,20.00,20.00",
+      "Acme,L1,kettle,2026-03-01,4,20.00,19.00,4.00",
+      "Acme,L2,kettle,2026-02-15,10,21.00,20.00,10.00",
+      "Acme,L2,kettle,2026-03-01,9,20.00,19.00,9.00",
+    ])
+  })
+}
+
+test "a late sale revises only the cuts before the next count" with scenarios {
+  books = Books {
+    announcements: two_cuts,
+    lots: [ten_in_north],
+    counts: ["K1,kettle,7,North,2026-02-20"],
+  }
+
+  with_books(books, () => {
+    filed = run_command("claims books --as-of 2026-03-31")
+    expect filed == printed([
+      claims_header,
+      "Acme,L1,kettle,2026-02-15,10,22.00,20.00,20.00",
+      "Acme,L1,kettle,2026-03-01,7,20.00,19.00,7.00",
+    ])
+
+    write_file("filed.csv", filed.stdout)
+    write_sheet("sales", "id,item,units,store,sold", ["S1,kettle,3,North,2026-02-10"])
+    expect run_command("revise books filed.csv --as-of 2026-03-31") == printed([
+      "supplier,lot,cut,filed_units,revised_units,filed_amount,revised_amount,adjustment",
+      `"Acme","L1","2026-02-15","10","7","20.00","14.00","-6.00"`,
+    ])
+  })
+}
+
+test "units are found only where they went missing, and claim the whole gap" with scenarios {
+  books = Books {
+    announcements: two_cuts,
+    lots: [
+      "L1,Acme,kettle,5,22.00,2026-01-10,North,2026-01-12",
+      "L2,Acme,kettle,5,21.00,2026-02-01,North,2026-02-03",
+    ],
+    counts: [
+      "K1,kettle,2,North,2026-02-10",
+      "K2,kettle,3,South,2026-02-18",
+      "K3,kettle,6,North,2026-02-20",
+    ],
+  }
+
+  with_books(books, () => {
+    expect run_command("claims books --as-of 2026-03-31") == printed([
+      claims_header,
+      "Acme,L1,kettle,2026-03-01,1,22.00,19.00,3.00",
+      "Acme,L2,kettle,2026-02-15,2,21.00,20.00,2.00",
+      "Acme,L2,kettle,2026-03-01,3,21.00,19.00,6.00",
+      "Acme,L2,kettle,2026-03-01,2,20.00,19.00,2.00",
+    ])
+  })
+}
+
+test "opening stock moves, sells and returns, and is listed before the lots" with scenarios {
+  books = Books {
+    lots: [ten_in_north],
+    sales: ["S1,kettle,3,North,2026-02-01", "S2,kettle,4,North,2026-02-12"],
+    transfers: ["T1,kettle,3,North,South,2026-02-10,"],
+    customer_returns: ["C1,S2,1,South,2026-02-20"],
+    counts: ["K1,mug,2,East,2026-01-31", "K2,kettle,8,North,2026-01-31"],
+  }
+
+  with_books(books, () => {
+    expect run_command("stock books --as-of 2026-03-31") == printed([
+      stock_header,
+      ",,kettle,,store,South,1,",
+      ",,kettle,,transfer_truck,T1,3,",
+      ",,mug,,store,East,2,",
+      "Acme,L1,kettle,2026-02-01,store,North,8,19.00",
+    ])
+  })
+}

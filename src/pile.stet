@@ -3,9 +3,14 @@ import time { Date }
 import ./protection { Cut }
 import ./records { Lot, Price, Units }
 
-// Units that are alike. Lots are numbered in the order that they were bought, and `cost` is what's
-// left of a unit's cost after the cuts that it has earned from.
-pub data Parcel { lot: Size, cost: Price, units: Units }
+// Lots are numbered from 0 in the order that they were bought. Extra units, which only a count has
+// shown, have no lot and count as bought before them all.
+pub const no_lot = -1
+pub type LotNumber = Int where no_lot <= it <= 1 << 56
+
+// Units that are alike. `cost` is what's left of a unit's cost after the cuts that it has earned
+// from, and is 0 for an extra unit.
+pub data Parcel { lot: LotNumber, cost: Price, units: Units }
 
 // The earliest lot comes first. Within a lot the dearest units do, which keeps claims low.
 pub type Pile { pub readonly parcels: List<Parcel> = [], pub readonly units: Int = 0 }
@@ -47,7 +52,8 @@ pub spec fn Parcel.is_ahead_of(self, other: Parcel, order: Order) -> Bool {
   }
 
   if @lot == other.lot { return @cost > other.cost }
-  order == :lot_first(@lot) or (order != :lot_first(other.lot) and @lot < other.lot)
+  if order is :lot_first(lot) and (lot == @lot or lot == other.lot) { return lot == @lot }
+  @lot < other.lot
 }
 
 pub fn Pile.new() -> Pile { Pile {} }
@@ -179,6 +185,7 @@ pub fn Pile.mark_down(edit self, cut: Cut, lots: [Lot], edit refunds: List<Refun
   }
 
   for edit parcel in @parcels {
+    if parcel.lot == no_lot { continue }
     drop = cut.drop(lots[parcel.lot].supplier, lots[parcel.lot].bought, parcel.cost)
     if drop > 0 {
       refunds.push(Refund { day: cut.day, parcel, drop })

@@ -190,6 +190,7 @@ fn Replay.play(edit self, batch: [Event]) {
       :buy(lot) => @buy(lot)
       :move(move) => if not @try_move(move) { waiting.push(move) }
       :send_back(sent) => @send_back(sent)
+      :count(count) => @stock.correct(count)
     }
   }
 

@@ -1,6 +1,6 @@
 import ./model
 import ./records { Price }
-import ./samples { agreement, announcement, claim_on, day, lot, sale }
+import ./samples { agreement, announcement, claim_on, count, day, lot, sale }
 import ./totals { totals_by_lot }
 
 const on_time = Records {
@@ -29,6 +29,12 @@ test "a late sale revises the cuts after it, and no others" {
     "L2 day 10: 10 to 9 units, -1.00",
     "L2 day 20: 10 to 9 units, -2.00",
   ]
+}
+
+test "a late count revises the cuts after its day" {
+  filed = find_claims(on_time, day(30))
+  expect revised(filed, Records { ..on_time, counts: [count("K1", 10, 17)] })
+    == ["L1 day 20: 10 to 7 units, -6.00"]
 }
 
 test "a cut since the filing is added" {

@@ -193,7 +193,7 @@ fn swap_order(place: Place) -> (Int, Int, Str, Int) {
     :supplier_truck(lot) => (0, 0, lot, 1)
     :transfer_truck(transfer) => (0, 0, transfer, 2)
     :customer(returned, id) => (1, returned.day_number(), id, 0)
-    :till(_) | :gone => (2, 0, "", 0)
+    :missing(_) | :till(_) | :gone => (2, 0, "", 0)
   }
 }
 

@@ -1,35 +1,54 @@
 // Where each unit of one item is. A unit is never dropped, even when it's sold: it only moves from
 // one place to another.
+import csv { Csv }
 import time { Date }
-import ./pile { Order, Parcel, Pile, Refund, is_marked_down, refunded_cents, refunded_units }
+import ./pile {
+  Order, Parcel, Pile, Refund, is_marked_down, no_lot, refunded_cents, refunded_units,
+}
 import ./protection { Cut }
-import ./records { Lot, Units }
+import ./records { Count, Lot, Quantity, Units }
 
 pub type Place =
   | supplier_truck(lot: Text)
   | store(name: Text)
   | transfer_truck(transfer: Text)
+  | missing(store: Text)  // What this store's counts have lost, and it hasn't found again.
   | till(sale: Text)  // A sale's units, while those that will come back are set apart.
   | customer(returned: Date, id: Text)  // The units that this customer's return will bring back.
   | gone  // All other units that were sold, and those sent back to the supplier.
 
 pub table Place.is_unsold(self) -> Bool {
   :supplier_truck(_) or :store(_) or :transfer_truck(_) => true
-  :till(_) or :customer(_, _) or :gone                  => false
+  :missing(_) or :till(_) or :customer(_, _) or :gone   => false
 }
 
 pub type Piles = Map<Place, Pile>
 
-// A parcel's lot is a position in `lots`.
+// What a count changed. The books had `expected` units in the store, and `units` were counted.
+pub data Correction is Csv {
+  id: Text,
+  item: Text,
+  store: Text,
+  counted: Date,
+  expected: Quantity,
+  units: Quantity,
+  missing: Quantity,
+  found: Quantity,
+  extra: Quantity,
+}
+
+// A parcel's lot is a position in `lots`, or `no_lot`.
 pub type Stock {
   pub readonly lots: List<Lot> = [],
   pub readonly piles: Piles = Map(),
   pub readonly refunds: List<Refund> = [],
+  pub readonly corrections: List<Correction> = [],
   pub readonly cuts: ProofOnly<List<Cut>> = proof_only([]),  // Those that have been applied.
 }
-  // Every unit that was bought is in exactly one place, and no other unit is anywhere.
+  // Every unit that was bought is in exactly one place, and any other unit is an extra one.
   claim every lot: Int {
-    units_of(@piles, lot) == if 0 <= lot < @lots.size { @lots[lot].units } else { 0 }
+    lot == no_lot
+      or units_of(@piles, lot) == if 0 <= lot < @lots.size { @lots[lot].units } else { 0 }
   }
   // No drop is refunded twice: a lot's refunds and its units' present costs add up to what was
   // paid.
@@ -44,6 +63,7 @@ pub type Stock {
   }
 
 spec fn was_paid_for(parcel: Parcel, lots: [Lot]) -> Bool {
+  if parcel.lot == no_lot { return parcel.cost == 0 }
   lots.get(parcel.lot) is some(lot) and parcel.cost <= lot.unit_cost
 }
 
@@ -94,7 +114,7 @@ pub spec fn lot_units_in(piles: Piles, place: Place, lot: Int) -> Int {
   if piles.get(place) is some(pile) { pile.units_of(lot) } else { 0 }
 }
 
-// How many of a lot's units a cut could still find, now or after a customer has returned them.
+// How many of a lot's units a cut could still find, now or once they're returned or found.
 pub spec fn Stock.units_left(self, lot: Int) -> Int {
   if 0 <= lot < @lots.size { @lots[lot].units - lot_units_in(@piles, :gone, lot) } else { 0 }
 }
@@ -199,6 +219,33 @@ pub spec fn gain(place: Place, from: Place, to: Place, units: Int) -> Int {
   (if place == to { units } else { 0 }) - (if place == from { units } else { 0 })
 }
 
+// Makes the store hold just what was counted.
+pub fn Stock.correct(edit self, count: Count) {
+  Count { id, item, units, store, counted } = count
+  expected = @units_at(:store(store))
+  missing = max(expected - units, 0)
+  if missing > 0 { _ = @move(:store(store), :missing(store), missing) }
+
+  surplus = max(units - expected, 0)
+  found = @bring_back(store, surplus)
+  extra = surplus - found
+  if extra > 0 {
+    add(edit @piles, :store(store), Parcel { lot: no_lot, cost: 0, units: extra })
+  }
+
+  @corrections.push(Correction { id, item, store, counted, expected, units, missing, found, extra })
+}
+
+// Brings back up to `wanted` of the store's missing units, and returns how many.
+pub fn Stock.bring_back(edit self, store: Str, wanted: Quantity) -> Quantity {
+  found = min(wanted, @units_at(:missing(store)))
+  if found > 0 {
+    _ = @move(:missing(store), :store(store), found, :latest_first)
+  }
+
+  found
+}
+
 // Refunds the drop on every unsold unit that earns one, and lowers its cost by as much.
 pub fn Stock.apply(edit self, cut: Cut) {
   // With the claims on Stock, this also settles how much each lot is refunded.
@@ -239,7 +286,7 @@ pub fn Stock.apply(edit self, cut: Cut) {
 }
 
 spec fn unsold_like(piles: Piles, sample: Parcel) -> Int {
-  piles.entry_list().sum(entry => if entry.key is :till(_) | :customer(_, _) | :gone {
+  piles.entry_list().sum(entry => if entry.key is :missing(_) | :till(_) | :customer(_, _) | :gone {
     0
   } else {
     entry.value.units_like(sample)
@@ -247,7 +294,10 @@ spec fn unsold_like(piles: Piles, sample: Parcel) -> Int {
 }
 
 spec fn has_had_cut(place: Place, before: Pile, after: Pile, cut: Cut, lots: [Lot]) -> Bool {
-  if place is :till(_) | :customer(_, _) | :gone { return after.parcels == before.parcels }
+  if place is :missing(_) | :till(_) | :customer(_, _) | :gone {
+    return after.parcels == before.parcels
+  }
+
   is_marked_down(before.parcels, after.parcels, cut, lots)
 }
 

@@ -1,4 +1,4 @@
-import ./samples { cut_on, day, lot }
+import ./samples { count, cut_on, day, lot }
 
 const north: Place = :store("North")
 
@@ -51,4 +51,21 @@ test "a second cut is claimed from the reduced cost" {
     Refund { day: day(10), parcel: Parcel { lot: 0, cost: 10, units: 3 }, drop: 1 },
     Refund { day: day(12), parcel: Parcel { lot: 0, cost: 9, units: 3 }, drop: 2.50 },
   ]
+}
+
+test "the earliest units go missing, and the latest of those are found first" {
+  var stock = stock_of([lot("L1", 1, 3, 10), lot("L2", 2, 5, 9)])
+  stock.correct(count("K1", 3, 3))
+  expect stock.piles[north].parcels == [Parcel { lot: 1, cost: 9, units: 3 }]
+  stock.correct(count("K2", 4, 6))
+  expect stock.piles[:missing("North")].parcels == [Parcel { lot: 0, cost: 10, units: 2 }]
+}
+
+test "extra units go missing before any lot's, and are found after them" {
+  var stock = stock_of([lot("L1", 1, 3, 10)])
+  for at, units in [5, 2, 4] { stock.correct(count("K{at}", 3 + at, units)) }
+  expect stock.piles[north].parcels
+    == [Parcel { lot: no_lot, cost: 0, units: 1 }, Parcel { lot: 0, cost: 10, units: 3 }]
+  expect stock.corrections.map(each => (each.missing, each.found, each.extra))
+    == [(0, 0, 2), (3, 0, 0), (0, 2, 0)]
 }

@@ -3,17 +3,25 @@ import time { Date }
 import ./books { Account }
 import ./problem { Kind }
 import ./protection { Cut, find_cuts }
-import ./records { CustomerReturn, Lot, Records, Sale, SupplierReturn, Transfer, Units }
+import ./records { Count, CustomerReturn, Lot, Records, Sale, SupplierReturn, Transfer, Units }
 import ./stock { Place, gain }
 
 // Records have dates and no times, so each day is taken to go in this order. A cut sees the stock
 // as it was the night before, and goods reach a store before any leave it.
-pub type Phase = cut | purchase | arrival | between_stores | supplier_return | shipment | sale
+pub type Phase =
+  | cut
+  | purchase
+  | arrival
+  | between_stores
+  | supplier_return
+  | shipment
+  | sale
+  | count
 
 // `kind` and `id` name the record that the move comes from.
 pub data Move { kind: Kind, id: Text, from: Place, to: Place, units: Units }
 
-pub type Action = cut(Cut) | buy(Lot) | move(Move) | send_back(SupplierReturn)
+pub type Action = cut(Cut) | buy(Lot) | move(Move) | send_back(SupplierReturn) | count(Count)
 pub data Event { day: Date, phase: Phase, action: Action }
 
 type Timelines { by_item: Map<Text, List<Event>> = Map() }
@@ -31,9 +39,10 @@ pub spec fn Event.is_sound(self) -> Bool {
       :arrival => move.from is not :store(_)
       :between_stores => true
       :shipment | :sale => move.to is not :store(_)
-      :cut | :purchase | :supplier_return => false
+      :cut | :purchase | :supplier_return | :count => false
     }
     :send_back(sent) => @phase == :supplier_return and @day == sent.shipped
+    :count(count) => @phase == :count and @day == count.counted
   }
 }
 
@@ -80,6 +89,7 @@ pub spec fn Event.rank(self) -> (Date, Int, Text, Int) {
     :supplier_return => 4
     :shipment => 5
     :sale => 6
+    :count => 7
   }
 
   match @action {
@@ -87,6 +97,7 @@ pub spec fn Event.rank(self) -> (Date, Int, Text, Int) {
     :buy(lot) => (@day, part, lot.id, 0)
     :move(move) => (@day, part, move.id, Int(move.kind))
     :send_back(sent) => (@day, part, sent.id, 0)
+    :count(count) => (@day, part, count.id, 0)
   }
 }
 
@@ -96,9 +107,10 @@ pub spec fn is_in_order(events: [Event]) -> Bool {
   }
 }
 
+// This leaves out what a count corrects, which depends on the stock.
 pub spec fn Action.change_at(self, place: Place) -> Int {
   match self {
-    :cut(_) => 0
+    :cut(_) | :count(_) => 0
     :buy(lot) => if place is :supplier_truck(id) and id == lot.id { lot.units } else { 0 }
     :move(move) => gain(place, move.from, move.to, move.units)
     :send_back(sent) => gain(place, :store(sent.store), :gone, sent.units)
@@ -150,6 +162,7 @@ pub fn timelines(records: Records) -> Map<Text, List<Event>> {
   all.add_sales(records.sales, records.customer_returns)
   all.add_transfers(records.transfers)
   prove has_just(all.by_item, records.lots, protected)
+  for count in records.counts { all.add(count.item, count.counted, :count, :count(count)) }
   all.sort()
   take all.by_item
 }
@@ -179,6 +192,7 @@ fn Action.tie_break(self) -> (Str, Int) {
     :buy(lot) => (lot.id, 0)
     :move(move) => (move.id, Int(move.kind))
     :send_back(sent) => (sent.id, 0)
+    :count(count) => (count.id, 0)
   }
 }
 

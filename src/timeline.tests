@@ -3,7 +3,7 @@ import ./holdings { find_holdings }
 import ./problem { Problem }
 import ./records { Name }
 import ./samples {
-  agreement, announcement, customer_return, day, lot, sale, supplier_return, transfer,
+  agreement, announcement, count, customer_return, day, lot, sale, supplier_return, transfer,
 }
 
 // Each holding on day 10 as "L1 North 2".
@@ -26,6 +26,7 @@ test "each kind of record has its own part of the day" {
       customer_return("C1", "S1", 5, 1, store: "South"),
     ],
     supplier_returns: [supplier_return("R1", "L0", 5, 1)],
+    counts: [count("K1", 5, 1)],
   }
 
   events = timelines(records)["kettle"].filter(event => event.day == day(5))
@@ -40,6 +41,7 @@ test "each kind of record has its own part of the day" {
     "supplier_return R1",
     "shipment T2",
     "sale S1",
+    "count K1",
   ]
 }
 
