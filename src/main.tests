@@ -519,3 +519,33 @@ test "opening stock moves, sells and returns, and is listed before the lots" wit
     ])
   })
 }
+
+test "finding goods never leaves more of a lot than was kept" with scenarios {
+  books = Books {
+    lots: [acme_in_north, "B1,Bolt,kettle,10,21.00,2026-02-02,North,2026-02-04"],
+    sales: ["S1,kettle,2,North,2026-02-05"],
+    supplier_returns: ["V1,A1,8,North,2026-02-10"],
+    counts: ["K1,kettle,15,North,2026-02-08", "K2,kettle,10,North,2026-02-20"],
+  }
+
+  with_books(books, () => {
+    expect run_command("stock books --as-of 2026-03-31") == printed([
+      stock_header,
+      "Acme,A1,kettle,2026-02-01,store,North,2,19.00",
+      "Bolt,B1,kettle,2026-02-02,store,North,8,21.00",
+    ])
+  })
+}
+
+test "a count gives a lot no route to a store" with scenarios {
+  books = Books {
+    lots: [acme_in_north],
+    supplier_returns: ["V1,A1,2,South,2026-02-10"],
+    counts: ["K1,kettle,8,North,2026-02-08", "K2,kettle,2,South,2026-02-08"],
+  }
+
+  with_books(books, () => {
+    expect run_command("claims books --as-of 2026-03-31")
+      == refused(1, "supplier return V1: lot A1 couldn't have reached South by 2026-02-10")
+  })
+}

@@ -25,16 +25,15 @@ pub fn send_back(edit stock: Stock, store: Place, lot: Size, units: Units, kept:
     stock.units_left(lot) == min((old stock).units_left(lot) - min(units, here), kept)
   }
 
-  // Sold units never push unsold ones out: the lot loses units in another store or on a truck only
-  // if no customer is left with any.
+  // The lot loses missing units only if no customer is left with any, and it loses units in another
+  // store or on a truck only if none is left missing either.
   claim if store != :gone and (old stock).units_left(lot) <= kept + units {
-    every other: Place, sold: Place {
-      if other.is_unsold()
-          and other != store
+    every other: Place, sooner: Place {
+      if other != store
           and lot_units_in(stock.piles, other, lot) < lot_units_in(old stock.piles, other, lot)
-          and not sold.is_unsold()
-          and sold != :gone {
-        lot_units_in(stock.piles, sold, lot) == 0
+          and swap_turn(sooner) < swap_turn(other)
+          and sooner != :gone {
+        lot_units_in(stock.piles, sooner, lot) == 0
       }
     }
   }
@@ -106,7 +105,7 @@ fn remove_strays(edit stock: Stock, lot: Size, kept: Int) -> List<Gap> {
   }
 
   claim has_lost(old stock, stock, lot, result)
-  claim took_sold_first(old stock, stock, lot)
+  claim took_in_turn(old stock, stock, lot)
 
   var misplaced = stock.lots[lot].units - stock.lot_units_at(:gone, lot) - kept
   var gaps = List<Gap>()
@@ -115,7 +114,7 @@ fn remove_strays(edit stock: Stock, lot: Size, kept: Int) -> List<Gap> {
   places = places_holding(stock, lot)
   for at, place in places {
     invariant has_lost(old stock, stock, lot, gaps)
-    invariant took_sold_first(old stock, stock, lot)
+    invariant took_in_turn(old stock, stock, lot)
     invariant 0 <= misplaced and stock.units_left(lot) == kept + misplaced
     invariant misplaced == 0 or every other: Place {
       other == :gone or places[at..].has(other) or lot_units_in(stock.piles, other, lot) == 0
@@ -144,13 +143,17 @@ spec fn has_lost(before: Stock, after: Stock, lot: Int, gaps: [Gap]) -> Bool {
     and every any_lot: Int { after.units_left(any_lot) <= before.units_left(any_lot) }
 }
 
-spec fn took_sold_first(before: Stock, after: Stock, lot: Int) -> Bool {
-  every unsold: Place, sold: Place {
-    if unsold.is_unsold()
-        and lot_units_in(after.piles, unsold, lot) < lot_units_in(before.piles, unsold, lot)
-        and not sold.is_unsold()
-        and sold != :gone {
-      lot_units_in(after.piles, sold, lot) == 0
+// Sold units are swapped first, then missing ones, and then unsold ones.
+spec fn swap_turn(place: Place) -> Int {
+  if place.is_unsold() { 2 } else if place is :missing(_) { 1 } else { 0 }
+}
+
+spec fn took_in_turn(before: Stock, after: Stock, lot: Int) -> Bool {
+  every place: Place, sooner: Place {
+    if lot_units_in(after.piles, place, lot) < lot_units_in(before.piles, place, lot)
+        and swap_turn(sooner) < swap_turn(place)
+        and sooner != :gone {
+      lot_units_in(after.piles, sooner, lot) == 0
     }
   }
 }
@@ -163,37 +166,37 @@ fn places_holding(stock: Stock, lot: Size) -> List<Place> {
   }
 
   claim every at, place in result {
-    if place.is_unsold() {
-      every later in result[at..] { later.is_unsold() }
-    }
+    every later in result[at..] { swap_turn(place) <= swap_turn(later) }
   }
 
-  var sold = List<Place>(), unsold = List<Place>()
+  var sold = List<Place>(), others = List<Place>()
   for place, pile in stock.piles {
     invariant every other: Place {
       is_found =
         not _rest.has(other) and other != :gone and lot_units_in(stock.piles, other, lot) > 0
-      sold.has(other) == (is_found and not other.is_unsold())
-        and unsold.has(other) == (is_found and other.is_unsold())
+      sold.has(other) == (is_found and swap_turn(other) == 0)
+        and others.has(other) == (is_found and swap_turn(other) > 0)
     }
 
     if place == :gone or pile.lot_units(lot) == 0 { continue }
-    if place.is_unsold() { unsold.push(place) } else { sold.push(place) }
+    if place.is_unsold() or place is :missing(_) { others.push(place) } else { sold.push(place) }
   }
 
   sold.sort_with((a, b) => swap_order(a) > swap_order(b))
-  unsold.sort_by(place => swap_order(place))
-  sold + unsold
+  others.sort_by(place => swap_order(place))
+  sold + others
 }
 
-// Stores and trucks go by name, which they may share, and then customers as they come back.
+// Missing units go by their store's name. Then come stores and trucks by name, which they may
+// share, and then customers as they come back.
 fn swap_order(place: Place) -> (Int, Int, Str, Int) {
   match place {
-    :store(name) => (0, 0, name, 0)
-    :supplier_truck(lot) => (0, 0, lot, 1)
-    :transfer_truck(transfer) => (0, 0, transfer, 2)
-    :customer(returned, id) => (1, returned.day_number(), id, 0)
-    :missing(_) | :till(_) | :gone => (2, 0, "", 0)
+    :missing(store) => (0, 0, store, 0)
+    :store(name) => (1, 0, name, 0)
+    :supplier_truck(lot) => (1, 0, lot, 1)
+    :transfer_truck(transfer) => (1, 0, transfer, 2)
+    :customer(returned, id) => (2, returned.day_number(), id, 0)
+    :till(_) | :gone => (3, 0, "", 0)
   }
 }
 

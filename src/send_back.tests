@@ -19,9 +19,12 @@ table Strays    | first: Place           | second: Place {
   sold          | :customer(day(9), "7") | :transfer_truck("1")
   back_later    | :customer(day(9), "1") | :customer(day(8), "2")
   back_same_day | :customer(day(9), "2") | :customer(day(9), "1")
+  sold_or_lost  | :customer(day(9), "7") | :missing("1")
+  missing       | :missing("7")          | :store("1")
+  both_missing  | :missing("1")          | :missing("2")
 }
 
-test "the strays that come back last are swapped first, and then those in stock, by name" {
+test "the strays that come back last are swapped first, then missing ones, then stock, by name" {
   strays = each(Strays.all)
   var places = [strays.first, strays.second]
   if each(false, true) { places.reverse() }
@@ -30,4 +33,17 @@ test "the strays that come back last are swapped first, and then those in stock,
   expect send_back(edit stock, north, 0, 1, kept: 1)
   expect stock.lot_units_at(strays.first, 1) == 1
   expect stock.lot_units_at(strays.second, 0) == 1
+}
+
+test "the earliest units replace missing strays, the next unsold ones, and the last sold ones" {
+  places: List<Place> = [:missing("South"), :store("East"), :customer(day(9), "C1")]
+  var stock = stock_with_strays(places)
+  expect stock.move(north, :gone, 2)
+  for id in ["L2", "L3", "L4"] {
+    stock.buy(lot(id, 3, 1, 10))
+    expect stock.move(:supplier_truck(id), north, 1)
+  }
+
+  expect send_back(edit stock, north, 0, 3, kept: 0)
+  expect places.map(place => Int(stock.piles[place].parcels[0].lot)) == [2, 3, 4]
 }
