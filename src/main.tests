@@ -549,3 +549,16 @@ test "a count gives a lot no route to a store" with scenarios {
       == refused(1, "supplier return V1: lot A1 couldn't have reached South by 2026-02-10")
   })
 }
+
+test "a store is short if too few are missing, whatever it counts that day" with scenarios {
+  books = Books {
+    lots: [ten_in_north],
+    sales: ["S1,kettle,11,North,2026-02-12"],
+    counts: ["K1,kettle,4,North,2026-02-10", "K2,kettle,5,North,2026-02-12"],
+  }
+
+  with_books(books, () => {
+    expect run_command("claims books --as-of 2026-03-31")
+      == refused(1, "sale S1: North has only 10 of kettle left on 2026-02-12")
+  })
+}

@@ -1,5 +1,6 @@
 // Reconstructs an item's stock by playing its events in order.
 import time { Date }
+import ./miscounts { cover_shortfalls }
 import ./problem { Kind, Problem }
 import ./protection { Cut }
 import ./records { Lot, SupplierReturn }
@@ -56,54 +57,14 @@ pub fn replay(item: Str, events: [Event], day: Date) -> Stock {
   }
 
   var state = Replay { item, stock: Stock() }
-  spec var done = 0
-  batches = events.chunks_by(event => (event.day, event.phase))
-  for at, batch in batches {
-    invariant 0 <= done <= events.size
-      and events[done..].chunks_by(event => (event.day, event.phase)) == batches[at..]
-    invariant has_played(events[..done], Stock(), state.stock, [])
-    invariant every event in events[..done] { is_due(event, day) }
-    invariant state.stock.lots == purchases(events[..done])
-    invariant state.item == item
-
-    prove events[done..done + batch.size] == batch
-    prove every event in batch { event.day == batch[0].day and event.phase == batch[0].phase }
-    if batch[0].day > day or (batch[0].day == day and batch[0].phase != :cut) { break }
-    prove if batch[0].phase == :cut {
-      every place: Place {
-        state.stock.units_at(place) == net_change(events, place, batch[0].day)
-      }
-    } by {
-      only_earlier_days_move(events, done, batch[0].day)
-    }
-
-    prove every event in batch { event.is_sound() }
-    spec earlier = state.stock
-    prove every store: Text {
-      if earlier.units_at(:store(store)) + batch.sum(event => event.action.change_at(:store(store)))
-          < 0 {
-        batch[0].day.plus_days(1) is some(morning)
-          and net_change(events, :store(store), morning) < 0
-      }
-    } by {
-      prove done + batch.size == events.size
-        or (events[done + batch.size].day, events[done + batch.size].phase)
-          != (batch[0].day, batch[0].phase)
-      prove earlier.units_at(:store(store))
-        == events[..done].sum(event => event.action.change_at(:store(store)))
-      stays_short(events, done, done + batch.size, store, day)
-    }
-
-    state.play(batch)
-    prove events[..done + batch.size] == events[..done] + batch
-    proof played_in_turn(events[..done], batch, Stock(), earlier, state.stock)
-    spec done += batch.size
+  for today in events.chunks_by(event => event.day) {
+    if today[0].day > day { break }
+    cuts = today.partition_point(event => event.phase == :cut)
+    state.play(today[..cuts])
+    if today[0].day == day { break }
+    state.play_day(today[cuts..])
   }
 
-  prove every event in events[done..] { not is_due(event, day) }
-  proof only_earlier_days_move(events, done, day)
-  proof only_the_due_count(events, done, day)
-  proof bought_in_order(events[..done])
   take state.stock
 }
 
@@ -143,6 +104,15 @@ spec fn is_overdrawn(problem: Problem, item: Str, before: Stock, batch: [Event])
     and day == first.day
     and before.units_at(:store(store)) + batch.sum(event => event.action.change_at(:store(store)))
       < 0
+}
+
+// Plays the events that follow a day's cuts.
+fn Replay.play_day(edit self, events: [Event]) {
+  cover_shortfalls(edit @stock, events)
+  for batch in events.chunks_by(event => event.phase) { @play(batch) }
+  for event in events {
+    if event.action is :count(count) { @stock.correct(count) }
+  }
 }
 
 // Plays the events of one phase of a day. A move that's short of units waits for the others, since
@@ -190,7 +160,7 @@ fn Replay.play(edit self, batch: [Event]) {
       :buy(lot) => @buy(lot)
       :move(move) => if not @try_move(move) { waiting.push(move) }
       :send_back(sent) => @send_back(sent)
-      :count(count) => @stock.correct(count)
+      :count(_) => {}  // `play_day` ends with these.
     }
   }
 

@@ -237,8 +237,10 @@ pub fn Stock.correct(edit self, count: Count) {
 }
 
 // Brings back up to `wanted` of the store's missing units, and returns how many.
-pub fn Stock.bring_back(edit self, store: Str, wanted: Quantity) -> Quantity {
-  found = min(wanted, @units_at(:missing(store)))
+pub fn Stock.bring_back(edit self, store: Str, wanted: i128) -> Quantity {
+  require wanted >= 0
+
+  found = Int(min(wanted, @units_at(:missing(store))))
   if found > 0 {
     _ = @move(:missing(store), :store(store), found, :latest_first)
   }
