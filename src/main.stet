@@ -6,6 +6,7 @@ import system
 import time { Date }
 import zone
 import ./claims { Claim, find_claims }
+import ./corrections { find_corrections }
 import ./holdings { find_holdings }
 import ./problem { Problem }
 import ./records { Count, Records }
@@ -25,6 +26,7 @@ type Command =
   | suppliers(folder: cli.File)                // print the total for each supplier
   | revise(folder: cli.File, filed: cli.File)  // print the changes to claims that were filed
   | stock(folder: cli.File)                    // print what's unsold at the start of the day
+  | counts(folder: cli.File)                   // print what each earlier count changed
 
 Options is cli.Cli { as_of as "--as-of DATE", command as "COMMAND" }
 
@@ -70,6 +72,7 @@ fn run(options: Options) -> Answer {
       answer(folder, records => sheets.write_revisions(revise(filed, records, as_of)))
     }
     :stock(folder) => answer(folder, records => write_rows(find_holdings(records, as_of)))
+    :counts(folder) => answer(folder, records => write_rows(find_corrections(records, as_of)))
   }
 }
 

@@ -104,7 +104,14 @@ test "no file is taken to be empty because it's missing" with scenarios {
 }
 
 test "every command refuses records that contradict each other" with scenarios {
-  command = each("claims demo", "lots demo", "suppliers demo", "stock demo", "revise demo none.csv")
+  command = each(
+    "claims demo",
+    "lots demo",
+    "suppliers demo",
+    "stock demo",
+    "counts demo",
+    "revise demo none.csv",
+  )
   with_demo(() => {
     write_file("none.csv", claims_header + "\n")
     sales = read_file("demo/sales.csv") else panic("the demo has sales")
@@ -258,7 +265,8 @@ test "only a dearer lot that was bought since the last announcement shows a cut"
 }
 
 const commands: List<Text> = [
-  "claims books", "lots books", "suppliers books", "stock books", "revise books none",
+  "claims books", "lots books", "suppliers books", "stock books", "counts books",
+  "revise books none",
 ]
 
 const acme_in_north = "A1,Acme,kettle,10,22.00,2026-02-01,North,2026-02-03"
@@ -559,6 +567,40 @@ test "a store is short if too few are missing, whatever it counts that day" with
 
   with_books(books, () => {
     expect run_command("claims books --as-of 2026-03-31")
+      == refused(1, "sale S1: North has only 10 of kettle left on 2026-02-12")
+  })
+}
+
+const counts_header = "id,item,store,counted,expected,units,missing,found,extra"
+
+test "the counts before the as-of day are listed with what they changed" with scenarios {
+  books = Books {
+    lots: [ten_in_north],
+    sales: ["S1,kettle,6,North,2026-02-12"],
+    counts: [
+      "K9,kettle,1,North,2026-03-31",
+      "K3,kettle,7,North,2026-02-20",
+      "K10,mug,0,South,2026-02-20",
+      "K2,kettle,0,North,2026-02-12",
+      "K4,kettle,4,North,2026-02-10",
+    ],
+  }
+
+  with_books(books, () => {
+    expect run_command("counts books --as-of 2026-03-31") == printed([
+      counts_header,
+      "K4,kettle,North,2026-02-10,10,4,6,0,0",
+      "K2,kettle,North,2026-02-12,0,0,0,0,0",
+      "K10,mug,South,2026-02-20,0,0,0,0,0",
+      "K3,kettle,North,2026-02-20,0,7,0,4,3",
+    ])
+  })
+}
+
+test "books without counts list none, and are still refused for a shortage" with scenarios {
+  with_books(Books { lots: [ten_in_north], sales: ["S1,kettle,11,North,2026-02-12"] }, () => {
+    expect run_command("counts books --as-of 2026-02-12") == printed([counts_header])
+    expect run_command("counts books --as-of 2026-02-13")
       == refused(1, "sale S1: North has only 10 of kettle left on 2026-02-12")
   })
 }
