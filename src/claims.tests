@@ -333,6 +333,7 @@ fn known_on(records: Records, today: Date) -> Records {
   known.transfers.retain(each => each.shipped < today)
   known.customer_returns.retain(each => each.returned < today)
   known.supplier_returns.retain(each => each.shipped < today)
+  known.counts.retain(each => each.counted < today)
   for edit each in known.lots {
     if (each.arrived else today) >= today { each.arrived = none }
   }

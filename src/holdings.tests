@@ -1,4 +1,4 @@
-import ./model
+import ./model { Unit }
 import ./problem { Problem }
 import ./samples { agreement, announcement, day, lot, sale, transfer }
 
@@ -48,16 +48,32 @@ test "a store that sells too much is refused only once that day is over" {
 
 test "each unit is where a retailer that follows every unit has it" (seed: u64) {
   retailer = model.trade(seed)
-  var expected = Map<(Text, Text, Price?), Int>()
-  for unit in retailer.units {
-    if unit.is_unsold { expected.increment((unit.lot.id, unit.holder, unit.cost)) }
+  var expected = Map<(Text, Text, Text, Price?), Int>()
+  for Unit { lot: from, cost, holder, is_unsold } in retailer.units {
+    if not is_unsold { continue }
+    if from.id == model.extra_id {
+      expected.increment(("", from.item, holder, none))
+    } else {
+      expected.increment((from.id, from.item, holder, cost))
+    }
   }
 
   holdings = find_holdings(retailer.records, day(model.last_day + 1))
-  expect Map.of(holdings, each => ((each.lot, each.name, each.unit_cost), Int(each.units)))
-    == expected
+  expect Map.of(
+    holdings,
+    each => ((each.lot, each.item, each.name, each.unit_cost), Int(each.units)),
+  ) == expected
   expect holdings.size == expected.size
   expect holdings
-    .map(each => (each.supplier, each.lot, Int(each.location), each.name, -(each.unit_cost else 0)))
+    .map(
+      each => (
+        each.supplier,
+        each.lot,
+        each.item,
+        Int(each.location),
+        each.name,
+        -(each.unit_cost else 0),
+      )
+    )
     .is_sorted()
 }

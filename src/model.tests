@@ -3,18 +3,25 @@
 import random
 import ./claims { Claim }
 import ./records {
-  Agreement, Announcement, CustomerReturn, Lot, Name, Price, Records, Sale, SupplierReturn,
+  Agreement, Announcement, Count, CustomerReturn, Lot, Name, Price, Records, Sale, SupplierReturn,
   Transfer,
 }
 import ./samples { day }
+import ./stock { Correction }
 
 pub const last_day = 24
 const suppliers: List<Name> = ["Acme", "Bolt"]
 const items: List<Name> = ["kettle", "mug"]
 const stores: List<Name> = ["North", "South", "East"]
 
-// `holder` is a store's name, or the id of the lot, transfer, sale or return that has the unit.
+// `holder` is a store's name, or the id of the lot, transfer, sale or return that has the unit. A
+// missing unit's is its store's name after a question mark, and it doesn't count as unsold.
 pub data Unit { lot: Lot, cost: Price, holder: Text, is_unsold: Bool = true }
+
+fn Unit.is_missing(self) -> Bool { @holder.starts_with("?") }
+
+// Extra units are in a lot that's in no record, with an id that sorts before all the others.
+pub const extra_id = "!"
 
 // A return to the supplier, after the first `sales` sales. Customers can bring back just `room` of
 // the lot's units from those, and any more must be the units that were sent in the lot's place.
@@ -28,14 +35,18 @@ pub data Retailer {
   units: List<Unit> = [],
   records: Records = Records {},
   owed: List<Claim> = [],
+  takes_counts: Bool,
+  corrections: List<Correction> = [],
+  miscounts: Int = 0,
   highest: Map<(Text, Text), Price> = Map(),  // A supplier's last announced price, or more if paid.
   sent_back: List<Shipment> = [],
   visits: Map<Text, Set<Text>> = Map(),  // The lots that each holder may have had, by the records.
   unhappy_sales: Set<Text> = Set(),      // Some of each of these is returned, sooner or later.
 }
 
+// One seed in four gives books with no counts.
 pub fn trade(seed: u64) -> Retailer {
-  var retailer = Retailer { rng: random.new(seed) }
+  var retailer = Retailer { rng: random.new(seed), takes_counts: seed % 4 != 0 }
   retailer.sign_agreements()
   for _ in 0..last_day { retailer.trade_for_a_day() }
   retailer.record_later_returns()
@@ -48,7 +59,8 @@ pub fn trade(seed: u64) -> Retailer {
 fn Retailer.trade_for_a_day(edit self) {
   @today += 1
   for _ in 0..@rng.below(3) { @announce() }
-  @parts_left = 5
+  miscounted = if @takes_counts { @come_across_goods() } else { none }
+  @parts_left = 6
   for _ in 0..@rng.below(3) { @buy() }
   @unload_trucks()
   @parts_left -= 1
@@ -64,7 +76,15 @@ fn Retailer.trade_for_a_day(edit self) {
   @parts_left -= 1
   for _ in 0..@rng.below(3) { @transfer(is_same_day: false) }
   @parts_left -= 1
-  for _ in 0..@rng.below(4) { @sell() }
+  for _ in 0..@rng.below(4) { _ = @sell(@pick(items), @pick(stores)) }
+  if miscounted is some((item, store)) {
+    while @sell(item, store) {}
+  }
+
+  @parts_left -= 1
+  if @takes_counts {
+    for _ in 0..@rng.below(4) { @count() }
+  }
 }
 
 // Each supplier has two agreements, with a gap between them.
@@ -252,19 +272,16 @@ fn Retailer.send_back(edit self) {
     shipped: day(@today),
   })
 
-  // While too much of the lot is still unsold, one of its units swaps with one that was sent.
+  // While too much of the lot is still unsold or missing, one of its units swaps with one that was
+  // sent.
   loop {
-    unsold = @find_units(unit => unit.lot.id == lot.id and unit.is_unsold)
-    sent = Shipment {
-      id,
-      lot: lot.id,
-      sales: @records.sales.size,
-      room: kept - units - unsold.size,
-    }
+    left = @find_units(unit => unit.lot.id == lot.id and (unit.is_unsold or unit.is_missing()))
+    sent = Shipment { id, lot: lot.id, sales: @records.sales.size, room: kept - units - left.size }
 
     if sent.room >= 0 { return @sent_back.push(sent) }
     @swap_with_sent(
-      unsold.min_by(at => @units[at].holder[..]) else panic("there are too many"),
+      left.min_by(at => (@units[at].is_unsold, @units[at].holder[..]))
+        else panic("there are too many"),
       sent,
     )
   }
@@ -289,11 +306,67 @@ fn Retailer.find_units(self, is_wanted: fn(Unit) -> Bool) -> List<Int> {
   found
 }
 
-fn Retailer.sell(edit self) {
-  (id, item, store) = (@new_id(), @pick(items), @pick(stores))
-  units = @hand_over(item, store, id, is_unsold: false) else return
+// Returns false if the store has none.
+fn Retailer.sell(edit self, item: Name, store: Name) -> Bool {
+  id = @new_id()
+  units = @hand_over(item, store, id, is_unsold: false) else return false
   @records.sales.push(Sale { id, item, units, store, sold: day(@today) })
   if @rng.below(2) == 0 { @unhappy_sales.add(id) }
+  true
+}
+
+fn Retailer.count(edit self) {
+  (id, item, store, counted) = (@new_id(), @pick(items), @pick(stores), day(@today))
+  if @records.counts.any(each => (each.item, each.store, each.counted) == (item, store, counted)) {
+    return
+  }
+
+  held = @find_units(unit => unit.lot.item == item and unit.holder == store)
+  units = max(held.size + @rng.below(7) - 4, 0)
+  @records.counts.push(Count { id, item, units, store, counted })
+
+  var missing = 0, found = 0, extra = 0
+  for at in held.first_items(max(held.size - units, 0)) {
+    @units[at].holder = "?{store}"
+    @units[at].is_unsold = false
+    missing += 1
+  }
+
+  for _ in held.size..units {
+    if @find_one(item, store) {
+      found += 1
+    } else {
+      @units.push(Unit {
+        lot: samples.lot(extra_id, 0, 1, 0, store, "nobody", item),
+        cost: 0,
+        holder: store,
+      })
+
+      extra += 1
+    }
+  }
+
+  expected = held.size
+  @corrections.push(Correction { id, item, store, counted, expected, units, missing, found, extra })
+}
+
+// Brings back the missing unit that a sale would take last, or returns false if none is missing.
+fn Retailer.find_one(edit self, item: Str, store: Str) -> Bool {
+  missing = @find_units(unit => unit.lot.item == item and unit.holder == "?{store}")
+  at = missing.last() else return false
+  @units[at].holder = store
+  @units[at].is_unsold = true
+  true
+}
+
+// A store may find goods and write nothing down. It has to sell out of that item today, so that the
+// records show that it needed them all.
+fn Retailer.come_across_goods(edit self) -> (Name, Name)? {
+  (item, store) = (@pick(items), @pick(stores))
+  if @rng.below(2) == 0 or not @find_one(item, store) { return none }
+  for _ in 0..@rng.below(3) { _ = @find_one(item, store) }
+  @miscounts += 1
+  (item, store)
 }
 
 // Hands over up to three units, and returns how many, or none if `from` has none.
@@ -349,4 +422,5 @@ fn Retailer.shuffle_records(edit self) {
   @rng.shuffle(edit @records.transfers)
   @rng.shuffle(edit @records.customer_returns)
   @rng.shuffle(edit @records.supplier_returns)
+  @rng.shuffle(edit @records.counts)
 }

@@ -17,7 +17,7 @@ test "a replay keeps track of just the sold units that are still to come back" (
   for item, events in timelines(records) {
     for place, pile in replay(item, events, today).piles {
       expect pile.units > 0
-      if not place.is_unsold() and place != :gone { tracked += pile.units }
+      if not place.is_unsold() and place is not :gone | :missing(_) { tracked += pile.units }
     }
   }
 
