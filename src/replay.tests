@@ -1,8 +1,10 @@
 import random
+import time
+import ./corrections { find_corrections }
 import ./holdings { find_holdings }
 import ./model
 import ./records { Name, Records }
-import ./samples { customer_return, day, lot, sale, supplier_return, transfer }
+import ./samples { count, customer_return, day, lot, sale, supplier_return, transfer }
 import ./timeline { timelines }
 import ./validation { validate }
 
@@ -113,6 +115,73 @@ test "the busy days are often accepted, and often refused" {
   var refused = 0
   for seed in 0..100 {
     _ = find_holdings(busy_days(u64(seed)), day(last_day + 1)) catch _ { refused += 1 }
+  }
+
+  expect 20 <= refused <= 80
+}
+
+// The same days, with counts that have no regard for the stock either.
+fn counted_days(seed: u64) -> Records {
+  var rng = random.new(~seed), records = busy_days(seed)
+  for store in stores {
+    for number in 0..=last_day {
+      if rng.below(3) == 0 {
+        records.counts.push(count("{store}{number}", number, rng.below(7), store))
+      }
+    }
+  }
+
+  records
+}
+
+fn units_in_store(records: Records, store: Str, morning: Int) -> Int {
+  holdings = find_holdings(records, day(morning))
+  holdings.filter(each => each.location == :store and each.name == store).sum(each => each.units)
+}
+
+test "records that are accepted without counts are accepted with them" (seed: u64) {
+  as_of = day(each(2..=last_day + 1))
+  _ = find_holdings(busy_days(seed), as_of) catch _ { return }
+  expect find_holdings(counted_days(seed), as_of) succeeds
+}
+
+test "after a count the store holds just what was counted, whichever sales were reported" (
+  seed: u64,
+) {
+  var records = counted_days(seed)
+  if each(false, true) { records.sales.push(sale("late", 2, 1)) }
+  for taken in records.counts {
+    morning = time.days_between(day(0), taken.counted) + 1
+    units = units_in_store(records, taken.store, morning) catch _ { continue }
+    expect units == taken.units
+  }
+}
+
+test "with counts, a store is short just if its missing units can't cover a day" (seed: u64) {
+  records = counted_days(seed)
+  var extra = Map.of(stores, store => (store, 0))
+  for number in 0..=last_day {
+    today = day(number)
+    short = stores.filter(store => closing_units(records, store, today) + extra[store] < 0)
+    _ = find_corrections(records, day(number + 1)) catch problem {
+      expect problem.reason is :too_few(store, "kettle", on, _)
+        and on == today
+        and short.any(each => each == store)
+      return
+    }
+
+    expect short == []
+    for taken in records.counts.filter(each => each.counted == today) {
+      unexplained = taken.units - closing_units(records, taken.store, today)
+      extra[taken.store] = max(extra[taken.store], unexplained)
+    }
+  }
+}
+
+test "the counted days are often accepted, and often refused" {
+  var refused = 0
+  for seed in 0..100 {
+    _ = find_holdings(counted_days(u64(seed)), day(last_day + 1)) catch _ { refused += 1 }
   }
 
   expect 20 <= refused <= 80
