@@ -86,3 +86,14 @@ with open("sales.csv", "a") as sales:
     for key, week, store, item in everywhere(weeks=[0]):
         sales.write(f"late{key},I{item},1,N{store},{day(week, 2)}\n")
 assert total("adjustment", "revise", ".", "claims.out") == -len(CUT_WEEKS) * DROP * shelves
+
+# Every shelf is counted on the Saturday before each cut, and has lost 2 more units each time. The
+# late sale explains one of those, and isn't taken off again.
+write("counts", "id,item,units,store,counted", (
+    f"K{key},I{item},{10 * (week + 1) - 2 * (week + 1) // 4},N{store},{day(week, 5)}"
+    for key, week, store, item in everywhere(weeks=[week - 1 for week in CUT_WEEKS])))
+lost = 2 * len(CUT_WEEKS)
+assert total("missing", "counts", ".") == (lost - 1) * shelves
+assert total("units", "stock", ".") == (10 * WEEKS - lost) * shelves
+overclaimed = sum(2 * week // 4 * DROP for week in CUT_WEEKS) * shelves
+assert total("adjustment", "revise", ".", "claims.out") == -overclaimed
