@@ -1,13 +1,15 @@
 // How many units the records put in a store or on a truck at the start of a day: all that came in
-// before then, less all that went out. Only claims use this, and it follows no unit.
+// before then, less all that went out, and then as counts correct that. Only claims use this, and
+// it follows no unit.
 import time { Date }
 import ./problem { Problem }
-import ./records { CustomerReturn, Lot, Records, Sale, SupplierReturn, Transfer }
+import ./records { Count, CustomerReturn, Lot, Records, Sale, SupplierReturn, Transfer }
 import ./stock { Place }
 
 // An item, a store or a truck, and the start of a day.
 pub data Account { item: Text, place: Place, day: Date } where place.is_unsold()
 
+// This leaves out the counts.
 pub spec fn Account.balance(self, records: Records) -> Int {
   @of_lots(records.lots, records.supplier_returns)
     + @of_sales(records.sales, records.customer_returns)
@@ -55,9 +57,45 @@ pub spec fn Account.entry(self, place: Place, date: Date?, units: Int) -> Int {
   if place == @place and date is some(day) and day < @day { units } else { 0 }
 }
 
+spec fn Account.comes_after(self, count: Count) -> Bool {
+  count.item == @item and @place == :store(count.store) and count.counted < @day
+}
+
+pub spec fn has_one_count_a_day(counts: [Count]) -> Bool {
+  opaque
+  counts.all_distinct(count => (count.item, count.store, count.counted))
+}
+
+// A count sets its store's balance. Later days change that as usual, but never to less than zero,
+// since missing units make up the difference.
+pub spec fn Account.corrected_balance(self, records: Records) -> Int {
+  decreases @day.day_number() + 1_000_000
+
+  if not any count in records.counts { @comes_after(count) } { return @balance(records) }
+  eve = @day.plus_days(-1) else return 0
+  if records.counts.first_where(count => @comes_after(count) and count.counted == eve)
+      is some(count) {
+    return count.units
+  }
+
+  before = Account { ..self, day: eve }
+  max(before.corrected_balance(records) + @balance(records) - before.balance(records), 0)
+}
+
+// The place ends this day below zero without any counts, and also if we start from any earlier one.
+pub spec fn Account.ends_short(self, records: Records) -> Bool {
+  opaque
+  morning = @day.plus_days(1) else return false
+  closing = Account { ..self, day: morning }.balance(records)
+  closing < 0 and every count in records.counts {
+    if @comes_after(count) and count.counted.plus_days(1) is some(next) {
+      count.units + closing - Account { ..self, day: next }.balance(records) < 0
+    }
+  }
+}
+
 // The problem names a store, an item and a day, and that day's records leave the store below zero.
 pub spec fn is_true_shortage(problem: Problem, records: Records) -> Bool {
   problem.reason is :too_few(store, item, day, _)
-    and day.plus_days(1) is some(morning)
-    and Account { item, place: :store(store), day: morning }.balance(records) < 0
+    and Account { item, place: :store(store), day }.ends_short(records)
 }

@@ -9,7 +9,7 @@ import ./records { Lot, Name, Price, Records, Units }
 import ./replay { replay }
 import ./stock { Stock }
 import ./timeline { events_of, timelines }
-import ./validation { is_consistent, validate }
+import ./validation { is_consistent, lot_ids_differ, validate }
 
 // What one cut earned on one lot. A lot has several claims for a cut if its units' costs differed,
 // as they do when some of them missed an earlier cut.
@@ -119,6 +119,7 @@ pub fn find_claims(records: Records, as_of: Date) -> List<Claim> {
   }
 
   validate(records)
+  proof lot_ids_differ(records)
   var claims = List<Claim>()
   by_item = timelines(records)
   prove every lot in records.lots { by_item.has(lot.item) }
@@ -162,7 +163,13 @@ pub fn find_claims(records: Records, as_of: Date) -> List<Claim> {
       refunds_are_within_cost(stock, lot)
     }
 
+    spec earlier = claims
+    spec added = lines
     claims.append(lines)
+    prove every lot in records.lots {
+      cents_claimed(claims, lot.id)
+        == cents_claimed(if lot.item == item { added } else { earlier }, lot.id)
+    }
   }
 
   claims.sort_by(each => (each.supplier[..], each.lot[..], each.cut, -each.old_cost))

@@ -46,11 +46,11 @@ pub fn find_holdings(records: Records, day: Date) -> List<Holding> {
     not is_consistent(records) or is_true_shortage(problem, records)
   }
 
-  // Each store and truck is listed with all that the records put there, and no more.
+  // Each store and truck is listed with all that the records and counts put there, and no more.
   claim if succeeds {
     every account: Account {
       if account.day == day {
-        units_listed(result, account.item, account.place) == account.balance(records)
+        units_listed(result, account.item, account.place) == account.corrected_balance(records)
       }
     }
   }
@@ -62,7 +62,7 @@ pub fn find_holdings(records: Records, day: Date) -> List<Holding> {
     invariant every account: Account {
       if account.day == day {
         units_listed(holdings, account.item, account.place)
-          == if _rest.has(account.item) { 0 } else { account.balance(records) }
+          == if _rest.has(account.item) { 0 } else { account.corrected_balance(records) }
       }
     }
 

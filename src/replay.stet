@@ -1,11 +1,16 @@
 // Reconstructs an item's stock by playing its events in order.
 import time { Date }
-import ./miscounts { cover_shortfalls }
+import ./miscounts { cover_shortfalls, units_needed }
 import ./problem { Kind, Problem }
 import ./protection { Cut }
 import ./records { Lot, SupplierReturn }
 import ./round_trips { changes, without_round_trips }
 import ./send_back { send_back }
+import ./shelves {
+  change_by, counts_agree, day_passes, ends_short, has_had_day, holds_its_units, is_day_of,
+  is_morning, nothing_yet, same_morning, store_has_had_day, quiet_days_pass,
+  short_since_every_count, units_held,
+}
 import ./stock { Place, Stock }
 import ./timeline { Event, Move, is_in_order, net_change, times_bought, times_cut }
 
@@ -22,10 +27,13 @@ type BoughtLot { number: Size, kept: Int }
 // Returns the stock at the start of `day`, just after any cuts on that day.
 pub fn replay(item: Str, events: [Event], day: Date) -> Stock {
   proved require is_in_order(events) and every event in events { event.is_sound() }
+  proved require counts_agree(events)
 
-  // Each move, purchase and cut that's due has been played once, and no later one has.
+  // Each move, purchase, count and cut that's due has been played once, and no later one has.
   claim if succeeds {
-    every place: Place { result.units_at(place) == net_change(events, place, day) }
+    every place: Place {
+      place is :missing(_) or result.units_at(place) == units_held(events, place, day)
+    }
   }
 
   claim if succeeds {
@@ -45,27 +53,85 @@ pub fn replay(item: Str, events: [Event], day: Date) -> Stock {
 
   // A cut finds in each place what the events of the days before it left there.
   claim before Stock.apply(stock, cut) {
-    every place: Place { stock.units_at(place) == net_change(events, place, cut.day) }
+    every place: Place {
+      place is :missing(_) or stock.units_at(place) == units_held(events, place, cut.day)
+    }
   }
 
   // It fails only for a store that ends a day below zero, and names that store and day.
   claim if fails Problem(problem) {
     problem.reason is :too_few(store, short_of, short_on, _)
       and short_of == item
-      and short_on.plus_days(1) is some(morning)
-      and net_change(events, :store(store), morning) < 0
+      and ends_short(events, :store(store), short_on)
   }
 
   var state = Replay { item, stock: Stock() }
-  for today in events.chunks_by(event => event.day) {
+  spec var done = 0
+  spec var morning = if events.first() is some(first) and first.day < day { first.day } else { day }
+  proof nothing_yet(state.stock, events, morning)
+  days = events.chunks_by(event => event.day)
+  for at, today in days {
+    invariant 0 <= done <= events.size
+      and events[done..].chunks_by(event => event.day) == days[at..]
+    invariant morning <= day and splits_at(events, done, morning)
+    invariant is_morning(state.stock, events, morning)
+    invariant has_bought_and_cut(events[..done], Stock(), state.stock)
+    invariant state.stock.lots == purchases(events[..done])
+    invariant state.item == item
+
+    spec end = done + today.size
+    prove events[done..end] == today
+    prove every event in today { event.day == today[0].day }
+    prove end == events.size or events[end].day != today[0].day
+    proof one_day(events, done, end, morning)
     if today[0].day > day { break }
+    proof quiet_days_pass(state.stock, events, morning, today[0].day)
+    spec morning = today[0].day
+
     cuts = today.partition_point(event => event.phase == :cut)
+    proof cuts_come_first(today, cuts)
+    spec before_cuts = state.stock
+    proof holds_its_units(before_cuts, events, morning)
     state.play(today[..cuts])
+    proof cuts_move_nothing(today[..cuts], before_cuts, state.stock)
+    proof same_morning(before_cuts, state.stock, events, morning)
+    prove events[..done + cuts] == events[..done] + today[..cuts]
+    proof played_in_turn(events[..done], today[..cuts], Stock(), before_cuts, state.stock)
+    spec start = done
+    spec done += cuts
+    prove events[done..end] == today[cuts..]
+    prove events[start..done] == today[..cuts]
+    proof up_to_the_cuts(events, start, done, end, morning)
     if today[0].day == day { break }
+
+    spec after_cuts = state.stock
+    proof rest_of_the_day(events, done, end, morning, day)
+    proof short_since_every_count(after_cuts, events, today[cuts..], morning)
     state.play_day(today[cuts..])
+    proof day_passes(events, today[cuts..], morning, after_cuts, state.stock)
+    prove events[..end] == events[..done] + today[cuts..]
+    proof played_in_turn(events[..done], today[cuts..], Stock(), after_cuts, state.stock)
+    spec done = end
+    spec morning = morning.plus_days(1) else day
   }
 
+  prove every event in events[..done] { is_due(event, day) }
+  prove every event in events[done..] { not is_due(event, day) }
+  prove is_morning(state.stock, events, day) by {
+    if morning < day { quiet_days_pass(state.stock, events, morning, day) }
+  }
+
+  proof holds_its_units(state.stock, events, day)
+  proof only_the_due_count(events, done, day)
+  proof bought_in_order(events[..done])
   take state.stock
+}
+
+// The first `done` events are those before this day.
+spec fn splits_at(events: [Event], done: Int, day: Date) -> Bool {
+  0 <= done <= events.size
+    and (every event in events[..done] { event.day < day })
+    and every event in events[done..] { event.day >= day }
 }
 
 spec fn is_earliest_first(lots: [Lot]) -> Bool {
@@ -87,10 +153,13 @@ spec fn has_played(events: [Event], before: Stock, after: Stock, waiting: [Move]
   (every place: Place {
     after.units_at(place) + changes(waiting, place)
       == before.units_at(place) + events.sum(event => event.action.change_at(place))
+  }) and has_bought_and_cut(events, before, after)
+}
+
+spec fn has_bought_and_cut(events: [Event], before: Stock, after: Stock) -> Bool {
+  (every lot: Lot {
+    after.lots.count_of(lot) == before.lots.count_of(lot) + times_bought(events, lot)
   })
-    and (every lot: Lot {
-      after.lots.count_of(lot) == before.lots.count_of(lot) + times_bought(events, lot)
-    })
     and every cut: Cut {
       after.cuts.count_of(cut) == before.cuts.count_of(cut) + times_cut(events, cut)
     }
@@ -108,11 +177,109 @@ spec fn is_overdrawn(problem: Problem, item: Str, before: Stock, batch: [Event])
 
 // Plays the events that follow a day's cuts.
 fn Replay.play_day(edit self, events: [Event]) {
+  proved require is_in_order(events) and counts_agree(events)
+  proved require every event in events {
+    event.is_sound() and event.day == events[0].day and event.phase != :cut
+  }
+
+  claim @item == old @item
+  claim Stock.apply never called
+  claim if succeeds { has_had_day(events, old @stock, @stock) }
+  claim if succeeds { has_bought_and_cut(events, old @stock, @stock) }
+  claim if succeeds { @stock.lots == old @stock.lots + purchases(events) }
+
+  // The store would be short even with all of its missing units.
+  claim if fails Problem(problem) {
+    problem.reason is :too_few(store, item, day, _)
+      and item == old @item
+      and events.first() is some(first)
+      and day == first.day
+      and (old @stock).units_with_missing(store) + change_by(events, :store(store)) < 0
+  }
+
   cover_shortfalls(edit @stock, events)
-  for batch in events.chunks_by(event => event.phase) { @play(batch) }
-  for event in events {
+  spec covered = @stock
+  proof none_goes_missing(events)
+  @play_phases(events)
+  spec traded = @stock
+  @take_counts(events)
+  prove every store: Text { store_has_had_day(events, old @stock, @stock, store) } by {
+    (shelf, lost) = (Place.store(store), Place.missing(store))
+    needed = units_needed(old @stock, events, store)
+    prove covered.units_at(shelf) == (old @stock).units_at(shelf) + needed
+    prove covered.units_at(lost) == (old @stock).units_at(lost) - needed
+    prove traded.units_at(shelf) == covered.units_at(shelf) + change_by(events, shelf)
+    prove traded.units_at(lost) == covered.units_at(lost)
+  }
+}
+
+fn Replay.play_phases(edit self, events: [Event]) {
+  proved require is_in_order(events)
+  proved require every event in events {
+    event.is_sound() and event.day == events[0].day and event.phase != :cut
+  }
+
+  claim @item == old @item
+  claim Stock.apply never called
+  claim if fails Problem(problem) { is_overdrawn(problem, old @item, old @stock, events) }
+  claim if succeeds { has_played(events, old @stock, @stock, []) }
+  claim if succeeds { @stock.lots == old @stock.lots + purchases(events) }
+
+  spec var done = 0
+  batches = events.chunks_by(event => event.phase)
+  for at, batch in batches {
+    invariant 0 <= done <= events.size
+      and events[done..].chunks_by(event => event.phase) == batches[at..]
+    invariant has_played(events[..done], old @stock, @stock, [])
+    invariant @stock.lots == old @stock.lots + purchases(events[..done])
+    invariant @item == old @item
+
+    spec end = done + batch.size
+    prove events[done..end] == batch
+    prove every event in batch {
+      event.is_sound() and event.day == events[0].day and event.phase == batch[0].phase
+    }
+
+    prove end == events.size or events[end].phase != events[done].phase
+    prove events[..end] == events[..done] + batch
+    proof stays_short(events, done, end)
+    spec earlier = @stock
+    @play(batch)
+    proof played_in_turn(events[..done], batch, old @stock, earlier, @stock)
+    spec done = end
+  }
+}
+
+fn Replay.take_counts(edit self, events: [Event]) {
+  proved require counts_agree(events) and every event in events { event.day == events[0].day }
+  claim @item == old @item and @stock.lots == old @stock.lots and @stock.cuts == old @stock.cuts
+  claim has_counted(events, old @stock, @stock)
+
+  for at, event in events {
+    invariant has_counted(events[..at], old @stock, @stock)
+    invariant @item == old @item
+      and @stock.lots == old @stock.lots
+      and @stock.cuts == old @stock.cuts
+
     if event.action is :count(count) { @stock.correct(count) }
   }
+}
+
+// Each store that's counted holds what was counted, and nothing else has changed.
+spec fn has_counted(events: [Event], before: Stock, after: Stock) -> Bool {
+  (every place: Place {
+    place is :missing(_)
+      or (any event in events { event.is_count_at(place) })
+      or after.units_at(place) == before.units_at(place)
+  })
+    and (every store: Text {
+      after.units_with_missing(store) == before.units_with_missing(store)
+        or (after.units_with_missing(store) > before.units_with_missing(store)
+          and any event in events { event.is_count_at(:store(store)) })
+    })
+    and every event in events {
+      if event.action is :count(count) { after.units_at(:store(count.store)) == count.units }
+    }
 }
 
 // Plays the events of one phase of a day. A move that's short of units waits for the others, since
@@ -254,8 +421,91 @@ fn Replay.shortage(self, kind: Kind, id: Str, place: Place, day: Date) -> Proble
 }
 
 proof fn played_in_turn(first: [Event], second: [Event], start: Stock, middle: Stock, end: Stock) {
-  require has_played(first, start, middle, []), has_played(second, middle, end, [])
-  claim has_played(first + second, start, end, [])
+  require has_bought_and_cut(first, start, middle), has_bought_and_cut(second, middle, end)
+  claim has_bought_and_cut(first + second, start, end)
+}
+
+proof fn none_goes_missing(events: [Event]) {
+  require every event in events { event.is_sound() }
+  claim every store: Text { change_by(events, :missing(store)) == 0 } by {
+    prove every event in events { event.action.change_at(:missing(store)) == 0 }
+  }
+}
+
+proof fn one_day(events: [Event], start: Int, end: Int, morning: Date) {
+  require is_in_order(events)
+    and counts_agree(events)
+    and every event in events { event.is_sound() }
+  require splits_at(events, start, morning) and start < end <= events.size
+  require every event in events[start..end] { event.day == events[start].day }
+  require end == events.size or events[end].day != events[start].day
+  claim morning <= events[start].day and splits_at(events, start, events[start].day)
+  claim every event in events { event.day < morning or event.day >= events[start].day }
+  claim every event in events[end..] { event.day > events[start].day }
+  claim is_in_order(events[start..end]) and counts_agree(events[start..end])
+  claim every event in events[start..end] { event.is_sound() }
+
+  prove every later in 0..events.size {
+    every earlier in 0..later { events[earlier].day <= events[later].day }
+  }
+}
+
+proof fn cuts_come_first(today: [Event], cuts: Int) {
+  require is_in_order(today) and counts_agree(today)
+  require every event in today { event.is_sound() and event.day == today[0].day }
+  require cuts == today.partition_point(event => event.phase == :cut)
+  claim every event in today[..cuts] {
+    event.is_sound()
+      and event.day == today[0].day
+      and event.phase == :cut
+      and event.action is :cut(_)
+  }
+
+  claim every event in today[cuts..] {
+    event.is_sound() and event.day == today[0].day and event.phase != :cut
+  }
+
+  claim is_in_order(today[cuts..]) and counts_agree(today[cuts..])
+
+  prove every later in 0..today.size {
+    every earlier in 0..later { today[later].phase != :cut or today[earlier].phase == :cut }
+  }
+}
+
+proof fn cuts_move_nothing(cuts: [Event], before: Stock, after: Stock) {
+  require has_played(cuts, before, after, []) and every event in cuts { event.action is :cut(_) }
+  claim every place: Place { after.units_at(place) == before.units_at(place) } by {
+    prove every event in cuts { event.action.change_at(place) == 0 }
+    prove change_by(cuts, place) == 0
+  }
+}
+
+proof fn up_to_the_cuts(events: [Event], start: Int, done: Int, end: Int, day: Date) {
+  require splits_at(events, start, day) and start <= done <= end <= events.size
+  require every event in events[start..done] { event.day == day and event.phase == :cut }
+  require every event in events[done..end] { event.day == day and event.phase != :cut }
+  require every event in events[end..] { event.day > day }
+  claim every event in events[..done] { is_due(event, day) }
+  claim every event in events[done..] { not is_due(event, day) }
+}
+
+proof fn rest_of_the_day(events: [Event], start: Int, end: Int, day: Date, until: Date) {
+  require 0 <= start <= end <= events.size and day < until
+  require every event in events { event.is_sound() }
+  require every event in events[..start] { is_due(event, day) }
+  require every event in events[start..end] { event.day == day }
+  require every event in events[end..] { event.day > day }
+  claim is_day_of(events[start..end], events, day)
+  claim day.plus_days(1) is some(morning) and morning <= until and splits_at(events, end, morning)
+
+  prove day.plus_days(1) is not none
+
+  if day.plus_days(1) is some(morning) {
+    prove every other: Date { (other < morning) == (other <= day) }
+    only_earlier_days_move(events, start, day)
+    only_earlier_days_move(events, end, morning)
+    prove events[..end] == events[..start] + events[start..end]
+  }
 }
 
 proof fn only_earlier_days_move(events: [Event], done: Int, day: Date) {
@@ -291,39 +541,26 @@ proof fn bought_in_order(events: [Event]) {
   if events.size > 0 { bought_in_order(events[..events.size - 1]) }
 }
 
-// A store that one part of a day leaves below zero gets nothing more that day.
-proof fn stays_short(events: [Event], start: Int, end: Int, store: Text, until: Date) {
-  require is_in_order(events) and every event in events { event.is_sound() }
+// A store that loses units in one part of a day gets nothing more that day.
+proof fn stays_short(events: [Event], start: Int, end: Int) {
+  require is_in_order(events)
+  require every event in events { event.is_sound() and event.day == events[0].day }
   require 0 <= start < end <= events.size
-  require every event in events[start..end] {
-    (event.day, event.phase) == (events[start].day, events[start].phase) and is_due(event, until)
-  }
-
-  require end == events.size
-    or (events[end].day, events[end].phase) != (events[start].day, events[start].phase)
-  require events[..start].sum(event => event.action.change_at(:store(store))) >= 0
-  require events[..start].sum(event => event.action.change_at(:store(store)))
-      + events[start..end].sum(event => event.action.change_at(:store(store)))
-    < 0
-  claim events[start].day.plus_days(1) is some(morning)
-    and net_change(events, :store(store), morning) < 0
-
-  (day, phase, place) = (events[start].day, events[start].phase, Place.store(store))
-  prove any event in events[start..end] { event.action.change_at(place) < 0 }
-  prove phase is not :cut | :purchase | :arrival
-  prove day < until
-  prove day.plus_days(1) is not none
-  if day.plus_days(1) is some(morning) {
-    prove every other: Date { (other < morning) == (other <= day) }
-    prove every event in events[..end] { event.day < morning }
-    prove every event in events[end..] {
-      event.day >= morning or event.action.change_at(place) <= 0
+  require every event in events[start..end] { event.phase == events[start].phase }
+  require end == events.size or events[end].phase != events[start].phase
+  claim every store: Text {
+    place = Place.store(store)
+    if change_by(events[start..end], place) < 0 {
+      change_by(events, place)
+        <= change_by(events[..start], place) + change_by(events[start..end], place)
     }
-
-    prove net_change(events[..end], place, morning)
-      == events[..end].sum(event => event.action.change_at(place))
-    prove net_change(events[end..], place, morning) <= 0
-    prove net_change(events, place, morning)
-      == net_change(events[..end], place, morning) + net_change(events[end..], place, morning)
+  } by {
+    place = Place.store(store)
+    if change_by(events[start..end], place) < 0 {
+      prove any event in events[start..end] { event.action.change_at(place) < 0 }
+      prove events[start].phase is not :cut | :purchase | :arrival
+      prove every event in events[end..] { event.action.change_at(place) <= 0 }
+      prove change_by(events[end..], place) <= 0
+    }
   }
 }

@@ -102,6 +102,10 @@ pub fn Stock.units_at(self, place: Place) -> Int {
   units_in(@piles, place)
 }
 
+pub spec fn Stock.units_with_missing(self, store: Str) -> Int {
+  @units_at(:store(store)) + @units_at(:missing(store))
+}
+
 pub fn Stock.lot_units_at(self, place: Place, lot: Size) -> Int {
   claim result == lot_units_in(@piles, place, lot)
 
@@ -221,16 +225,51 @@ pub spec fn gain(place: Place, from: Place, to: Place, units: Int) -> Int {
 
 // Makes the store hold just what was counted.
 pub fn Stock.correct(edit self, count: Count) {
+  spec shelf = Place.store(count.store)
+  spec lost = Place.missing(count.store)
+  claim @units_at(shelf) == count.units
+
+  // No unit is extra while any of the store's is still missing, and no other place changes.
+  claim @units_with_missing(count.store)
+    == max((old self).units_with_missing(count.store), count.units)
+  claim every place: Place {
+    place == shelf or place == lost or @units_at(place) == (old self).units_at(place)
+  }
+
+  // Its line says what the books had, and what has changed.
+  claim @corrections.last() is some(line)
+    and @corrections == old @corrections + [line]
+    and (line.id, line.item, line.store, line.counted)
+      == (count.id, count.item, count.store, count.counted)
+    and line.expected == (old self).units_at(shelf)
+    and line.units == count.units
+    and line.missing == max(@units_at(lost) - (old self).units_at(lost), 0)
+    and line.found == max((old self).units_at(lost) - @units_at(lost), 0)
+    and line.extra == @units_with_missing(count.store) - (old self).units_with_missing(count.store)
+
+  // The earliest units go missing, and the latest are found.
+  claim if count.units <= (old self).units_at(shelf) {
+    only_moved(old @piles, @piles, shelf, lost)
+      and took_the_first(old @piles, @piles, shelf, :earliest_first)
+  } else {
+    took_the_first(old @piles, @piles, lost, :latest_first)
+  }
+
+  claim @lots == old @lots and @refunds == old @refunds and @cuts == old @cuts
+  claim every lot: Int { @units_left(lot) == (old self).units_left(lot) }
+
   Count { id, item, units, store, counted } = count
   expected = @units_at(:store(store))
-  missing = max(expected - units, 0)
-  if missing > 0 { _ = @move(:store(store), :missing(store), missing) }
-
-  surplus = max(units - expected, 0)
-  found = @bring_back(store, surplus)
-  extra = surplus - found
-  if extra > 0 {
-    add(edit @piles, :store(store), Parcel { lot: no_lot, cost: 0, units: extra })
+  var missing = 0, found = 0, extra = 0
+  if units < expected {
+    missing = expected - units
+    _ = @move(:store(store), :missing(store), missing)
+  } else if units > expected {
+    found = @bring_back(store, units - expected)
+    extra = units - expected - found
+    if extra > 0 {
+      add(edit @piles, :store(store), Parcel { lot: no_lot, cost: 0, units: extra })
+    }
   }
 
   @corrections.push(Correction { id, item, store, counted, expected, units, missing, found, extra })
@@ -239,6 +278,17 @@ pub fn Stock.correct(edit self, count: Count) {
 // Brings back up to `wanted` of the store's missing units, and returns how many.
 pub fn Stock.bring_back(edit self, store: Str, wanted: i128) -> Quantity {
   require wanted >= 0
+  spec shelf = Place.store(store)
+  spec lost = Place.missing(store)
+  claim result == min(wanted, (old self).units_at(lost))
+  claim every place: Place {
+    @units_at(place) == (old self).units_at(place) + gain(place, lost, shelf, result)
+  }
+
+  claim only_moved(old @piles, @piles, lost, shelf)
+  claim took_the_first(old @piles, @piles, lost, :latest_first)
+  claim @lots == old @lots and @refunds == old @refunds and @cuts == old @cuts
+  claim every lot: Int { @units_left(lot) == (old self).units_left(lot) }
 
   found = Int(min(wanted, @units_at(:missing(store))))
   if found > 0 {

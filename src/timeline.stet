@@ -1,9 +1,10 @@
 // Turns records into what happened to each item, in the order that it happened.
 import time { Date }
-import ./books { Account }
+import ./books { Account, has_one_count_a_day }
 import ./problem { Kind }
 import ./protection { Cut, find_cuts }
 import ./records { Count, CustomerReturn, Lot, Records, Sale, SupplierReturn, Transfer, Units }
+import ./shelves { are_from, counts_agree, ends_short, holds_the_balance, is_as_short, units_held }
 import ./stock { Place, gain }
 
 // Records have dates and no times, so each day is taken to go in this order. A cut sees the stock
@@ -29,21 +30,31 @@ type Timelines { by_item: Map<Text, List<Event>> = Map() }
     every event in events { event.is_sound() }
   }
 
-// Events are on their own days, only cuts start a day, and nothing that's gone moves. Stores only
-// gain units before the same-day transfers, and only lose them afterwards.
+// Events are on their own days, only cuts start a day, and no record moves what's gone or missing.
+// Stores only gain units before the same-day transfers, and only lose them afterwards.
 pub spec fn Event.is_sound(self) -> Bool {
   match @action {
     :cut(cut) => @phase == :cut and @day == cut.day
     :buy(lot) => @phase == :purchase and @day == lot.bought
-    :move(move) => move.from != :gone and match @phase {
-      :arrival => move.from is not :store(_)
-      :between_stores => true
-      :shipment | :sale => move.to is not :store(_)
-      :cut | :purchase | :supplier_return | :count => false
-    }
+    :move(move) => move.from is not :gone | :missing(_)
+      and move.to is not :missing(_)
+      and match @phase {
+        :arrival => move.from is not :store(_)
+        :between_stores => true
+        :shipment | :sale => move.to is not :store(_)
+        :cut | :purchase | :supplier_return | :count => false
+      }
     :send_back(sent) => @phase == :supplier_return and @day == sent.shipped
     :count(count) => @phase == :count and @day == count.counted
   }
+}
+
+pub spec fn Event.is_count_at(self, place: Place) -> Bool {
+  @action is :count(count) and place == :store(count.store)
+}
+
+pub spec fn Event.units_counted(self) -> Int {
+  if @action is :count(count) { count.units } else { 0 }
 }
 
 pub spec fn times_bought(events: [Event], lot: Lot) -> Int {
@@ -54,24 +65,39 @@ pub spec fn times_cut(events: [Event], cut: Cut) -> Int {
   events.count(event => event.action is :cut(made) and made == cut)
 }
 
+spec fn times_counted(events: [Event], count: Count) -> Int {
+  events.count(event => event.action is :count(taken) and taken == count)
+}
+
 // Apart from moves and returns, only the purchases of these lots have been added.
 spec fn Timelines.has_bought(self, lots: [Lot], before: Timelines) -> Bool {
   every item: Text {
     (now, then) = (events_of(@by_item, item), events_of(before.by_item, item))
-    (every cut: Cut { times_cut(now, cut) == times_cut(then, cut) }) and every lot: Lot {
-      times_bought(now, lot) - times_bought(then, lot)
-        == if lot.item == item { lots.count_of(lot) } else { 0 }
-    }
+    (every cut: Cut { times_cut(now, cut) == times_cut(then, cut) })
+      and (every count: Count { times_counted(now, count) == times_counted(then, count) })
+      and every lot: Lot {
+        times_bought(now, lot) - times_bought(then, lot)
+          == if lot.item == item { lots.count_of(lot) } else { 0 }
+      }
   }
 }
 
-// The timelines have these lots and cuts, each under its item, and no others.
-pub spec fn has_just(by_item: Map<Text, List<Event>>, lots: [Lot], cuts: [Cut]) -> Bool {
+// The timelines have these lots, cuts and counts, each under its item, and no others.
+pub spec fn has_just(
+  by_item: Map<Text, List<Event>>,
+  lots: [Lot],
+  cuts: [Cut],
+  counts: [Count],
+) -> Bool {
   every item: Text {
     (every lot: Lot {
       times_bought(events_of(by_item, item), lot)
         == if lot.item == item { lots.count_of(lot) } else { 0 }
     })
+      and (every count: Count {
+        times_counted(events_of(by_item, item), count)
+          == if count.item == item { counts.count_of(count) } else { 0 }
+      })
       and every cut: Cut {
         times_cut(events_of(by_item, item), cut)
           == if cut.item == item { cuts.count_of(cut) } else { 0 }
@@ -140,6 +166,7 @@ pub fn timelines(records: Records) -> Map<Text, List<Event>> {
     result,
     records.lots,
     find_cuts(records.announcements, records.agreements, records.lots),
+    records.counts,
   )
 
   // The events move just what the records say, on the days that they say.
@@ -148,23 +175,81 @@ pub fn timelines(records: Records) -> Map<Text, List<Event>> {
       == account.balance(records)
   }
 
+  // So they make the same corrections and show the same shortages.
+  claim if has_one_count_a_day(records.counts) {
+    (every _, events in result { counts_agree(events) }) and every account: Account {
+      units_held(events_of(result, account.item), account.place, account.day)
+        == account.corrected_balance(records)
+    }
+  }
+
+  claim every account: Account {
+    if ends_short(events_of(result, account.item), account.place, account.day) {
+      account.ends_short(records)
+    }
+  }
+
   var all = Timelines {}
   protected = find_cuts(records.announcements, records.agreements, records.lots)
   for at, cut in protected {
-    invariant has_just(all.by_item, [], protected[..at])
+    invariant has_just(all.by_item, [], protected[..at], [])
     invariant every account: Account { all.net(account) == 0 }
 
     all.add(cut.item, cut.day, :cut, :cut(cut))
   }
 
   all.add_lots(records.lots, records.supplier_returns)
-  prove has_just(all.by_item, records.lots, protected)
+  prove has_just(all.by_item, records.lots, protected, [])
   all.add_sales(records.sales, records.customer_returns)
   all.add_transfers(records.transfers)
-  prove has_just(all.by_item, records.lots, protected)
-  for count in records.counts { all.add(count.item, count.counted, :count, :count(count)) }
+  prove has_just(all.by_item, records.lots, protected, [])
+  for at, count in records.counts {
+    invariant has_just(all.by_item, records.lots, protected, records.counts[..at])
+    invariant every account: Account { all.net(account) == account.balance(records) }
+
+    all.add(count.item, count.counted, :count, :count(count))
+  }
+
   all.sort()
+  prove has_just(all.by_item, records.lots, protected, records.counts)
+  prove every account: Account { all.net(account) == account.balance(records) }
+  proof follow_the_books(all, records, protected)
   take all.by_item
+}
+
+proof fn follow_the_books(all: Timelines, records: Records, cuts: [Cut]) {
+  require has_just(all.by_item, records.lots, cuts, records.counts)
+  require every account: Account { all.net(account) == account.balance(records) }
+  claim if has_one_count_a_day(records.counts) {
+    (every _, events in all.by_item { counts_agree(events) }) and every account: Account {
+      units_held(events_of(all.by_item, account.item), account.place, account.day)
+        == account.corrected_balance(records)
+    }
+  }
+
+  claim every account: Account {
+    if ends_short(events_of(all.by_item, account.item), account.place, account.day) {
+      account.ends_short(records)
+    }
+  }
+
+  prove every item: Text { are_from(events_of(all.by_item, item), item, records) }
+  prove every account: Account {
+    if ends_short(events_of(all.by_item, account.item), account.place, account.day) {
+      account.ends_short(records)
+    }
+  } by {
+    is_as_short(events_of(all.by_item, account.item), account, records)
+  }
+
+  if has_one_count_a_day(records.counts) {
+    prove every account: Account {
+      units_held(events_of(all.by_item, account.item), account.place, account.day)
+        == account.corrected_balance(records)
+    } by {
+      holds_the_balance(events_of(all.by_item, account.item), account, records)
+    }
+  }
 }
 
 fn Timelines.sort(edit self) {

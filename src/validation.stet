@@ -1,5 +1,6 @@
 // Refuses records that contradict each other, as far as that shows without replaying them.
 import time { Date }
+import ./books { has_one_count_a_day }
 import ./problem { Kind, Problem, Reason }
 import ./protection { has_one_price_a_day }
 import ./records {
@@ -82,7 +83,7 @@ spec fn were_within_reach(records: Records) -> Bool {
 
 spec fn are_sound_counts(counts: [Count], lots: [Lot]) -> Bool {
   are_distinct(counts.map(count => count.id))
-    and counts.all_distinct(count => (count.item, count.store, count.counted))
+    and has_one_count_a_day(counts)
     and lots.sum(lot => lot.units) + counts.sum(count => count.units) <= Int.max_value()
 }
 
@@ -93,6 +94,14 @@ spec fn sent_back(rows: [SupplierReturn], lot: Str) -> Int {
 spec fn are_distinct(ids: [Text]) -> Bool {
   every later in 0..ids.size {
     every earlier in 0..later { ids[earlier] != ids[later] }
+  }
+}
+
+pub proof fn lot_ids_differ(records: Records) {
+  require is_consistent(records)
+  claim every lot in records.lots { records.lots.count_of(lot) <= 1 }
+  claim every a in records.lots {
+    every b in records.lots { a.id != b.id or a == b }
   }
 }
 
