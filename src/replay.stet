@@ -322,12 +322,20 @@ fn Replay.play(edit self, batch: [Event]) {
       }
     }
 
+    spec earlier = @stock
+    spec waited = waiting
     match event.action {
       :cut(cut) => @stock.apply(cut)
       :buy(lot) => @buy(lot)
       :move(move) => if not @try_move(move) { waiting.push(move) }
       :send_back(sent) => @send_back(sent)
       :count(_) => {}  // `play_day` ends with these.
+    }
+
+    // Each event changes the stock, or else waits to.
+    prove every place: Place {
+      @stock.units_at(place) + changes(waiting, place)
+        == earlier.units_at(place) + changes(waited, place) + event.action.change_at(place)
     }
   }
 
@@ -427,9 +435,7 @@ proof fn played_in_turn(first: [Event], second: [Event], start: Stock, middle: S
 
 proof fn none_goes_missing(events: [Event]) {
   require every event in events { event.is_sound() }
-  claim every store: Text { change_by(events, :missing(store)) == 0 } by {
-    prove every event in events { event.action.change_at(:missing(store)) == 0 }
-  }
+  claim every store: Text { change_by(events, :missing(store)) == 0 }
 }
 
 proof fn one_day(events: [Event], start: Int, end: Int, morning: Date) {
@@ -444,10 +450,6 @@ proof fn one_day(events: [Event], start: Int, end: Int, morning: Date) {
   claim every event in events[end..] { event.day > events[start].day }
   claim is_in_order(events[start..end]) and counts_agree(events[start..end])
   claim every event in events[start..end] { event.is_sound() }
-
-  prove every later in 0..events.size {
-    every earlier in 0..later { events[earlier].day <= events[later].day }
-  }
 }
 
 proof fn cuts_come_first(today: [Event], cuts: Int) {
@@ -466,17 +468,12 @@ proof fn cuts_come_first(today: [Event], cuts: Int) {
   }
 
   claim is_in_order(today[cuts..]) and counts_agree(today[cuts..])
-
-  prove every later in 0..today.size {
-    every earlier in 0..later { today[later].phase != :cut or today[earlier].phase == :cut }
-  }
 }
 
 proof fn cuts_move_nothing(cuts: [Event], before: Stock, after: Stock) {
   require has_played(cuts, before, after, []) and every event in cuts { event.action is :cut(_) }
   claim every place: Place { after.units_at(place) == before.units_at(place) } by {
     prove every event in cuts { event.action.change_at(place) == 0 }
-    prove change_by(cuts, place) == 0
   }
 }
 
@@ -558,9 +555,7 @@ proof fn stays_short(events: [Event], start: Int, end: Int) {
     place = Place.store(store)
     if change_by(events[start..end], place) < 0 {
       prove any event in events[start..end] { event.action.change_at(place) < 0 }
-      prove events[start].phase is not :cut | :purchase | :arrival
       prove every event in events[end..] { event.action.change_at(place) <= 0 }
-      prove change_by(events[end..], place) <= 0
     }
   }
 }

@@ -129,24 +129,11 @@ pub proof fn day_passes(events: [Event], today: [Event], day: Date, before: Stoc
       prove before.units_at(place) == units_held(events, place, day)
       prove net_change(events, place, morning)
         == net_change(events, place, day) + change_by(today, place)
-      unfold units_held(events, place, morning) 2
-      cases any event in today { event.is_count_at(place) }
     }
 
     prove every place: Place {
       place is :store(_) | :missing(_)
         or after.units_at(place) == units_held(events, place, morning)
-    } by {
-      if place is not :store(_) | :missing(_) {
-        prove not was_counted(events, place, morning) and not was_counted(events, place, day)
-        prove before.units_at(place) == net_change(events, place, day)
-        prove units_held(events, place, morning) == net_change(events, place, morning)
-      }
-    }
-
-    prove every store: Text { explains_counts(after, events, store, morning) } by {
-      prove store_has_had_day(today, before, after, store)
-      prove explains_counts(before, events, store, day)
     }
   }
 }
@@ -154,8 +141,6 @@ pub proof fn day_passes(events: [Event], today: [Event], day: Date, before: Stoc
 pub proof fn nothing_yet(stock: Stock, events: [Event], day: Date) {
   require stock.piles.is_empty() and every event in events { event.day >= day }
   claim is_morning(stock, events, day)
-
-  prove every place: Place { net_change(events, place, day) == 0 }
 }
 
 pub proof fn same_morning(before: Stock, after: Stock, events: [Event], day: Date) {
@@ -182,8 +167,6 @@ pub proof fn quiet_days_pass(stock: Stock, events: [Event], from: Date, to: Date
     prove every place: Place {
       net_change(events, place, to) == net_change(events, place, eve)
     }
-
-    day_passes(events, [], eve, stock, stock)
   }
 }
 
@@ -223,9 +206,4 @@ pub proof fn holds_the_balance(events: [Event], account: Account, records: Recor
   if account.day.plus_days(-1) is some(eve) {
     holds_the_balance(events, Account { ..account, day: eve }, records)
   }
-}
-
-pub proof fn is_as_short(events: [Event], account: Account, records: Records) {
-  require are_from(events, account.item, records)
-  claim if ends_short(events, account.place, account.day) { account.ends_short(records) }
 }

@@ -4,7 +4,7 @@ import ./books { Account, has_one_count_a_day }
 import ./problem { Kind }
 import ./protection { Cut, find_cuts }
 import ./records { Count, CustomerReturn, Lot, Records, Sale, SupplierReturn, Transfer, Units }
-import ./shelves { are_from, counts_agree, ends_short, holds_the_balance, is_as_short, units_held }
+import ./shelves { are_from, counts_agree, ends_short, holds_the_balance, units_held }
 import ./stock { Place, gain }
 
 // Records have dates and no times, so each day is taken to go in this order. A cut sees the stock
@@ -234,13 +234,6 @@ proof fn follow_the_books(all: Timelines, records: Records, cuts: [Cut]) {
   }
 
   prove every item: Text { are_from(events_of(all.by_item, item), item, records) }
-  prove every account: Account {
-    if ends_short(events_of(all.by_item, account.item), account.place, account.day) {
-      account.ends_short(records)
-    }
-  } by {
-    is_as_short(events_of(all.by_item, account.item), account, records)
-  }
 
   if has_one_count_a_day(records.counts) {
     prove every account: Account {

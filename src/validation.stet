@@ -275,7 +275,13 @@ fn validate_counts(counts: [Count], lots: [Lot]) {
 
   require_unique(:count, counts, count => count.id)
   var seen = Set<(Text, Text, Date)>(), total = lots.sum(lot => lot.units)
-  for Count { id, item, units, store, counted } in counts {
+  for at, Count { id, item, units, store, counted } in counts {
+    invariant total == lots.sum(lot => lot.units) + counts[..at].sum(each => each.units)
+    invariant has_one_count_a_day(counts[..at])
+    invariant every key: (Text, Text, Date) {
+      seen.has(key) == any each in counts[..at] { (each.item, each.store, each.counted) == key }
+    }
+
     if not seen.add((item, store, counted)) {
       refuse(:count, id, :second_count(item, store, counted))
     }
