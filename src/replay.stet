@@ -92,8 +92,7 @@ pub fn replay(item: Str, events: [Event], day: Date) -> Stock {
     proof cuts_come_first(today, cuts)
     spec before_cuts = state.stock
     proof holds_its_units(before_cuts, events, morning)
-    state.play(today[..cuts])
-    proof cuts_move_nothing(today[..cuts], before_cuts, state.stock)
+    state.apply_cuts(today[..cuts])
     proof same_morning(before_cuts, state.stock, events, morning)
     prove events[..done + cuts] == events[..done] + today[..cuts]
     proof played_in_turn(events[..done], today[..cuts], Stock(), before_cuts, state.stock)
@@ -175,6 +174,25 @@ spec fn is_overdrawn(problem: Problem, item: Str, before: Stock, batch: [Event])
       < 0
 }
 
+fn Replay.apply_cuts(edit self, events: [Event]) {
+  proved require every event in events { event.action is :cut(_) }
+  claim @item == old @item and @stock.lots == old @stock.lots + purchases(events)
+  claim has_bought_and_cut(events, old @stock, @stock)
+  claim every place: Place { @stock.units_at(place) == (old @stock).units_at(place) }
+  claim before Stock.apply(stock, cut) {
+    (any event in events { event.action == :cut(cut) })
+      and every place: Place { stock.units_at(place) == (old @stock).units_at(place) }
+  }
+
+  for at, event in events {
+    invariant @item == old @item and @stock.lots == old @stock.lots + purchases(events[..at])
+    invariant has_bought_and_cut(events[..at], old @stock, @stock)
+    invariant every place: Place { @stock.units_at(place) == (old @stock).units_at(place) }
+
+    if event.action is :cut(cut) { @stock.apply(cut) }
+  }
+}
+
 // Plays the events that follow a day's cuts.
 fn Replay.play_day(edit self, events: [Event]) {
   proved require is_in_order(events) and counts_agree(events)
@@ -183,7 +201,6 @@ fn Replay.play_day(edit self, events: [Event]) {
   }
 
   claim @item == old @item
-  claim Stock.apply never called
   claim if succeeds { has_had_day(events, old @stock, @stock) }
   claim if succeeds { has_bought_and_cut(events, old @stock, @stock) }
   claim if succeeds { @stock.lots == old @stock.lots + purchases(events) }
@@ -220,7 +237,6 @@ fn Replay.play_phases(edit self, events: [Event]) {
   }
 
   claim @item == old @item
-  claim Stock.apply never called
   claim if fails Problem(problem) { is_overdrawn(problem, old @item, old @stock, events) }
   claim if succeeds { has_played(events, old @stock, @stock, []) }
   claim if succeeds { @stock.lots == old @stock.lots + purchases(events) }
@@ -245,7 +261,7 @@ fn Replay.play_phases(edit self, events: [Event]) {
     proof stays_short(events, done, end)
     spec earlier = @stock
     @play(batch)
-    proof played_in_turn(events[..done], batch, old @stock, earlier, @stock)
+    proof moved_in_turn(events[..done], batch, old @stock, earlier, @stock)
     spec done = end
   }
 }
@@ -286,19 +302,16 @@ spec fn has_counted(events: [Event], before: Stock, after: Stock) -> Bool {
 // goods may pass through several stores in a day, or leave one and come back.
 fn Replay.play(edit self, batch: [Event]) {
   proved require every event in batch {
-    event.is_sound() and event.day == batch[0].day and event.phase == batch[0].phase
+    event.is_sound()
+      and event.day == batch[0].day
+      and event.phase == batch[0].phase
+      and event.phase != :cut
   }
 
   claim @item == old @item
   claim if fails Problem(problem) { is_overdrawn(problem, old @item, old @stock, batch) }
   claim if succeeds { has_played(batch, old @stock, @stock, []) }
   claim if succeeds { @stock.lots == old @stock.lots + purchases(batch) }
-  claim before Stock.apply(stock, cut) {
-    (any event in batch { event.action == :cut(cut) })
-      and if batch.all(event => event.action is :cut(_)) {
-        every place: Place { stock.units_at(place) == (old @stock).units_at(place) }
-      }
-  }
 
   var waiting = List<Move>()
   for at, event in batch {
@@ -306,9 +319,6 @@ fn Replay.play(edit self, batch: [Event]) {
     invariant @stock.lots == old @stock.lots + purchases(batch[..at])
     invariant @item == old @item
     invariant batch.size == 0 or batch[0].phase != :supplier_return or waiting.is_empty()
-    invariant if batch.all(each => each.action is :cut(_)) {
-      every place: Place { @stock.units_at(place) == (old @stock).units_at(place) }
-    }
 
     prove if event.action is :send_back(sent) {
       store = Place.store(sent.store)
@@ -325,11 +335,10 @@ fn Replay.play(edit self, batch: [Event]) {
     spec earlier = @stock
     spec waited = waiting
     match event.action {
-      :cut(cut) => @stock.apply(cut)
       :buy(lot) => @buy(lot)
       :move(move) => if not @try_move(move) { waiting.push(move) }
       :send_back(sent) => @send_back(sent)
-      :count(_) => {}  // `play_day` ends with these.
+      :cut(_) | :count(_) => {}  // These start and end a day, and have their own steps.
     }
 
     // Each event changes the stock, or else waits to.
@@ -337,6 +346,8 @@ fn Replay.play(edit self, batch: [Event]) {
       @stock.units_at(place) + changes(waiting, place)
         == earlier.units_at(place) + changes(waited, place) + event.action.change_at(place)
     }
+
+    proof one_more_played(batch, at, old @stock, earlier, @stock, waited, waiting)
   }
 
   if waiting.is_empty() { return }
@@ -433,6 +444,30 @@ proof fn played_in_turn(first: [Event], second: [Event], start: Stock, middle: S
   claim has_bought_and_cut(first + second, start, end)
 }
 
+proof fn moved_in_turn(first: [Event], second: [Event], start: Stock, middle: Stock, end: Stock) {
+  require has_played(first, start, middle, []), has_played(second, middle, end, [])
+  claim has_played(first + second, start, end, [])
+}
+
+proof fn one_more_played(
+  batch: [Event],
+  at: Int,
+  start: Stock,
+  middle: Stock,
+  end: Stock,
+  waited: [Move],
+  waiting: [Move],
+) {
+  require 0 <= at < batch.size and has_played(batch[..at], start, middle, waited)
+  require has_bought_and_cut([batch[at]], middle, end)
+  require every place: Place {
+    end.units_at(place) + changes(waiting, place)
+      == middle.units_at(place) + changes(waited, place) + batch[at].action.change_at(place)
+  }
+
+  claim has_played(batch[..at + 1], start, end, waiting)
+}
+
 proof fn none_goes_missing(events: [Event]) {
   require every event in events { event.is_sound() }
   claim every store: Text { change_by(events, :missing(store)) == 0 }
@@ -468,13 +503,6 @@ proof fn cuts_come_first(today: [Event], cuts: Int) {
   }
 
   claim is_in_order(today[cuts..]) and counts_agree(today[cuts..])
-}
-
-proof fn cuts_move_nothing(cuts: [Event], before: Stock, after: Stock) {
-  require has_played(cuts, before, after, []) and every event in cuts { event.action is :cut(_) }
-  claim every place: Place { after.units_at(place) == before.units_at(place) } by {
-    prove every event in cuts { event.action.change_at(place) == 0 }
-  }
 }
 
 proof fn up_to_the_cuts(events: [Event], start: Int, done: Int, end: Int, day: Date) {
