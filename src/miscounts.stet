@@ -35,7 +35,7 @@ pub fn cover_shortfalls(edit stock: Stock, events: [Event]) {
   }
 }
 
-pub spec fn units_needed(stock: Stock, events: [Event], store: Str) -> Int {
+spec fn units_needed(stock: Stock, events: [Event], store: Str) -> Int {
   closing = stock.units_at(:store(store)) + change_by(events, :store(store))
   min(max(-closing, 0), stock.units_at(:missing(store)))
 }

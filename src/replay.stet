@@ -1,6 +1,6 @@
 // Reconstructs an item's stock by playing its events in order.
 import time { Date }
-import ./miscounts { cover_shortfalls, units_needed }
+import ./miscounts { cover_shortfalls }
 import ./problem { Kind, Problem }
 import ./protection { Cut }
 import ./records { Lot, SupplierReturn }
@@ -215,19 +215,10 @@ fn Replay.play_day(edit self, events: [Event]) {
   }
 
   cover_shortfalls(edit @stock, events)
-  spec covered = @stock
   proof none_goes_missing(events)
   @play_phases(events)
-  spec traded = @stock
   @take_counts(events)
-  prove every store: Text { store_has_had_day(events, old @stock, @stock, store) } by {
-    (shelf, lost) = (Place.store(store), Place.missing(store))
-    needed = units_needed(old @stock, events, store)
-    prove covered.units_at(shelf) == (old @stock).units_at(shelf) + needed
-    prove covered.units_at(lost) == (old @stock).units_at(lost) - needed
-    prove traded.units_at(shelf) == covered.units_at(shelf) + change_by(events, shelf)
-    prove traded.units_at(lost) == covered.units_at(lost)
-  }
+  prove every store: Text { store_has_had_day(events, old @stock, @stock, store) }
 }
 
 fn Replay.play_phases(edit self, events: [Event]) {
