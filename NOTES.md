@@ -1,20 +1,22 @@
 # Notes
 
 ## Open questions about the spec
-- When one return to a supplier swaps both missing and unsold units of its lot, which get the store's earliest units in their place? The missing ones do for now, since they're swapped first. The other way round would leave older units in stock, and so could lower a later claim.
+- With `--skip-short`, should `revise` withdraw what was filed for a skipped item, since it "has no claims"? For now it gives that item no revision, so what was filed stands until its records are put right. Withdrawing it would hand money back over a mistyped sale, against rule 5.
 
 ## Rules that must always hold
 1. Every unit that we bought is counted exactly once, whether it's in a store, on a truck, missing or gone.
-2. We claim only for units that were unsold when the cut took effect, going by what had happened until then, and for all of those that qualify. No missing or extra unit earns anything.
+2. We claim only for units that were unsold when the cut took effect, going by what had happened until then, and for all of those that qualify, unless their item is skipped. No missing or extra unit earns anything.
 3. No drop is refunded twice: what a unit has earned is what we paid for it, less its reduced cost.
 4. A unit that was bought outside the protection window, or that costs no more than the new price, earns nothing.
-5. What we filed plus its revision is what we'd claim if every report had come on time.
+5. What we filed plus its revision is what we'd claim if every report had come on time. A skipped item isn't revised at all, so skipping never withdraws a claim.
 6. Records that contradict each other are refused, and never turned into a claim. That includes a lot that's sent back from a store that it couldn't have reached.
 7. Nothing that happens on or after a cut's day changes what it earned.
-8. Every cut that the records show under an agreement is claimed.
+8. Every cut that the records show under an agreement is claimed, unless its item is skipped.
 9. Records are refused for a shortage only when a store ends a day below zero, whatever their ids and even with its missing units back, and the refusal names such a store. So records that are accepted without counts are never refused for a shortage with them.
 10. After a count, the store holds exactly what was counted, so a sale that's reported late never takes a unit off twice.
 11. Finding goods never leaves us more of a lot than we kept.
+12. When short items are skipped, every other item gets just the answers that it would get if the short ones were put right.
+13. No item is skipped unless that was asked for and the item is short, and none is skipped without a warning.
 
 ## Other rules
 - An announcement is a cut if it's below that supplier's last one for the item, or is the first. It's also a cut if we bought that item from that supplier for more, on or after the last one's day and before its own, even if it repeats the last price.
@@ -31,9 +33,11 @@
 - If a count finds fewer units than expected, the difference goes missing from that store, in the order that a sale takes units. If it finds more, that store's missing units come back in the reverse order, with their lots and the costs that they had, and any beyond those are extra.
 - Extra units count as bought before every lot. Otherwise they move, sell, return, go missing and come back like any others.
 - If a day's other records would leave a store below zero, just enough of its missing units come back, in that reverse order. They miss that day's cuts, and aren't in that morning's stock list. If too few are missing, the refusal counts them all as back, and a count on that day doesn't excuse it.
-- A return to a supplier takes its lot's units from the store, and then the store's earliest. If that would leave more of the lot unsold or missing than the retailer kept, the surplus swaps with those. Missing units go first, in order of store name, and the units that replace them are then the missing ones. Then stores and trucks go in order of name or id, and the store first if they share one.
+- A return to a supplier takes its lot's units from the store, and then the store's earliest. If that would leave more of the lot unsold or missing than the retailer kept, the surplus swaps with those. Missing units go first, in order of store name, and get the earliest of those units, which are then the missing ones. Then stores and trucks go in order of name or id, and the store first if they share one.
 - Units of that lot that had been sold by then come back as that lot only while the retailer kept enough of it. Any later ones come back as the units that were sent in their place. Customers' returns go by day and then id.
-- One bad record stops every claim, and the first one is named. That includes a customer's return whose sale hasn't been reported yet.
+- One bad record stops every claim, and the first one is named. That includes a customer's return whose sale hasn't been reported yet. Only a shortage can be skipped: any other bad record or filed claim stops everything, even if it's for a short item.
+- A filed claim is for the item that its lot now has in the records. Its own `item` counts only if the records have no such lot.
+- Skipped items are warned of even if the output is then lost, since some of it may have been read.
 - A second count for one item, store and day is a bad record, even if the two agree. So is a count that takes the units of all lots and counts together past 2^63 - 1.
 - A store that ends a day below zero is refused only if that's before the as-of day. Every other check covers all the records.
 - A revision is refused if a filed claim's cut is after the as-of day.
