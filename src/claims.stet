@@ -7,6 +7,7 @@ import ./problem { Problem }
 import ./protection { Cut }
 import ./records { Lot, Name, Price, Records, Units }
 import ./replay { replay }
+import ./shortages { OnShortage, Report, Skipped, is_skipped, replay_or_skip }
 import ./stock { Stock }
 import ./timeline { events_of, timelines }
 import ./validation { is_consistent, lot_ids_differ, validate }
@@ -94,33 +95,48 @@ spec fn has_id(lots: [Lot], number: Int, id: Str) -> Bool {
 // Returns the claims for the cuts up to and including `as_of`, by supplier, lot and date. It fails
 // with a `Problem` if the records contradict each other.
 pub fn find_claims(records: Records, as_of: Date) -> List<Claim> {
-  claim if succeeds { is_consistent(records) }
-  claim if fails Problem(problem) {
-    not is_consistent(records) or is_true_shortage(problem, records)
+  claim if succeeds {
+    report_claims(records, as_of, :refuse) returns report
+      and result == report.lines
+      and report.skipped.is_empty()
   }
 
+  report_claims(records, as_of, :refuse).lines
+}
+
+// This is `find_claims`, for a caller that may want short items skipped.
+pub fn report_claims(records: Records, as_of: Date, on_shortage: OnShortage) -> Report<Claim> {
+  claim if succeeds { is_consistent(records) }
+  claim if fails Problem(problem) {
+    not is_consistent(records) or (on_shortage == :refuse and is_true_shortage(problem, records))
+  }
+
+  claim if succeeds { on_shortage == :skip or result.skipped.is_empty() }
   claim if succeeds {
-    every line in result { line.is_justified(records, as_of) }
+    every line in result.lines {
+      line.is_justified(records, as_of) and not is_skipped(result.skipped, line.item)
+    }
   }
 
   // Every refund that a replay of the lot's item finds is claimed, and nothing else is.
   claim if succeeds {
     every lot in records.lots {
-      replay(lot.item, events_of(timelines(records), lot.item), as_of) returns stock
-        and match_refunds(result, stock.refunds, stock.lots, lot.id)
+      is_skipped(result.skipped, lot.item)
+        or (replay(lot.item, events_of(timelines(records), lot.item), as_of) returns stock
+          and match_refunds(result.lines, stock.refunds, stock.lots, lot.id))
     }
   }
 
   // However many cuts there are, no supplier is asked for more than it was paid for a lot.
   claim if succeeds {
     every lot in records.lots {
-      cents_claimed(result, lot.id) <= lot.units * lot.unit_cost.units
+      cents_claimed(result.lines, lot.id) <= lot.units * lot.unit_cost.units
     }
   }
 
   validate(records)
   proof lot_ids_differ(records)
-  var claims = List<Claim>()
+  var claims = List<Claim>(), skipped = List<Skipped>()
   by_item = timelines(records)
   prove every lot in records.lots { by_item.has(lot.item) }
   for item, events in by_item {
@@ -128,13 +144,14 @@ pub fn find_claims(records: Records, as_of: Date) -> List<Claim> {
     invariant every lot in records.lots {
       _rest.has(lot.item)
         or (cents_claimed(claims, lot.id) <= lot.units * lot.unit_cost.units
-          and replay(lot.item, events_of(by_item, lot.item), as_of) returns stock
-          and match_refunds(claims, stock.refunds, stock.lots, lot.id))
+          and (is_skipped(skipped, lot.item)
+            or (replay(lot.item, events_of(by_item, lot.item), as_of) returns stock
+              and match_refunds(claims, stock.refunds, stock.lots, lot.id))))
     }
 
     invariant every line in claims { line.is_justified(records, as_of) }
 
-    stock = replay(item, events, as_of)
+    stock = replay_or_skip(item, events, as_of, on_shortage, edit skipped) else continue
     prove every lot in stock.lots {
       stock.lots.count_of(lot) > 0 and records.lots.has(lot) and lot.item == item
     }
@@ -173,7 +190,7 @@ pub fn find_claims(records: Records, as_of: Date) -> List<Claim> {
   }
 
   claims.sort_by(each => (each.supplier[..], each.lot[..], each.cut, -each.old_cost))
-  claims
+  Report(claims, skipped)
 }
 
 // Joins the refunds that differ only in where their units were.

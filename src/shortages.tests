@@ -1,0 +1,61 @@
+import ./claims { find_claims, report_claims }
+import ./model
+import ./records { Name, Records, Transfer }
+import ./samples { day, lot, sale, supplier_return, transfer }
+
+// A mistyped record, which takes more from a store than the model retailer ever has.
+data Slip { is_sale: Bool, on: SlipDay }
+type SlipDay = Int where 1 <= it <= model.last_day
+
+// These are in order of name. The model retailer never buys the first.
+const items: List<Name> = ["ketle", "kettle", "mug"]
+
+fn add_slip(edit records: Records, item: Name, slip: Slip) {
+  if slip.is_sale {
+    records.sales.push(sale(item, slip.on, 5000, item: item))
+  } else {
+    records.transfers.push(Transfer { ..transfer(item, slip.on, slip.on, 5000), item })
+  }
+}
+
+test "just the short items are skipped, and the others are as if those were put right" (
+  seed: u64,
+  slips: [Slip?; 3],
+  last: SlipDay,
+) {
+  (right, as_of) = (model.trade(seed).records, day(last + 1))
+  var mistyped = copy right, skipped = List<Skipped>()
+  for at, item in items {
+    slip = slips[at] else continue
+    add_slip(edit mistyped, item, slip)
+    var alone = copy right
+    add_slip(edit alone, item, slip)
+    _ = find_claims(alone, as_of) catch problem { skipped.push(Skipped { item, problem }) }
+    expect skipped.any(each => each.item == item) == (slip.on <= last)
+  }
+
+  short = Set.of(skipped.map(each => each.item))
+  expect report_claims(mistyped, as_of, :skip)
+    == Report { lines: find_claims(right, as_of).filter(each => not short.has(each.item)), skipped }
+}
+
+// North has sold two of the five kettles that it sends back, and South then sells one.
+const twice_short = Records {
+  lots: [lot("L1", 1, 5, 10)],
+  sales: [sale("S1", 2, 2), sale("S2", 4, 1, store: "South")],
+  supplier_returns: [supplier_return("R1", "L1", 3, 5)],
+}
+
+test "an item is skipped once, for its first shortage" {
+  skipped = report_claims(twice_short, day(30), :skip).skipped
+  expect skipped.map(each => "{each.item}: {each.problem}")
+    == ["kettle: supplier return R1: North has only 3 of kettle left on 2026-01-03"]
+}
+
+test "a short item's other bad records still stop everything" {
+  records = Records { ..twice_short, supplier_returns: [supplier_return("R1", "L1", 9, 1, "East")] }
+  expect report_claims(records, day(30), :skip) fails Problem {
+    reason: :out_of_reach("L1", "East", _),
+    ..,
+  }
+}
