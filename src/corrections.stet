@@ -3,7 +3,7 @@ import time { Date }
 import ./books { is_true_shortage }
 import ./problem { Problem }
 import ./records { Records }
-import ./replay { replay }
+import ./shortages { OnShortage, Report, Skipped, replay_or_skip }
 import ./stock { Correction }
 import ./timeline { timelines }
 import ./validation { is_consistent, validate }
@@ -11,17 +11,35 @@ import ./validation { is_consistent, validate }
 // Returns a line for each count before `as_of`, by day and then id. It fails with a `Problem` if
 // the records contradict each other.
 pub fn find_corrections(records: Records, as_of: Date) -> List<Correction> {
-  claim if succeeds { is_consistent(records) }
-  claim if fails Problem(problem) {
-    not is_consistent(records) or is_true_shortage(problem, records)
+  claim if succeeds {
+    report_corrections(records, as_of, :refuse) returns report
+      and result == report.lines
+      and report.skipped.is_empty()
   }
 
+  report_corrections(records, as_of, :refuse).lines
+}
+
+// This is `find_corrections`, for a caller that may want short items skipped.
+pub fn report_corrections(
+  records: Records,
+  as_of: Date,
+  on_shortage: OnShortage,
+) -> Report<Correction> {
+  claim if succeeds { is_consistent(records) }
+  claim if fails Problem(problem) {
+    not is_consistent(records) or (on_shortage == :refuse and is_true_shortage(problem, records))
+  }
+
+  claim if succeeds { on_shortage == :skip or result.skipped.is_empty() }
+
   validate(records)
-  var corrections = List<Correction>()
+  var corrections = List<Correction>(), skipped = List<Skipped>()
   for item, events in timelines(records) {
-    corrections.extend(replay(item, events, as_of).corrections)
+    stock = replay_or_skip(item, events, as_of, on_shortage, edit skipped) else continue
+    corrections.extend(stock.corrections)
   }
 
   corrections.sort_by(each => (each.counted, each.id[..]))
-  corrections
+  Report(corrections, skipped)
 }

@@ -5,7 +5,7 @@ import ./books { Account, is_true_shortage }
 import ./pile { no_lot }
 import ./problem { Problem }
 import ./records { Lot, Price, Records, Units }
-import ./replay { replay }
+import ./shortages { OnShortage, Report, Skipped, is_skipped, replay_or_skip }
 import ./stock { Place, Stock }
 import ./timeline { timelines }
 import ./validation { is_consistent, validate }
@@ -41,38 +41,61 @@ pub spec fn units_listed(holdings: [Holding], item: Str, place: Place) -> Int {
 // come first. Costs are as that day's cuts left them. It fails with a `Problem` if the records
 // contradict each other.
 pub fn find_holdings(records: Records, day: Date) -> List<Holding> {
+  claim if succeeds {
+    report_holdings(records, day, :refuse) returns report
+      and result == report.lines
+      and report.skipped.is_empty()
+  }
+
+  report_holdings(records, day, :refuse).lines
+}
+
+// This is `find_holdings`, for a caller that may want short items skipped.
+pub fn report_holdings(records: Records, day: Date, on_shortage: OnShortage) -> Report<Holding> {
   claim if succeeds { is_consistent(records) }
   claim if fails Problem(problem) {
-    not is_consistent(records) or is_true_shortage(problem, records)
+    not is_consistent(records) or (on_shortage == :refuse and is_true_shortage(problem, records))
   }
+
+  claim if succeeds { on_shortage == :skip or result.skipped.is_empty() }
 
   // Each store and truck is listed with all that the records and counts put there, and no more.
   claim if succeeds {
     every account: Account {
       if account.day == day {
-        units_listed(result, account.item, account.place) == account.corrected_balance(records)
+        units_listed(result.lines, account.item, account.place)
+          == if is_skipped(result.skipped, account.item) {
+            0
+          } else {
+            account.corrected_balance(records)
+          }
       }
     }
   }
 
   validate(records)
-  var holdings = List<Holding>()
+  var holdings = List<Holding>(), skipped = List<Skipped>()
   by_item = timelines(records)
   for item, events in by_item {
     invariant every account: Account {
       if account.day == day {
         units_listed(holdings, account.item, account.place)
-          == if _rest.has(account.item) { 0 } else { account.corrected_balance(records) }
+          == if _rest.has(account.item) or is_skipped(skipped, account.item) {
+            0
+          } else {
+            account.corrected_balance(records)
+          }
       }
     }
 
-    holdings.append(holdings_in(replay(item, events, day), item))
+    stock = replay_or_skip(item, events, day, on_shortage, edit skipped) else continue
+    holdings.append(holdings_in(stock, item))
   }
 
   holdings.sort_by(
     each => (each.supplier[..], each.lot[..], each.item[..], Int(each.location), each.name[..])
   )
-  holdings
+  Report(holdings, skipped)
 }
 
 fn holdings_in(stock: Stock, item: Str) -> List<Holding> {

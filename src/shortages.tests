@@ -1,7 +1,9 @@
 import ./claims { find_claims, report_claims }
+import ./corrections { find_corrections, report_corrections }
+import ./holdings { find_holdings, report_holdings }
 import ./model
 import ./records { Name, Records, Transfer }
-import ./samples { day, lot, sale, supplier_return, transfer }
+import ./samples { count, day, lot, sale, supplier_return, transfer }
 
 // A mistyped record, which takes more from a store than the model retailer ever has.
 data Slip { is_sale: Bool, on: SlipDay }
@@ -35,8 +37,14 @@ test "just the short items are skipped, and the others are as if those were put 
   }
 
   short = Set.of(skipped.map(each => each.item))
-  expect report_claims(mistyped, as_of, :skip)
-    == Report { lines: find_claims(right, as_of).filter(each => not short.has(each.item)), skipped }
+  claims = find_claims(right, as_of).filter(each => not short.has(each.item))
+  expect report_claims(mistyped, as_of, :skip) == Report { lines: claims, skipped }
+
+  holdings = find_holdings(right, as_of).filter(each => not short.has(each.item))
+  expect report_holdings(mistyped, as_of, :skip) == Report { lines: holdings, skipped }
+
+  corrections = find_corrections(right, as_of).filter(each => not short.has(each.item))
+  expect report_corrections(mistyped, as_of, :skip) == Report { lines: corrections, skipped }
 }
 
 // North has sold two of the five kettles that it sends back, and South then sells one.
@@ -50,6 +58,17 @@ test "an item is skipped once, for its first shortage" {
   skipped = report_claims(twice_short, day(30), :skip).skipped
   expect skipped.map(each => "{each.item}: {each.problem}")
     == ["kettle: supplier return R1: North has only 3 of kettle left on 2026-01-03"]
+}
+
+test "an item isn't skipped if its missing units cover the day" {
+  units = each(5, 6)
+  records = Records {
+    lots: [lot("L1", 1, 5, 10)],
+    sales: [sale("S1", 3, units)],
+    counts: [count("K1", 2, 1)],
+  }
+
+  expect report_holdings(records, day(30), :skip).skipped.is_empty() == (units == 5)
 }
 
 test "a short item's other bad records still stop everything" {
