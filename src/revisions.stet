@@ -1,8 +1,9 @@
 // Revises claims that were filed, once late reports have been added to the records.
 import time { Date }
-import ./claims { Claim, find_claims }
+import ./claims { Claim, find_claims, report_claims }
 import ./problem { Problem }
-import ./records { Money, Records }
+import ./records { Lot, Money, Records }
+import ./shortages { OnShortage, Report, Skipped, is_skipped }
 
 // A change to what one cut earned on one lot.
 pub data Revision {
@@ -33,8 +34,47 @@ pub fn revise(filed: [Claim], records: Records, as_of: Date) -> List<Revision> {
     every line in filed { line.cut <= as_of }
   }
 
+  report_revisions(filed, records, as_of, :refuse).lines
+}
+
+// This is `revise`, for a caller that may want short items skipped. What was filed for those
+// stands, since we can't tell what they're owed.
+pub fn report_revisions(
+  filed: [Claim],
+  records: Records,
+  as_of: Date,
+  on_shortage: OnShortage,
+) -> Report<Revision> {
+  claim if succeeds {
+    report_claims(records, as_of, on_shortage) returns owed
+      and result.skipped == owed.skipped
+      and settles(result.lines, not_skipped(filed, records.lots, owed.skipped), owed.lines)
+  }
+
+  claim if succeeds {
+    every line in filed { line.cut <= as_of }
+  }
+
   validate_filed(filed, as_of)
-  differences(filed, find_claims(records, as_of))
+  Report { lines: owed, skipped } = report_claims(records, as_of, on_shortage)
+  Report { lines: differences(without_skipped(filed, records.lots, skipped), owed), skipped }
+}
+
+spec fn not_skipped(filed: [Claim], lots: [Lot], skipped: [Skipped]) -> [Claim] {
+  filed.filter(line => not is_skipped(skipped, item_of(line, lots)))
+}
+
+spec fn item_of(line: Claim, lots: [Lot]) -> Text {
+  if lots.first_where(lot => lot.id == line.lot) is some(lot) { lot.item } else { line.item }
+}
+
+// Revisions go by lot, so this does too: a lot's item may have been corrected since the filing.
+fn without_skipped(filed: [Claim], lots: [Lot], skipped: [Skipped]) -> List<Claim> {
+  if skipped.is_empty() { return filed }
+
+  short = Set.of(skipped.map(each => each.item))
+  items = Map.of(lots, lot => (lot.id, lot.item))
+  filed.filter(line => not short.has(items.get(line.lot) else line.item))
 }
 
 fn validate_filed(filed: [Claim], as_of: Date) {

@@ -107,3 +107,39 @@ test "whichever sales are late, each lot ends up with what it's owed" (seed: u64
   settled.retain((_, amount) => amount != 0)
   expect settled == totals_by_lot(retailer.owed)
 }
+
+// A late sale of kettles revises L1, and the mugs are short.
+const short_of_mugs = Records {
+  ..on_time,
+  announcements: [announcement(10, 9), announcement(10, 9, item: "mug")],
+  lots: [lot("L1", 1, 10, 10), lot("M1", 1, 10, 10, item: "mug")],
+  sales: [sale("S1", 5, 3), sale("S2", 15, 100, item: "mug")],
+}
+
+fn adjusted_without_mugs(filed: [Claim]) -> List<Text> {
+  report = report_revisions(filed, short_of_mugs, day(30), :skip)
+  report.lines.map(each => "{each.lot} {each.adjustment()}")
+}
+
+test "a skipped item's filed claims stand, whichever item each lot was filed under" {
+  filed = [
+    Claim { ..claim_on("L1", 10, 10), item: each("kettle", "mug") },
+    Claim { ..claim_on("M1", 10, 10), item: each("mug", "kettle") },
+  ]
+
+  expect adjusted_without_mugs(filed) == ["L1 -3.00"]
+}
+
+test "a claim on a lot that's no longer listed is withdrawn, unless its item is skipped" {
+  filed = [
+    claim_on("L1", 10, 7),
+    claim_on("L9", 10, 1),
+    Claim { ..claim_on("M9", 10, 90), item: "mug" },
+  ]
+  expect adjusted_without_mugs(filed) == ["L9 -1.00"]
+}
+
+test "a skipped item's filed claim is still refused if its cut is too late" {
+  filed = [Claim { ..claim_on("M1", 31, 10), item: "mug" }]
+  expect adjusted_without_mugs(filed) fails Problem { id: "M1", reason: :cut_after(_), .. }
+}

@@ -1,8 +1,9 @@
-import ./claims { find_claims, report_claims }
+import ./claims { Claim, find_claims, report_claims }
 import ./corrections { find_corrections, report_corrections }
 import ./holdings { find_holdings, report_holdings }
 import ./model
 import ./records { Name, Records, Transfer }
+import ./revisions { report_revisions, revise }
 import ./samples { count, day, lot, sale, supplier_return, transfer }
 
 // A mistyped record, which takes more from a store than the model retailer ever has.
@@ -45,6 +46,12 @@ test "just the short items are skipped, and the others are as if those were put 
 
   corrections = find_corrections(right, as_of).filter(each => not short.has(each.item))
   expect report_corrections(mistyped, as_of, :skip) == Report { lines: corrections, skipped }
+
+  // Each of the early claims was filed for a unit too many, and the later ones weren't filed.
+  filed = find_claims(right, day(last / 2)).map(each => Claim { ..each, units: each.units + 1 })
+  short_lots = right.lots.filter(each => short.has(each.item)).map(each => each.id)
+  revisions = revise(filed, right, as_of).filter(each => not short_lots.has(each.lot))
+  expect report_revisions(filed, mistyped, as_of, :skip) == Report { lines: revisions, skipped }
 }
 
 // North has sold two of the five kettles that it sends back, and South then sells one.
