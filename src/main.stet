@@ -5,18 +5,20 @@ import io
 import system
 import time { Date }
 import zone
-import ./claims { Claim, find_claims }
-import ./corrections { find_corrections }
-import ./holdings { find_holdings }
+import ./claims { Claim, report_claims }
+import ./corrections { report_corrections }
+import ./holdings { report_holdings }
 import ./problem { Problem }
 import ./records { Count, Records }
-import ./revisions { revise }
+import ./revisions { report_revisions }
 import ./sheets { read_rows, write_rows }
+import ./shortages { OnShortage, Report, Skipped }
 import ./warnings { unknown_suppliers }
 
 // Works out what suppliers owe for cutting the price of unsold stock.
 data Options {
-  as_of: Date?,  // stop at the cuts on this day, and not today's
+  as_of: Date?,      // stop at the cuts on this day, and not today's
+  skip_short: Bool,  // leave out each item that a store is short of, with a warning
   command: Command,
 }
 
@@ -53,27 +55,54 @@ fn read_records(folder: Path) -> Records {
 
 fn today() -> Date { zone.local(system.time_zone()).to_local(Clock.now()).date }
 
-data Answer { output: Text, unknown_suppliers: List<Text> }
+data Answer { output: Text, skipped: List<Skipped>, unknown_suppliers: List<Text> }
 
-fn answer<E>(folder: cli.File, write: fn(Records) -> Text fails E) -> Answer {
+fn answer<T, E>(
+  folder: cli.File,
+  find: fn(Records) -> Report<T> fails E,
+  write: fn([T]) -> Text,
+) -> Answer {
   records = read_records(folder.path())
-  Answer { output: write(records), unknown_suppliers: unknown_suppliers(records) }
+  Report { lines, skipped } = find(records)
+  Answer { output: write(lines), skipped, unknown_suppliers: unknown_suppliers(records) }
 }
 
 fn run(options: Options) -> Answer {
   as_of = options.as_of else today()
+  on_shortage: OnShortage = if options.skip_short { :skip } else { :refuse }
   match options.command {
-    :claims(folder) => answer(folder, records => write_rows(find_claims(records, as_of)))
-    :lots(folder) => answer(folder, records => sheets.write_lot_totals(find_claims(records, as_of)))
-    :suppliers(folder) =>
-      answer(folder, records => sheets.write_supplier_totals(find_claims(records, as_of)))
+    :claims(folder) =>
+      answer(folder, records => report_claims(records, as_of, on_shortage), write_rows)
+    :lots(folder) =>
+      answer(folder, records => report_claims(records, as_of, on_shortage), sheets.write_lot_totals)
+    :suppliers(folder) => answer(
+      folder,
+      records => report_claims(records, as_of, on_shortage),
+      sheets.write_supplier_totals,
+    )
     :revise(folder, file) => {
       filed = read_sheet<Claim>(file.path())
-      answer(folder, records => sheets.write_revisions(revise(filed, records, as_of)))
+      answer(
+        folder,
+        records => report_revisions(filed, records, as_of, on_shortage),
+        sheets.write_revisions,
+      )
     }
-    :stock(folder) => answer(folder, records => write_rows(find_holdings(records, as_of)))
-    :counts(folder) => answer(folder, records => write_rows(find_corrections(records, as_of)))
+    :stock(folder) =>
+      answer(folder, records => report_holdings(records, as_of, on_shortage), write_rows)
+    :counts(folder) =>
+      answer(folder, records => report_corrections(records, as_of, on_shortage), write_rows)
   }
+}
+
+// Returns false if a warning was lost, which `Log.line` wouldn't tell us.
+fn warn_of_skipped(skipped: [Skipped]) -> Bool {
+  for each in skipped {
+    line = system.unquoted_line("pricedrop: warning: skipped {each.item}: {each.problem}")
+    if Stderr.write("{line}\n") is :failed(_) { return false }
+  }
+
+  true
 }
 
 fn report(exit_code: u8, message: Str) -> u8 {
@@ -92,9 +121,11 @@ fn main() -> u8 {
   }
 
   io.with_stdout(add => add(found.output)) catch e {
+    _ = warn_of_skipped(found.skipped)  // Some of the output may have been read.
     return report(3, "the output is incomplete: {e}")
   }
 
+  if not warn_of_skipped(found.skipped) { return report(3, "the warnings are incomplete") }
   for name in found.unknown_suppliers {
     Log.line("pricedrop: warning: no lot is from the supplier {system.unquoted_line(name)}")
   }

@@ -14,4 +14,12 @@ echo id,sale,units,store,returned > customer_returns.csv
 echo id,lot,units,store,shipped > supplier_returns.csv
 
 "$PROGRAM" claims . --as-of 2026-01-01 > /dev/full 2> message
-[ $? -eq 3 ] && grep -q "the output is incomplete" message
+[ $? -eq 3 ] && grep -q "the output is incomplete" message || exit 1
+
+# Nor may an item be skipped unnoticed, whichever stream is lost.
+echo S1,drill,1,South,2025-12-01 >> sales.csv
+"$PROGRAM" claims . --as-of 2026-01-01 --skip-short > /dev/full 2> message
+[ $? -eq 3 ] && grep -q "skipped drill" message || exit 1
+
+"$PROGRAM" claims . --as-of 2026-01-01 --skip-short > claims.out 2> /dev/full
+[ $? -eq 3 ]
