@@ -64,11 +64,11 @@ def write_records():
         f"V{key},L{key},1,N{store},{day(week, 4)}" for key, week, store, _ in everywhere()))
 
 
-def total(column, *command):
+def total(column, *command, stderr=None):
     started = time.monotonic()
     with open(f"{command[0]}.out", "w") as out:
         arguments = [os.environ["PROGRAM"], *command, "--as-of", str(day(WEEKS, 0))]
-        subprocess.run(arguments, stdout=out, check=True)
+        subprocess.run(arguments, stdout=out, stderr=stderr, check=True)
     print(f"{command[0]}: {time.monotonic() - started:.1f} s")
     with open(f"{command[0]}.out") as out:
         return sum(Decimal(row[column]) for row in csv.DictReader(out))
@@ -97,3 +97,30 @@ assert total("missing", "counts", ".") == (lost - 1) * shelves
 assert total("units", "stock", ".") == (10 * WEEKS - lost) * shelves
 overclaimed = sum(2 * week // 4 * DROP for week in CUT_WEEKS) * shelves
 assert total("adjustment", "revise", ".", "claims.out") == -overclaimed
+
+# A mistyped sale makes one item short, and each of many misspelt ones is an item of its own. The
+# other items get what they did before, and nothing that was filed for the short one is withdrawn.
+short = ["I0"] + [f"typo{number}" for number in range(50_000)]
+with open("sales.csv", "a") as sales:
+    sales.writelines(f"bad{item},{item},9999,N0,{day(WEEKS - 1, 2)}\n" for item in short)
+
+
+def total_without_short(column, *command):
+    with open("warnings", "w+") as warnings:
+        found = total(column, *command, "--skip-short", stderr=warnings)
+        warnings.seek(0)
+        named = [line.split(": ")[2] for line in warnings]
+    assert named == [f"skipped {item}" for item in sorted(short)]
+    return found
+
+
+def share_of_others(whole):
+    return whole // ITEMS * (ITEMS - 1)
+
+
+adjustment = total_without_short("adjustment", "revise", ".", "claims.out")
+assert adjustment == -share_of_others(overclaimed)
+for name in ["claims", "lots", "suppliers"]:
+    assert total_without_short("amount", name, ".") == share_of_others(owed - overclaimed), name
+assert total_without_short("missing", "counts", ".") == share_of_others((lost - 1) * shelves)
+assert total_without_short("units", "stock", ".") == share_of_others((10 * WEEKS - lost) * shelves)
