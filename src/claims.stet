@@ -7,7 +7,7 @@ import ./problem { Problem }
 import ./protection { Cut }
 import ./records { Lot, Name, Price, Records, Units }
 import ./replay { replay }
-import ./shortages { OnShortage, Report, Skipped, is_skipped, replay_or_skip }
+import ./shortages { OnShortage, Report, Skipped, are_the_short_items, is_skipped, replay_or_skip }
 import ./stock { Stock }
 import ./timeline { events_of, timelines }
 import ./validation { is_consistent, lot_ids_differ, validate }
@@ -95,6 +95,11 @@ spec fn has_id(lots: [Lot], number: Int, id: Str) -> Bool {
 // Returns the claims for the cuts up to and including `as_of`, by supplier, lot and date. It fails
 // with a `Problem` if the records contradict each other.
 pub fn find_claims(records: Records, as_of: Date) -> List<Claim> {
+  claim if succeeds { is_consistent(records) }
+  claim if fails Problem(problem) {
+    not is_consistent(records) or is_true_shortage(problem, records)
+  }
+
   claim if succeeds {
     report_claims(records, as_of, :refuse) returns report
       and result == report.lines
@@ -112,6 +117,10 @@ pub fn report_claims(records: Records, as_of: Date, on_shortage: OnShortage) -> 
   }
 
   claim if succeeds { on_shortage == :skip or result.skipped.is_empty() }
+  claim if succeeds {
+    are_the_short_items(result.skipped, records, timelines(records), as_of)
+  }
+
   claim if succeeds {
     every line in result.lines {
       line.is_justified(records, as_of) and not is_skipped(result.skipped, line.item)
@@ -140,7 +149,19 @@ pub fn report_claims(records: Records, as_of: Date, on_shortage: OnShortage) -> 
   by_item = timelines(records)
   prove every lot in records.lots { by_item.has(lot.item) }
   for item, events in by_item {
-    invariant every line in claims { not _rest.has(line.item) }
+    invariant on_shortage == :skip or skipped.is_empty()
+    invariant every each in skipped {
+      not _rest.has(each.item) and each.is_short(records, by_item, as_of)
+    }
+
+    invariant every other, own in by_item {
+      _rest.has(other) or is_skipped(skipped, other) or replay(other, own, as_of) returns _
+    }
+
+    invariant every line in claims {
+      not _rest.has(line.item) and not is_skipped(skipped, line.item)
+    }
+
     invariant every lot in records.lots {
       _rest.has(lot.item)
         or (cents_claimed(claims, lot.id) <= lot.units * lot.unit_cost.units

@@ -5,7 +5,8 @@ import ./books { Account, is_true_shortage }
 import ./pile { no_lot }
 import ./problem { Problem }
 import ./records { Lot, Price, Records, Units }
-import ./shortages { OnShortage, Report, Skipped, is_skipped, replay_or_skip }
+import ./replay { replay }
+import ./shortages { OnShortage, Report, Skipped, are_the_short_items, is_skipped, replay_or_skip }
 import ./stock { Place, Stock }
 import ./timeline { timelines }
 import ./validation { is_consistent, validate }
@@ -41,6 +42,11 @@ pub spec fn units_listed(holdings: [Holding], item: Str, place: Place) -> Int {
 // come first. Costs are as that day's cuts left them. It fails with a `Problem` if the records
 // contradict each other.
 pub fn find_holdings(records: Records, day: Date) -> List<Holding> {
+  claim if succeeds { is_consistent(records) }
+  claim if fails Problem(problem) {
+    not is_consistent(records) or is_true_shortage(problem, records)
+  }
+
   claim if succeeds {
     report_holdings(records, day, :refuse) returns report
       and result == report.lines
@@ -58,6 +64,9 @@ pub fn report_holdings(records: Records, day: Date, on_shortage: OnShortage) -> 
   }
 
   claim if succeeds { on_shortage == :skip or result.skipped.is_empty() }
+  claim if succeeds {
+    are_the_short_items(result.skipped, records, timelines(records), day)
+  }
 
   // Each store and truck is listed with all that the records and counts put there, and no more.
   claim if succeeds {
@@ -77,6 +86,15 @@ pub fn report_holdings(records: Records, day: Date, on_shortage: OnShortage) -> 
   var holdings = List<Holding>(), skipped = List<Skipped>()
   by_item = timelines(records)
   for item, events in by_item {
+    invariant on_shortage == :skip or skipped.is_empty()
+    invariant every each in skipped {
+      not _rest.has(each.item) and each.is_short(records, by_item, day)
+    }
+
+    invariant every other, own in by_item {
+      _rest.has(other) or is_skipped(skipped, other) or replay(other, own, day) returns _
+    }
+
     invariant every account: Account {
       if account.day == day {
         units_listed(holdings, account.item, account.place)

@@ -4,6 +4,7 @@ import ./claims { Claim, find_claims, report_claims }
 import ./problem { Problem }
 import ./records { Lot, Money, Records }
 import ./shortages { OnShortage, Report, Skipped, is_skipped }
+import ./validation { lot_ids_differ }
 
 // A change to what one cut earned on one lot.
 pub data Revision {
@@ -55,9 +56,24 @@ pub fn report_revisions(
     every line in filed { line.cut <= as_of }
   }
 
+  // Nothing is handed back, or asked for, on the lots of a skipped item.
+  claim if succeeds {
+    every each in result.lines { not is_skipped_lot(each.lot, records.lots, result.skipped) }
+  }
+
   validate_filed(filed, as_of)
   Report { lines: owed, skipped } = report_claims(records, as_of, on_shortage)
-  Report { lines: differences(without_skipped(filed, records.lots, skipped), owed), skipped }
+  proof lot_ids_differ(records)
+  comparable = without_skipped(filed, records.lots, skipped)
+  prove every line in comparable { not is_skipped_lot(line.lot, records.lots, skipped) }
+  prove every line in owed { not is_skipped_lot(line.lot, records.lots, skipped) }
+  lines = differences(comparable, owed)
+  proof only_claimed_lots_are_revised(lines, comparable, owed)
+  Report { lines, skipped }
+}
+
+spec fn is_skipped_lot(id: Str, lots: [Lot], skipped: [Skipped]) -> Bool {
+  any lot in lots { lot.id == id and is_skipped(skipped, lot.item) }
 }
 
 spec fn not_skipped(filed: [Claim], lots: [Lot], skipped: [Skipped]) -> [Claim] {
@@ -70,14 +86,27 @@ spec fn item_of(line: Claim, lots: [Lot]) -> Text {
 
 // Revisions go by lot, so this does too: a lot's item may have been corrected since the filing.
 fn without_skipped(filed: [Claim], lots: [Lot], skipped: [Skipped]) -> List<Claim> {
+  proved require every a in lots {
+    every b in lots { a.id != b.id or a == b }
+  }
+
+  claim result == not_skipped(filed, lots, skipped)
+
   if skipped.is_empty() { return filed }
 
   short = Set.of(skipped.map(each => each.item))
   items = Map.of(lots, lot => (lot.id, lot.item))
+  prove every item: Text { short.has(item) == is_skipped(skipped, item) }
+  prove every lot in lots { items.get(lot.id) == lot.item }
+  prove every line in filed { (items.get(line.lot) else line.item) == item_of(line, lots) }
   filed.filter(line => not short.has(items.get(line.lot) else line.item))
 }
 
 fn validate_filed(filed: [Claim], as_of: Date) {
+  claim if succeeds {
+    every line in filed { line.cut <= as_of }
+  }
+
   var units = 0, amount: Money = 0
   for line in filed {
     too_large = Problem { kind: :filed_claim, id: line.lot, reason: :total_too_large }
@@ -209,4 +238,11 @@ fn differences(filed: [Claim], revised: [Claim]) -> List<Revision> {
 
 fn Revision.is_change(self) -> Bool {
   @filed_units != @revised_units or @filed_amount != @revised_amount
+}
+
+proof fn only_claimed_lots_are_revised(revisions: [Revision], filed: [Claim], owed: [Claim]) {
+  require settles(revisions, filed, owed)
+  claim every each in revisions {
+    (any line in filed { line.lot == each.lot }) or any line in owed { line.lot == each.lot }
+  }
 }

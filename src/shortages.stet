@@ -1,10 +1,12 @@
 // Decides whether an item that's short stops everything, or is left out while the others go on.
 import time { Date }
+import ./books { is_true_shortage }
 import ./problem { Problem }
+import ./records { Records }
 import ./replay { replay }
 import ./shelves { counts_agree }
 import ./stock { Stock }
-import ./timeline { Event, is_in_order }
+import ./timeline { Event, events_of, is_in_order }
 
 pub type OnShortage = refuse | skip
 
@@ -15,12 +17,43 @@ pub data Skipped { item: Text, problem: Problem }
 pub data Report<T> { lines: List<T>, skipped: List<Skipped> }
 
 pub fn Report.new<T>(take lines: List<T>, take skipped: List<Skipped>) -> Report<T> {
+  claim identical(result.lines, old lines) and is_permutation(result.skipped, old skipped)
+  claim every item: Text {
+    is_skipped(result.skipped, item) == is_skipped(old skipped, item)
+  }
+
   skipped.sort_by(each => each.item[..])
   Report { lines, skipped }
 }
 
 pub spec fn is_skipped(skipped: [Skipped], item: Str) -> Bool {
   any each in skipped { each.item == item }
+}
+
+// The item's own replay is refused with this problem, and the records bear it out.
+pub spec fn Skipped.is_short(
+  self,
+  records: Records,
+  by_item: Map<Text, List<Event>>,
+  day: Date,
+) -> Bool {
+  replay(@item, events_of(by_item, @item), day) fails Problem(problem)
+    and problem == @problem
+    and problem.reason is :too_few(_, item, _, _)
+    and item == @item
+    and is_true_shortage(problem, records)
+}
+
+pub spec fn are_the_short_items(
+  skipped: [Skipped],
+  records: Records,
+  by_item: Map<Text, List<Event>>,
+  day: Date,
+) -> Bool {
+  (every each in skipped { each.is_short(records, by_item, day) })
+    and every item, events in by_item {
+      is_skipped(skipped, item) or replay(item, events, day) returns _
+    }
 }
 
 // Returns the item's stock at the start of `day`, or none if it adds the item to `skipped`.
@@ -33,6 +66,26 @@ pub fn replay_or_skip(
 ) -> Stock? {
   proved require is_in_order(events) and every event in events { event.is_sound() }
   proved require counts_agree(events)
+  claim if fails Problem(problem) {
+    on_shortage == :refuse and replay(item, events, day) fails Problem(own) and problem == own
+  }
+
+  claim if succeeds {
+    if result is some(stock) {
+      replay(item, events, day) returns own and identical(stock, own) and skipped == old skipped
+    } else {
+      on_shortage == :skip
+        and replay(item, events, day) fails Problem(problem)
+        and skipped == old skipped + [Skipped { item, problem }]
+    }
+  }
+
+  claim if succeeds {
+    every other: Text {
+      is_skipped(skipped, other)
+        == (is_skipped(old skipped, other) or (result is none and other == item))
+    }
+  }
 
   replay(item, events, day) catch problem {
     if on_shortage == :refuse { fail problem }
