@@ -39,6 +39,19 @@ Every file but counts.csv has to be there, even if some have only their header. 
 
 A million records take about 3 seconds and 650 MB.
 
+## Short items
+One mistyped sale can leave a store short, and that stops every command. With `--skip-short`, which every command takes, an item is skipped if its records would be refused for a shortage on that as-of day. It has no claims, even for cuts before its shortage, adds nothing to the totals, and has no lines in the stock list or the list of counts. `revise` prints nothing for it, so what you filed for it stands. Any other bad record still stops everything.
+
+Each skipped item gets a line on standard error, in order of name and before any unknown suppliers:
+
+    pricedrop: warning: skipped drill: sale S2: South has only 20 of drill left on 2026-03-20
+
+The exit code is 0, even if every item is skipped, or 3 if those warnings can't be written.
+
+**A sale under a misspelt item is skipped as an item of its own, which can leave the real item's claim too high.** If "ketle" is skipped, the kettles that it sold still count as unsold.
+
+**Claims that you save with `--skip-short` lack the skipped items.** If you had already filed for one, keep its old lines in your filed claims, or a later revision will ask for them again.
+
 ## Stock counts
 A count gives the units in a store at the end of a day, after its sales and without its trucks. From then on the books have just that many there.
 
@@ -77,7 +90,9 @@ It's every module in src/ but main, and reads no files and no clock. Fill in a `
 | `totals.totals_by_supplier(claims)`, `totals.totals_by_lot(claims)` | the claims added up |
 | `warnings.unknown_suppliers(records)` | the names that the command warns of |
 
-src/sheets.stet reads and writes all of these as CSV.
+To skip short items, call `claims.report_claims`, `revisions.report_revisions`, `holdings.report_holdings` or `corrections.report_corrections`, with the same arguments and then `:skip` (or `:refuse`, to fail as above). Each returns a `Report` (src/shortages.stet), with the `lines` and the items that were `skipped`. Those are in order of name, each with its `Problem`.
+
+src/sheets.stet reads and writes the records, lines and totals as CSV.
 
 ## What's proved
 The proofs start from a `Records` and end at the library's results. They're about calls that return, so they don't rule out a panic or a call that never ends.
@@ -85,7 +100,7 @@ The proofs start from a `Records` and end at the library's results. They're abou
 **The claims that you file**
 - Each line is for a lot in the records, at a price that its supplier announced for that item and day, no later than the as-of day. An agreement was in force, and the lot was bought within its window. The old cost is above that price, and no more than was paid.
 - Each line's amount is its units times its drop.
-- A lot's lines add up to the refunds that the replay found for it: in money, and in units for each cut and cost. They never add up to more than was paid for the lot.
+- Unless its item is skipped, a lot's lines add up to the refunds that the replay found for it: in money, and in units for each cut and cost. They never add up to more than was paid for the lot.
 
 **Cuts and refunds**
 - An announcement makes one cut if an agreement is in force, and it's the first, or is below the last one, or is below the cost of a lot that was bought from the last one's day until the day before its own. Otherwise it makes none. Each cut up to the as-of day is applied once.
@@ -95,7 +110,7 @@ The proofs start from a `Records` and end at the library's results. They're abou
 
 **Stock**
 - Each lot's units in all places add up to the number that was bought. None is lost or counted twice.
-- The stock list has as many units of an item in each store and on each truck as the records and counts put there before that day.
+- The stock list has as many units of an item in each store and on each truck as the records and counts put there before that day, or none if it's skipped.
 - A move takes the earliest bought units, and within a lot the dearest, unless it's told to take one lot first or to go in reverse. They keep their lot and their cost.
 - A return to a supplier leaves fewer units in its own store alone. It leaves no more of its lot than the retailer kept, and that includes missing units. It swaps missing units of that lot only once none is left to come back from a customer. It takes none of that lot from another store or a truck unless more than was kept would be left unsold, with none of it missing.
 - An item's events are sorted by day, by part of the day, and by id.
@@ -106,14 +121,20 @@ The proofs start from a `Records` and end at the library's results. They're abou
 - The line that's made for a count has what the store held, and how many units the count made missing, found and added.
 
 **Revisions, totals, refusals and warnings**
-- A lot and a cut have one revision if their units or their amount has changed, and otherwise none. It shows what was filed and what's now claimed, and the amount filed plus its adjustment is the amount now claimed.
+- Leaving out skipped items, a lot and a cut have one revision if their units or their amount has changed, and otherwise none. It shows what was filed and what's now claimed, and the amount filed plus its adjustment is the amount now claimed.
 - The totals by lot and by supplier are the sums of their claims.
 - Claims, stock, revisions and the list of counts come only from records that pass the checks before the replay. Those refuse a repeated id, an agreement that overlaps another or ends before it starts, two prices on a day, two counts of a store's item on a day, an arrival before its departure, a return that's unknown, early or too large, a return to a supplier from a store that its lot couldn't have reached, and totals that could overflow. They refuse nothing else.
 - After those checks, claims, stock and the list of counts are refused only for a store that ends a day below zero of an item, both without any counts and starting from each of its earlier ones. The refusal names that store, item and day.
 - The unknown suppliers are just those that an agreement or an announcement names and no lot has, once each and in order.
 
+**Skipping short items**
+- An item is skipped only if the caller asked for that, and just if the replay of its own events is refused. It's reported with that refusal, which names a store that ends a day below zero of it.
+- When short items are skipped, claims, stock and the list of counts are refused just if the checks before the replay fail.
+- A skipped item has no claims and no stock, and none of its lots is revised. For every other item, all that's proved above still holds.
+
 ## What's only tested
 - Which lots end up in which place over a whole history, and so the exact amounts. The proofs above count a place's units, and cover each step alone. They don't say just which part of the day a record falls in, in what order waiting transfers go, which round trips are canceled, which of a sale's units come back, or which units a supplier's return swaps in, and in what order of stores. Claims, stock and the list of counts are compared with those of a simulated retailer that follows every unit, and test/large_chain.py checks a year of a large chain, with and without monthly counts.
+- That the other items get exactly the lines that they'd get if the short ones were put right, that a skipped item's refusal is the one that it would have had alone, that it has no lines in the list of counts, and that each is warned of once and in order.
 - That nothing on or after a cut's day changes what it earned.
 - That a cut's lines for a lot never have more units than the retailer kept.
 - That records that are accepted without counts are accepted with them. This follows from the proof above if every shortage is refused.
