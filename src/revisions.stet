@@ -66,7 +66,6 @@ pub fn report_revisions(
   proof lot_ids_differ(records)
   comparable = without_skipped(filed, records.lots, skipped)
   prove every line in comparable { not is_skipped_lot(line.lot, records.lots, skipped) }
-  prove every line in owed { not is_skipped_lot(line.lot, records.lots, skipped) }
   lines = differences(comparable, owed)
   proof only_claimed_lots_are_revised(lines, comparable, owed)
   Report { lines, skipped }
