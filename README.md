@@ -95,50 +95,65 @@ To skip short items, call `claims.report_claims`, `revisions.report_revisions`, 
 src/sheets.stet reads and writes the records, lines and totals as CSV.
 
 ## What's proved
-The proofs start from a `Records` and end at the library's results. They're about calls that return, so they don't rule out a panic or a call that never ends.
+The proofs start from a `Records` and end at the library's results. They're about calls that return, so they don't rule out a panic or a call that never ends. The rules for claims, stock and revisions are for items that aren't skipped.
+
+**The exact amounts aren't proved.** It's proved how many units each store and truck holds, and what a cut earns on the units that it finds there. Which lots those units belong to is only tested, and so is the rule that sales and transfers take the earliest bought.
 
 **The claims that you file**
 - Each line is for a lot in the records, at a price that its supplier announced for that item and day, no later than the as-of day. An agreement was in force, and the lot was bought within its window. The old cost is above that price, and no more than was paid.
 - Each line's amount is its units times its drop.
-- Unless its item is skipped, a lot's lines add up to the refunds that the replay found for it: in money, and in units for each cut and cost. They never add up to more than was paid for the lot.
+- A lot's lines claim all that the cuts refunded on it and nothing else, both in money and in units. They never add up to more than was paid for the lot.
 
 **Cuts and refunds**
-- An announcement makes one cut if an agreement is in force, and it's the first, or is below the last one, or is below the cost of a lot that was bought from the last one's day until the day before its own. Otherwise it makes none. Each cut up to the as-of day is applied once.
-- A cut finds as many units in each store and on each truck as the records and counts put there before its day.
-- It refunds each of those once if it's that supplier's, within the window and dearer than the new price, and lowers its cost to that price. It refunds and lowers no other unit, and none that's sold, sent back, missing or extra.
+- An announcement is a cut exactly when an agreement is in force and one of these holds:
+  - It's that supplier's first for the item.
+  - Its price is below the previous one's.
+  - We paid that supplier more for the item, on or after the previous one's day and before its own.
+- Each cut up to the as-of day is applied once. It finds as many units in each store and on each truck as the records and counts put there before its day.
+- It refunds each of those once if it's that supplier's, within the window and dearer than the new price, and lowers its cost to that price. It leaves every other unit alone, including those that are sold, sent back, missing or extra.
 - Each lot's refunds and its units' reduced costs add up to what was paid for it, so no drop is refunded twice.
 
 **Stock**
-- Each lot's units in all places add up to the number that was bought. None is lost or counted twice.
-- The stock list has as many units of an item in each store and on each truck as the records and counts put there before that day, or none if it's skipped.
-- A move takes the earliest bought units, and within a lot the dearest, unless it's told to take one lot first or to go in reverse. They keep their lot and their cost.
-- A return to a supplier leaves fewer units in its own store alone. It leaves no more of its lot than the retailer kept, and that includes missing units. It swaps missing units of that lot only once none is left to come back from a customer. It takes none of that lot from another store or a truck unless more than was kept would be left unsold, with none of it missing.
-- An item's events are sorted by day, by part of the day, and by id.
+- Every unit that was bought is counted exactly once, whether it's unsold, sold, sent back or missing.
+- The stock list has as many units of an item in each store and on each truck as the records and counts put there before that day.
+- A unit keeps its lot and its cost when it moves.
+- A return to a supplier lowers the number of units in its own store, and in no other store or truck. It leaves no more of its lot than the retailer kept, counting missing units.
+- If such a return has to swap for units of its lot that the books have elsewhere, it takes those that customers will bring back, then missing ones, and only then those in other stores or on trucks.
+- An item's records are sorted by day, by part of the day, and by id.
 
 **Counts**
-- After a count, the store holds exactly what was counted, whatever was reported before it. Each later day changes that by just its own records, or else leaves the store at zero if they'd take it below.
-- A count makes the earliest bought units missing, and brings back the latest first. It adds extra units only once none of that store's is missing, and every other place keeps as many units as it had.
-- The line that's made for a count has what the store held, and how many units the count made missing, found and added.
+- After a count, the store holds exactly what was counted, whatever was reported before it. Each later day changes that by just its own records, and never to below zero.
+- A count makes the earliest bought units missing, and brings back the latest first. It adds extra units only once none of that store's is missing, and changes the number of units nowhere else.
 
-**Revisions, totals, refusals and warnings**
-- Leaving out skipped items, a lot and a cut have one revision if their units or their amount has changed, and otherwise none. It shows what was filed and what's now claimed, and the amount filed plus its adjustment is the amount now claimed.
+**Revisions and totals**
+- A lot has one revision for each cut whose units or amount have changed, and no others. It shows what was filed and what's now claimed, and the amount filed plus its adjustment is the amount now claimed.
 - The totals by lot and by supplier are the sums of their claims.
-- Claims, stock, revisions and the list of counts come only from records that pass the checks before the replay. Those refuse a repeated id, an agreement that overlaps another or ends before it starts, two prices on a day, two counts of a store's item on a day, an arrival before its departure, a return that's unknown, early or too large, a return to a supplier from a store that its lot couldn't have reached, and totals that could overflow. They refuse nothing else.
-- After those checks, claims, stock and the list of counts are refused only for a store that ends a day below zero of an item, both without any counts and starting from each of its earlier ones. The refusal names that store, item and day.
+
+**Refusals and warnings**
+- Records that have any of these give no claims, stock, revisions or list of counts:
+  - a repeated id
+  - an agreement that overlaps another, or ends before it starts
+  - two prices from a supplier, or two counts at a store, for one item and day
+  - an arrival before its departure
+  - a return that's too early or too large, or whose sale or lot is unknown
+  - a return to a supplier from a store that its lot couldn't have reached
+  - totals that could overflow
+- Otherwise, claims, stock and the list of counts are refused only for a true shortage: a store ends a day below zero of an item, whether we ignore its counts or start from any earlier one. The refusal names that store, item and day.
 - The unknown suppliers are just those that an agreement or an announcement names and no lot has, once each and in order.
 
 **Skipping short items**
-- An item is skipped only if the caller asked for that, and just if the replay of its own events is refused. It's reported with that refusal, which names a store that ends a day below zero of it.
-- When short items are skipped, claims, stock and the list of counts are refused just if the checks before the replay fail.
-- A skipped item has no claims and no stock, and none of its lots is revised. For every other item, all that's proved above still holds.
+- An item is skipped only if you asked for that and it has a true shortage, which is reported with it.
+- If you did ask, no shortage stops the claims, the stock list or the list of counts.
+- A skipped item has no claims and no stock, and none of the lots that it now has in the records is revised. A lot that has since been put under another item, even by a slip, can still have its claim withdrawn.
 
 ## What's only tested
-- Which lots end up in which place over a whole history, and so the exact amounts. The proofs above count a place's units, and cover each step alone. They don't say just which part of the day a record falls in, in what order waiting transfers go, which round trips are canceled, which of a sale's units come back, or which units a supplier's return swaps in, and in what order of stores. Claims, stock and the list of counts are compared with those of a simulated retailer that follows every unit, and test/large_chain.py checks a year of a large chain, with and without monthly counts.
-- That the other items get exactly the lines that they'd get if the short ones were put right, that a skipped item's refusal is the one that it would have had alone, that it has no lines in the list of counts, and that each is warned of once and in order.
+- Which lots end up in which place, and so the exact amounts. That depends on which units a sale or a transfer takes, which part of the day a record falls in, the order of waiting transfers, which round trips are canceled, which sold or overlooked units come back, and which units a return to a supplier swaps in, and where. Claims, stock and the list of counts are compared with those of a simulated retailer that follows every unit, and test/large_chain.py checks a year of a large chain, with and without monthly counts.
+- That every shortage before the as-of day is refused or skipped, that no later one is, and which record and how many units a refusal names.
+- That the other items get exactly the lines that they'd get if the short ones were put right, that a skipped item's refusal is the one that it would have had alone, and that each is warned of once and in order.
 - That nothing on or after a cut's day changes what it earned.
 - That a cut's lines for a lot never have more units than the retailer kept.
-- That records that are accepted without counts are accepted with them. This follows from the proof above if every shortage is refused.
-- That every store that ends a day below zero is refused, that canceling round trips leaves no loop, and which record a refusal names. That a store has the units that leave it, and the totals of filed claims, are checked on every call.
-- The lots and costs in the stock list, that the list of counts has each count's line once, and the order of the lines in every result.
-- That a recall across a large chain takes seconds, in test/large_recall.py, as do routes and round trips through a warehouse, in test/large_warehouse.py.
+- That records that are accepted without counts are accepted with them.
+- That `revise` accepts good records and filed claims. It takes the filed lines on trust, and checks only that their totals don't overflow and that no cut is after the as-of day.
+- The lines in the list of counts, the lots and costs in the stock list, and the order of the lines in every result.
+- That one large recall takes seconds, in test/large_recall.py, as do the routes and round trips in test/large_warehouse.py. Other chains can take much longer: see REVIEWS.md.
 - Reading and writing CSV, and the command.
