@@ -748,3 +748,83 @@ test "every command gives each skipped item a line, by name and before unknown s
       ).stderr
   })
 }
+
+// North sends all of A back, which the books have in South. L1 came long after the only truck left.
+const old_lots_shipped = Books {
+  agreements: ["Acme,2026-01-01,,60"],
+  announcements: ["Acme,kettle,2026-03-10,18.00"],
+  lots: [
+    "A,Acme,kettle,100,20.00,2025-10-01,North,2025-10-01",
+    "B,Acme,kettle,100,20.00,2025-11-01,North,2025-11-01",
+    "L1,Acme,kettle,100,20.00,2026-02-20,North,2026-02-23",
+  ],
+  sales: ["S1,kettle,100,North,2026-03-01"],
+  transfers: ["T1,kettle,100,North,South,2025-12-01,2025-12-02"],
+  supplier_returns: ["V1,A,100,North,2026-03-05"],
+}
+
+test "nothing is claimed in a store that its lot couldn't have reached" with scenarios {
+  with_books(old_lots_shipped, () => {
+    expect run_command("claims books --as-of 2026-03-31") == printed([claims_header])
+    expect run_command("stock books --as-of 2026-03-31")
+      == printed([stock_header, ",,kettle,,store,South,100,"])
+  })
+}
+
+test "a customer can't bring back a lot that came after the sale" with scenarios {
+  books = Books {
+    ..old_lots_shipped,
+    sales: ["S0,kettle,100,North,2025-12-01", "S1,kettle,100,North,2026-03-01"],
+    transfers: [],
+    customer_returns: ["C1,S0,100,North,2026-03-06"],
+  }
+
+  with_books(books, () => {
+    expect run_command("stock books --as-of 2026-03-31")
+      == printed([stock_header, ",,kettle,,store,North,100,"])
+  })
+}
+
+// The truck leaves on the day that L1 arrives, and a day too soon for L2.
+fn one_lot_in_time(arrived: Str) -> Books {
+  Books {
+    ..old_lots_shipped,
+    lots: [
+      "A,Acme,kettle,100,20.00,2025-10-01,North,2025-10-01",
+      "B,Acme,kettle,40,20.00,2025-11-01,North,2025-11-01",
+      "L1,Acme,kettle,60,20.00,2026-02-20,North,2026-02-23",
+      "L2,Acme,kettle,40,20.00,2026-02-22,North,2026-02-24",
+    ],
+    sales: ["S1,kettle,40,North,2026-03-01"],
+    transfers: ["T1,kettle,100,North,South,2026-02-23,{arrived}"],
+  }
+}
+
+test "a store or a truck gets the swapped lots that could be there, and extra units for the rest"
+    with scenarios {
+  (arrived, place) = each(("2026-02-25", "store,South"), ("", "transfer_truck,T1"))
+  with_books(one_lot_in_time(arrived), () => {
+    expect run_command("stock books --as-of 2026-03-31") == printed([
+      stock_header,
+      ",,kettle,,{place},40,",
+      "Acme,L1,kettle,2026-02-20,{place},60,18.00",
+    ])
+  })
+}
+
+test "a swap's extra units can be missing and found, and are no count's extra" with scenarios {
+  books = Books {
+    ..one_lot_in_time("2026-02-25"),
+    counts: ["K1,kettle,30,South,2026-03-02", "K2,kettle,100,South,2026-03-07"],
+  }
+
+  with_books(books, () => {
+    expect run_command("claims books --as-of 2026-03-31")
+      == printed([claims_header, "Acme,L1,kettle,2026-03-10,60,20.00,18.00,120.00"])
+    expect run_command("counts books --as-of 2026-03-31") == printed([
+      counts_header,
+      "K1,kettle,South,2026-03-02,100,30,70,0,0",
+      "K2,kettle,South,2026-03-07,30,100,0,70,0",
+    ])
+  })
+}
