@@ -77,3 +77,34 @@ test "each unit is where a retailer that follows every unit has it" (seed: u64) 
     )
     .is_sorted()
 }
+
+test "no unit is ever listed in a place that its lot couldn't have reached" (seed: u64) {
+  records = model.trade(seed).records
+  for eve in 2..=model.last_day by 2 {
+    for each in find_holdings(records, day(eve + 1)) {
+      expect each.lot == "" or model.could_hold(records, each.name, each.lot, day(eve))
+    }
+  }
+}
+
+test "the model is busy enough for each kind of place to be out of a swapped unit's reach" {
+  var kinds = Set<Text>()
+  for seed in 0..200 {
+    model.Retailer { records, out_of_reach, .. } = model.trade(u64(seed))
+    for holder in out_of_reach {
+      kinds.add(
+        if records.transfers.any(each => each.id == holder) {
+          "truck"
+        } else if records.customer_returns.any(each => each.id == holder) {
+          "customer"
+        } else if holder.starts_with("?") {
+          "missing"
+        } else {
+          "store"
+        }
+      )
+    }
+  }
+
+  expect kinds.keys().sorted() == ["customer", "missing", "store", "truck"]
+}

@@ -1,6 +1,7 @@
 // A retailer that trades at random and follows every unit separately. It writes down its records as
 // it goes, and what it's owed at each cut. It calls none of the library's code.
 import random
+import time { Date }
 import ./claims { Claim }
 import ./records {
   Agreement, Announcement, Count, CustomerReturn, Lot, Name, Price, Records, Sale, SupplierReturn,
@@ -23,6 +24,10 @@ fn Unit.is_missing(self) -> Bool { @holder.starts_with("?") }
 // Extra units are in a lot that's in no record, with an id that sorts before all the others.
 pub const extra_id = "!"
 
+fn extra_unit(item: Name, holder: Str) -> Unit {
+  Unit { lot: samples.lot(extra_id, 0, 1, 0, "nowhere", "nobody", item), cost: 0, holder }
+}
+
 // A return to the supplier, after the first `sales` sales. Customers can bring back just `room` of
 // the lot's units from those, and any more must be the units that were sent in the lot's place.
 pub data Shipment { id: Text, lot: Text, sales: Int, room: Int }
@@ -38,6 +43,7 @@ pub data Retailer {
   takes_counts: Bool,
   corrections: List<Correction> = [],
   miscounts: Int = 0,
+  out_of_reach: List<Text> = [],              // The holder of each extra unit that a swap made.
   highest: Map<(Text, Text), Price> = Map(),  // A supplier's last announced price, or more if paid.
   sent_back: List<Shipment> = [],
   visits: Map<Text, Set<Text>> = Map(),  // The lots that each holder may have had, by the records.
@@ -293,6 +299,60 @@ fn Retailer.swap_with_sent(edit self, stray: Int, sent: Shipment) {
     swap(edit a.holder, edit b.holder)
     swap(edit a.is_unsold, edit b.is_unsold)
   })
+
+  Unit { lot, holder, is_unsold, .. } = copy @units[other]
+  if lot.id == extra_id or could_hold(@records, holder, lot.id, day(@today)) { return }
+  @units[other].holder = "sold"
+  @units[other].is_unsold = false
+  @units.push(Unit { ..extra_unit(lot.item, holder), is_unsold })
+  @out_of_reach.push(holder)
+}
+
+// Whether the lot could be with this holder, which isn't a sale, by the end of `today`.
+pub fn could_hold(records: Records, holder: Str, lot_id: Str, today: Date) -> Bool {
+  if holder == lot_id { return true }
+  lot = records.lots.first_where(each => each.id == lot_id) else panic("it was bought")
+  if records.transfers.first_where(each => each.id == holder) is some(transfer) {
+    return could_be_in(records, transfer.from, lot, transfer.shipped)
+  }
+
+  if records.customer_returns.first_where(each => each.id == holder) is some(brought) {
+    sale = records.sales.first_where(each => each.id == brought.sale) else panic("it was sold")
+    return could_be_in(records, sale.store, lot, sale.sold)
+  }
+
+  could_be_in(records, holder.trim_prefix("?"), lot, today)
+}
+
+// This is README.md's test, which goes over every trip until it learns nothing new.
+fn could_be_in(records: Records, store: Str, lot: Lot, today: Date) -> Bool {
+  var trips = List<(Text, Date, Text, Date)>()
+  for each in records.transfers {
+    if each.item == lot.item and each.arrived is some(arrived) {
+      trips.push((each.from, each.shipped, each.to, arrived))
+    }
+  }
+
+  for brought in records.customer_returns {
+    for each in records.sales {
+      if each.id == brought.sale and each.item == lot.item {
+        trips.push((each.store, each.sold, brought.store, brought.returned))
+      }
+    }
+  }
+
+  var since = Map<Text, Date>()
+  since[lot.store] = lot.arrived else return false
+  loop {
+    known = copy since
+    for (from, left, to, arrived) in trips {
+      if since.get(from) is some(first) and first <= left {
+        since[to] = min(since.get(to) else arrived, arrived)
+      }
+    }
+
+    if since == known { return since.get(store) is some(first) and first <= today }
+  }
 }
 
 // Returns the positions of these units, the earliest and then the dearest first.
@@ -336,12 +396,7 @@ fn Retailer.count(edit self) {
     if @find_one(item, store) {
       found += 1
     } else {
-      @units.push(Unit {
-        lot: samples.lot(extra_id, 0, 1, 0, store, "nobody", item),
-        cost: 0,
-        holder: store,
-      })
-
+      @units.push(extra_unit(item, store))
       extra += 1
     }
   }
