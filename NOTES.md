@@ -17,6 +17,7 @@
 11. Finding goods never leaves us more of a lot than we kept.
 12. When short items are skipped, every other item gets just the answers that it would get if the short ones were put right.
 13. No item is skipped unless that was asked for and the item is short, and none is skipped without a warning.
+14. No unit is listed or claimed in a place that its lot couldn't have reached.
 
 ## Other rules
 - An announcement is a cut if it's below that supplier's last one for the item, or is the first. It's also a cut if we bought that item from that supplier for more, on or after the last one's day and before its own, even if it repeats the last price.
@@ -34,7 +35,8 @@
 - Extra units count as bought before every lot. Otherwise they move, sell, return, go missing and come back like any others.
 - If a day's other records would leave a store below zero, just enough of its missing units come back, in that reverse order. They miss that day's cuts, and aren't in that morning's stock list. If too few are missing, the refusal counts them all as back, and a count on that day doesn't excuse it.
 - A return to a supplier takes its lot's units from the store, and then the store's earliest. If that would leave more of the lot unsold or missing than the retailer kept, the surplus swaps with those. Missing units go first, in order of store name, and get the earliest of those units, which are then the missing ones. Then stores and trucks go in order of name or id, and the store first if they share one.
-- Units of that lot that had been sold by then come back as that lot only while the retailer kept enough of it. Any later ones come back as the units that were sent in their place. Customers' returns go by day and then id.
+- A swapped unit that counts as sold, because its lot couldn't have been in the place, never comes back. The extra unit takes its turn in the swap, and no other unit is tried instead.
+- Units of that lot that had been sold by then come back as that lot only while the retailer kept enough of it. Any later ones come back as the units that were sent in their place, or as extra units if the sale couldn't have had those. Customers' returns go by day and then id.
 - One bad record stops every claim, and the first one is named. That includes a customer's return whose sale hasn't been reported yet. Only a shortage can be skipped: any other bad record or filed claim stops everything, even if it's for a short item.
 - A filed claim is for the item that its lot now has in the records. Its own `item` counts only if the records have no such lot.
 - Skipped items are warned of even if the output is then lost, since some of it may have been read.

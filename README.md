@@ -76,6 +76,16 @@ If a count overlooks goods and the store then needs them, just enough missing un
 
 A return to a supplier is refused, whatever the as-of day, unless its lot could have reached that store by the day that it's shipped. A lot could be in its own store from the day that it arrived. From any store where it could be, it could go on by a transfer of that item that has arrived, or by a sale of that item that's returned at another store, if that leaves on or after the day that the lot could have got there. Only stores and dates matter, and not numbers of units or stock counts. So after a transfer of one unit, a mistyped return of a hundred can still get through.
 
+**A swap for a return to a supplier is a guess, which can lose a claim.** If a store sends back units of a lot that the books have elsewhere, its earliest units are taken to have gone there instead. But a swap never puts a unit where its lot couldn't have been, by the test above:
+
+| For | The lot has to have been able to reach |
+|-|-|
+| a store, or its missing units | that store, by the day of the return to the supplier |
+| a transfer's truck | the store that it left, by the day that it left |
+| units that a customer brings back | the store that sold them, by the day of the sale |
+
+A unit that fails counts as sold, and the place gets an extra unit, which is like any other but is no count's `extra`. Extra units never earn, so this rule can lose a claim on the units that were really there. A unit that passes may still not be the one that was there.
+
 A store is short only if a day's records, all taken together, leave it below zero of an item even with its missing units back. Same-day transfers go in order of id, and one that lacks the units waits for the others. If they get stuck, which units move is a guess: those that would go all the way round a loop of the waiting transfers are taken to have stayed where they were, and the rest move as usual. Loops are found by following those transfers from store to store, the lowest id first. So a same-day round trip is accepted even if the store never had the goods.
 
 ## The library
@@ -118,6 +128,7 @@ The proofs start from a `Records` and end at the library's results. They're abou
 - The stock list has as many units of an item in each store and on each truck as the records and counts put there before that day.
 - A unit keeps its lot and its cost when it moves.
 - A return to a supplier lowers the number of units in its own store, and in no other store or truck. It leaves no more of its lot than the retailer kept, counting missing units.
+- Such a return gives no store, truck or customer a unit whose lot couldn't have been there, and no store such a missing unit. That it makes all the other swaps is only tested.
 - If such a return has to swap for units of its lot that the books have elsewhere, it takes those that customers will bring back, then missing ones, and only then those in other stores or on trucks.
 - An item's records are sorted by day, by part of the day, and by id.
 
@@ -148,6 +159,7 @@ The proofs start from a `Records` and end at the library's results. They're abou
 
 ## What's only tested
 - Which lots end up in which place, and so the exact amounts. That depends on which units a sale or a transfer takes, which part of the day a record falls in, the order of waiting transfers, which round trips are canceled, which sold or overlooked units come back, and which units a return to a supplier swaps in, and where. Claims, stock and the list of counts are compared with those of a simulated retailer that follows every unit, and test/large_chain.py checks a year of a large chain, with and without monthly counts.
+- That no unit is listed or claimed in a place that its lot couldn't have reached. It's proved of each swap, but not of the other moves.
 - That every shortage before the as-of day is refused or skipped, that no later one is, and which record and how many units a refusal names.
 - That the other items get exactly the lines that they'd get if the short ones were put right, that a skipped item's refusal is the one that it would have had alone, and that each is warned of once and in order.
 - That nothing on or after a cut's day changes what it earned.

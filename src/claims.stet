@@ -7,6 +7,7 @@ import ./problem { Problem }
 import ./protection { Cut }
 import ./records { Lot, Name, Price, Records, Units }
 import ./replay { replay }
+import ./routes { Routes }
 import ./shortages { OnShortage, Report, Skipped, are_the_short_items, is_skipped, replay_or_skip }
 import ./stock { Stock }
 import ./timeline { events_of, timelines }
@@ -118,7 +119,7 @@ pub fn report_claims(records: Records, as_of: Date, on_shortage: OnShortage) -> 
 
   claim if succeeds { on_shortage == :skip or result.skipped.is_empty() }
   claim if succeeds {
-    are_the_short_items(result.skipped, records, timelines(records), as_of)
+    are_the_short_items(result.skipped, records, timelines(records), Routes(records), as_of)
   }
 
   claim if succeeds {
@@ -131,8 +132,12 @@ pub fn report_claims(records: Records, as_of: Date, on_shortage: OnShortage) -> 
   claim if succeeds {
     every lot in records.lots {
       is_skipped(result.skipped, lot.item)
-        or (replay(lot.item, events_of(timelines(records), lot.item), as_of) returns stock
-          and match_refunds(result.lines, stock.refunds, stock.lots, lot.id))
+        or (replay(
+          lot.item,
+          events_of(timelines(records), lot.item),
+          Routes(records),
+          as_of,
+        ) returns stock and match_refunds(result.lines, stock.refunds, stock.lots, lot.id))
     }
   }
 
@@ -143,7 +148,7 @@ pub fn report_claims(records: Records, as_of: Date, on_shortage: OnShortage) -> 
     }
   }
 
-  validate(records)
+  routes = validate(records)
   proof lot_ids_differ(records)
   var claims = List<Claim>(), skipped = List<Skipped>()
   by_item = timelines(records)
@@ -151,11 +156,11 @@ pub fn report_claims(records: Records, as_of: Date, on_shortage: OnShortage) -> 
   for item, events in by_item {
     invariant on_shortage == :skip or skipped.is_empty()
     invariant every each in skipped {
-      not _rest.has(each.item) and each.is_short(records, by_item, as_of)
+      not _rest.has(each.item) and each.is_short(records, by_item, routes, as_of)
     }
 
     invariant every other, own in by_item {
-      _rest.has(other) or is_skipped(skipped, other) or replay(other, own, as_of) returns _
+      _rest.has(other) or is_skipped(skipped, other) or replay(other, own, routes, as_of) returns _
     }
 
     invariant every line in claims {
@@ -166,13 +171,13 @@ pub fn report_claims(records: Records, as_of: Date, on_shortage: OnShortage) -> 
       _rest.has(lot.item)
         or (cents_claimed(claims, lot.id) <= lot.units * lot.unit_cost.units
           and (is_skipped(skipped, lot.item)
-            or (replay(lot.item, events_of(by_item, lot.item), as_of) returns stock
+            or (replay(lot.item, events_of(by_item, lot.item), routes, as_of) returns stock
               and match_refunds(claims, stock.refunds, stock.lots, lot.id))))
     }
 
     invariant every line in claims { line.is_justified(records, as_of) }
 
-    stock = replay_or_skip(item, events, as_of, on_shortage, edit skipped) else continue
+    stock = replay_or_skip(item, events, routes, as_of, on_shortage, edit skipped) else continue
     prove every lot in stock.lots {
       stock.lots.count_of(lot) > 0 and records.lots.has(lot) and lot.item == item
     }
@@ -207,6 +212,13 @@ pub fn report_claims(records: Records, as_of: Date, on_shortage: OnShortage) -> 
     prove every lot in records.lots {
       cents_claimed(claims, lot.id)
         == cents_claimed(if lot.item == item { added } else { earlier }, lot.id)
+    }
+
+    prove every lot in records.lots {
+      every day: Date, cost: Price {
+        units_claimed(claims, lot.id, day, cost)
+          == units_claimed(if lot.item == item { added } else { earlier }, lot.id, day, cost)
+      }
     }
   }
 

@@ -385,3 +385,15 @@ test "the model is busy enough to have ties within a day" {
 fn has_tie<T: Copy>(rows: [T], key: fn(T) -> (Text, Date)) -> Bool {
   rows.group_by(key).size < rows.size
 }
+
+test "a swap's extra units can be sold, however many units were bought" {
+  third = Int.max_value() / 3
+  records = Records {
+    lots: [lot("A", 1, third, 0), lot("B", 2, third, 0), lot("L1", 5, third, 0)],
+    transfers: [transfer("T1", 3, 4, third)],
+    sales: [sale("S1", 6, third), sale("S2", 8, third, store: "South")],
+    supplier_returns: [supplier_return("R1", "A", 7, third)],
+  }
+
+  expect find_holdings(records, day(9)) == []
+}

@@ -4,6 +4,7 @@ import ./books { is_true_shortage }
 import ./problem { Problem }
 import ./records { Records }
 import ./replay { replay }
+import ./routes { Routes }
 import ./shortages { OnShortage, Report, Skipped, are_the_short_items, is_skipped, replay_or_skip }
 import ./stock { Correction }
 import ./timeline { timelines }
@@ -39,23 +40,23 @@ pub fn report_corrections(
 
   claim if succeeds { on_shortage == :skip or result.skipped.is_empty() }
   claim if succeeds {
-    are_the_short_items(result.skipped, records, timelines(records), as_of)
+    are_the_short_items(result.skipped, records, timelines(records), Routes(records), as_of)
   }
 
-  validate(records)
+  routes = validate(records)
   var corrections = List<Correction>(), skipped = List<Skipped>()
   by_item = timelines(records)
   for item, events in by_item {
     invariant on_shortage == :skip or skipped.is_empty()
     invariant every each in skipped {
-      not _rest.has(each.item) and each.is_short(records, by_item, as_of)
+      not _rest.has(each.item) and each.is_short(records, by_item, routes, as_of)
     }
 
     invariant every other, own in by_item {
-      _rest.has(other) or is_skipped(skipped, other) or replay(other, own, as_of) returns _
+      _rest.has(other) or is_skipped(skipped, other) or replay(other, own, routes, as_of) returns _
     }
 
-    stock = replay_or_skip(item, events, as_of, on_shortage, edit skipped) else continue
+    stock = replay_or_skip(item, events, routes, as_of, on_shortage, edit skipped) else continue
     corrections.extend(stock.corrections)
   }
 

@@ -6,6 +6,7 @@ import ./pile { no_lot }
 import ./problem { Problem }
 import ./records { Lot, Price, Records, Units }
 import ./replay { replay }
+import ./routes { Routes }
 import ./shortages { OnShortage, Report, Skipped, are_the_short_items, is_skipped, replay_or_skip }
 import ./stock { Place, Stock }
 import ./timeline { timelines }
@@ -65,7 +66,7 @@ pub fn report_holdings(records: Records, day: Date, on_shortage: OnShortage) -> 
 
   claim if succeeds { on_shortage == :skip or result.skipped.is_empty() }
   claim if succeeds {
-    are_the_short_items(result.skipped, records, timelines(records), day)
+    are_the_short_items(result.skipped, records, timelines(records), Routes(records), day)
   }
 
   // Each store and truck is listed with all that the records and counts put there, and no more.
@@ -82,17 +83,17 @@ pub fn report_holdings(records: Records, day: Date, on_shortage: OnShortage) -> 
     }
   }
 
-  validate(records)
+  routes = validate(records)
   var holdings = List<Holding>(), skipped = List<Skipped>()
   by_item = timelines(records)
   for item, events in by_item {
     invariant on_shortage == :skip or skipped.is_empty()
     invariant every each in skipped {
-      not _rest.has(each.item) and each.is_short(records, by_item, day)
+      not _rest.has(each.item) and each.is_short(records, by_item, routes, day)
     }
 
     invariant every other, own in by_item {
-      _rest.has(other) or is_skipped(skipped, other) or replay(other, own, day) returns _
+      _rest.has(other) or is_skipped(skipped, other) or replay(other, own, routes, day) returns _
     }
 
     invariant every account: Account {
@@ -106,7 +107,7 @@ pub fn report_holdings(records: Records, day: Date, on_shortage: OnShortage) -> 
       }
     }
 
-    stock = replay_or_skip(item, events, day, on_shortage, edit skipped) else continue
+    stock = replay_or_skip(item, events, routes, day, on_shortage, edit skipped) else continue
     holdings.append(holdings_in(stock, item))
   }
 

@@ -3,8 +3,8 @@ import time { Date }
 import ./protection { Cut }
 import ./records { Lot, Price, Units }
 
-// Lots are numbered from 0 in the order that they were bought. Extra units, which only a count has
-// shown, have no lot and count as bought before them all.
+// Lots are numbered from 0 in the order that they were bought. Extra units, which come from a count
+// or a swap, have no lot and count as bought before them all.
 pub const no_lot = -1
 pub type LotNumber = Int where no_lot <= it <= 1 << 56
 
@@ -114,6 +114,7 @@ pub fn Pile.remove_next(edit self, wanted: Units, order: Order = :earliest_first
   }
 
   claim if order is :lot_first(lot) and result.lot != lot { (old self).units_of(lot) == 0 }
+  claim if order == :earliest_first { result.lot == (old @parcels)[0].lot }
 
   at = match order {
     :earliest_first => 0

@@ -17,7 +17,7 @@ test "a replay keeps track of just the sold units that are still to come back" (
   today = day(1 + number % model.last_day)
   var tracked = 0
   for item, events in timelines(records) {
-    for place, pile in replay(item, events, today).piles {
+    for place, pile in replay(item, events, Routes(records), today).piles {
       expect pile.units > 0
       if not place.is_unsold() and place is not :gone | :missing(_) { tracked += pile.units }
     }

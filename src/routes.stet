@@ -1,6 +1,7 @@
 // Works out which stores a lot could have reached, from stores and dates alone.
 import time { Date }
 import ./records { CustomerReturn, Lot, Records, Sale, Transfer }
+import ./stock { Place }
 
 // Some of an item went from one store to another, on a truck or with a customer.
 data Leg { item: Text, from: Text, left: Date, to: Text, arrived: Date } where left <= arrived
@@ -26,6 +27,8 @@ spec fn Leg.is_recorded(self, records: Records) -> Bool {
 
 // The legs take the lot from its own store to this one by `day`, and none leaves before it's there.
 spec fn leads_to(legs: [Leg], lot: Lot, store: Str, day: Date, records: Records) -> Bool {
+  claim if result { lot.arrived is some(since) and since <= day }
+
   last = legs.last() else return store == lot.store and lot.arrived is some(since) and since <= day
   last.is_recorded(records)
     and last.item == lot.item
@@ -42,14 +45,44 @@ pub spec fn could_reach(lot: Lot, store: Str, day: Date, records: Records) -> Bo
   any route: Route { leads_to(route.legs, lot, store, day, records) }
 }
 
-// The legs that leave each store, and those between each pair of stores, by item.
+// Whether the lot could be in this place on `day`. A truck or a customer can only have a lot that
+// could have been in the store that its units came from, on the day that they left it.
+pub spec fn could_hold(place: Place, lot: Lot, day: Date, records: Records) -> Bool {
+  opaque
+  if place is :store(store) | :missing(store) { return could_reach(lot, store, day, records) }
+  any start: Departure {
+    start.is_of(place, records) and could_reach(lot, start.store, start.day, records)
+  }
+}
+
+data Departure { store: Text, day: Date }
+
+spec fn Departure.is_of(self, place: Place, records: Records) -> Bool {
+  match place {
+    :transfer_truck(id) => any each in records.transfers {
+      (each.id, each.from, each.shipped) == (id, @store, @day)
+    }
+    :customer(_, id) => any brought in records.customer_returns {
+      brought.id == id and any sale in records.sales {
+        (sale.id, sale.store, sale.sold) == (brought.sale, @store, @day)
+      }
+    }
+    else => false
+  }
+}
+
+// The legs that leave each store, and those between each pair of stores, by item. Only a return to
+// a supplier needs a route, so `items` has just those that have one, and the others are left out.
 pub type Routes {
+  items: Set<Text>,
   by_start: Map<(Text, Text), List<Leg>>,
   by_ends: Map<(Text, Text, Text), List<Leg>>,
+  departures: Map<Place, Departure>,
   pub readonly records: ProofOnly<Records>,
 }
+  claim every place, start in @departures { start.is_of(place, @records) }
   claim every leg: Leg {
-    if leg.is_recorded(@records) {
+    if @items.has(leg.item) and leg.is_recorded(@records) {
       @by_start.get((leg.item, leg.from)) is some(legs) and legs.has(leg)
     }
   }
@@ -66,27 +99,59 @@ pub type Routes {
 pub fn Routes.new(records: Records) -> Routes {
   claim result.records == records
 
+  sent_back = Set.of(records.supplier_returns.map(each => each.lot))
+  items: Set<Text> = Set.of(records.lots.filter(lot => sent_back.has(lot.id)).map(lot => lot.item))
+
   // In this order, a search finds the best leg to each store first.
-  var legs = find_legs(records)
+  var legs = find_legs(records, items)
   legs.sort_by(leg => leg.arrived)
-  prove every leg: Leg { legs.has(leg) == leg.is_recorded(records) }
+  prove every leg: Leg {
+    legs.has(leg) == (items.has(leg.item) and leg.is_recorded(records))
+  }
+
   Routes {
+    items,
     by_start: legs.group_by(leg => (leg.item, leg.from)),
     by_ends: legs.group_by(leg => (leg.item, leg.from, leg.to)),
+    departures: find_departures(records, items),
     records: proof_only(records),
   }
 }
 
-fn find_legs(records: Records) -> List<Leg> {
-  claim every leg: Leg { result.has(leg) == leg.is_recorded(records) }
+fn find_departures(records: Records, items: Set<Text>) -> Map<Place, Departure> {
+  claim every place, start in result { start.is_of(place, records) }
+
+  var departures = Map<Place, Departure>()
+  for Transfer { id, item, from, shipped, .. } in records.transfers {
+    if items.has(item) {
+      departures[:transfer_truck(id)] = Departure { store: from, day: shipped }
+    }
+  }
+
+  by_sale = records.customer_returns.group_by(each => each.sale)
+  for sale in records.sales {
+    if not items.has(sale.item) { continue }
+    for CustomerReturn { id, returned, .. } in by_sale.get(sale.id) else [] {
+      departures[:customer(returned, id)] = Departure { store: sale.store, day: sale.sold }
+    }
+  }
+
+  departures
+}
+
+fn find_legs(records: Records, items: Set<Text>) -> List<Leg> {
+  claim every leg: Leg {
+    result.has(leg) == (items.has(leg.item) and leg.is_recorded(records))
+  }
 
   var legs = List<Leg>()
   for at, Transfer { item, from, to, shipped, arrived, .. } in records.transfers {
     invariant every leg: Leg {
-      legs.has(leg) == any each in records.transfers[..at] { leg.is_by_truck(each) }
+      legs.has(leg)
+        == (items.has(leg.item) and any each in records.transfers[..at] { leg.is_by_truck(each) })
     }
 
-    if arrived is some(day) {
+    if items.has(item) and arrived is some(day) {
       legs.push(Leg { item, from, left: shipped, to, arrived: day })
     }
   }
@@ -96,11 +161,13 @@ fn find_legs(records: Records) -> List<Leg> {
   for at, sale in records.sales {
     invariant every leg: Leg {
       legs.has(leg)
-        == (by_truck.has(leg) or any each in records.sales[..at] {
-          any brought in records.customer_returns { leg.is_by_customer(each, brought) }
-        })
+        == (by_truck.has(leg)
+          or (items.has(leg.item) and any each in records.sales[..at] {
+            any brought in records.customer_returns { leg.is_by_customer(each, brought) }
+          }))
     }
 
+    if not items.has(sale.item) { continue }
     brought_back = by_sale.get(sale.id) else continue
     add_legs(edit legs, sale, brought_back)
   }
@@ -127,13 +194,24 @@ fn add_legs(edit legs: List<Leg>, sale: Sale, brought_back: [CustomerReturn]) {
   }
 }
 
+pub fn Routes.can_hold(self, place: Place, lot: Lot, day: Date) -> Bool {
+  claim if result { could_hold(place, lot, day, @records) }
+
+  if place is :store(store) | :missing(store) { return @can_bring(lot, store, day) }
+  start = @departures.get(place) else panic("any other units are on a transfer or with a customer")
+  @can_bring(lot, start.store, start.day)
+}
+
 // Whether the lot could be in the store by `day`. This visits stores in the order that the lot
 // could first get to them, as Dijkstra's algorithm does.
 pub fn Routes.can_bring(self, lot: Lot, store: Str, day: Date) -> Bool {
-  proved require lot.arrived is some(since) and since <= day
+  require @items.has(lot.item)
   claim result == could_reach(lot, store, day, @records)
 
-  arrived = lot.arrived else panic("the lot has arrived")
+  proof arrives_first(lot, store, day, @records)
+  arrived = lot.arrived else return false
+  if arrived > day { return false }
+
   proof starts_at_its_store(lot, arrived, @records)
   if @is_near(lot, lot.store, arrived, store, day) { return true }
 
@@ -219,7 +297,17 @@ fn Routes.is_near(self, lot: Lot, from: Str, since: Date, to: Str, day: Date) ->
   true
 }
 
-pub proof fn starts_at_its_store(lot: Lot, day: Date, records: Records) {
+proof fn arrives_first(lot: Lot, store: Str, day: Date, records: Records) {
+  claim if could_reach(lot, store, day, records) { lot.arrived is some(since) and since <= day }
+
+  prove every route: Route {
+    if leads_to(route.legs, lot, store, day, records) {
+      lot.arrived is some(since) and since <= day
+    }
+  }
+}
+
+proof fn starts_at_its_store(lot: Lot, day: Date, records: Records) {
   require lot.arrived is some(since) and since <= day
   claim could_reach(lot, lot.store, day, records)
 
@@ -260,7 +348,9 @@ proof fn no_other_way(
     routes.are_followed(lot.item, from, since, day, earliest)
   }
 
-  require until <= day and leads_to(legs, lot, store, until, routes.records)
+  require routes.items.has(lot.item)
+    and until <= day
+    and leads_to(legs, lot, store, until, routes.records)
   claim earliest.get(store) is some(known) and known <= until
 
   if legs.last() is some(last) {

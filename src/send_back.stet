@@ -1,12 +1,22 @@
 // Takes a return to the supplier out of stock. It names its lot, so it's the one record that can
 // show that "earliest first" was the wrong guess about which units went where.
-import ./pile { Order }
-import ./records { Units }
+import time { Date }
+import ./pile { Order, no_lot }
+import ./records { Quantity, Records, Units }
+import ./routes { Routes, could_hold }
 import ./stock { Place, Stock, gain, lot_units_in, none_left }
 
 // Removes `units` from the store, and leaves no more than `kept` of the lot anywhere that a cut
-// could ever find them. If the store has too few units, it returns false.
-pub fn send_back(edit stock: Stock, store: Place, lot: Size, units: Units, kept: Int) -> Bool {
+// could ever find them. If the store has too few units on `day`, it returns false.
+pub fn send_back(
+  edit stock: Stock,
+  store: Place,
+  lot: Size,
+  units: Units,
+  kept: Int,
+  routes: Routes,
+  day: Date,
+) -> Bool {
   spec here = lot_units_in(old stock.piles, store, lot)
   claim result == ((old stock).units_at(store) >= units)
   claim if not result { identical(stock, old stock) }
@@ -37,6 +47,9 @@ pub fn send_back(edit stock: Stock, store: Place, lot: Size, units: Units, kept:
       }
     }
   }
+
+  // No place gets a unit of a lot that couldn't have been there.
+  claim gained_within_reach(old stock, stock, routes.records, day)
 
   // Nothing that was gone comes back.
   claim if store != :gone {
@@ -69,16 +82,18 @@ pub fn send_back(edit stock: Stock, store: Place, lot: Size, units: Units, kept:
     }
 
     invariant if store != :gone {
-      every any_lot: Int { stock.units_left(any_lot) == emptied.units_left(any_lot) }
+      every any_lot: Int { stock.units_left(any_lot) <= emptied.units_left(any_lot) }
     }
 
-    invariant if lot_units_in(emptied.piles, store, lot) == 0 {
-      every other: Place {
+    invariant gained_within_reach(old stock, stock, routes.records, day)
+
+    invariant if at == 0 or lot_units_in(emptied.piles, store, lot) == 0 {
+      stock.units_left(lot) == emptied.units_left(lot) and every other: Place {
         lot_units_in(stock.piles, other, lot) == lot_units_in(emptied.piles, other, lot)
       }
     }
 
-    shift(edit stock, store, gap.place, gap.units)
+    fill(edit stock, gap, store, routes, day)
     left -= gap.units
   }
 
@@ -88,10 +103,53 @@ pub fn send_back(edit stock: Stock, store: Place, lot: Size, units: Units, kept:
 }
 
 // How many units were taken from a place, which is still to get others instead.
-data Gap { place: Place, units: Size }
+data Gap { place: Place, units: Quantity }
 
 spec fn missing_from(gaps: [Gap], place: Place) -> Int {
   gaps.sum(gap => if gap.place == place { gap.units } else { 0 })
+}
+
+spec fn gained_within_reach(before: Stock, after: Stock, records: Records, day: Date) -> Bool {
+  every place: Place, lot: Size {
+    if place != :gone
+        and lot_units_in(after.piles, place, lot) > lot_units_in(before.piles, place, lot) {
+      before.lots.get(lot) is some(bought) and could_hold(place, bought, day, records)
+    }
+  }
+}
+
+// Gives a gap the store's earliest units. Those whose lot couldn't have been there count as sold,
+// and the gap gets extra units instead.
+fn fill(edit stock: Stock, gap: Gap, store: Place, routes: Routes, day: Date) {
+  claim stock.lots == old stock.lots and stock.refunds == old stock.refunds
+  claim stock.cuts == old stock.cuts
+  claim has_filled(old stock, stock, store, gap.place, gap.units)
+  claim gained_within_reach(old stock, stock, routes.records, day)
+
+  var left: Int = gap.units
+  while left > 0 {
+    invariant has_filled(old stock, stock, store, gap.place, gap.units - left)
+    invariant gained_within_reach(old stock, stock, routes.records, day)
+
+    lot = stock.next_lot(store)
+    is_possible = lot == no_lot or routes.can_hold(gap.place, stock.lots[lot], day)
+    left -= stock.move_next(store, gap.place, left, displace: not is_possible)
+  }
+}
+
+// That many units have moved, nothing has come back, and the lots that `from` lacked are untouched.
+spec fn has_filled(before: Stock, after: Stock, from: Place, to: Place, units: Int) -> Bool {
+  (every place: Place {
+    after.units_at(place) == before.units_at(place) + gain(place, from, to, units)
+  })
+    and (every lot: Int { after.units_left(lot) <= before.units_left(lot) })
+    and every lot: Size {
+      if lot_units_in(before.piles, from, lot) == 0 {
+        after.units_left(lot) == before.units_left(lot) and every place: Place {
+          lot_units_in(after.piles, place, lot) == lot_units_in(before.piles, place, lot)
+        }
+      }
+    }
 }
 
 // Takes units of the lot from wherever they are, until no more than `kept` are left.
@@ -104,16 +162,16 @@ fn remove_strays(edit stock: Stock, lot: Size, kept: Int) -> List<Gap> {
     stock.units_left(lot) == min((old stock).units_left(lot), kept)
   }
 
-  claim has_lost(old stock, stock, lot, result)
+  claim has_lost(old stock, stock, result)
   claim took_in_turn(old stock, stock, lot)
 
-  var misplaced = stock.lots[lot].units - stock.lot_units_at(:gone, lot) - kept
+  var misplaced = stock.count_left(lot) - kept
   var gaps = List<Gap>()
   if misplaced <= 0 { return gaps }
 
   places = places_holding(stock, lot)
   for at, place in places {
-    invariant has_lost(old stock, stock, lot, gaps)
+    invariant has_lost(old stock, stock, gaps)
     invariant took_in_turn(old stock, stock, lot)
     invariant 0 <= misplaced and stock.units_left(lot) == kept + misplaced
     invariant misplaced == 0 or every other: Place {
@@ -130,13 +188,13 @@ fn remove_strays(edit stock: Stock, lot: Size, kept: Int) -> List<Gap> {
   gaps
 }
 
-// The gaps' units are gone, and no place has gained any units of the lot.
-spec fn has_lost(before: Stock, after: Stock, lot: Int, gaps: [Gap]) -> Bool {
+// The gaps' units are gone, and no place has gained any units.
+spec fn has_lost(before: Stock, after: Stock, gaps: [Gap]) -> Bool {
   (every place: Place {
     after.units_at(place) + missing_from(gaps, place)
       == before.units_at(place) + if place == :gone { gaps.sum(gap => gap.units) } else { 0 }
   })
-    and (every place: Place {
+    and (every place: Place, lot: Int {
       place == :gone
         or lot_units_in(after.piles, place, lot) <= lot_units_in(before.piles, place, lot)
     })

@@ -1,6 +1,19 @@
-import ./samples { day, lot }
+import ./samples { customer_return, day, lot, sale, supplier_return, transfer }
 
 const north: Place = :store("North")
+
+// Every lot could be in each of the places below, since goods went there from North on day 4.
+fn routes_to_all() -> Routes {
+  Routes(Records {
+    lots: [lot("L0", 1, 1, 10)],
+    sales: [sale("S1", 4, 9)],
+    transfers: ["1", "2", "7", "South", "East"].map(name => transfer(name, 4, 4, 1, to: name)),
+    customer_returns: [("1", 9), ("2", 8), ("2", 9), ("7", 9), ("C1", 9)].map(
+      ((id, on)) => customer_return(id, "S1", on, 1)
+    ),
+    supplier_returns: [supplier_return("R1", "L0", 5, 1)],
+  })
+}
 
 // North has two units of lot 1, and each of these places has a unit of lot 0.
 fn stock_with_strays(places: [Place]) -> Stock {
@@ -30,7 +43,7 @@ test "the strays that come back last are swapped first, then missing ones, then 
   if each(false, true) { places.reverse() }
 
   var stock = stock_with_strays(places)
-  expect send_back(edit stock, north, 0, 1, kept: 1)
+  expect send_back(edit stock, north, 0, 1, 1, routes_to_all(), day(5))
   expect stock.lot_units_at(strays.first, 1) == 1
   expect stock.lot_units_at(strays.second, 0) == 1
 }
@@ -44,6 +57,6 @@ test "the earliest units replace missing strays, the next unsold ones, and the l
     expect stock.move(:supplier_truck(id), north, 1)
   }
 
-  expect send_back(edit stock, north, 0, 3, kept: 0)
+  expect send_back(edit stock, north, 0, 3, 0, routes_to_all(), day(5))
   expect places.map(place => Int(stock.piles[place].parcels[0].lot)) == [2, 3, 4]
 }

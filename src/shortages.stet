@@ -4,6 +4,7 @@ import ./books { is_true_shortage }
 import ./problem { Problem }
 import ./records { Records }
 import ./replay { replay }
+import ./routes { Routes }
 import ./shelves { counts_agree }
 import ./stock { Stock }
 import ./timeline { Event, events_of, is_in_order }
@@ -35,9 +36,10 @@ pub spec fn Skipped.is_short(
   self,
   records: Records,
   by_item: Map<Text, List<Event>>,
+  routes: Routes,
   day: Date,
 ) -> Bool {
-  replay(@item, events_of(by_item, @item), day) fails Problem(problem)
+  replay(@item, events_of(by_item, @item), routes, day) fails Problem(problem)
     and problem == @problem
     and problem.reason is :too_few(_, item, _, _)
     and item == @item
@@ -48,11 +50,12 @@ pub spec fn are_the_short_items(
   skipped: [Skipped],
   records: Records,
   by_item: Map<Text, List<Event>>,
+  routes: Routes,
   day: Date,
 ) -> Bool {
-  (every each in skipped { each.is_short(records, by_item, day) })
+  (every each in skipped { each.is_short(records, by_item, routes, day) })
     and every item, events in by_item {
-      is_skipped(skipped, item) or replay(item, events, day) returns _
+      is_skipped(skipped, item) or replay(item, events, routes, day) returns _
     }
 }
 
@@ -60,6 +63,7 @@ pub spec fn are_the_short_items(
 pub fn replay_or_skip(
   item: Str,
   events: [Event],
+  routes: Routes,
   day: Date,
   on_shortage: OnShortage,
   edit skipped: List<Skipped>,
@@ -67,15 +71,19 @@ pub fn replay_or_skip(
   proved require is_in_order(events) and every event in events { event.is_sound() }
   proved require counts_agree(events)
   claim if fails Problem(problem) {
-    on_shortage == :refuse and replay(item, events, day) fails Problem(own) and problem == own
+    on_shortage == :refuse
+      and replay(item, events, routes, day) fails Problem(own)
+      and problem == own
   }
 
   claim if succeeds {
     if result is some(stock) {
-      replay(item, events, day) returns own and identical(stock, own) and skipped == old skipped
+      replay(item, events, routes, day) returns own
+        and identical(stock, own)
+        and skipped == old skipped
     } else {
       on_shortage == :skip
-        and replay(item, events, day) fails Problem(problem)
+        and replay(item, events, routes, day) fails Problem(problem)
         and skipped == old skipped + [Skipped { item, problem }]
     }
   }
@@ -87,7 +95,7 @@ pub fn replay_or_skip(
     }
   }
 
-  replay(item, events, day) catch problem {
+  replay(item, events, routes, day) catch problem {
     if on_shortage == :refuse { fail problem }
     skipped.push(Skipped { item, problem })
     return none

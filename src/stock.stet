@@ -3,7 +3,7 @@
 import csv { Csv }
 import time { Date }
 import ./pile {
-  Order, Parcel, Pile, Refund, is_marked_down, no_lot, refunded_cents, refunded_units,
+  LotNumber, Order, Parcel, Pile, Refund, is_marked_down, no_lot, refunded_cents, refunded_units,
 }
 import ./protection { Cut }
 import ./records { Count, Lot, Quantity, Units }
@@ -41,19 +41,22 @@ pub data Correction is Csv {
 pub type Stock {
   pub readonly lots: List<Lot> = [],
   pub readonly piles: Piles = Map(),
+  // Units that count as sold, since extra ones took their place.
+  pub readonly displaced: Pile = Pile(),
   pub readonly refunds: List<Refund> = [],
   pub readonly corrections: List<Correction> = [],
   pub readonly cuts: ProofOnly<List<Cut>> = proof_only([]),  // Those that have been applied.
 }
-  // Every unit that was bought is in exactly one place, and any other unit is an extra one.
+  // Every unit that was bought is displaced or in exactly one place, and any other is an extra one.
   claim every lot: Int {
     lot == no_lot
-      or units_of(@piles, lot) == if 0 <= lot < @lots.size { @lots[lot].units } else { 0 }
+      or units_of(@piles, lot) + @displaced.units_of(lot)
+        == if 0 <= lot < @lots.size { @lots[lot].units } else { 0 }
   }
   // No drop is refunded twice: a lot's refunds and its units' present costs add up to what was
   // paid.
   claim every lot: Int {
-    refunded_cents(@refunds, lot) + cents_of(@piles, lot)
+    refunded_cents(@refunds, lot) + cents_of(@piles, lot) + @displaced.cents_of(lot)
       == if 0 <= lot < @lots.size { @lots[lot].units * @lots[lot].unit_cost.units } else { 0 }
   }
   // No unit costs more than was paid for it, and each refund is what one of the cuts earned.
@@ -120,7 +123,14 @@ pub spec fn lot_units_in(piles: Piles, place: Place, lot: Int) -> Int {
 
 // How many of a lot's units a cut could still find, now or once they're returned or found.
 pub spec fn Stock.units_left(self, lot: Int) -> Int {
-  if 0 <= lot < @lots.size { @lots[lot].units - lot_units_in(@piles, :gone, lot) } else { 0 }
+  if not 0 <= lot < @lots.size { return 0 }
+  @lots[lot].units - lot_units_in(@piles, :gone, lot) - @displaced.units_of(lot)
+}
+
+pub fn Stock.count_left(self, lot: Size) -> Int {
+  claim result == @units_left(lot)
+
+  @lots[lot].units - @lot_units_at(:gone, lot) - @displaced.lot_units(lot)
 }
 
 pub proof fn none_left(stock: Stock, lot: Int) {
@@ -158,7 +168,7 @@ pub fn Stock.move(
     }
   }
 
-  claim only_moved(old @piles, @piles, from, to)
+  claim only_moved(old @piles, @piles, from, to) and @displaced == old @displaced
   claim took_the_first(old @piles, @piles, from, order)
   claim if result and from != to and order is :lot_first(lot) {
     lot_units_in(@piles, from, lot) == max(lot_units_in(old @piles, from, lot) - units, 0)
@@ -223,6 +233,41 @@ pub spec fn gain(place: Place, from: Place, to: Place, units: Int) -> Int {
   (if place == to { units } else { 0 }) - (if place == from { units } else { 0 })
 }
 
+// The lot of the units that are next to leave a place, which has to have some.
+pub fn Stock.next_lot(self, place: Place) -> LotNumber { @piles[place].parcels[0].lot }
+
+// Moves up to `wanted` units of the next lot to leave `from`, and returns how many. If they're
+// displaced, they count as sold instead, and `to` gets as many extra units.
+pub fn Stock.move_next(edit self, from: Place, to: Place, wanted: Units, displace: Bool) -> Units {
+  require from != :gone and to != :gone and @units_at(from) > 0
+  spec next = (old self).next_lot(from)
+  claim result <= wanted and lot_units_in(old @piles, from, next) > 0
+  claim @lots == old @lots and @refunds == old @refunds and @cuts == old @cuts
+  claim every place: Place {
+    @units_at(place) == (old self).units_at(place) + gain(place, from, to, result)
+  }
+
+  claim every place: Place, lot: Size {
+    moved = if lot == next { result } else { 0 }
+    lot_units_in(@piles, place, lot)
+      == lot_units_in(old @piles, place, lot)
+        - (if place == from { moved } else { 0 })
+        + if place == to and not displace { moved } else { 0 }
+  }
+
+  claim every lot: Int {
+    @units_left(lot) <= (old self).units_left(lot)
+      and (lot == next or @units_left(lot) == (old self).units_left(lot))
+  }
+
+  parcel = remove_next(edit @piles, from, wanted, :earliest_first)
+  if displace { @displaced.add(parcel) }
+  add(edit @piles, to, if displace { extra_parcel(parcel.units) } else { parcel })
+  parcel.units
+}
+
+fn extra_parcel(units: Units) -> Parcel { Parcel { lot: no_lot, cost: 0, units } }
+
 // Makes the store hold just what was counted.
 pub fn Stock.correct(edit self, count: Count) {
   spec shelf = Place.store(count.store)
@@ -267,9 +312,7 @@ pub fn Stock.correct(edit self, count: Count) {
   } else if units > expected {
     found = @bring_back(store, units - expected)
     extra = units - expected - found
-    if extra > 0 {
-      add(edit @piles, :store(store), Parcel { lot: no_lot, cost: 0, units: extra })
-    }
+    if extra > 0 { add(edit @piles, :store(store), extra_parcel(extra)) }
   }
 
   @corrections.push(Correction { id, item, store, counted, expected, units, missing, found, extra })
@@ -407,6 +450,7 @@ fn remove_next(edit piles: Piles, from: Place, wanted: Units, order: Order) -> P
   }
 
   claim has_gained(old piles, piles, from, result, -1)
+  claim if order == :earliest_first { result.lot == (old piles)[from].parcels[0].lot }
   claim every sample: Parcel {
     if sample.is_ahead_of(result, order) { units_like(old piles, from, sample) == 0 }
   }

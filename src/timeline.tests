@@ -59,7 +59,7 @@ test "transfers on one day go by id" {
 test "returns to suppliers on one day go by id, and not by their lots" {
   // North sends back two lots that were taken to be elsewhere, so A and B went there instead.
   lots = [lot("L1", 1, 1, 10), lot("L2", 2, 1, 10), lot("A", 3, 1, 10), lot("B", 4, 1, 10)]
-  transfers = [transfer("T1", 1, 1, 1), transfer("T2", 2, 2, 1, to: "East")]
+  transfers = [transfer("T1", 4, 4, 1), transfer("T2", 4, 4, 1, to: "East")]
   supplier_returns = [supplier_return("R2", "L1", 5, 1), supplier_return("R1", "L2", 5, 1)]
   expect held(Records { lots, transfers, supplier_returns }) == ["A East 1", "B South 1"]
 }
@@ -109,7 +109,7 @@ test "a customer's return doesn't change which units an earlier return to the su
   // A unit of L1 was sold, and one is taken to be in East, when North sends one back.
   records = Records {
     lots: [lot("L1", 1, 2, 10), lot("L2", 2, 1, 10)],
-    transfers: [transfer("T1", 1, 1, 2, to: "East")],
+    transfers: [transfer("T1", 2, 2, 2, to: "East")],
     sales: [sale("S1", 3, 1, store: "East")],
     supplier_returns: [supplier_return("R1", "L1", 5, 1)],
   }

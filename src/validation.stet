@@ -7,7 +7,7 @@ import ./records {
   Agreement, Announcement, Count, CustomerReturn, Lot, Price, Records, Sale, SupplierReturn,
   Transfer, Units,
 }
-import ./routes { Routes, could_reach, starts_at_its_store }
+import ./routes { Routes, could_reach }
 
 // The checks below accept just the records that this describes.
 pub spec fn is_consistent(records: Records) -> Bool {
@@ -105,8 +105,10 @@ pub proof fn lot_ids_differ(records: Records) {
   }
 }
 
-pub fn validate(records: Records) {
+// Returns the routes that it checked the returns against, since a replay needs them too.
+pub fn validate(records: Records) -> Routes {
   claim succeeds == is_consistent(records)
+  claim if succeeds { identical(result, Routes(records)) }
 
   validate_agreements(records.agreements)
   validate_announcements(records.announcements)
@@ -115,8 +117,10 @@ pub fn validate(records: Records) {
   validate_transfers(records.transfers)
   validate_customer_returns(records.customer_returns, records.sales)
   validate_supplier_returns(records.supplier_returns, records.lots)
-  validate_routes(records)
+  routes = Routes(records)
+  validate_routes(records, routes)
   validate_counts(records.counts, records.lots)
+  routes
 }
 
 fn validate_agreements(agreements: [Agreement]) {
@@ -237,7 +241,8 @@ fn validate_supplier_returns(rows: [SupplierReturn], lots: [Lot]) {
   }
 }
 
-fn validate_routes(records: Records) {
+fn validate_routes(records: Records, routes: Routes) {
+  proved require routes.records == records
   proved require are_distinct(records.lots.map(lot => lot.id))
   proved require were_received(records.supplier_returns, records.lots)
   claim succeeds == were_within_reach(records)
@@ -252,15 +257,6 @@ fn validate_routes(records: Records) {
       and day <= each.shipped
   }
 
-  prove every each in records.supplier_returns {
-    could_reach(lots[each.lot], lots[each.lot].store, each.shipped, records)
-  } by {
-    starts_at_its_store(lots[each.lot], each.shipped, records)
-  }
-
-  if records.supplier_returns.all(each => each.store == lots[each.lot].store) { return }
-
-  routes = Routes(records)
   for SupplierReturn { id, lot, store, shipped, .. } in records.supplier_returns {
     if not routes.can_bring(lots[lot], store, shipped) {
       refuse(:supplier_return, id, :out_of_reach(lot, store, shipped))

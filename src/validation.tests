@@ -3,7 +3,7 @@ import ./samples {
 }
 
 fn refusal(records: Records) -> Text? {
-  validate(records) catch problem { return "{problem}" }
+  _ = validate(records) catch problem { return "{problem}" }
   none
 }
 
