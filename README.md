@@ -89,20 +89,68 @@ A unit that fails counts as sold, and the place gets an extra unit, which is lik
 A store is short only if a day's records, all taken together, leave it below zero of an item even with its missing units back. Same-day transfers go in order of id, and one that lacks the units waits for the others. If they get stuck, which units move is a guess: those that would go all the way round a loop of the waiting transfers are taken to have stayed where they were, and the rest move as usual. Loops are found by following those transfers from store to store, the lowest id first. So a same-day round trip is accepted even if the store never had the goods.
 
 ## The library
-It's every module in src/ but main, and reads no files and no clock. Fill in a `Records` (src/records.stet), and call these. The first four fail with a `Problem` that names the record at fault.
+It reads no files and no clock. With this project in a folder named pricedrop, run this beside it to add the library to a new project:
+
+```sh
+stet new shop tool empty
+cd shop
+stet add ../pricedrop local/pricedrop
+```
+
+Put this in shop's src/main.stet:
+
+```stet
+import local/pricedrop { Agreement, Announcement, Lot, Records, Sale }
+import time { Date }
+
+fn march(day: Int) -> Date { Date.of(2026, 3, day) else panic("March has that day") }
+
+fn main() {
+  records = Records {
+    agreements: [Agreement { supplier: "Acme", starts: march(1), ends: none, window_days: 60 }],
+    announcements: [
+      Announcement { supplier: "Acme", item: "kettle", effective: march(10), price: 18.00 },
+    ],
+    lots: [Lot {
+      id: "L1",
+      supplier: "Acme",
+      item: "kettle",
+      units: 100,
+      unit_cost: 20.00,
+      bought: march(2),
+      store: "North",
+      arrived: march(4),
+    }],
+    sales: [Sale { id: "S1", item: "kettle", units: 40, store: "North", sold: march(6) }],
+  }
+
+  for line in pricedrop.find_claims(records, march(31)) {
+    Console.print("{line.supplier} owes {line.amount} on {line.units} units of {line.lot}")
+  }
+}
+```
+
+Then `stet run` prints:
+
+```text
+Acme owes 120.00 on 60 units of L1
+```
+
+pricedrop.stet has all the types and calls. A `Records` has a list for each of the files above, whose rows have a field for each column. The first four calls fail with a `Problem` that names the record at fault.
 
 | Call | Returns |
 |-|-|
-| `claims.find_claims(records, as_of)` | the claims, by supplier, lot and cut |
-| `revisions.revise(filed, records, as_of)` | the changes to the claims that were filed |
-| `holdings.find_holdings(records, day)` | the unsold stock at the start of a day |
-| `corrections.find_corrections(records, as_of)` | what each count before that day changed |
-| `totals.totals_by_supplier(claims)`, `totals.totals_by_lot(claims)` | the claims added up |
-| `warnings.unknown_suppliers(records)` | the names that the command warns of |
+| `find_claims(records, as_of)` | the claims, by supplier, lot and cut |
+| `revise(filed, records, as_of)` | the changes to the claims that were filed |
+| `find_holdings(records, day)` | the unsold stock at the start of a day |
+| `find_corrections(records, as_of)` | what each count before that day changed |
+| `totals_by_supplier(claims)`, `totals_by_lot(claims)` | the claims added up |
+| `unknown_suppliers(records)` | the names that the command warns of |
+| `read_rows<T>(text)` | the records or claims in a CSV text, such as each `Lot` |
+| `write_rows(rows)` | records, claims, stock or counts as CSV |
+| `write_revisions(revisions)`, `write_supplier_totals(claims)`, `write_lot_totals(claims)` | the CSV that the command prints for those |
 
-To skip short items, call `claims.report_claims`, `revisions.report_revisions`, `holdings.report_holdings` or `corrections.report_corrections`, with the same arguments and then `:skip` (or `:refuse`, to fail as above). Each returns a `Report` (src/shortages.stet), with the `lines` and the items that were `skipped`. Those are in order of name, each with its `Problem`.
-
-src/sheets.stet reads and writes the records, lines and totals as CSV.
+To skip short items, call `report_claims(…)`, `report_revisions(…)`, `report_holdings(…)` or `report_corrections(…)`, with the same arguments and then `:skip` (or `:refuse`, to fail as above). Each returns a `Report`, with the `lines` and the items that were `skipped`. Those are in order of name, each with its `Problem`.
 
 ## What's proved
 The proofs start from a `Records` and end at the library's results. They're about calls that return, so they don't rule out a panic or a call that never ends. The rules for claims, stock and revisions are for items that aren't skipped.
