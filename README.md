@@ -216,4 +216,4 @@ The proofs start from a `Records` and end at the library's results. They're abou
 - That `revise` accepts good records and filed claims. It takes the filed lines on trust, and checks only that their totals don't overflow and that no cut is after the as-of day.
 - The lines in the list of counts, the lots and costs in the stock list, and the order of the lines in every result.
 - That one large recall takes seconds, in test/large_recall.py, as do the routes and round trips in test/large_warehouse.py. Other chains can take much longer: see REVIEWS.md.
-- Reading and writing CSV, and the command.
+- Reading and writing CSV, the command, and that pricedrop.stet passes each call on to the function that the proofs are about.

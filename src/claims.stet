@@ -1,4 +1,4 @@
-// Works out what suppliers owe. This is where a caller of the library starts.
+// Works out what suppliers owe.
 import csv { Csv }
 import time { Date }
 import ./books { is_true_shortage }
@@ -27,7 +27,7 @@ pub data Claim is Csv {
 }
 
 // The line is for units of this lot that this cut covers, and asks for their drop to its price.
-pub spec fn Claim.is_earned(self, lot: Lot, cut: Cut) -> Bool {
+internal spec fn Claim.is_earned(self, lot: Lot, cut: Cut) -> Bool {
   @supplier == lot.supplier
     and @lot == lot.id
     and @item == lot.item
@@ -39,7 +39,7 @@ pub spec fn Claim.is_earned(self, lot: Lot, cut: Cut) -> Bool {
 }
 
 // The records have its lot, its price and an agreement that covers it.
-pub spec fn Claim.is_justified(self, records: Records, as_of: Date) -> Bool {
+internal spec fn Claim.is_justified(self, records: Records, as_of: Date) -> Bool {
   any lot in records.lots {
     any cut: Cut {
       @is_earned(lot, cut)

@@ -5,15 +5,11 @@ import io
 import system
 import time { Date }
 import zone
-import ./claims { Claim, report_claims }
-import ./corrections { report_corrections }
-import ./holdings { report_holdings }
-import ./problem { Problem }
-import ./records { Count, Records }
-import ./revisions { report_revisions }
-import ./sheets { read_rows, write_rows }
-import ./shortages { OnShortage, Report, Skipped }
-import ./warnings { unknown_suppliers }
+import pricedrop {
+  Claim, Count, OnShortage, Problem, Records, Report, Skipped, read_rows, report_claims,
+  report_corrections, report_holdings, report_revisions, unknown_suppliers, write_lot_totals,
+  write_revisions, write_rows, write_supplier_totals,
+}
 
 // Works out what suppliers owe for cutting the price of unsold stock.
 data Options {
@@ -74,18 +70,15 @@ fn run(options: Options) -> Answer {
     :claims(folder) =>
       answer(folder, records => report_claims(records, as_of, on_shortage), write_rows)
     :lots(folder) =>
-      answer(folder, records => report_claims(records, as_of, on_shortage), sheets.write_lot_totals)
-    :suppliers(folder) => answer(
-      folder,
-      records => report_claims(records, as_of, on_shortage),
-      sheets.write_supplier_totals,
-    )
+      answer(folder, records => report_claims(records, as_of, on_shortage), write_lot_totals)
+    :suppliers(folder) =>
+      answer(folder, records => report_claims(records, as_of, on_shortage), write_supplier_totals)
     :revise(folder, file) => {
       filed = read_sheet<Claim>(file.path())
       answer(
         folder,
         records => report_revisions(filed, records, as_of, on_shortage),
-        sheets.write_revisions,
+        write_revisions,
       )
     }
     :stock(folder) =>

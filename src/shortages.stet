@@ -17,7 +17,7 @@ pub data Skipped { item: Text, problem: Problem }
 // The lines for the items that aren't short, and the items that were skipped, in order of name.
 pub data Report<T> { lines: List<T>, skipped: List<Skipped> }
 
-pub fn Report.new<T>(take lines: List<T>, take skipped: List<Skipped>) -> Report<T> {
+internal fn Report.new<T>(take lines: List<T>, take skipped: List<Skipped>) -> Report<T> {
   claim identical(result.lines, old lines) and is_permutation(result.skipped, old skipped)
   claim every item: Text {
     is_skipped(result.skipped, item) == is_skipped(old skipped, item)
@@ -32,7 +32,7 @@ pub spec fn is_skipped(skipped: [Skipped], item: Str) -> Bool {
 }
 
 // The item's own replay is refused with this problem, and the records bear it out.
-pub spec fn Skipped.is_short(
+internal spec fn Skipped.is_short(
   self,
   records: Records,
   by_item: Map<Text, List<Event>>,
