@@ -828,3 +828,65 @@ test "a swap's extra units can be missing and found, and are no count's extra" w
     ])
   })
 }
+
+const filed_for_l1 = "{claims_header}\nAcme,L1,kettle,2026-03-10,100,20.00,18.00,200.00\n"
+
+const l1_alone = Books {
+  agreements: ["Acme,2026-01-01,,60"],
+  announcements: ["Acme,kettle,2026-03-10,18.00"],
+  lots: ["L1,Acme,kettle,100,20.00,2026-02-20,North,2026-02-23"],
+}
+
+test "a claim that was filed for a skipped item stands, even if its lot's item is now misspelt"
+    with scenarios {
+  books = Books {
+    ..l1_alone,
+    lots: ["L1,Acme,ketle,100,20.00,2026-02-20,North,2026-02-23"],
+    sales: ["S1,kettle,40,North,2026-03-12"],
+  }
+
+  with_books(books, () => {
+    write_file("filed.csv", filed_for_l1)
+    expect skipping("revise books filed.csv") == warned(
+      [revisions_header],
+      ["skipped kettle: sale S1: North has only 0 of kettle left on 2026-03-12"],
+    )
+  })
+}
+
+test "a lot that was filed under a skipped item waits, even if its present item has claims"
+    with scenarios {
+  books = Books {
+    ..l1_alone,
+    announcements: l1_alone.announcements + ["Acme,toaster,2026-03-10,17.00"],
+    lots: [
+      "L1,Acme,toaster,100,20.00,2026-02-20,North,2026-02-23",
+      "L2,Acme,toaster,10,20.00,2026-02-21,North,2026-02-23",
+    ],
+    transfers: ["T1,kettle,40,North,South,2026-03-12,2026-03-13"],
+  }
+
+  with_books(books, () => {
+    write_file("filed.csv", filed_for_l1)
+    expect skipping("revise books filed.csv") == warned(
+      [revisions_header, "Acme,L2,2026-03-10,0,10,0.00,30.00,30.00"],
+      ["skipped kettle: transfer T1: North has only 0 of kettle left on 2026-03-12"],
+    )
+  })
+}
+
+test "a filed claim stands if a return to the supplier makes its item short" with scenarios {
+  books = Books {
+    ..l1_alone,
+    sales: ["S1,kettle,90,North,2026-03-01"],
+    supplier_returns: ["V1,L1,50,North,2026-03-20"],
+  }
+
+  with_books(books, () => {
+    write_file("filed.csv", filed_for_l1)
+    expect skipping("revise books filed.csv") == warned(
+      [revisions_header],
+      ["skipped kettle: supplier return V1: North has only 10 of kettle left on 2026-03-20"],
+    )
+  })
+}
