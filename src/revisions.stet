@@ -61,6 +61,15 @@ pub fn report_revisions(
     every each in result.lines { not is_skipped_lot(each.lot, records.lots, result.skipped) }
   }
 
+  // Nor on a lot that was filed under a skipped item, whatever the records now say of that lot.
+  claim if succeeds {
+    every line in filed {
+      if is_skipped(result.skipped, line.item) {
+        every each in result.lines { each.lot != line.lot }
+      }
+    }
+  }
+
   validate_filed(filed, as_of)
   Report { lines: owed, skipped } = report_claims(records, as_of, on_shortage)
   proof lot_ids_differ(records)
