@@ -1,21 +1,21 @@
 # Notes
 
 ## Open questions about the spec
-- With `--skip-short`, should `revise` withdraw what was filed for a skipped item, since it "has no claims"? For now it gives that item no revision, so what was filed stands until its records are put right. Withdrawing it would hand money back over a mistyped sale, against rule 5.
+None.
 
 ## Rules that must always hold
 1. Every unit that we bought is counted exactly once, whether it's in a store, on a truck, missing or gone.
 2. We claim only for units that were unsold when the cut took effect, going by what had happened until then, and for all of those that qualify, unless their item is skipped. No missing or extra unit earns anything.
 3. No drop is refunded twice: what a unit has earned is what we paid for it, less its reduced cost.
 4. A unit that was bought outside the protection window, or that costs no more than the new price, earns nothing.
-5. What we filed plus its revision is what we'd claim if every report had come on time. A skipped item isn't revised at all, so skipping never withdraws a claim.
+5. What we filed plus its revision is what we'd claim if every report had come on time. But skipping never withdraws a claim that was filed for a skipped item, and never asks for it again.
 6. Records that contradict each other are refused, and never turned into a claim. That includes a lot that's sent back from a store that it couldn't have reached.
 7. Nothing that happens on or after a cut's day changes what it earned.
 8. Every cut that the records show under an agreement is claimed, unless its item is skipped.
 9. Records are refused for a shortage only when a store ends a day below zero, whatever their ids and even with its missing units back, and the refusal names such a store. So records that are accepted without counts are never refused for a shortage with them.
 10. After a count, the store holds exactly what was counted, so a sale that's reported late never takes a unit off twice.
 11. Finding goods never leaves us more of a lot than we kept.
-12. When short items are skipped, every other item gets just the answers that it would get if the short ones were put right.
+12. When short items are skipped, every other item gets just the answers that it would get if the short ones were put right, except that a lot that was filed under a skipped item isn't revised.
 13. No item is skipped unless that was asked for and the item is short, and none is skipped without a warning.
 14. No unit is listed or claimed in a place that its lot couldn't have reached.
 
@@ -38,7 +38,7 @@
 - A swapped unit that counts as sold, because its lot couldn't have been in the place, never comes back. The extra unit takes its turn in the swap, and no other unit is tried instead.
 - Units of that lot that had been sold by then come back as that lot only while the retailer kept enough of it. Any later ones come back as the units that were sent in their place, or as extra units if the sale couldn't have had those. Customers' returns go by day and then id.
 - One bad record stops every claim, and the first one is named. That includes a customer's return whose sale hasn't been reported yet. Only a shortage can be skipped: any other bad record or filed claim stops everything, even if it's for a short item.
-- A filed claim is for the item that its lot now has in the records. Its own `item` counts only if the records have no such lot.
+- A filed line's `item` only decides whether its lot waits for a skipped item. Otherwise lines are matched by supplier, lot and cut.
 - Skipped items are warned of even if the output is then lost, since some of it may have been read.
 - A second count for one item, store and day is a bad record, even if the two agree. So is a count that takes the units of all lots and counts together past 2^63 - 1.
 - A store that ends a day below zero is refused only if that's before the as-of day. Every other check covers all the records.

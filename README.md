@@ -40,7 +40,7 @@ Every file but counts.csv has to be there, even if some have only their header. 
 A million records take about 3 seconds and 650 MB.
 
 ## Short items
-One mistyped sale can leave a store short, and that stops every command. With `--skip-short`, which every command takes, an item is skipped if its records would be refused for a shortage on that as-of day. It has no claims, even for cuts before its shortage, adds nothing to the totals, and has no lines in the stock list or the list of counts. `revise` prints nothing for it, so what you filed for it stands. Any other bad record still stops everything.
+One mistyped sale can leave a store short, and that stops every command. With `--skip-short`, which every command takes, an item is skipped if its records would be refused for a shortage on that as-of day. It has no claims, even for cuts before its shortage, adds nothing to the totals, and has no lines in the stock list or the list of counts. What you filed for it stands: `revise` prints nothing for a lot if its present item is skipped, or if any line was filed for it under a skipped item. Such a lot waits even if its present item has claims. Any other bad record still stops everything.
 
 Each skipped item gets a line on standard error, in order of name and before any unknown suppliers:
 
@@ -50,7 +50,7 @@ The exit code is 0, even if every item is skipped, or 3 if those warnings can't 
 
 **A sale under a misspelt item is skipped as an item of its own, which can leave the real item's claim too high.** If "ketle" is skipped, the kettles that it sold still count as unsold.
 
-**Claims that you save with `--skip-short` lack the skipped items.** If you had already filed for one, keep its old lines in your filed claims, or a later revision will ask for them again.
+**Claims that you save with `--skip-short` lack the skipped items.** If you had already filed for one, keep its old lines in your filed claims, or a later revision will ask for them again. If a waiting lot is now under another item, keep its old lines in place of its new ones, which you haven't filed.
 
 ## Stock counts
 A count gives the units in a store at the end of a day, after its sales and without its trucks. From then on the books have just that many there.
@@ -153,7 +153,7 @@ pricedrop.stet has all the types and calls. A `Records` has a list for each of t
 To skip short items, call `report_claims(…)`, `report_revisions(…)`, `report_holdings(…)` or `report_corrections(…)`, with the same arguments and then `:skip` (or `:refuse`, to fail as above). Each returns a `Report`, with the `lines` and the items that were `skipped`. Those are in order of name, each with its `Problem`.
 
 ## What's proved
-The proofs start from a `Records` and end at the library's results. They're about calls that return, so they don't rule out a panic or a call that never ends. The rules for claims, stock and revisions are for items that aren't skipped.
+The proofs start from a `Records` and end at the library's results. They're about calls that return, so they don't rule out a panic or a call that never ends. The rules for claims and stock are for items that aren't skipped, and those for revisions are for lots that aren't waiting for one.
 
 **The exact amounts aren't proved.** It's proved how many units each store and truck holds, and what a cut earns on the units that it finds there. Which lots those units belong to is only tested, and so is the rule that sales and transfers take the earliest bought.
 
@@ -203,13 +203,14 @@ The proofs start from a `Records` and end at the library's results. They're abou
 **Skipping short items**
 - An item is skipped only if you asked for that and it has a true shortage, which is reported with it.
 - If you did ask, no shortage stops the claims, the stock list or the list of counts.
-- A skipped item has no claims and no stock, and none of the lots that it now has in the records is revised. A lot that has since been put under another item, even by a slip, can still have its claim withdrawn.
+- A skipped item has no claims and no stock.
+- A lot gets no revision if its present item is skipped, or if any line was filed for it under a skipped item. Every other lot is revised as usual.
 
 ## What's only tested
 - Which lots end up in which place, and so the exact amounts. That depends on which units a sale or a transfer takes, which part of the day a record falls in, the order of waiting transfers, which round trips are canceled, which sold or overlooked units come back, and which units a return to a supplier swaps in, and where. Claims, stock and the list of counts are compared with those of a simulated retailer that follows every unit, and test/large_chain.py checks a year of a large chain, with and without monthly counts.
 - That no unit is listed or claimed in a place that its lot couldn't have reached. It's proved of each swap, but not of the other moves.
 - That every shortage before the as-of day is refused or skipped, that no later one is, and which record and how many units a refusal names.
-- That the other items get exactly the lines that they'd get if the short ones were put right, that a skipped item's refusal is the one that it would have had alone, and that each is warned of once and in order.
+- That the other items get exactly the lines that they'd get if the short ones were put right, apart from waiting lots, that a skipped item's refusal is the one that it would have had alone, and that each is warned of once and in order.
 - That nothing on or after a cut's day changes what it earned.
 - That a cut's lines for a lot never have more units than the retailer kept.
 - That records that are accepted without counts are accepted with them.

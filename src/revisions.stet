@@ -4,7 +4,6 @@ import ./claims { Claim, find_claims, report_claims }
 import ./problem { Problem }
 import ./records { Lot, Money, Records }
 import ./shortages { OnShortage, Report, Skipped, is_skipped }
-import ./validation { lot_ids_differ }
 
 // A change to what one cut earned on one lot.
 pub data Revision {
@@ -39,7 +38,7 @@ pub fn revise(filed: [Claim], records: Records, as_of: Date) -> List<Revision> {
 }
 
 // This is `revise`, for a caller that may want short items skipped. What was filed for those
-// stands, since we can't tell what they're owed.
+// stands, since we can't tell what they're owed, and so their lots wait for a later revision.
 pub fn report_revisions(
   filed: [Claim],
   records: Records,
@@ -49,7 +48,11 @@ pub fn report_revisions(
   claim if succeeds {
     report_claims(records, as_of, on_shortage) returns owed
       and result.skipped == owed.skipped
-      and settles(result.lines, not_skipped(filed, records.lots, owed.skipped), owed.lines)
+      and settles(
+        result.lines,
+        filed.filter(line => not waits(line.lot, filed, records.lots, owed.skipped)),
+        owed.lines.filter(line => not waits(line.lot, filed, records.lots, owed.skipped)),
+      )
   }
 
   claim if succeeds {
@@ -72,11 +75,12 @@ pub fn report_revisions(
 
   validate_filed(filed, as_of)
   Report { lines: owed, skipped } = report_claims(records, as_of, on_shortage)
-  proof lot_ids_differ(records)
-  comparable = without_skipped(filed, records.lots, skipped)
-  prove every line in comparable { not is_skipped_lot(line.lot, records.lots, skipped) }
-  lines = differences(comparable, owed)
-  proof only_claimed_lots_are_revised(lines, comparable, owed)
+  waiting = waiting_lots(filed, records.lots, skipped)
+  before = filed.filter(line => not waiting.has(line.lot))
+  now = owed.filter(line => not waiting.has(line.lot))
+  lines = differences(before, now)
+  proof only_claimed_lots_are_revised(lines, before, now)
+  prove every each in lines { not waiting.has(each.lot) }
   Report { lines, skipped }
 }
 
@@ -84,30 +88,27 @@ spec fn is_skipped_lot(id: Str, lots: [Lot], skipped: [Skipped]) -> Bool {
   any lot in lots { lot.id == id and is_skipped(skipped, lot.item) }
 }
 
-spec fn not_skipped(filed: [Claim], lots: [Lot], skipped: [Skipped]) -> [Claim] {
-  filed.filter(line => not is_skipped(skipped, item_of(line, lots)))
+spec fn waits(id: Str, filed: [Claim], lots: [Lot], skipped: [Skipped]) -> Bool {
+  is_skipped_lot(id, lots, skipped)
+    or any line in filed { line.lot == id and is_skipped(skipped, line.item) }
 }
 
-spec fn item_of(line: Claim, lots: [Lot]) -> Text {
-  if lots.first_where(lot => lot.id == line.lot) is some(lot) { lot.item } else { line.item }
-}
-
-// Revisions go by lot, so this does too: a lot's item may have been corrected since the filing.
-fn without_skipped(filed: [Claim], lots: [Lot], skipped: [Skipped]) -> List<Claim> {
-  proved require every a in lots {
-    every b in lots { a.id != b.id or a == b }
-  }
-
-  claim result == not_skipped(filed, lots, skipped)
-
-  if skipped.is_empty() { return filed }
+// A lot's item may have been corrected or mistyped since the filing, and we can't tell which.
+fn waiting_lots(filed: [Claim], lots: [Lot], skipped: [Skipped]) -> Set<Text> {
+  claim every id: Text { result.has(id) == waits(id, filed, lots, skipped) }
 
   short = Set.of(skipped.map(each => each.item))
-  items = Map.of(lots, lot => (lot.id, lot.item))
   prove every item: Text { short.has(item) == is_skipped(skipped, item) }
-  prove every lot in lots { items.get(lot.id) == lot.item }
-  prove every line in filed { (items.get(line.lot) else line.item) == item_of(line, lots) }
-  filed.filter(line => not short.has(items.get(line.lot) else line.item))
+  var waiting = Set<Text>()
+  for lot in lots {
+    if short.has(lot.item) { waiting.add(lot.id) }
+  }
+
+  for line in filed {
+    if short.has(line.item) { waiting.add(line.lot) }
+  }
+
+  waiting
 }
 
 fn validate_filed(filed: [Claim], as_of: Date) {

@@ -1,5 +1,5 @@
 import ./model
-import ./records { Price }
+import ./records { Name, Price }
 import ./samples { agreement, announcement, claim_on, count, day, lot, sale }
 import ./totals { totals_by_lot }
 
@@ -121,13 +121,20 @@ fn adjusted_without_mugs(filed: [Claim]) -> List<Text> {
   report.lines.map(each => "{each.lot} {each.adjustment()}")
 }
 
-test "a skipped item's filed claims stand, whichever item each lot was filed under" {
+test "a lot waits if its item is skipped, or if it was filed under one that is" {
+  item: Name = each("kettle", "mug")
   filed = [
-    Claim { ..claim_on("L1", 10, 10), item: each("kettle", "mug") },
+    Claim { ..claim_on("L1", 10, 10), item },
     Claim { ..claim_on("M1", 10, 10), item: each("mug", "kettle") },
   ]
 
-  expect adjusted_without_mugs(filed) == ["L1 -3.00"]
+  expect adjusted_without_mugs(filed) == if item == "kettle" { ["L1 -3.00"] } else { [] }
+}
+
+test "one line under a skipped item makes all of its lot wait, whatever the supplier or the cut" {
+  id: Name = each("L1", "L9")
+  for_mugs = Claim { ..claim_on(id, 20, 1, supplier: "Bolt"), item: "mug" }
+  expect adjusted_without_mugs([claim_on("L1", 10, 7), claim_on(id, 10, 2), for_mugs]) == []
 }
 
 test "a claim on a lot that's no longer listed is withdrawn, unless its item is skipped" {
