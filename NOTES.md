@@ -18,6 +18,7 @@ None.
 12. When short items are skipped, every other item gets just the answers that it would get if the short ones were put right, except that a lot that was filed under a skipped item isn't revised.
 13. No item is skipped unless that was asked for and the item is short, and none is skipped without a warning.
 14. No unit is listed or claimed in a place that its lot couldn't have reached.
+15. A file that's there and can't be read is never taken for an empty one.
 
 ## Other rules
 - An announcement is a cut if it's below that supplier's last one for the item, or is the first. It's also a cut if we bought that item from that supplier for more, on or after the last one's day and before its own, even if it repeats the last price.

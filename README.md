@@ -24,7 +24,7 @@ Keep the claims that you file. When a late report arrives, add its rows to the r
 
 Once you've sent a revision, save the claims again, so that the next one starts from them.
 
-Every file but counts.csv has to be there, even if some have only their header. A column marked ? may have empty cells: the agreement has no end, or the goods are still on the truck.
+Every file but counts.csv has to be there, even if some have only their header. A counts.csv that's there has to be readable, so a link whose target has gone is an error. A column marked ? may have empty cells: the agreement has no end, or the goods are still on the truck.
 
 | File | Columns |
 |-|-|

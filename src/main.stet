@@ -6,7 +6,7 @@ import system
 import time { Date }
 import zone
 import pricedrop {
-  Claim, Count, OnShortage, Problem, Records, Report, Skipped, read_rows, report_claims,
+  Claim, OnShortage, Problem, Records, Report, Skipped, read_rows, report_claims,
   report_corrections, report_holdings, report_revisions, unknown_suppliers, write_lot_totals,
   write_revisions, write_rows, write_supplier_totals,
 }
@@ -35,6 +35,12 @@ fn read_sheet<T: Csv + Owned>(path: Path) -> List<T> {
   read_rows<T>(text) catch e { fail BadSheet { message: "{path}: {e}" } }
 }
 
+// This looks for the name first, since reading a link whose target has gone fails as `:missing`
+// too.
+fn read_sheet_if_any<T: Csv + Owned>(path: Path) -> List<T> {
+  if io.exists(path) { read_sheet(path) } else { [] }
+}
+
 // Only the counts may be left out, since a missing list of sales would pass for unsold stock.
 fn read_records(folder: Path) -> Records {
   Records {
@@ -45,7 +51,7 @@ fn read_records(folder: Path) -> Records {
     transfers: read_sheet("{folder}/transfers.csv"),
     customer_returns: read_sheet("{folder}/customer_returns.csv"),
     supplier_returns: read_sheet("{folder}/supplier_returns.csv"),
-    counts: read_sheet<Count>("{folder}/counts.csv") catch io.Error { reason: :missing, .. } { [] },
+    counts: read_sheet_if_any("{folder}/counts.csv"),
   }
 }
 

@@ -5,7 +5,7 @@ echo id,item,units,store,counted > good/counts.csv
 echo supplier,lot,item,cut,units,old_cost,new_price,amount > filed.csv
 
 for file in $(ls good); do
-  # These links lead nowhere, through a missing folder, through a file, to themselves and to a folder.
+  # These lead nowhere, through a missing folder, through a file, to themselves and to a folder.
   for target in gone.csv unmounted/export.csv ../filed.csv/export.csv "$file" ../good; do
     rm -rf books && cp -r good books && ln -sf "$target" "books/$file"
     for command in "claims books" "lots books" "suppliers books" "stock books" "counts books" \
@@ -21,8 +21,9 @@ done
 
 # A link that can be followed is read, and a folder with no counts.csv has no counts.
 set -e
-rm -rf books && cp -r good books && ln -sf ../good/counts.csv books/counts.csv
-echo K1,drill,9,South,2026-03-13 >> good/counts.csv
+rm -rf books && cp -r good books && mv books/counts.csv books/export.csv
+ln -s export.csv books/counts.csv
+echo K1,drill,9,South,2026-03-13 >> books/export.csv
 "$PROGRAM" counts books --as-of 2026-03-31 > output
 grep -q "^K1," output
 
