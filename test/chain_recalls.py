@@ -5,6 +5,7 @@ Each chain writes its records, and returns how many units the recall should leav
 """
 import csv
 import datetime
+import itertools
 import math
 import os
 import resource
@@ -92,17 +93,56 @@ def plain(books):
     return 100 * 5000
 
 
+def any_chain(books, hubs, is_two_way, is_staggered, strays):
+    """Main supplies its eastern stores directly, and as many western ones by way of the hubs.
+
+    Each western store sends back a unit of each week's lot B. `strays` says what the books have
+    there instead: nothing, Main's lot A, or an old lot that never came by way of Main.
+    """
+    stores, weeks = 2000, 8
+    route = ["Main"] + [f"Hub{number}" for number in range(hubs)]
+    old_units = weeks * 2 if strays == "old" else 0
+    if old_units:
+        books.buy("Old", old_units * stores, "Depot", 0)
+        for store in range(stores):
+            books.ship(old_units, "Depot", f"W{store}", 0)
+
+    def supply(start, side, day):
+        for store in range(stores):
+            books.ship(2, start, f"{side}{store}", day)
+            if is_two_way:
+                books.ship(1, f"{side}{store}", start, 100 + day)
+
+    for day in range(7, 7 + 7 * weeks, 7):
+        first, second = "BA" if strays == "none" else "AB"
+        books.buy(f"{first}{day}", 2 * stores, "Main", day - 1)
+        books.buy(f"{second}{day}", 2 * stores, "Main", day)
+        for number in range(hubs):
+            books.ship(2 * stores, route[number], route[number + 1], day + number)
+        supply(route[-1], "W", day + hubs)
+        supply("Main", "E", day)
+        for store in range(stores):
+            books.recall(f"B{day}", f"W{store}", 200 + (store % 150 if is_staggered else 0))
+    return (old_units + 3 * weeks) * stores
+
+
 def is_quick(chain, **shape):
     books = Books()
     expected = chain(books, **shape)
     _, usual = books.units_in_stock(leave_out="supplier_returns")
-    units, seconds = books.units_in_stock(max_seconds=8 * usual)
+    allowed = max(8 * usual, 1)  # A very short run can't be timed well.
+    units, seconds = books.units_in_stock(max_seconds=allowed)
     outcome = "stopped after" if units is None else "took"
     print(f"{chain.__name__} {shape}: {outcome} {seconds:.1f} s, and {usual:.1f} s with no recall")
     if units is None:
         return False
     assert units == expected, units
-    return seconds < 8 * usual
+    return seconds < allowed
 
 
-assert all([is_quick(by_way_of_warehouses), is_quick(plain)]), "a recall is too slow"
+results = [is_quick(by_way_of_warehouses), is_quick(plain)] + [
+    is_quick(any_chain, hubs=hubs, is_two_way=is_two_way, is_staggered=is_staggered, strays=strays)
+    for hubs, is_two_way, is_staggered, strays
+    in itertools.product([0, 3], [False, True], [False, True], ["none", "A", "old"])
+]
+assert all(results), f"{results.count(False)} of {len(results)} recalls are too slow"
