@@ -5,7 +5,7 @@ import ./problem { Kind, Problem }
 import ./protection { Cut }
 import ./records { Lot, SupplierReturn }
 import ./round_trips { changes, without_round_trips }
-import ./routes { Routes }
+import ./routes { Routes, Tracer }
 import ./send_back { send_back }
 import ./shelves {
   change_by, counts_agree, day_passes, ends_short, has_had_day, holds_its_units, is_day_of,
@@ -15,7 +15,7 @@ import ./shelves {
 import ./stock { Place, Stock }
 import ./timeline { Event, Move, is_in_order, net_change, times_bought, times_cut }
 
-type Replay { item: Str, routes: read Routes, stock: Stock, lots: Map<Text, BoughtLot> = Map() }
+type Replay { item: Str, tracer: Tracer, stock: Stock, lots: Map<Text, BoughtLot> = Map() }
   // No later cut can find more of a lot than the retailer kept. `kept` is only negative if more
   // went back than was bought, which `validate` refuses.
   claim every _, lot in @lots {
@@ -66,7 +66,7 @@ pub fn replay(item: Str, events: [Event], routes: Routes, day: Date) -> Stock {
       and ends_short(events, :store(store), short_on)
   }
 
-  var state = Replay { item, routes, stock: Stock() }
+  var state = Replay { item, tracer: Tracer(routes), stock: Stock() }
   spec var done = 0
   spec var morning = if events.first() is some(first) and first.day < day { first.day } else { day }
   proof nothing_yet(state.stock, events, morning)
@@ -425,7 +425,7 @@ fn Replay.send_back(edit self, sent: SupplierReturn) {
     lot.number,
     sent.units,
     kept,
-    @routes,
+    edit @tracer,
     sent.shipped,
   ) {
     fail @shortage(:supplier_return, sent.id, :store(sent.store), sent.shipped)

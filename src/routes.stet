@@ -25,24 +25,31 @@ spec fn Leg.is_recorded(self, records: Records) -> Bool {
   }
 }
 
-// The legs take the lot from its own store to this one by `day`, and none leaves before it's there.
-spec fn leads_to(legs: [Leg], lot: Lot, store: Str, day: Date, records: Records) -> Bool {
-  claim if result { lot.arrived is some(since) and since <= day }
+// Where and when a lot arrived, which is all that its routes depend on.
+data Origin { item: Text, store: Text, day: Date }
 
-  last = legs.last() else return store == lot.store and lot.arrived is some(since) and since <= day
+// The legs take a lot from its origin to this store by `day`, and none leaves before it's there.
+spec fn leads_to(legs: [Leg], origin: Origin, store: Str, day: Date, records: Records) -> Bool {
+  last = legs.last() else return store == origin.store and origin.day <= day
   last.is_recorded(records)
-    and last.item == lot.item
+    and last.item == origin.item
     and last.to == store
     and last.arrived <= day
-    and leads_to(legs[..legs.size - 1], lot, last.from, last.left, records)
+    and leads_to(legs[..legs.size - 1], origin, last.from, last.left, records)
 }
 
 // A route may have any number of legs.
 spec data Route { legs: List<Leg> }
 
+spec fn Origin.reaches(self, store: Str, day: Date, records: Records) -> Bool {
+  opaque
+  any route: Route { leads_to(route.legs, self, store, day, records) }
+}
+
 pub spec fn could_reach(lot: Lot, store: Str, day: Date, records: Records) -> Bool {
   opaque
-  any route: Route { leads_to(route.legs, lot, store, day, records) }
+  arrived = lot.arrived else return false
+  Origin { item: lot.item, store: lot.store, day: arrived }.reaches(store, day, records)
 }
 
 // Whether the lot could be in this place on `day`. A truck or a customer can only have a lot that
@@ -71,29 +78,37 @@ spec fn Departure.is_of(self, place: Place, records: Records) -> Bool {
   }
 }
 
-// The legs that leave each store, and those between each pair of stores, by item. Only a return to
-// a supplier needs a route, so `items` has just those that have one, and the others are left out.
+// The legs that leave one store, by where they go, and in the order that they arrive.
+type Roads = Map<Text, List<Leg>>
+
+// `roads` goes by item and store. Only a return to a supplier needs a route, so `items` has just
+// those that have one, and the others are left out.
 pub type Routes {
   items: Set<Text>,
-  by_start: Map<(Text, Text), List<Leg>>,
-  by_ends: Map<(Text, Text, Text), List<Leg>>,
+  roads: Map<(Text, Text), Roads>,
   departures: Map<Place, Departure>,
   pub readonly records: ProofOnly<Records>,
 }
   claim every place, start in @departures { start.is_of(place, @records) }
-  claim every leg: Leg {
-    if @items.has(leg.item) and leg.is_recorded(@records) {
-      @by_start.get((leg.item, leg.from)) is some(legs) and legs.has(leg)
+  claim every item: Text, from: Text, to: Text {
+    are_by_arrival(legs_between(@roads, item, from, to)) and every leg: Leg {
+      legs_between(@roads, item, from, to).has(leg)
+        == ((leg.item, leg.from, leg.to) == (item, from, to)
+          and @items.has(item)
+          and leg.is_recorded(@records))
     }
   }
-  claim every key, legs in @by_start {
-    every leg in legs { leg.is_recorded(@records) and key == (leg.item, leg.from) }
+
+spec fn legs_between(roads: Map<(Text, Text), Roads>, item: Text, from: Text, to: Text) -> [Leg] {
+  from_here = roads.get((item, from)) else return []
+  from_here.get(to) else []
+}
+
+spec fn are_by_arrival(legs: [Leg]) -> Bool {
+  every later in 0..legs.size {
+    every earlier in 0..later { legs[earlier].arrived <= legs[later].arrived }
   }
-  claim every key, legs in @by_ends {
-    every leg in legs {
-      leg.is_recorded(@records) and key == (leg.item, leg.from, leg.to)
-    }
-  }
+}
 
 // The records' transfers and customers' returns have to be valid.
 pub fn Routes.new(records: Records) -> Routes {
@@ -102,20 +117,22 @@ pub fn Routes.new(records: Records) -> Routes {
   sent_back = Set.of(records.supplier_returns.map(each => each.lot))
   items: Set<Text> = Set.of(records.lots.filter(lot => sent_back.has(lot.id)).map(lot => lot.item))
 
-  // In this order, a search finds the best leg to each store first.
-  var legs = find_legs(records, items)
-  legs.sort_by(leg => leg.arrived)
-  prove every leg: Leg {
-    legs.has(leg) == (items.has(leg.item) and leg.is_recorded(records))
-  }
-
   Routes {
     items,
-    by_start: legs.group_by(leg => (leg.item, leg.from)),
-    by_ends: legs.group_by(leg => (leg.item, leg.from, leg.to)),
+    roads: group_by_road(find_legs(records, items)),
     departures: find_departures(records, items),
     records: proof_only(records),
   }
+}
+
+fn group_by_road(take legs: List<Leg>) -> Map<(Text, Text), Roads> {
+  legs.sort_by(leg => leg.arrived)
+  var roads = Map<(Text, Text), Roads>()
+  for leg in legs {
+    roads.get_or_insert((leg.item, leg.from), Map()).get_or_insert(leg.to, []).push(leg)
+  }
+
+  roads
 }
 
 fn find_departures(records: Records, items: Set<Text>) -> Map<Place, Departure> {
@@ -194,166 +211,101 @@ fn add_legs(edit legs: List<Leg>, sale: Sale, brought_back: [CustomerReturn]) {
   }
 }
 
-pub fn Routes.can_hold(self, place: Place, lot: Lot, day: Date) -> Bool {
-  claim if result { could_hold(place, lot, day, @records) }
+// The first day that goods could arrive by these legs, if they're ready to leave on `since`.
+fn first_arrival(legs: [Leg], since: Date) -> Date? {
+  past = legs.partition_point(leg => leg.arrived < since)
+  legs[past..].first_where(leg => since <= leg.left)?.arrived
+}
+
+// A lot could be in this store from this day on.
+data Stop { store: Text, since: Date }
+
+fn is_earlier(a: Stop, b: Stop) -> Bool { a.since < b.since }
+
+// Whether one leg could take an item from a stop to the store by `day`.
+fn Routes.is_near(self, item: Str, from: Stop, store: Str, day: Date) -> Bool {
+  roads = @roads.get((item, from.store)) else return false
+  legs = roads.get(store) else return false
+  first_arrival(legs, from.since) is some(arrived) and arrived <= day
+}
+
+// This visits stores in the order that a lot could first get to them, as Dijkstra's algorithm does.
+// It goes only as far as each question needs, and the next one takes it up from there.
+type Search { origin: Origin, earliest: Map<Text, Date>, to_visit: Heap<Stop> }
+
+fn Search.new(origin: Origin) -> Search {
+  var earliest = Map<Text, Date>(), to_visit = Heap<Stop>()
+  earliest[origin.store] = origin.day
+  to_visit.push(Stop { store: origin.store, since: origin.day }, is_earlier)
+  Search { origin, earliest, to_visit }
+}
+
+fn Search.finds(edit self, store: Str, day: Date, routes: Routes) -> Bool {
+  loop {
+    if @earliest.get(store) is some(first) and first <= day { return true }
+    next = @to_visit.peek() else return false
+    if next.since > day { return false }
+
+    // Looking a leg ahead saves going through all of a warehouse's stores to find just one.
+    if routes.is_near(@origin.item, next, store, day) { return true }
+    found = @visit_next(routes)
+    if found.any(stop => routes.is_near(@origin.item, stop, store, day)) { return true }
+  }
+}
+
+// Follows the legs from the next stop, and returns the stops that they add.
+fn Search.visit_next(edit self, routes: Routes) -> List<Stop> {
+  from = @to_visit.pop(is_earlier) else panic("a stop is left")
+  var found = List<Stop>()
+  roads = routes.roads.get((@origin.item, from.store)) else return found
+  for store, legs in roads {
+    since = first_arrival(legs, from.since) else continue
+    if @earliest.get(store) is some(known) and known <= since { continue }
+    @earliest[store] = since
+    @to_visit.push(Stop { store, since }, is_earlier)
+    found.push(Stop { store, since })
+  }
+
+  found
+}
+
+// Searches are forgotten once they've found this many stores in all, which takes about 200 MB.
+const max_stores_kept = 2_000_000
+
+// Says where lots could have been. It keeps its searches, since a recall asks about the same lots
+// again for each store.
+pub type Tracer {
+  pub readonly routes: read Routes,
+  searches: Map<Origin, Search> = Map(),
+  stores_kept: Int = 0,
+}
+
+pub fn Tracer.new(routes: Routes) -> Tracer { Tracer { routes } }
+
+pub fn Tracer.can_hold(edit self, place: Place, lot: Lot, day: Date) -> Bool {
+  claim if result { could_hold(place, lot, day, @routes.records) }
 
   if place is :store(store) | :missing(store) { return @can_bring(lot, store, day) }
-  start = @departures.get(place) else panic("any other units are on a transfer or with a customer")
+  start =
+    @routes.departures.get(place) else panic("any other units are on a transfer or with a customer")
   @can_bring(lot, start.store, start.day)
 }
 
-// Whether the lot could be in the store by `day`. This visits stores in the order that the lot
-// could first get to them, as Dijkstra's algorithm does.
-pub fn Routes.can_bring(self, lot: Lot, store: Str, day: Date) -> Bool {
-  require @items.has(lot.item)
-  claim result == could_reach(lot, store, day, @records)
+// Whether the lot could be in the store by `day`.
+pub fn Tracer.can_bring(edit self, lot: Lot, store: Str, day: Date) -> Bool {
+  require @routes.items.has(lot.item)
+  claim result == could_reach(lot, store, day, @routes.records)
 
-  proof arrives_first(lot, store, day, @records)
-  arrived = lot.arrived else return false
-  if arrived > day { return false }
-
-  proof starts_at_its_store(lot, arrived, @records)
-  if @is_near(lot, lot.store, arrived, store, day) { return true }
-
-  var earliest = Map<Text, Date>(), to_visit = Heap<(Date, Text)>()
-  earliest[lot.store] = arrived
-  to_visit.push((arrived, lot.store), (a, b) => a < b)
-  while to_visit.pop((a, b) => a < b) is some(next) {
-    invariant not earliest.has(store)
-      and earliest.get(lot.store) is some(first)
-      and first <= arrived
-    invariant every visit in to_visit.items() {
-      visit.0 <= day and could_reach(lot, visit.1, visit.0, @records)
-    }
-
-    invariant every other, first in earliest {
-      to_visit.items().has((first, other)) or @are_followed(lot.item, other, first, day, earliest)
-    }
-
-    (since, from) = (next.0, next.1[..])
-    if earliest[from] < since { continue }
-    legs = @by_start.get((lot.item, from)) else []
-    for at, leg in legs {
-      invariant not earliest.has(store)
-        and earliest.get(lot.store) is some(first)
-        and first <= arrived
-      invariant every visit in to_visit.items() {
-        visit.0 <= day and could_reach(lot, visit.1, visit.0, @records)
-      }
-
-      invariant every other, first in earliest {
-        to_visit.items().has((first, other))
-          or (first, other) == next
-          or @are_followed(lot.item, other, first, day, earliest)
-      }
-
-      invariant every each in legs[..at] { each.is_followed(since, day, earliest) }
-
-      if leg.left < since or leg.arrived > day { continue }
-      if earliest.get(leg.to) is some(known) and known <= leg.arrived { continue }
-      proof goes_on(lot, leg, since, leg.arrived, @records)
-      if @is_near(lot, leg.to, leg.arrived, store, day) { return true }
-      earliest[leg.to] = leg.arrived
-      to_visit.push((leg.arrived, leg.to), (a, b) => a < b)
-    }
+  origin = Origin { item: lot.item, store: lot.store, day: lot.arrived else return false }
+  if store == origin.store and origin.day <= day { return true }
+  if @stores_kept > max_stores_kept {
+    @searches.clear()
+    @stores_kept = 0
   }
 
-  prove every route: Route { not leads_to(route.legs, lot, store, day, @records) } by {
-    if leads_to(route.legs, lot, store, day, @records) {
-      no_other_way(self, lot, route.legs, store, day, day, earliest)
-    }
-  }
-
-  false
-}
-
-// If the leg can be taken between these days, its store is known to be reached as early as that.
-spec fn Leg.is_followed(self, since: Date, day: Date, earliest: Map<Text, Date>) -> Bool {
-  @left < since or @arrived > day or (earliest.get(@to) is some(known) and known <= @arrived)
-}
-
-spec fn Routes.are_followed(
-  self,
-  item: Str,
-  from: Str,
-  since: Date,
-  day: Date,
-  earliest: Map<Text, Date>,
-) -> Bool {
-  every leg in @by_start.get((item, from)) else [] { leg.is_followed(since, day, earliest) }
-}
-
-// Whether a lot that's in `from` since one day needs at most one leg to be in `to` by another.
-// Looking that far ahead saves going through all of a warehouse's legs for each store's return.
-fn Routes.is_near(self, lot: Lot, from: Str, since: Date, to: Str, day: Date) -> Bool {
-  proved require since <= day and could_reach(lot, from, since, @records)
-  claim if from == to { result }
-  claim if result { could_reach(lot, to, day, @records) }
-
-  if from == to { return true }
-  legs = @by_ends.get((lot.item, from, to)) else return false
-  leg = legs.first_where(each => since <= each.left and each.arrived <= day) else return false
-  proof goes_on(lot, leg, since, day, @records)
-  true
-}
-
-proof fn arrives_first(lot: Lot, store: Str, day: Date, records: Records) {
-  claim if could_reach(lot, store, day, records) { lot.arrived is some(since) and since <= day }
-
-  prove every route: Route {
-    if leads_to(route.legs, lot, store, day, records) {
-      lot.arrived is some(since) and since <= day
-    }
-  }
-}
-
-proof fn starts_at_its_store(lot: Lot, day: Date, records: Records) {
-  require lot.arrived is some(since) and since <= day
-  claim could_reach(lot, lot.store, day, records)
-
-  prove leads_to(Route { legs: [] }.legs, lot, lot.store, day, records)
-}
-
-proof fn goes_on(lot: Lot, leg: Leg, since: Date, day: Date, records: Records) {
-  require could_reach(lot, leg.from, since, records)
-  require leg.is_recorded(records)
-    and leg.item == lot.item
-    and since <= leg.left
-    and leg.arrived <= day
-  claim could_reach(lot, leg.to, day, records)
-
-  prove every route: Route {
-    if leads_to(route.legs, lot, leg.from, since, records) {
-      could_reach(lot, leg.to, day, records)
-    }
-  } by {
-    longer = Route { legs: route.legs + [leg] }
-    prove leads_to(route.legs, lot, leg.from, leg.left, records)
-    prove leads_to(longer.legs, lot, leg.to, day, records)
-  }
-}
-
-// Once every leg from the stores that were found has been followed, no route leads anywhere else.
-proof fn no_other_way(
-  routes: Routes,
-  lot: Lot,
-  legs: [Leg],
-  store: Str,
-  until: Date,
-  day: Date,
-  earliest: Map<Text, Date>,
-) {
-  require earliest.get(lot.store) is some(first) and first <= (lot.arrived else first)
-  require every from, since in earliest {
-    routes.are_followed(lot.item, from, since, day, earliest)
-  }
-
-  require routes.items.has(lot.item)
-    and until <= day
-    and leads_to(legs, lot, store, until, routes.records)
-  claim earliest.get(store) is some(known) and known <= until
-
-  if legs.last() is some(last) {
-    no_other_way(routes, lot, legs[..legs.size - 1], last.from, last.left, day, earliest)
-  }
+  edit search = @searches.get_or_insert_by(origin, () => Search(origin))
+  known = search.earliest.size
+  is_found = search.finds(store, day, @routes)
+  @stores_kept += search.earliest.size - known
+  is_found
 }

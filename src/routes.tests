@@ -76,3 +76,18 @@ test "a lot can be sent back from just the stores where it could be that day" (s
     }
   }
 }
+
+test "a search that's taken up again gives the same answers, in any order" (seed: u64) {
+  var records = trips(seed), rng = random.new(seed)
+  records.supplier_returns = [supplier_return("R1", "L1", last_day, 1)]
+  lots = [1, 2, 3].map(arrived => Lot { ..records.lots[0], arrived: day(arrived) })
+  possible = lots.map(each => whereabouts(Records { ..records, lots: [each] }))
+  routes = Routes(records)
+  var tracer = Tracer(routes)
+  for _ in 0..60 {
+    (at, store) = (rng.below(lots.size), stores[rng.below(stores.size)])
+    today = day(1 + rng.below(last_day))
+    expect tracer.can_bring(lots[at], store, today) == possible[at].has((store, today))
+    if rng.below(40) == 0 { tracer.stores_kept = max_stores_kept + 1 }
+  }
+}

@@ -3,7 +3,7 @@
 import time { Date }
 import ./pile { Order, no_lot }
 import ./records { Quantity, Records, Units }
-import ./routes { Routes, could_hold }
+import ./routes { Tracer, could_hold }
 import ./stock { Place, Stock, gain, lot_units_in, none_left }
 
 // Removes `units` from the store, and leaves no more than `kept` of the lot anywhere that a cut
@@ -14,7 +14,7 @@ pub fn send_back(
   lot: Size,
   units: Units,
   kept: Int,
-  routes: Routes,
+  edit tracer: Tracer,
   day: Date,
 ) -> Bool {
   spec here = lot_units_in(old stock.piles, store, lot)
@@ -49,7 +49,7 @@ pub fn send_back(
   }
 
   // No place gets a unit of a lot that couldn't have been there.
-  claim gained_within_reach(old stock, stock, routes.records, day)
+  claim gained_within_reach(old stock, stock, tracer.routes.records, day)
 
   // Nothing that was gone comes back.
   claim if store != :gone {
@@ -85,7 +85,7 @@ pub fn send_back(
       every any_lot: Int { stock.units_left(any_lot) <= emptied.units_left(any_lot) }
     }
 
-    invariant gained_within_reach(old stock, stock, routes.records, day)
+    invariant gained_within_reach(old stock, stock, tracer.routes.records, day)
 
     invariant if at == 0 or lot_units_in(emptied.piles, store, lot) == 0 {
       stock.units_left(lot) == emptied.units_left(lot) and every other: Place {
@@ -93,7 +93,7 @@ pub fn send_back(
       }
     }
 
-    fill(edit stock, gap, store, routes, day)
+    fill(edit stock, gap, store, edit tracer, day)
     left -= gap.units
   }
 
@@ -120,19 +120,19 @@ spec fn gained_within_reach(before: Stock, after: Stock, records: Records, day: 
 
 // Gives a gap the store's earliest units. Those whose lot couldn't have been there count as sold,
 // and the gap gets extra units instead.
-fn fill(edit stock: Stock, gap: Gap, store: Place, routes: Routes, day: Date) {
+fn fill(edit stock: Stock, gap: Gap, store: Place, edit tracer: Tracer, day: Date) {
   claim stock.lots == old stock.lots and stock.refunds == old stock.refunds
   claim stock.cuts == old stock.cuts
   claim has_filled(old stock, stock, store, gap.place, gap.units)
-  claim gained_within_reach(old stock, stock, routes.records, day)
+  claim gained_within_reach(old stock, stock, tracer.routes.records, day)
 
   var left: Int = gap.units
   while left > 0 {
     invariant has_filled(old stock, stock, store, gap.place, gap.units - left)
-    invariant gained_within_reach(old stock, stock, routes.records, day)
+    invariant gained_within_reach(old stock, stock, tracer.routes.records, day)
 
     lot = stock.next_lot(store)
-    is_possible = lot == no_lot or routes.can_hold(gap.place, stock.lots[lot], day)
+    is_possible = lot == no_lot or tracer.can_hold(gap.place, stock.lots[lot], day)
     left -= stock.move_next(store, gap.place, left, displace: not is_possible)
   }
 }

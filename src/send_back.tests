@@ -1,3 +1,4 @@
+import ./routes { Routes }
 import ./samples { customer_return, day, lot, sale, supplier_return, transfer }
 
 const north: Place = :store("North")
@@ -43,7 +44,9 @@ test "the strays that come back last are swapped first, then missing ones, then 
   if each(false, true) { places.reverse() }
 
   var stock = stock_with_strays(places)
-  expect send_back(edit stock, north, 0, 1, 1, routes_to_all(), day(5))
+  routes = routes_to_all()
+  var tracer = Tracer(routes)
+  expect send_back(edit stock, north, 0, 1, 1, edit tracer, day(5))
   expect stock.lot_units_at(strays.first, 1) == 1
   expect stock.lot_units_at(strays.second, 0) == 1
 }
@@ -57,6 +60,8 @@ test "the earliest units replace missing strays, the next unsold ones, and the l
     expect stock.move(:supplier_truck(id), north, 1)
   }
 
-  expect send_back(edit stock, north, 0, 3, 0, routes_to_all(), day(5))
+  routes = routes_to_all()
+  var tracer = Tracer(routes)
+  expect send_back(edit stock, north, 0, 3, 0, edit tracer, day(5))
   expect places.map(place => Int(stock.piles[place].parcels[0].lot)) == [2, 3, 4]
 }

@@ -7,7 +7,7 @@ import ./records {
   Agreement, Announcement, Count, CustomerReturn, Lot, Price, Records, Sale, SupplierReturn,
   Transfer, Units,
 }
-import ./routes { Routes, could_reach }
+import ./routes { Routes, Tracer, could_reach }
 
 // The checks below accept just the records that this describes.
 pub spec fn is_consistent(records: Records) -> Bool {
@@ -257,8 +257,9 @@ fn validate_routes(records: Records, routes: Routes) {
       and day <= each.shipped
   }
 
+  var tracer = Tracer(routes)
   for SupplierReturn { id, lot, store, shipped, .. } in records.supplier_returns {
-    if not routes.can_bring(lots[lot], store, shipped) {
+    if not tracer.can_bring(lots[lot], store, shipped) {
       refuse(:supplier_return, id, :out_of_reach(lot, store, shipped))
     }
   }
