@@ -15,7 +15,13 @@ import ./shelves {
 import ./stock { Place, Stock }
 import ./timeline { Event, Move, is_in_order, net_change, times_bought, times_cut }
 
-type Replay { item: Str, tracer: Tracer, stock: Stock, lots: Map<Text, BoughtLot> = Map() }
+type Replay {
+  item: Str,
+  tracer: Tracer,
+  recalled: Set<Text>,  // The lots that have a return to their supplier.
+  stock: Stock,
+  lots: Map<Text, BoughtLot> = Map(),
+}
   // No later cut can find more of a lot than the retailer kept. `kept` is only negative if more
   // went back than was bought, which `validate` refuses.
   claim every _, lot in @lots {
@@ -66,7 +72,13 @@ pub fn replay(item: Str, events: [Event], routes: Routes, day: Date) -> Stock {
       and ends_short(events, :store(store), short_on)
   }
 
-  var state = Replay { item, tracer: Tracer(routes), stock: Stock() }
+  var state = Replay {
+    item,
+    tracer: Tracer(routes),
+    recalled: recalled_lots(events),
+    stock: Stock(),
+  }
+
   spec var done = 0
   spec var morning = if events.first() is some(first) and first.day < day { first.day } else { day }
   proof nothing_yet(state.stock, events, morning)
@@ -125,6 +137,15 @@ pub fn replay(item: Str, events: [Event], routes: Routes, day: Date) -> Stock {
   proof only_the_due_count(events, done, day)
   proof bought_in_order(events[..done])
   take state.stock
+}
+
+fn recalled_lots(events: [Event]) -> Set<Text> {
+  var lots = Set<Text>()
+  for event in events {
+    if event.action is :send_back(sent) { lots.add(sent.lot) }
+  }
+
+  lots
 }
 
 // The first `done` events are those before this day.
@@ -403,7 +424,7 @@ fn Replay.buy(edit self, lot: Lot) {
   claim @lots[lot.id].kept == lot.units and @stock.lots[@lots[lot.id].number] == lot
 
   @lots[lot.id] = BoughtLot { number: @stock.lots.size, kept: lot.units }
-  @stock.buy(lot)
+  @stock.buy(lot, is_tracked: @recalled.has(lot.id))
 }
 
 fn Replay.try_move(edit self, move: Move) -> Bool {

@@ -1,13 +1,15 @@
 // Takes a return to the supplier out of stock. It names its lot, so it's the one record that can
 // show that "earliest first" was the wrong guess about which units went where.
 import time { Date }
+import ./holders { swap_order, swap_turn }
 import ./pile { Order, no_lot }
 import ./records { Quantity, Records, Units }
 import ./routes { Tracer, could_hold }
-import ./stock { Place, Stock, gain, lot_units_in, none_left }
+import ./stock { Place, Stock, gain, lot_units_in }
 
 // Removes `units` from the store, and leaves no more than `kept` of the lot anywhere that a cut
-// could ever find them. If the store has too few units on `day`, it returns false.
+// could ever find them. If the store has too few units on `day`, it returns false. The stock has
+// to be tracking the lot.
 pub fn send_back(
   edit stock: Stock,
   store: Place,
@@ -169,22 +171,18 @@ fn remove_strays(edit stock: Stock, lot: Size, kept: Int) -> List<Gap> {
   var gaps = List<Gap>()
   if misplaced <= 0 { return gaps }
 
-  places = places_holding(stock, lot)
-  for at, place in places {
+  while misplaced > 0 {
     invariant has_lost(old stock, stock, gaps)
     invariant took_in_turn(old stock, stock, lot)
     invariant 0 <= misplaced and stock.units_left(lot) == kept + misplaced
-    invariant misplaced == 0 or every other: Place {
-      other == :gone or places[at..].has(other) or lot_units_in(stock.piles, other, lot) == 0
-    }
 
+    place = stock.first_holder(lot)
     units = min(misplaced, stock.lot_units_at(place, lot))
     shift(edit stock, place, :gone, units, :lot_first(lot))
     gaps.push(Gap { place, units })
     misplaced -= units
   }
 
-  prove if misplaced > 0 { stock.units_left(lot) == 0 } by { none_left(stock, lot) }
   gaps
 }
 
@@ -201,11 +199,6 @@ spec fn has_lost(before: Stock, after: Stock, gaps: [Gap]) -> Bool {
     and every any_lot: Int { after.units_left(any_lot) <= before.units_left(any_lot) }
 }
 
-// Sold units are swapped first, then missing ones, and then unsold ones.
-spec fn swap_turn(place: Place) -> Int {
-  if place.is_unsold() { 2 } else if place is :missing(_) { 1 } else { 0 }
-}
-
 spec fn took_in_turn(before: Stock, after: Stock, lot: Int) -> Bool {
   every place: Place, sooner: Place {
     if lot_units_in(after.piles, place, lot) < lot_units_in(before.piles, place, lot)
@@ -213,48 +206,6 @@ spec fn took_in_turn(before: Stock, after: Stock, lot: Int) -> Bool {
         and sooner != :gone {
       lot_units_in(after.piles, sooner, lot) == 0
     }
-  }
-}
-
-// Customers come first, and the last to come back is the first of those. So whether a sale will
-// come back makes no difference to anything before it does.
-fn places_holding(stock: Stock, lot: Size) -> List<Place> {
-  claim every place: Place {
-    result.has(place) == (place != :gone and lot_units_in(stock.piles, place, lot) > 0)
-  }
-
-  claim every at, place in result {
-    every later in result[at..] { swap_turn(place) <= swap_turn(later) }
-  }
-
-  var sold = List<Place>(), others = List<Place>()
-  for place, pile in stock.piles {
-    invariant every other: Place {
-      is_found =
-        not _rest.has(other) and other != :gone and lot_units_in(stock.piles, other, lot) > 0
-      sold.has(other) == (is_found and swap_turn(other) == 0)
-        and others.has(other) == (is_found and swap_turn(other) > 0)
-    }
-
-    if place == :gone or pile.lot_units(lot) == 0 { continue }
-    if place.is_unsold() or place is :missing(_) { others.push(place) } else { sold.push(place) }
-  }
-
-  sold.sort_with((a, b) => swap_order(a) > swap_order(b))
-  others.sort_by(place => swap_order(place))
-  sold + others
-}
-
-// Missing units go by their store's name. Then come stores and trucks by name, which they may
-// share, and then customers as they come back.
-fn swap_order(place: Place) -> (Int, Int, Str, Int) {
-  match place {
-    :missing(store) => (0, 0, store, 0)
-    :store(name) => (1, 0, name, 0)
-    :supplier_truck(lot) => (1, 0, lot, 1)
-    :transfer_truck(transfer) => (1, 0, transfer, 2)
-    :customer(returned, id) => (2, returned.day_number(), id, 0)
-    :till(_) | :gone => (3, 0, "", 0)
   }
 }
 

@@ -19,7 +19,7 @@ fn routes_to_all() -> Routes {
 // North has two units of lot 1, and each of these places has a unit of lot 0.
 fn stock_with_strays(places: [Place]) -> Stock {
   var stock = Stock()
-  stock.buy(lot("L0", 1, places.size, 10))
+  stock.buy(lot("L0", 1, places.size, 10), is_tracked: true)
   stock.buy(lot("L1", 2, 2, 10))
   for place in places { expect stock.move(:supplier_truck("L0"), place, 1) }
   expect stock.move(:supplier_truck("L1"), north, 2)
@@ -64,4 +64,17 @@ test "the earliest units replace missing strays, the next unsold ones, and the l
   var tracer = Tracer(routes)
   expect send_back(edit stock, north, 0, 3, 0, edit tracer, day(5))
   expect places.map(place => Int(stock.piles[place].parcels[0].lot)) == [2, 3, 4]
+}
+
+test "a lot is found where it is now, however often it has come and gone" {
+  var stock = stock_with_strays([:store("1"), :store("7")])
+  routes = routes_to_all()
+  var tracer = Tracer(routes)
+  expect stock.move(:store("1"), :store("2"), 1)
+  expect send_back(edit stock, north, 0, 1, 1, edit tracer, day(5))
+  expect stock.lot_units_at(:store("2"), 1) == 1
+
+  expect stock.move(:store("7"), :store("1"), 1)
+  expect send_back(edit stock, north, 0, 1, 0, edit tracer, day(5))
+  expect stock.lot_units_at(:store("1"), 1) == 1
 }

@@ -2,6 +2,7 @@
 // one place to another.
 import csv { Csv }
 import time { Date }
+import ./holders { Holders, swap_turn }
 import ./pile {
   LotNumber, Order, Parcel, Pile, Refund, is_marked_down, no_lot, refunded_cents, refunded_units,
 }
@@ -46,6 +47,7 @@ pub type Stock {
   pub readonly refunds: List<Refund> = [],
   pub readonly corrections: List<Correction> = [],
   pub readonly cuts: ProofOnly<List<Cut>> = proof_only([]),  // Those that have been applied.
+  tracked: Map<Int, Holders> = Map(),
 }
   // Every unit that was bought is displaced or in exactly one place, and any other is an extra one.
   claim every lot: Int {
@@ -64,6 +66,16 @@ pub type Stock {
   claim every refund in @refunds {
     was_paid_for(refund.parcel, @lots) and any cut in @cuts { refund.is_from(cut, @lots) }
   }
+  claim are_complete(@tracked, @piles)
+
+// A tracked lot's holders have every place that it's in, and maybe some that it has left.
+spec fn are_complete(tracked: Map<Int, Holders>, piles: Piles) -> Bool {
+  every lot: Int, place: Place {
+    if tracked.get(lot) is some(places) and place != :gone and lot_units_in(piles, place, lot) > 0 {
+      places.has(place)
+    }
+  }
+}
 
 spec fn was_paid_for(parcel: Parcel, lots: [Lot]) -> Bool {
   if parcel.lot == no_lot { return parcel.cost == 0 }
@@ -82,7 +94,8 @@ spec fn cents_of(piles: Piles, lot: Int) -> Int { piles.values().sum(pile => pil
 pub fn Stock.new() -> Stock { Stock {} }
 
 // Puts a lot on its supplier's truck. Lots have to be bought in the order that they're to be sold.
-pub fn Stock.buy(edit self, lot: Lot) {
+// Tracking slows a lot's moves a little, and lets `first_holder` find it without a search.
+pub fn Stock.buy(edit self, lot: Lot, is_tracked: Bool = false) {
   claim @lots == old @lots + [lot] and @refunds == old @refunds and @cuts == old @cuts
   claim every place: Place {
     @units_at(place)
@@ -94,7 +107,8 @@ pub fn Stock.buy(edit self, lot: Lot) {
   }
 
   parcel = Parcel { lot: @lots.size, cost: lot.unit_cost, units: lot.units }
-  add(edit @piles, :supplier_truck(lot.id), parcel)
+  if is_tracked { @tracked[parcel.lot] = Holders() }
+  add(edit @piles, edit @tracked, :supplier_truck(lot.id), parcel)
   @lots.push(lot)
 }
 
@@ -133,16 +147,21 @@ pub fn Stock.count_left(self, lot: Size) -> Int {
   @lots[lot].units - @lot_units_at(:gone, lot) - @displaced.lot_units(lot)
 }
 
-pub proof fn none_left(stock: Stock, lot: Int) {
-  require every place: Place { place == :gone or lot_units_in(stock.piles, place, lot) == 0 }
-  claim stock.units_left(lot) == 0
-
-  entries = stock.piles.entry_list()
-  prove every entry in entries {
-    entry.value.units_of(lot) == lot_units_in(stock.piles, entry.key, lot)
+// Of the places that have a tracked lot, the one that a return to its supplier takes it from first.
+pub fn Stock.first_holder(edit self, lot: Size) -> Place {
+  claim identical(self, Stock { ..old self, tracked: @tracked })
+  claim result != :gone and lot_units_in(@piles, result, lot) > 0
+  claim every sooner: Place {
+    if sooner != :gone and swap_turn(sooner) < swap_turn(result) {
+      lot_units_in(@piles, sooner, lot) == 0
+    }
   }
 
-  prove units_of(stock.piles, lot) == entries.sum(entry => entry.value.units_of(lot))
+  loop {
+    place = @tracked[lot].first()
+    if place != :gone and @lot_units_at(place, lot) > 0 { return place }
+    @tracked[lot].remove_first()
+  }
 }
 
 spec fn units_like(piles: Piles, place: Place, sample: Parcel) -> Int {
@@ -185,7 +204,7 @@ pub fn Stock.move(
       units_in(@piles, place) == units_in(old @piles, place) + gain(place, from, to, units - left)
     }
 
-    invariant is_within_cost(@piles, @lots)
+    invariant is_within_cost(@piles, @lots) and are_complete(@tracked, @piles)
     invariant only_moved(old @piles, @piles, from, to)
     invariant took_the_first(old @piles, @piles, from, order)
     invariant if order is :lot_first(lot) {
@@ -194,7 +213,7 @@ pub fn Stock.move(
     }
 
     parcel = remove_next(edit @piles, from, left, order)
-    add(edit @piles, to, parcel)
+    add(edit @piles, edit @tracked, to, parcel)
     left -= parcel.units
   }
 
@@ -262,7 +281,7 @@ pub fn Stock.move_next(edit self, from: Place, to: Place, wanted: Units, displac
 
   parcel = remove_next(edit @piles, from, wanted, :earliest_first)
   if displace { @displaced.add(parcel) }
-  add(edit @piles, to, if displace { extra_parcel(parcel.units) } else { parcel })
+  add(edit @piles, edit @tracked, to, if displace { extra_parcel(parcel.units) } else { parcel })
   parcel.units
 }
 
@@ -312,7 +331,9 @@ pub fn Stock.correct(edit self, count: Count) {
   } else if units > expected {
     found = @bring_back(store, units - expected)
     extra = units - expected - found
-    if extra > 0 { add(edit @piles, :store(store), extra_parcel(extra)) }
+    if extra > 0 {
+      add(edit @piles, edit @tracked, :store(store), extra_parcel(extra))
+    }
   }
 
   @corrections.push(Correction { id, item, store, counted, expected, units, missing, found, extra })
@@ -415,7 +436,7 @@ spec fn has_gained(before: Piles, after: Piles, changed: Place, parcel: Parcel, 
   }
 }
 
-fn add(edit piles: Piles, to: Place, parcel: Parcel) {
+fn add(edit piles: Piles, edit tracked: Map<Int, Holders>, to: Place, parcel: Parcel) {
   claim every lot: Int {
     units_of(piles, lot) == units_of(old piles, lot) + parcel.units_of(lot)
   }
@@ -430,8 +451,14 @@ fn add(edit piles: Piles, to: Place, parcel: Parcel) {
   }
 
   claim has_gained(old piles, piles, to, parcel, 1)
+  claim if are_complete(old tracked, old piles) { are_complete(tracked, piles) }
 
-  piles.get_or_insert(to, Pile()).add(parcel)
+  edit pile = piles.get_or_insert(to, Pile())
+  if to != :gone and edit tracked.get(parcel.lot) is some(places) {
+    if pile.lot_units(parcel.lot) == 0 { places.add(to) }
+  }
+
+  pile.add(parcel)
 }
 
 fn remove_next(edit piles: Piles, from: Place, wanted: Units, order: Order) -> Parcel {
