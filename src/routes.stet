@@ -240,17 +240,26 @@ fn Search.new(origin: Origin) -> Search {
   Search { origin, earliest, to_visit }
 }
 
-fn Search.finds(edit self, store: Str, day: Date, routes: Routes) -> Bool {
-  loop {
-    if @earliest.get(store) is some(first) and first <= day { return true }
-    next = @to_visit.peek() else return false
-    if next.since > day { return false }
+// Looking a leg ahead saves going through all of a warehouse's stores to find just one. But a
+// question looks from only this many of the stops that others left, or it would never be cheap.
+const max_looks_ahead = 64
 
-    // Looking a leg ahead saves going through all of a warehouse's stores to find just one.
-    if routes.is_near(@origin.item, next, store, day) { return true }
-    found = @visit_next(routes)
-    if found.any(stop => routes.is_near(@origin.item, stop, store, day)) { return true }
+fn Search.finds(edit self, store: Str, day: Date, routes: Routes) -> Bool {
+  if @has_found(store, day) { return true }
+  waiting = @to_visit.unordered().first_items(max_looks_ahead)
+  if waiting.any(stop => routes.is_near(@origin.item, stop, store, day)) { return true }
+
+  while @to_visit.peek() is some(next) and next.since <= day {
+    added = @visit_next(routes)
+    if @has_found(store, day) { return true }
+    if added.any(stop => routes.is_near(@origin.item, stop, store, day)) { return true }
   }
+
+  false
+}
+
+fn Search.has_found(self, store: Str, day: Date) -> Bool {
+  @earliest.get(store) is some(first) and first <= day
 }
 
 // Follows the legs from the next stop, and returns the stops that they add.
@@ -260,7 +269,7 @@ fn Search.visit_next(edit self, routes: Routes) -> List<Stop> {
   roads = routes.roads.get((@origin.item, from.store)) else return found
   for store, legs in roads {
     since = first_arrival(legs, from.since) else continue
-    if @earliest.get(store) is some(known) and known <= since { continue }
+    if @has_found(store, since) { continue }
     @earliest[store] = since
     @to_visit.push(Stop { store, since }, is_earlier)
     found.push(Stop { store, since })
