@@ -126,13 +126,26 @@ pub fn Routes.new(records: Records) -> Routes {
 }
 
 fn group_by_road(take legs: List<Leg>) -> Map<(Text, Text), Roads> {
+  claim has_just(result, old legs)
+
   legs.sort_by(leg => leg.arrived)
   var roads = Map<(Text, Text), Roads>()
-  for leg in legs {
+  for at, leg in legs {
+    invariant has_just(roads, legs[..at])
+
     roads.get_or_insert((leg.item, leg.from), Map()).get_or_insert(leg.to, []).push(leg)
   }
 
   roads
+}
+
+spec fn has_just(roads: Map<(Text, Text), Roads>, legs: [Leg]) -> Bool {
+  every item: Text, from: Text, to: Text {
+    are_by_arrival(legs_between(roads, item, from, to)) and every leg: Leg {
+      legs_between(roads, item, from, to).has(leg)
+        == ((leg.item, leg.from, leg.to) == (item, from, to) and legs.has(leg))
+    }
+  }
 }
 
 fn find_departures(records: Records, items: Set<Text>) -> Map<Place, Departure> {
@@ -213,6 +226,15 @@ fn add_legs(edit legs: List<Leg>, sale: Sale, brought_back: [CustomerReturn]) {
 
 // The first day that goods could arrive by these legs, if they're ready to leave on `since`.
 fn first_arrival(legs: [Leg], since: Date) -> Date? {
+  proved require are_by_arrival(legs)
+  claim if result is some(day) {
+    any leg in legs { since <= leg.left and leg.arrived == day }
+  }
+
+  claim every leg in legs {
+    if since <= leg.left { result is some(day) and day <= leg.arrived }
+  }
+
   past = legs.partition_point(leg => leg.arrived < since)
   legs[past..].first_where(leg => since <= leg.left)?.arrived
 }
@@ -222,9 +244,14 @@ data Stop { store: Text, since: Date }
 
 fn is_earlier(a: Stop, b: Stop) -> Bool { a.since < b.since }
 
-// Whether one leg could take an item from a stop to the store by `day`.
-fn Routes.is_near(self, item: Str, from: Stop, store: Str, day: Date) -> Bool {
-  roads = @roads.get((item, from.store)) else return false
+// Whether one leg could take a lot from a stop to the store by `day`.
+fn Routes.is_near(self, origin: Origin, from: Stop, store: Str, day: Date) -> Bool {
+  claim if result and origin.reaches(from.store, from.since, @records) {
+    origin.reaches(store, day, @records)
+  }
+
+  proof goes_on(self, origin, from, store, day)
+  roads = @roads.get((origin.item, from.store)) else return false
   legs = roads.get(store) else return false
   first_arrival(legs, from.since) is some(arrived) and arrived <= day
 }
@@ -232,6 +259,26 @@ fn Routes.is_near(self, item: Str, from: Stop, store: Str, day: Date) -> Bool {
 // This visits stores in the order that a lot could first get to them, as Dijkstra's algorithm does.
 // It goes only as far as each question needs, and the next one takes it up from there.
 type Search { origin: Origin, earliest: Map<Text, Date>, to_visit: Heap<Stop> }
+  claim is_heap(@to_visit.items(), is_earlier)
+  claim is_reached(@earliest, @origin.store, @origin.day)
+
+// The lot could be at each stop, and the earliest one in each store is visited or still to be.
+spec fn Search.is_right(self, routes: Routes) -> Bool {
+  (every stop in @to_visit.items() { @origin.reaches(stop.store, stop.since, routes.records) })
+    and every store, since in @earliest {
+      @origin.reaches(store, since, routes.records)
+        and (@to_visit.items().has(Stop { store, since })
+          or is_visited(Stop { store, since }, @origin.item, @earliest, routes))
+    }
+}
+
+spec fn is_visited(stop: Stop, item: Text, earliest: Map<Text, Date>, routes: Routes) -> Bool {
+  every to: Text {
+    every leg in legs_between(routes.roads, item, stop.store, to) {
+      leg.left < stop.since or is_reached(earliest, to, leg.arrived)
+    }
+  }
+}
 
 fn Search.new(origin: Origin) -> Search {
   var earliest = Map<Text, Date>(), to_visit = Heap<Stop>()
@@ -245,31 +292,74 @@ fn Search.new(origin: Origin) -> Search {
 const max_looks_ahead = 64
 
 fn Search.finds(edit self, store: Str, day: Date, routes: Routes) -> Bool {
-  if @has_found(store, day) { return true }
+  proved require @is_right(routes) and routes.items.has(@origin.item)
+  claim @is_right(routes) and @origin == old @origin
+  claim result == @origin.reaches(store, day, routes.records)
+
+  proof stays(@origin, store, day, routes.records)
+  if is_reached(@earliest, store, day) { return true }
   waiting = @to_visit.unordered().first_items(max_looks_ahead)
-  if waiting.any(stop => routes.is_near(@origin.item, stop, store, day)) { return true }
+  if waiting.any(stop => routes.is_near(@origin, stop, store, day)) { return true }
 
   while @to_visit.peek() is some(next) and next.since <= day {
+    invariant @is_right(routes) and @origin == old @origin and not is_reached(@earliest, store, day)
+
     added = @visit_next(routes)
-    if @has_found(store, day) { return true }
-    if added.any(stop => routes.is_near(@origin.item, stop, store, day)) { return true }
+    if is_reached(@earliest, store, day) { return true }
+    if added.any(stop => routes.is_near(@origin, stop, store, day)) { return true }
+  }
+
+  proof heap_root_is_minimum(@to_visit.items(), is_earlier)
+  prove every route: Route {
+    not leads_to(route.legs, @origin, store, day, routes.records)
+  } by {
+    if leads_to(route.legs, @origin, store, day, routes.records) {
+      no_other_way(self, routes, route.legs, store, day)
+    }
   }
 
   false
 }
 
-fn Search.has_found(self, store: Str, day: Date) -> Bool {
-  @earliest.get(store) is some(first) and first <= day
+fn is_reached(earliest: Map<Text, Date>, store: Str, day: Date) -> Bool {
+  earliest.get(store) is some(first) and first <= day
 }
 
 // Follows the legs from the next stop, and returns the stops that they add.
 fn Search.visit_next(edit self, routes: Routes) -> List<Stop> {
+  proved require @is_right(routes)
+  claim @is_right(routes) and @origin == old @origin
+  claim every stop in result { @origin.reaches(stop.store, stop.since, routes.records) }
+
   from = @to_visit.pop(is_earlier) else panic("a stop is left")
   var found = List<Stop>()
-  roads = routes.roads.get((@origin.item, from.store)) else return found
+  roads = routes.roads.get((@origin.item, copy from.store)) else return found
   for store, legs in roads {
+    invariant is_heap(@to_visit.items(), is_earlier)
+      and is_reached(@earliest, @origin.store, @origin.day)
+    invariant every stop in found { @origin.reaches(stop.store, stop.since, routes.records) }
+    invariant every stop in @to_visit.items() {
+      @origin.reaches(stop.store, stop.since, routes.records)
+    }
+
+    invariant every other, first in @earliest {
+      stop = Stop { store: other, since: first }
+      @origin.reaches(other, first, routes.records)
+        and (stop == from
+          or @to_visit.items().has(stop)
+          or is_visited(stop, @origin.item, @earliest, routes))
+    }
+
+    invariant every to: Text {
+      _rest.has(to) or every leg in legs_between(routes.roads, @origin.item, from.store, to) {
+        leg.left < from.since or is_reached(@earliest, to, leg.arrived)
+      }
+    }
+
+    prove legs == legs_between(routes.roads, @origin.item, from.store, store)
     since = first_arrival(legs, from.since) else continue
-    if @has_found(store, since) { continue }
+    if is_reached(@earliest, store, since) { continue }
+    proof goes_on(routes, @origin, from, store, since)
     @earliest[store] = since
     @to_visit.push(Stop { store, since }, is_earlier)
     found.push(Stop { store, since })
@@ -288,11 +378,13 @@ pub type Tracer {
   searches: Map<Origin, Search> = Map(),
   stores_kept: Int = 0,
 }
+  claim every origin, search in @searches { search.origin == origin and search.is_right(@routes) }
 
 pub fn Tracer.new(routes: Routes) -> Tracer { Tracer { routes } }
 
 pub fn Tracer.can_hold(edit self, place: Place, lot: Lot, day: Date) -> Bool {
   claim if result { could_hold(place, lot, day, @routes.records) }
+  claim identical(@routes, old @routes)
 
   if place is :store(store) | :missing(store) { return @can_bring(lot, store, day) }
   start =
@@ -304,8 +396,11 @@ pub fn Tracer.can_hold(edit self, place: Place, lot: Lot, day: Date) -> Bool {
 pub fn Tracer.can_bring(edit self, lot: Lot, store: Str, day: Date) -> Bool {
   require @routes.items.has(lot.item)
   claim result == could_reach(lot, store, day, @routes.records)
+  claim identical(@routes, old @routes)
 
   origin = Origin { item: lot.item, store: lot.store, day: lot.arrived else return false }
+  proof starts_at_its_store(origin, @routes.records)
+  proof stays(origin, store, day, @routes.records)
   if store == origin.store and origin.day <= day { return true }
   if @stores_kept > max_stores_kept {
     @searches.clear()
@@ -317,4 +412,72 @@ pub fn Tracer.can_bring(edit self, lot: Lot, store: Str, day: Date) -> Bool {
   is_found = search.finds(store, day, @routes)
   @stores_kept += search.earliest.size - known
   is_found
+}
+
+proof fn starts_at_its_store(origin: Origin, records: Records) {
+  claim origin.reaches(origin.store, origin.day, records)
+
+  prove leads_to(Route { legs: [] }.legs, origin, origin.store, origin.day, records)
+}
+
+proof fn stays(origin: Origin, store: Str, day: Date, records: Records) {
+  claim every since: Date {
+    if since <= day and origin.reaches(store, since, records) {
+      origin.reaches(store, day, records)
+    }
+  } by {
+    prove every route: Route {
+      if since <= day and leads_to(route.legs, origin, store, since, records) {
+        leads_to(route.legs, origin, store, day, records)
+      }
+    }
+  }
+}
+
+proof fn goes_on(routes: Routes, origin: Origin, from: Stop, to: Str, day: Date) {
+  claim every leg in legs_between(routes.roads, origin.item, from.store, to) {
+    if origin.reaches(from.store, from.since, routes.records)
+        and from.since <= leg.left
+        and leg.arrived <= day {
+      origin.reaches(to, day, routes.records)
+    }
+  } by {
+    if origin.reaches(from.store, from.since, routes.records)
+        and from.since <= leg.left
+        and leg.arrived <= day {
+      takes_leg(origin, leg, from.since, day, routes.records)
+    }
+  }
+}
+
+proof fn takes_leg(origin: Origin, leg: Leg, since: Date, day: Date, records: Records) {
+  require origin.reaches(leg.from, since, records)
+  require leg.is_recorded(records)
+    and leg.item == origin.item
+    and since <= leg.left
+    and leg.arrived <= day
+  claim origin.reaches(leg.to, day, records)
+
+  prove every route: Route {
+    if leads_to(route.legs, origin, leg.from, since, records) {
+      origin.reaches(leg.to, day, records)
+    }
+  } by {
+    longer = Route { legs: route.legs + [leg] }
+    prove leads_to(route.legs, origin, leg.from, leg.left, records)
+    prove leads_to(longer.legs, origin, leg.to, day, records)
+  }
+}
+
+// Once every stop up to `day` has been visited, no route leads anywhere else by then.
+proof fn no_other_way(search: Search, routes: Routes, legs: [Leg], store: Str, day: Date) {
+  require search.is_right(routes) and routes.items.has(search.origin.item)
+  require every stop in search.to_visit.items() { day < stop.since }
+  require leads_to(legs, search.origin, store, day, routes.records)
+  claim is_reached(search.earliest, store, day)
+
+  if legs.last() is some(last) {
+    no_other_way(search, routes, legs[..legs.size - 1], last.from, last.left)
+    prove legs_between(routes.roads, last.item, last.from, last.to).has(last)
+  }
 }
