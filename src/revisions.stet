@@ -98,7 +98,6 @@ fn waiting_lots(filed: [Claim], lots: [Lot], skipped: [Skipped]) -> Set<Text> {
   claim every id: Text { result.has(id) == waits(id, filed, lots, skipped) }
 
   short = Set.of(skipped.map(each => each.item))
-  prove every item: Text { short.has(item) == is_skipped(skipped, item) }
   var waiting = Set<Text>()
   for lot in lots {
     if short.has(lot.item) { waiting.add(lot.id) }

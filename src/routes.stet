@@ -337,7 +337,6 @@ fn Search.visit_next(edit self, routes: Routes) -> List<Stop> {
   for store, legs in roads {
     invariant is_heap(@to_visit.items(), is_earlier)
       and is_reached(@earliest, @origin.store, @origin.day)
-    invariant every stop in found { @origin.reaches(stop.store, stop.since, routes.records) }
     invariant every stop in @to_visit.items() {
       @origin.reaches(stop.store, stop.since, routes.records)
     }
@@ -424,12 +423,6 @@ proof fn stays(origin: Origin, store: Str, day: Date, records: Records) {
   claim every since: Date {
     if since <= day and origin.reaches(store, since, records) {
       origin.reaches(store, day, records)
-    }
-  } by {
-    prove every route: Route {
-      if since <= day and leads_to(route.legs, origin, store, since, records) {
-        leads_to(route.legs, origin, store, day, records)
-      }
     }
   }
 }

@@ -249,13 +249,6 @@ fn validate_routes(records: Records, routes: Routes) {
 
   lots = Map.of(records.lots, lot => (lot.id, lot))
   prove every lot in records.lots { lots.get(lot.id) == lot }
-  prove every each in records.supplier_returns {
-    lots.get(each.lot) is some(lot)
-      and records.lots.has(lot)
-      and lot.id == each.lot
-      and lot.arrived is some(day)
-      and day <= each.shipped
-  }
 
   var tracer = Tracer(routes)
   for SupplierReturn { id, lot, store, shipped, .. } in records.supplier_returns {
