@@ -37,7 +37,7 @@ Every file but counts.csv has to be there, even if some have only their header. 
 | supplier_returns.csv | id, lot, units, store, shipped |
 | counts.csv | id, item, units, store, counted |
 
-A million records take about 3 seconds and 650 MB.
+A million records take about 3 seconds and 650 MB. With a recall from every store they take about as long, and about 1 GB.
 
 ## Short items
 One mistyped sale can leave a store short, and that stops every command. With `--skip-short`, which every command takes, an item is skipped if its records would be refused for a shortage on that as-of day. It has no claims, even for cuts before its shortage, adds nothing to the totals, and has no lines in the stock list or the list of counts. What you filed for it stands: `revise` prints nothing for a lot if its present item is skipped, or if any line was filed for it under a skipped item. Such a lot waits even if its present item has claims. Any other bad record still stops everything.
@@ -216,5 +216,7 @@ The proofs start from a `Records` and end at the library's results. They're abou
 - That records that are accepted without counts are accepted with them.
 - That `revise` accepts good records and filed claims. It takes the filed lines on trust, and checks only that their totals don't overflow and that no cut is after the as-of day.
 - The lines in the list of counts, the lots and costs in the stock list, and the order of the lines in every result.
-- That one large recall takes seconds, in test/large_recall.py, as do the routes and round trips in test/large_warehouse.py. Other chains can take much longer: see REVIEWS.md.
+- That recalls take seconds. test/chain_recalls.py times chains of many shapes, and test/large_recall.py and test/large_warehouse.py time two more. Routes are searched separately for each store and day that a lot arrived, so many thousands of those that each need a long route can take longer.
+- That another project can add the library, run the example above and make each call, in test/library.sh.
+- That a file that can't be read is never taken for an empty one, in test/unreadable_files.sh.
 - Reading and writing CSV, the command, and that pricedrop.stet passes each call on to the function that the proofs are about.

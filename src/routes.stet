@@ -367,7 +367,7 @@ fn Search.visit_next(edit self, routes: Routes) -> List<Stop> {
   found
 }
 
-// Searches are forgotten once they've found this many stores in all, which takes about 200 MB.
+// Searches are forgotten once they've found this many stores in all, to bound their memory.
 const max_stores_kept = 2_000_000
 
 // Says where lots could have been. It keeps its searches, since a recall asks about the same lots
