@@ -1,13 +1,15 @@
 // Where each unit of one item is. A unit is never dropped, even when it's sold: it only moves from
 // one place to another.
+part swaps
+
 import csv { Csv }
 import time { Date }
-import ./holders { Holders, swap_turn }
 import ./pile {
   LotNumber, Order, Parcel, Pile, Refund, is_marked_down, no_lot, refunded_cents, refunded_units,
 }
 import ./protection { Cut }
-import ./records { Count, Lot, Quantity, Units }
+import ./records { Count, Lot, Quantity, Records, Units }
+import ./routes { Tracer, could_hold }
 
 pub type Place =
   | supplier_truck(lot: Text)
@@ -16,7 +18,7 @@ pub type Place =
   | missing(store: Text)  // What this store's counts have lost, and it hasn't found again.
   | till(sale: Text)  // A sale's units, while those that will come back are set apart.
   | customer(returned: Date, id: Text)  // The units that this customer's return will bring back.
-  | gone  // All other units that were sold, and those sent back to the supplier.
+  | gone  // What sales and returns to the supplier have taken for good. See also `displaced`.
 
 pub table Place.is_unsold(self) -> Bool {
   :supplier_truck(_) or :store(_) or :transfer_truck(_) => true
@@ -42,7 +44,9 @@ pub data Correction is Csv {
 pub type Stock {
   pub readonly lots: List<Lot> = [],
   pub readonly piles: Piles = Map(),
-  // Units that count as sold, since extra ones took their place.
+  // Units that a swap counted as sold, and put extra ones in the place of. They're kept out of
+  // `:gone` so that it has just as many units as the records put there. With both these and their
+  // replacements, its total could overflow.
   pub readonly displaced: Pile = Pile(),
   pub readonly refunds: List<Refund> = [],
   pub readonly corrections: List<Correction> = [],
@@ -67,15 +71,6 @@ pub type Stock {
     was_paid_for(refund.parcel, @lots) and any cut in @cuts { refund.is_from(cut, @lots) }
   }
   claim are_complete(@tracked, @piles)
-
-// A tracked lot's holders have every place that it's in, and maybe some that it has left.
-spec fn are_complete(tracked: Map<Int, Holders>, piles: Piles) -> Bool {
-  every lot: Int, place: Place {
-    if tracked.get(lot) is some(places) and place != :gone and lot_units_in(piles, place, lot) > 0 {
-      places.has(place)
-    }
-  }
-}
 
 spec fn was_paid_for(parcel: Parcel, lots: [Lot]) -> Bool {
   if parcel.lot == no_lot { return parcel.cost == 0 }
@@ -139,29 +134,6 @@ pub spec fn lot_units_in(piles: Piles, place: Place, lot: Int) -> Int {
 pub spec fn Stock.units_left(self, lot: Int) -> Int {
   if not 0 <= lot < @lots.size { return 0 }
   @lots[lot].units - lot_units_in(@piles, :gone, lot) - @displaced.units_of(lot)
-}
-
-pub fn Stock.count_left(self, lot: Size) -> Int {
-  claim result == @units_left(lot)
-
-  @lots[lot].units - @lot_units_at(:gone, lot) - @displaced.lot_units(lot)
-}
-
-// Of the places that have a tracked lot, the one that a return to its supplier takes it from first.
-pub fn Stock.first_holder(edit self, lot: Size) -> Place {
-  claim identical(self, Stock { ..old self, tracked: @tracked })
-  claim result != :gone and lot_units_in(@piles, result, lot) > 0
-  claim every sooner: Place {
-    if sooner != :gone and swap_turn(sooner) < swap_turn(result) {
-      lot_units_in(@piles, sooner, lot) == 0
-    }
-  }
-
-  loop {
-    place = @tracked[lot].first()
-    if place != :gone and @lot_units_at(place, lot) > 0 { return place }
-    @tracked[lot].remove_first()
-  }
 }
 
 spec fn units_like(piles: Piles, place: Place, sample: Parcel) -> Int {
@@ -250,39 +222,6 @@ spec fn took_the_first(before: Piles, after: Piles, from: Place, order: Order) -
 
 pub spec fn gain(place: Place, from: Place, to: Place, units: Int) -> Int {
   (if place == to { units } else { 0 }) - (if place == from { units } else { 0 })
-}
-
-// The lot of the units that are next to leave a place, which has to have some.
-pub fn Stock.next_lot(self, place: Place) -> LotNumber { @piles[place].parcels[0].lot }
-
-// Moves up to `wanted` units of the next lot to leave `from`, and returns how many. If they're
-// displaced, they count as sold instead, and `to` gets as many extra units.
-pub fn Stock.move_next(edit self, from: Place, to: Place, wanted: Units, displace: Bool) -> Units {
-  require from != :gone and to != :gone and @units_at(from) > 0
-  spec next = (old self).next_lot(from)
-  claim result <= wanted and lot_units_in(old @piles, from, next) > 0
-  claim @lots == old @lots and @refunds == old @refunds and @cuts == old @cuts
-  claim every place: Place {
-    @units_at(place) == (old self).units_at(place) + gain(place, from, to, result)
-  }
-
-  claim every place: Place, lot: Size {
-    moved = if lot == next { result } else { 0 }
-    lot_units_in(@piles, place, lot)
-      == lot_units_in(old @piles, place, lot)
-        - (if place == from { moved } else { 0 })
-        + if place == to and not displace { moved } else { 0 }
-  }
-
-  claim every lot: Int {
-    @units_left(lot) <= (old self).units_left(lot)
-      and (lot == next or @units_left(lot) == (old self).units_left(lot))
-  }
-
-  parcel = remove_next(edit @piles, from, wanted, :earliest_first)
-  if displace { @displaced.add(parcel) }
-  add(edit @piles, edit @tracked, to, if displace { extra_parcel(parcel.units) } else { parcel })
-  parcel.units
 }
 
 fn extra_parcel(units: Units) -> Parcel { Parcel { lot: no_lot, cost: 0, units } }

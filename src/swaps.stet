@@ -1,11 +1,10 @@
 // Takes a return to the supplier out of stock. It names its lot, so it's the one record that can
 // show that "earliest first" was the wrong guess about which units went where.
-import time { Date }
-import ./holders { swap_order, swap_turn }
-import ./pile { Order, no_lot }
-import ./records { Quantity, Records, Units }
-import ./routes { Tracer, could_hold }
-import ./stock { Place, Stock, gain, lot_units_in }
+//
+// If the stock would still have more of the lot than the retailer kept, the surplus units are
+// strays: they must really have been in the store that sent the lot back. A swap removes them, and
+// fills the gaps that they leave with that store's earliest units.
+part of stock
 
 // Removes `units` from the store, and leaves no more than `kept` of the lot anywhere that a cut
 // could ever find them. If the store has too few units on `day`, it returns false. The stock has
@@ -60,7 +59,7 @@ pub fn send_back(
 
   if stock.units_at(store) < units { return false }
   own = min(units, stock.lot_units_at(store, lot))
-  shift(edit stock, store, :gone, own, :lot_first(lot))
+  ship_to_supplier(edit stock, store, own, :lot_first(lot))
 
   // Units of the lot that were taken to be elsewhere must really have been here, and the store's
   // earliest units must have gone there in their place.
@@ -79,7 +78,7 @@ pub fn send_back(
     invariant every other: Place {
       stock.units_at(other)
         == emptied.units_at(other)
-          + missing_from(gaps[..at], other)
+          + taken_from(gaps[..at], other)
           - if other == store { units - own - left } else { 0 }
     }
 
@@ -100,14 +99,14 @@ pub fn send_back(
   }
 
   // The rest of the lot was taken to be sold, so these must have been sold in its place.
-  shift(edit stock, store, :gone, left)
+  ship_to_supplier(edit stock, store, left, :earliest_first)
   true
 }
 
 // How many units were taken from a place, which is still to get others instead.
 data Gap { place: Place, units: Quantity }
 
-spec fn missing_from(gaps: [Gap], place: Place) -> Int {
+spec fn taken_from(gaps: [Gap], place: Place) -> Int {
   gaps.sum(gap => if gap.place == place { gap.units } else { 0 })
 }
 
@@ -134,8 +133,11 @@ fn fill(edit stock: Stock, gap: Gap, store: Place, edit tracer: Tracer, day: Dat
     invariant gained_within_reach(old stock, stock, tracer.routes.records, day)
 
     lot = stock.next_lot(store)
-    is_possible = lot == no_lot or tracer.can_hold(gap.place, stock.lots[lot], day)
-    left -= stock.move_next(store, gap.place, left, displace: not is_possible)
+    if lot == no_lot or tracer.can_hold(gap.place, stock.lots[lot], day) {
+      left -= stock.move_next(store, gap.place, left)
+    } else {
+      left -= stock.displace_next(store, gap.place, left)
+    }
   }
 }
 
@@ -152,6 +154,55 @@ spec fn has_filled(before: Stock, after: Stock, from: Place, to: Place, units: I
         }
       }
     }
+}
+
+// The lot of the units that are next to leave a place, which has to have some.
+fn Stock.next_lot(self, place: Place) -> LotNumber {
+  claim lot_units_in(@piles, place, result) > 0
+
+  @piles[place].parcels[0].lot
+}
+
+// Moves up to `wanted` units of the next lot to leave `from`, and returns how many.
+fn Stock.move_next(edit self, from: Place, to: Place, wanted: Units) -> Units {
+  require from != :gone and to != :gone and @units_at(from) > 0
+  spec next = (old self).next_lot(from)
+  claim result <= wanted and has_filled(old self, self, from, to, result)
+  claim @lots == old @lots and @refunds == old @refunds and @cuts == old @cuts
+  claim every place: Place, lot: Size {
+    lot_units_in(@piles, place, lot)
+      == lot_units_in(old @piles, place, lot)
+        + if lot == next { gain(place, from, to, result) } else { 0 }
+  }
+
+  claim every lot: Int { @units_left(lot) == (old self).units_left(lot) }
+
+  parcel = remove_next(edit @piles, from, wanted, :earliest_first)
+  add(edit @piles, edit @tracked, to, parcel)
+  parcel.units
+}
+
+// Counts up to `wanted` units of the next lot to leave `from` as sold, gives `to` as many extra
+// units, and returns how many.
+fn Stock.displace_next(edit self, from: Place, to: Place, wanted: Units) -> Units {
+  require from != :gone and to != :gone and @units_at(from) > 0
+  spec next = (old self).next_lot(from)
+  claim result <= wanted and has_filled(old self, self, from, to, result)
+  claim @lots == old @lots and @refunds == old @refunds and @cuts == old @cuts
+  claim every place: Place, lot: Size {
+    lot_units_in(@piles, place, lot)
+      == lot_units_in(old @piles, place, lot)
+        - if lot == next and place == from { result } else { 0 }
+  }
+
+  claim every lot: Int {
+    lot == next or @units_left(lot) == (old self).units_left(lot)
+  }
+
+  parcel = remove_next(edit @piles, from, wanted, :earliest_first)
+  @displaced.add(parcel)
+  add(edit @piles, edit @tracked, to, extra_parcel(parcel.units))
+  parcel.units
 }
 
 // Takes units of the lot from wherever they are, until no more than `kept` are left.
@@ -178,7 +229,7 @@ fn remove_strays(edit stock: Stock, lot: Size, kept: Int) -> List<Gap> {
 
     place = stock.first_holder(lot)
     units = min(misplaced, stock.lot_units_at(place, lot))
-    shift(edit stock, place, :gone, units, :lot_first(lot))
+    ship_to_supplier(edit stock, place, units, :lot_first(lot))
     gaps.push(Gap { place, units })
     misplaced -= units
   }
@@ -189,7 +240,7 @@ fn remove_strays(edit stock: Stock, lot: Size, kept: Int) -> List<Gap> {
 // The gaps' units are gone, and no place has gained any units.
 spec fn has_lost(before: Stock, after: Stock, gaps: [Gap]) -> Bool {
   (every place: Place {
-    after.units_at(place) + missing_from(gaps, place)
+    after.units_at(place) + taken_from(gaps, place)
       == before.units_at(place) + if place == :gone { gaps.sum(gap => gap.units) } else { 0 }
   })
     and (every place: Place, lot: Int {
@@ -209,6 +260,101 @@ spec fn took_in_turn(before: Stock, after: Stock, lot: Int) -> Bool {
   }
 }
 
-fn shift(edit stock: Stock, from: Place, to: Place, units: Int, order: Order = :earliest_first) {
-  if units != 0 and not stock.move(from, to, units, order) { panic("the units were counted first") }
+// The place has to have that many units.
+fn ship_to_supplier(edit stock: Stock, from: Place, units: Int, order: Order) {
+  if units != 0 and not stock.move(from, :gone, units, order) {
+    panic("the units were counted first")
+  }
+}
+
+fn Stock.count_left(self, lot: Size) -> Int {
+  claim result == @units_left(lot)
+
+  @lots[lot].units - @lot_units_at(:gone, lot) - @displaced.lot_units(lot)
+}
+
+// Of the places that have a tracked lot, the one that a return to its supplier takes it from first.
+fn Stock.first_holder(edit self, lot: Size) -> Place {
+  claim identical(self, Stock { ..old self, tracked: @tracked })
+  claim result != :gone and lot_units_in(@piles, result, lot) > 0
+  claim every sooner: Place {
+    if sooner != :gone and swap_turn(sooner) < swap_turn(result) {
+      lot_units_in(@piles, sooner, lot) == 0
+    }
+  }
+
+  loop {
+    place = @tracked[lot].first()
+    if place != :gone and @lot_units_at(place, lot) > 0 { return place }
+    @tracked[lot].remove_first()
+  }
+}
+
+// A tracked lot's holders have every place that it's in, and maybe some that it has left.
+spec fn are_complete(tracked: Map<Int, Holders>, piles: Piles) -> Bool {
+  every lot: Int, place: Place {
+    if tracked.get(lot) is some(places) and place != :gone and lot_units_in(piles, place, lot) > 0 {
+      places.has(place)
+    }
+  }
+}
+
+// The places that have had units of a lot, in the order that a swap takes its strays.
+type Holders { places: Heap<Place> = Heap() }
+  claim is_heap(@places.items(), (a, b) => is_taken_before(a, b))
+
+fn Holders.new() -> Holders { Holders {} }
+
+spec fn Holders.has(self, place: Place) -> Bool { @places.items().has(place) }
+
+fn Holders.add(edit self, place: Place) {
+  claim every other: Place { @has(other) == (other == place or (old self).has(other)) }
+
+  @places.push(place, (a, b) => is_taken_before(a, b))
+}
+
+fn Holders.first(self) -> Place {
+  claim every other: Place {
+    if @has(other) { swap_turn(result) <= swap_turn(other) }
+  }
+
+  @places.peek() else panic("some place has the lot")
+}
+
+fn Holders.remove_first(edit self) {
+  claim every other: Place {
+    if (old self).has(other) { @has(other) or other == (old self).first() }
+  }
+
+  @places.pop((a, b) => is_taken_before(a, b))
+}
+
+// Sold units are swapped first, then missing ones, and then unsold ones.
+spec fn swap_turn(place: Place) -> Int {
+  if place.is_unsold() { 2 } else if place is :missing(_) { 1 } else { 0 }
+}
+
+// Customers come first, and the last to come back is the first of those. So whether a sale will
+// come back makes no difference to anything before it does. Other places follow, in `swap_order`.
+fn is_taken_before(a: Place, b: Place) -> Bool {
+  if is_sold(a) or is_sold(b) {
+    swap_order(a) > swap_order(b)
+  } else {
+    swap_order(a) < swap_order(b)
+  }
+}
+
+fn is_sold(place: Place) -> Bool { place is :till(_) | :customer(_, _) | :gone }
+
+// Missing units go by their store's name. Then come stores and trucks by name, which they may
+// share, and then customers as they come back.
+fn swap_order(place: Place) -> (Int, Int, Str, Int) {
+  match place {
+    :missing(store) => (0, 0, store, 0)
+    :store(name) => (1, 0, name, 0)
+    :supplier_truck(lot) => (1, 0, lot, 1)
+    :transfer_truck(transfer) => (1, 0, transfer, 2)
+    :customer(returned, id) => (2, returned.day_number(), id, 0)
+    :till(_) | :gone => (3, 0, "", 0)
+  }
 }
