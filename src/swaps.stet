@@ -64,7 +64,7 @@ pub fn send_back(
   // Units of the lot that were taken to be elsewhere must really have been here, and the store's
   // earliest units must have gone there in their place.
   var gaps = remove_strays(edit stock, lot, kept)
-  gaps.sort_by(gap => swap_order(gap.place))
+  gaps.sort_with((a, b) => is_filled_before(a.place, b.place))
   var left = units - own
   spec emptied = stock
   prove every gap in gaps { gap.place != :gone }
@@ -334,27 +334,44 @@ spec fn swap_turn(place: Place) -> Int {
   if place.is_unsold() { 2 } else if place is :missing(_) { 1 } else { 0 }
 }
 
-// Customers come first, and the last to come back is the first of those. So whether a sale will
-// come back makes no difference to anything before it does. Other places follow, in `swap_order`.
-fn is_taken_before(a: Place, b: Place) -> Bool {
-  if is_sold(a) or is_sold(b) {
-    swap_order(a) > swap_order(b)
-  } else {
-    swap_order(a) < swap_order(b)
+// When each group of places gives up its strays, and when its gaps are filled.
+table Group | taken: Int | filled: Int {
+  sold      | 1          | 3
+  missing   | 2          | 1
+  unsold    | 3          | 2
+}
+
+table group_of(place: Place) -> Group {
+  :till(_) or :customer(_, _) or :gone => :sold
+  :missing(_)                          => :missing
+  :store(_) or :supplier_truck(_) or :transfer_truck(_) => :unsold
+}
+
+// A place's position in its group. Customers go in the order that they come back, and other places
+// by name. `kind` puts a store before a truck that has the same name.
+data Rank is Ordered { return_day: Int = 0, name: Str = "", kind: Int = 0 }
+
+fn rank_of(place: Place) -> Rank {
+  match place {
+    :store(name) | :missing(name) => Rank { name }
+    :supplier_truck(lot) => Rank { name: lot, kind: 1 }
+    :transfer_truck(transfer) => Rank { name: transfer, kind: 2 }
+    :customer(returned, id) => Rank { return_day: returned.day_number(), name: id }
+    :till(_) | :gone => Rank {}  // A swap never finds a stray here.
   }
 }
 
-fn is_sold(place: Place) -> Bool { place is :till(_) | :customer(_, _) | :gone }
-
-// Missing units go by their store's name. Then come stores and trucks by name, which they may
-// share, and then customers as they come back.
-fn swap_order(place: Place) -> (Int, Int, Str, Int) {
-  match place {
-    :missing(store) => (0, 0, store, 0)
-    :store(name) => (1, 0, name, 0)
-    :supplier_truck(lot) => (1, 0, lot, 1)
-    :transfer_truck(transfer) => (1, 0, transfer, 2)
-    :customer(returned, id) => (2, returned.day_number(), id, 0)
-    :till(_) | :gone => (3, 0, "", 0)
+fn is_taken_before(a: Place, b: Place) -> Bool {
+  if group_of(a) != group_of(b) { return group_of(a).taken < group_of(b).taken }
+  match group_of(a) {
+    // The last customer to come back goes first, so that whether a sale will come back makes no
+    // difference to anything before it does.
+    :sold => rank_of(a) > rank_of(b)
+    :missing | :unsold => rank_of(a) < rank_of(b)
   }
+}
+
+fn is_filled_before(a: Place, b: Place) -> Bool {
+  if group_of(a) != group_of(b) { return group_of(a).filled < group_of(b).filled }
+  rank_of(a) < rank_of(b)
 }
