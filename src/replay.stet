@@ -3,7 +3,7 @@ import time { Date }
 import ./miscounts { cover_shortfalls }
 import ./problem { Kind, Problem }
 import ./protection { Cut }
-import ./records { Lot, SupplierReturn }
+import ./records { Lot, Quantity, SupplierReturn }
 import ./round_trips { changes, without_round_trips }
 import ./routes { Routes, Tracer }
 import ./shelves {
@@ -14,21 +14,16 @@ import ./shelves {
 import ./stock { Place, Stock, send_back }
 import ./timeline { Event, Move, is_in_order, net_change, times_bought, times_cut }
 
-type Replay {
-  item: Str,
-  tracer: Tracer,
-  recalled: Set<Text>,  // The lots that have a return to their supplier.
-  stock: Stock,
-  lots: Map<Text, BoughtLot> = Map(),
-}
-  // No later cut can find more of a lot than the retailer kept. `kept` is only negative if more
-  // went back than was bought, which `validate` refuses.
-  claim every _, lot in @lots {
-    lot.number < @stock.lots.size and (lot.kept < 0 or @stock.units_left(lot.number) <= lot.kept)
+type Replay { item: Str, tracer: Tracer, stock: Stock, lots: Map<Text, BoughtLot> = Map() }
+  // No later cut can find more of a lot than the retailer kept.
+  claim every id, lot in @lots {
+    lot.number < @stock.lots.size
+      and @stock.lots[lot.number].id == id
+      and @stock.units_left(lot.number) <= lot.kept
   }
 
 // A lot's position in the stock, and how many of its units haven't gone back to the supplier.
-type BoughtLot { number: Size, kept: Int }
+type BoughtLot { number: Size, kept: Quantity }
 
 // Returns the stock at the start of `day`, just after any cuts on that day.
 pub fn replay(item: Str, events: [Event], routes: Routes, day: Date) -> Stock {
@@ -71,13 +66,8 @@ pub fn replay(item: Str, events: [Event], routes: Routes, day: Date) -> Stock {
       and ends_short(events, :store(store), short_on)
   }
 
-  var state = Replay {
-    item,
-    tracer: Tracer(routes),
-    recalled: recalled_lots(events),
-    stock: Stock(),
-  }
-
+  var state = Replay { item, tracer: Tracer(routes), stock: Stock(recalled_lots(events)) }
+  spec empty = state.stock
   spec var done = 0
   spec var morning = if events.first() is some(first) and first.day < day { first.day } else { day }
   proof nothing_yet(state.stock, events, morning)
@@ -87,9 +77,9 @@ pub fn replay(item: Str, events: [Event], routes: Routes, day: Date) -> Stock {
       and events[done..].chunks_by(event => event.day) == days[at..]
     invariant morning <= day and splits_at(events, done, morning)
     invariant is_morning(state.stock, events, morning)
-    invariant has_bought_and_cut(events[..done], Stock(), state.stock)
+    invariant has_bought_and_cut(events[..done], empty, state.stock)
     invariant state.stock.lots == purchases(events[..done])
-    invariant state.item == item
+    invariant state.item == item and are_recalled(events, state.stock.recalled)
 
     spec end = done + today.size
     prove events[done..end] == today
@@ -107,7 +97,7 @@ pub fn replay(item: Str, events: [Event], routes: Routes, day: Date) -> Stock {
     state.apply_cuts(today[..cuts])
     proof same_morning(before_cuts, state.stock, events, morning)
     prove events[..done + cuts] == events[..done] + today[..cuts]
-    proof played_in_turn(events[..done], today[..cuts], Stock(), before_cuts, state.stock)
+    proof played_in_turn(events[..done], today[..cuts], empty, before_cuts, state.stock)
     spec start = done
     spec done += cuts
     prove events[done..end] == today[cuts..]
@@ -121,7 +111,7 @@ pub fn replay(item: Str, events: [Event], routes: Routes, day: Date) -> Stock {
     state.play_day(today[cuts..])
     proof day_passes(events, today[cuts..], morning, after_cuts, state.stock)
     prove events[..end] == events[..done] + today[cuts..]
-    proof played_in_turn(events[..done], today[cuts..], Stock(), after_cuts, state.stock)
+    proof played_in_turn(events[..done], today[cuts..], empty, after_cuts, state.stock)
     spec done = end
     spec morning = morning.plus_days(1) else day
   }
@@ -139,12 +129,21 @@ pub fn replay(item: Str, events: [Event], routes: Routes, day: Date) -> Stock {
 }
 
 fn recalled_lots(events: [Event]) -> Set<Text> {
+  claim are_recalled(events, result)
+
   var lots = Set<Text>()
   for event in events {
     if event.action is :send_back(sent) { lots.add(sent.lot) }
   }
 
   lots
+}
+
+// Each lot that these events send back is in the set.
+spec fn are_recalled(events: [Event], recalled: Set<Text>) -> Bool {
+  every event in events {
+    if event.action is :send_back(sent) { recalled.has(sent.lot) }
+  }
 }
 
 // The first `done` events are those before this day.
@@ -216,6 +215,7 @@ fn Replay.apply_cuts(edit self, events: [Event]) {
 
 // Plays the events that follow a day's cuts.
 fn Replay.play_day(edit self, events: [Event]) {
+  proved require are_recalled(events, @stock.recalled)
   proved require is_in_order(events) and counts_agree(events)
   proved require every event in events {
     event.is_sound() and event.day == events[0].day and event.phase != :cut
@@ -243,6 +243,7 @@ fn Replay.play_day(edit self, events: [Event]) {
 }
 
 fn Replay.play_phases(edit self, events: [Event]) {
+  proved require are_recalled(events, @stock.recalled)
   proved require is_in_order(events)
   proved require every event in events {
     event.is_sound() and event.day == events[0].day and event.phase != :cut
@@ -313,6 +314,7 @@ spec fn has_counted(events: [Event], before: Stock, after: Stock) -> Bool {
 // Plays the events of one phase of a day. A move that's short of units waits for the others, since
 // goods may pass through several stores in a day, or leave one and come back.
 fn Replay.play(edit self, batch: [Event]) {
+  proved require are_recalled(batch, @stock.recalled)
   proved require every event in batch {
     event.is_sound()
       and event.day == batch[0].day
@@ -423,7 +425,7 @@ fn Replay.buy(edit self, lot: Lot) {
   claim @lots[lot.id].kept == lot.units and @stock.lots[@lots[lot.id].number] == lot
 
   @lots[lot.id] = BoughtLot { number: @stock.lots.size, kept: lot.units }
-  @stock.buy(lot, is_tracked: @recalled.has(lot.id))
+  @stock.buy(lot)
 }
 
 fn Replay.try_move(edit self, move: Move) -> Bool {
@@ -433,6 +435,7 @@ fn Replay.try_move(edit self, move: Move) -> Bool {
 }
 
 fn Replay.send_back(edit self, sent: SupplierReturn) {
+  proved require @stock.recalled.has(sent.lot)
   claim if succeeds {
     @lots[sent.lot].kept == (old @lots)[sent.lot].kept - sent.units
   }

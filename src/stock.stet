@@ -51,7 +51,8 @@ pub type Stock {
   pub readonly refunds: List<Refund> = [],
   pub readonly corrections: List<Correction> = [],
   pub readonly cuts: ProofOnly<List<Cut>> = proof_only([]),  // Those that have been applied.
-  tracked: Map<Int, Holders> = Map(),
+  pub readonly recalled: Set<Text> = Set(),  // The ids of the lots that may go back to a supplier.
+  tracked: Map<Int, Holders> = Map(),  // Where each of those is, so that a swap needn't search.
 }
   // Every unit that was bought is displaced or in exactly one place, and any other is an extra one.
   claim every lot: Int {
@@ -70,6 +71,7 @@ pub type Stock {
   claim every refund in @refunds {
     was_paid_for(refund.parcel, @lots) and any cut in @cuts { refund.is_from(cut, @lots) }
   }
+  claim every number, lot in @lots { @tracked.has(number) or not @recalled.has(lot.id) }
   claim are_complete(@tracked, @piles)
 
 spec fn was_paid_for(parcel: Parcel, lots: [Lot]) -> Bool {
@@ -86,11 +88,11 @@ spec fn is_within_cost(piles: Piles, lots: [Lot]) -> Bool {
 spec fn units_of(piles: Piles, lot: Int) -> Int { piles.values().sum(pile => pile.units_of(lot)) }
 spec fn cents_of(piles: Piles, lot: Int) -> Int { piles.values().sum(pile => pile.cents_of(lot)) }
 
-pub fn Stock.new() -> Stock { Stock {} }
+// Tracking a lot slows its moves a little, so only the recalled ones are tracked.
+pub fn Stock.new(take recalled: Set<Text>) -> Stock { Stock { recalled } }
 
 // Puts a lot on its supplier's truck. Lots have to be bought in the order that they're to be sold.
-// Tracking slows a lot's moves a little, and lets `first_holder` find it without a search.
-pub fn Stock.buy(edit self, lot: Lot, is_tracked: Bool = false) {
+pub fn Stock.buy(edit self, lot: Lot) {
   claim @lots == old @lots + [lot] and @refunds == old @refunds and @cuts == old @cuts
   claim every place: Place {
     @units_at(place)
@@ -102,7 +104,8 @@ pub fn Stock.buy(edit self, lot: Lot, is_tracked: Bool = false) {
   }
 
   parcel = Parcel { lot: @lots.size, cost: lot.unit_cost, units: lot.units }
-  if is_tracked { @tracked[parcel.lot] = Holders() }
+  prove every place: Place { lot_units_in(@piles, place, parcel.lot) == 0 }
+  if @recalled.has(lot.id) { @tracked[parcel.lot] = Holders() }
   add(edit @piles, edit @tracked, :supplier_truck(lot.id), parcel)
   @lots.push(lot)
 }
@@ -391,6 +394,7 @@ fn add(edit piles: Piles, edit tracked: Map<Int, Holders>, to: Place, parcel: Pa
 
   claim has_gained(old piles, piles, to, parcel, 1)
   claim if are_complete(old tracked, old piles) { are_complete(tracked, piles) }
+  claim every lot: Int { tracked.has(lot) == (old tracked).has(lot) }
 
   edit pile = piles.get_or_insert(to, Pile())
   if to != :gone and edit tracked.get(parcel.lot) is some(places) {

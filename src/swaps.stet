@@ -7,17 +7,17 @@
 part of stock
 
 // Removes `units` from the store, and leaves no more than `kept` of the lot anywhere that a cut
-// could ever find them. If the store has too few units on `day`, it returns false. The stock has
-// to be tracking the lot.
+// could ever find them. If the store has too few units on `day`, it returns false.
 pub fn send_back(
   edit stock: Stock,
   store: Place,
   lot: Size,
   units: Units,
-  kept: Int,
+  kept: Quantity,
   edit tracer: Tracer,
   day: Date,
 ) -> Bool {
+  proved require stock.is_recalled(lot)
   spec here = lot_units_in(old stock.piles, store, lot)
   claim result == ((old stock).units_at(store) >= units)
   claim if not result { identical(stock, old stock) }
@@ -32,7 +32,7 @@ pub fn send_back(
   }
 
   // The lot loses its units in the store, and others only as far as it takes to get down to `kept`.
-  claim if result and store != :gone and 0 <= kept and (old stock).units_left(lot) <= kept + units {
+  claim if result and store != :gone and (old stock).units_left(lot) <= kept + units {
     stock.units_left(lot) == min((old stock).units_left(lot) - min(units, here), kept)
   }
 
@@ -101,6 +101,10 @@ pub fn send_back(
   // The rest of the lot was taken to be sold, so these must have been sold in its place.
   ship_to_supplier(edit stock, store, left, :earliest_first)
   true
+}
+
+spec fn Stock.is_recalled(self, lot: Int) -> Bool {
+  @lots.get(lot) is some(bought) and @recalled.has(bought.id)
 }
 
 // How many units were taken from a place, which is still to get others instead.
@@ -206,32 +210,30 @@ fn Stock.displace_next(edit self, from: Place, to: Place, wanted: Units) -> Unit
 }
 
 // Takes units of the lot from wherever they are, until no more than `kept` are left.
-fn remove_strays(edit stock: Stock, lot: Size, kept: Int) -> List<Gap> {
+fn remove_strays(edit stock: Stock, lot: Size, kept: Quantity) -> List<Gap> {
+  proved require stock.is_recalled(lot)
   claim stock.lots == old stock.lots and stock.refunds == old stock.refunds
   claim stock.cuts == old stock.cuts
   claim every gap in result { gap.place != :gone }
   claim if (old stock).units_left(lot) <= kept { result.is_empty() }
-  claim if 0 <= kept {
-    stock.units_left(lot) == min((old stock).units_left(lot), kept)
-  }
-
+  claim stock.units_left(lot) == min((old stock).units_left(lot), kept)
   claim has_lost(old stock, stock, result)
   claim took_in_turn(old stock, stock, lot)
 
-  var misplaced = stock.count_left(lot) - kept
+  var strays = stock.count_left(lot) - kept
   var gaps = List<Gap>()
-  if misplaced <= 0 { return gaps }
+  if strays <= 0 { return gaps }
 
-  while misplaced > 0 {
+  while strays > 0 {
     invariant has_lost(old stock, stock, gaps)
     invariant took_in_turn(old stock, stock, lot)
-    invariant 0 <= misplaced and stock.units_left(lot) == kept + misplaced
+    invariant 0 <= strays and stock.units_left(lot) == kept + strays
 
     place = stock.first_holder(lot)
-    units = min(misplaced, stock.lot_units_at(place, lot))
+    units = min(strays, stock.lot_units_at(place, lot))
     ship_to_supplier(edit stock, place, units, :lot_first(lot))
     gaps.push(Gap { place, units })
-    misplaced -= units
+    strays -= units
   }
 
   gaps
@@ -273,8 +275,9 @@ fn Stock.count_left(self, lot: Size) -> Int {
   @lots[lot].units - @lot_units_at(:gone, lot) - @displaced.lot_units(lot)
 }
 
-// Of the places that have a tracked lot, the one that a return to its supplier takes it from first.
+// Of the places that have the lot, the one that a swap takes it from first.
 fn Stock.first_holder(edit self, lot: Size) -> Place {
+  proved require @is_recalled(lot) and @units_left(lot) > 0
   claim identical(self, Stock { ..old self, tracked: @tracked })
   claim result != :gone and lot_units_in(@piles, result, lot) > 0
   claim every sooner: Place {
@@ -284,10 +287,26 @@ fn Stock.first_holder(edit self, lot: Size) -> Place {
   }
 
   loop {
+    // The lot's holders can't run out, since they'd then leave none of its units anywhere.
+    proof none_left(self, lot)
+    prove @tracked.has(lot)
     place = @tracked[lot].first()
     if place != :gone and @lot_units_at(place, lot) > 0 { return place }
     @tracked[lot].remove_first()
   }
+}
+
+proof fn none_left(stock: Stock, lot: Int) {
+  claim if every place: Place { place == :gone or lot_units_in(stock.piles, place, lot) == 0 } {
+    stock.units_left(lot) == 0
+  }
+
+  entries = stock.piles.entry_list()
+  prove every entry in entries {
+    entry.value.units_of(lot) == lot_units_in(stock.piles, entry.key, lot)
+  }
+
+  prove units_of(stock.piles, lot) == entries.sum(entry => entry.value.units_of(lot))
 }
 
 // A tracked lot's holders have every place that it's in, and maybe some that it has left.
@@ -314,11 +333,13 @@ fn Holders.add(edit self, place: Place) {
 }
 
 fn Holders.first(self) -> Place {
+  proved require not @places.is_empty()
+  claim never panics
   claim every other: Place {
     if @has(other) { swap_turn(result) <= swap_turn(other) }
   }
 
-  @places.peek() else panic("some place has the lot")
+  @places.peek() else never
 }
 
 fn Holders.remove_first(edit self) {

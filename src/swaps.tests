@@ -18,8 +18,8 @@ fn routes_to_all() -> Routes {
 
 // North has two units of lot 1, and each of these places has a unit of lot 0.
 fn stock_with_strays(places: [Place]) -> Stock {
-  var stock = Stock()
-  stock.buy(lot("L0", 1, places.size, 10), is_tracked: true)
+  var stock = Stock(Set.of(["L0"]))
+  stock.buy(lot("L0", 1, places.size, 10))
   stock.buy(lot("L1", 2, 2, 10))
   for place in places { expect stock.move(:supplier_truck("L0"), place, 1) }
   expect stock.move(:supplier_truck("L1"), north, 2)
