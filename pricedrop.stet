@@ -10,9 +10,9 @@ import ./src/corrections
 import ./src/holdings
 import ./src/problem
 import ./src/records as given
+import ./src/reports
 import ./src/revisions
 import ./src/sheets
-import ./src/shortages
 import ./src/stock
 import ./src/totals
 import ./src/warnings
@@ -49,9 +49,9 @@ pub type Kind = problem.Kind
 pub type Reason = problem.Reason
 
 // For a caller that may want short items skipped.
-pub type OnShortage = shortages.OnShortage
-pub type Report<T> = shortages.Report<T>
-pub type Skipped = shortages.Skipped
+pub type OnShortage = reports.OnShortage
+pub type Report<T> = reports.Report<T>
+pub type Skipped = reports.Skipped
 
 // Returns the claims for the cuts up to and including `as_of`, by supplier, lot and date.
 pub fn find_claims(records: Records, as_of: Date) -> List<Claim> fails Problem {

@@ -1,17 +1,21 @@
 // Works out what suppliers owe.
+part lemmas/claims
+
 import csv { Csv }
 import time { Date }
-import ./books { is_true_shortage }
 import ./pile { Refund, refunded_cents }
 import ./problem { Problem }
 import ./protection { Cut }
 import ./records { Lot, Name, Price, Records, Units }
 import ./replay { replay }
+import ./reports {
+  OnShortage, Report, all_lines, is_skipped, join, one_items_total, refuses_rightly,
+  report_each_item, skips_rightly,
+}
 import ./routes { Routes }
-import ./shortages { OnShortage, Report, Skipped, are_the_short_items, is_skipped, replay_or_skip }
 import ./stock { Stock }
 import ./timeline { events_of, timelines }
-import ./validation { is_consistent, lot_ids_differ, validate }
+import ./validation { is_consistent, lot_ids_differ }
 
 // What one cut earned on one lot. A lot has several claims for a cut if its units' costs differed,
 // as they do when some of them missed an earlier cut.
@@ -62,11 +66,11 @@ pub spec fn cents_claimed(claims: [Claim], id: Str) -> Int {
 }
 
 spec fn units_claimed(claims: [Claim], id: Str, day: Date, cost: Price) -> Int {
-  claims.sum(line => if line.lot == id and line.cut == day and line.old_cost == cost {
-    line.units
-  } else {
-    0
-  })
+  claims.sum(line => line.units_at_cost(id, day, cost))
+}
+
+spec fn Claim.units_at_cost(self, id: Str, day: Date, cost: Price) -> Int {
+  if @lot == id and @cut == day and @old_cost == cost { @units } else { 0 }
 }
 
 spec fn cents_refunded(refunds: [Refund], lots: [Lot], id: Str) -> Int {
@@ -97,10 +101,7 @@ spec fn has_id(lots: [Lot], number: Int, id: Str) -> Bool {
 // with a `Problem` if the records contradict each other.
 pub fn find_claims(records: Records, as_of: Date) -> List<Claim> {
   claim if succeeds { is_consistent(records) }
-  claim if fails Problem(problem) {
-    not is_consistent(records) or is_true_shortage(problem, records)
-  }
-
+  claim if fails Problem(problem) { refuses_rightly(problem, :refuse, records) }
   claim if succeeds {
     report_claims(records, as_of, :refuse) returns report
       and result == report.lines
@@ -112,14 +113,9 @@ pub fn find_claims(records: Records, as_of: Date) -> List<Claim> {
 
 // This is `find_claims`, for a caller that may want short items skipped.
 pub fn report_claims(records: Records, as_of: Date, on_shortage: OnShortage) -> Report<Claim> {
-  claim if succeeds { is_consistent(records) }
-  claim if fails Problem(problem) {
-    not is_consistent(records) or (on_shortage == :refuse and is_true_shortage(problem, records))
-  }
-
-  claim if succeeds { on_shortage == :skip or result.skipped.is_empty() }
+  claim if fails Problem(problem) { refuses_rightly(problem, on_shortage, records) }
   claim if succeeds {
-    are_the_short_items(result.skipped, records, timelines(records), Routes(records), as_of)
+    skips_rightly(result.skipped, on_shortage, records, timelines(records), Routes(records), as_of)
   }
 
   claim if succeeds {
@@ -148,93 +144,26 @@ pub fn report_claims(records: Records, as_of: Date, on_shortage: OnShortage) -> 
     }
   }
 
-  routes = validate(records)
-  proof lot_ids_differ(records)
-  var claims = List<Claim>(), skipped = List<Skipped>()
-  by_item = timelines(records)
-  prove every lot in records.lots { by_item.has(lot.item) }
-  for item, events in by_item {
-    invariant on_shortage == :skip or skipped.is_empty()
-    invariant every each in skipped {
-      not _rest.has(each.item) and each.is_short(records, by_item, routes, as_of)
+  items = report_each_item(records, as_of, on_shortage, (stock, _) => claims_on(stock))
+  spec grouped = items.lines
+  var report = join(items)
+  report.lines.sort_by(each => (each.supplier[..], each.lot[..], each.cut, -each.old_cost))
+  proof report_keeps_the_claims(grouped, report.lines, records, as_of)
+  report
+}
+
+spec fn are_claims_on(lines: [Claim], stock: Stock) -> Bool {
+  opaque
+  (every line in lines {
+    any lot in stock.lots {
+      any cut in stock.cuts { line.is_earned(lot, cut) }
     }
-
-    invariant every other, own in by_item {
-      _rest.has(other) or is_skipped(skipped, other) or replay(other, own, routes, as_of) returns _
-    }
-
-    invariant every line in claims {
-      not _rest.has(line.item) and not is_skipped(skipped, line.item)
-    }
-
-    invariant every lot in records.lots {
-      _rest.has(lot.item)
-        or (cents_claimed(claims, lot.id) <= lot.units * lot.unit_cost.units
-          and (is_skipped(skipped, lot.item)
-            or (replay(lot.item, events_of(by_item, lot.item), routes, as_of) returns stock
-              and match_refunds(claims, stock.refunds, stock.lots, lot.id))))
-    }
-
-    invariant every line in claims { line.is_justified(records, as_of) }
-
-    stock = replay_or_skip(item, events, routes, as_of, on_shortage, edit skipped) else continue
-    prove every lot in stock.lots {
-      stock.lots.count_of(lot) > 0 and records.lots.has(lot) and lot.item == item
-    }
-
-    prove every cut in stock.cuts {
-      stock.cuts.count_of(cut) > 0
-        and cut.item == item
-        and cut.day <= as_of
-        and cut.is_backed_by(records.announcements, records.agreements)
-    }
-
-    lines = claims_on(stock)
-    prove every line in lines { line.item == item and line.is_justified(records, as_of) }
-    prove every lot in records.lots {
-      if lot.item == item {
-        every line in claims { line.lot != lot.id }
-      } else {
-        every line in lines { line.lot != lot.id }
-      }
-    }
-
-    prove every lot in records.lots {
-      cents_claimed(lines, lot.id) <= lot.units * lot.unit_cost.units
-    } by {
-      prove records.lots.count_of(lot) <= 1
-      refunds_are_within_cost(stock, lot)
-    }
-
-    spec earlier = claims
-    spec added = lines
-    claims.append(lines)
-    prove every lot in records.lots {
-      cents_claimed(claims, lot.id)
-        == cents_claimed(if lot.item == item { added } else { earlier }, lot.id)
-    }
-
-    prove every lot in records.lots {
-      every day: Date, cost: Price {
-        units_claimed(claims, lot.id, day, cost)
-          == units_claimed(if lot.item == item { added } else { earlier }, lot.id, day, cost)
-      }
-    }
-  }
-
-  claims.sort_by(each => (each.supplier[..], each.lot[..], each.cut, -each.old_cost))
-  Report(claims, skipped)
+  }) and every id: Text { match_refunds(lines, stock.refunds, stock.lots, id) }
 }
 
 // Joins the refunds that differ only in where their units were.
 fn claims_on(stock: Stock) -> List<Claim> {
-  claim every line in result {
-    any lot in stock.lots {
-      any cut in stock.cuts { line.is_earned(lot, cut) }
-    }
-  }
-
-  claim every id: Text { match_refunds(result, stock.refunds, stock.lots, id) }
+  claim are_claims_on(result, stock)
 
   var lines = Map<Terms, Claim>()
   for at, refund in stock.refunds {
@@ -310,19 +239,5 @@ fn add_refund(edit lines: Map<Terms, Claim>, refund: Refund, lots: [Lot]) {
     old_cost: parcel.cost,
     new_price: parcel.cost - drop,
     amount,
-  }
-}
-
-proof fn refunds_are_within_cost(stock: Stock, lot: Lot) {
-  require stock.lots.count_of(lot) <= 1
-    and every other in stock.lots { other.id != lot.id or other == lot }
-  claim cents_refunded(stock.refunds, stock.lots, lot.id) <= lot.units * lot.unit_cost.units
-
-  if stock.lots.find_where(each => each == lot) is some(number) {
-    prove every at in number + 1..stock.lots.size { stock.lots[at] != lot }
-    prove every at: Int { has_id(stock.lots, at, lot.id) == (at == number) }
-    prove cents_refunded(stock.refunds, stock.lots, lot.id) == refunded_cents(stock.refunds, number)
-  } else {
-    prove cents_refunded(stock.refunds, stock.lots, lot.id) == 0
   }
 }

@@ -1,6 +1,5 @@
 import ./holdings { find_holdings }
 import ./model
-import ./records { Transfer }
 import ./samples {
   agreement, announcement, customer_return, day, lot, sale, supplier_return, transfer,
 }

@@ -1,23 +1,18 @@
 // Lists what each of the stores' counts changed in the books.
 import time { Date }
-import ./books { is_true_shortage }
 import ./problem { Problem }
 import ./records { Records }
-import ./replay { replay }
+import ./reports { OnShortage, Report, join, refuses_rightly, report_each_item, skips_rightly }
 import ./routes { Routes }
-import ./shortages { OnShortage, Report, Skipped, are_the_short_items, is_skipped, replay_or_skip }
 import ./stock { Correction }
 import ./timeline { timelines }
-import ./validation { is_consistent, validate }
+import ./validation { is_consistent }
 
 // Returns a line for each count before `as_of`, by day and then id. It fails with a `Problem` if
 // the records contradict each other.
 pub fn find_corrections(records: Records, as_of: Date) -> List<Correction> {
   claim if succeeds { is_consistent(records) }
-  claim if fails Problem(problem) {
-    not is_consistent(records) or is_true_shortage(problem, records)
-  }
-
+  claim if fails Problem(problem) { refuses_rightly(problem, :refuse, records) }
   claim if succeeds {
     report_corrections(records, as_of, :refuse) returns report
       and result == report.lines
@@ -33,33 +28,13 @@ pub fn report_corrections(
   as_of: Date,
   on_shortage: OnShortage,
 ) -> Report<Correction> {
-  claim if succeeds { is_consistent(records) }
-  claim if fails Problem(problem) {
-    not is_consistent(records) or (on_shortage == :refuse and is_true_shortage(problem, records))
-  }
-
-  claim if succeeds { on_shortage == :skip or result.skipped.is_empty() }
+  claim if fails Problem(problem) { refuses_rightly(problem, on_shortage, records) }
   claim if succeeds {
-    are_the_short_items(result.skipped, records, timelines(records), Routes(records), as_of)
+    skips_rightly(result.skipped, on_shortage, records, timelines(records), Routes(records), as_of)
   }
 
-  routes = validate(records)
-  var corrections = List<Correction>(), skipped = List<Skipped>()
-  by_item = timelines(records)
-  for item, events in by_item {
-    invariant on_shortage == :skip or skipped.is_empty()
-    invariant every each in skipped {
-      not _rest.has(each.item) and each.is_short(records, by_item, routes, as_of)
-    }
-
-    invariant every other, own in by_item {
-      _rest.has(other) or is_skipped(skipped, other) or replay(other, own, routes, as_of) returns _
-    }
-
-    stock = replay_or_skip(item, events, routes, as_of, on_shortage, edit skipped) else continue
-    corrections.extend(stock.corrections)
-  }
-
-  corrections.sort_by(each => (each.counted, each.id[..]))
-  Report(corrections, skipped)
+  items = report_each_item(records, as_of, on_shortage, (stock, _) => stock.corrections)
+  var report = join(items)
+  report.lines.sort_by(each => (each.counted, each.id[..]))
+  report
 }

@@ -1,16 +1,18 @@
 // Lists the unsold stock on a day, which is the evidence for that day's claims.
 import csv { Csv }
 import time { Date }
-import ./books { Account, is_true_shortage }
+import ./books { Account }
 import ./pile { no_lot }
 import ./problem { Problem }
 import ./records { Lot, Price, Records, Units }
-import ./replay { replay }
+import ./reports {
+  OnShortage, Report, all_lines, is_skipped, join, one_items_total, refuses_rightly,
+  report_each_item, skips_rightly,
+}
 import ./routes { Routes }
-import ./shortages { OnShortage, Report, Skipped, are_the_short_items, is_skipped, replay_or_skip }
 import ./stock { Place, Stock }
 import ./timeline { timelines }
-import ./validation { is_consistent, validate }
+import ./validation { is_consistent }
 
 pub type Location = store | supplier_truck | transfer_truck
 
@@ -35,8 +37,12 @@ spec fn Holding.place(self) -> Place {
   }
 }
 
+spec fn Holding.units_at(self, item: Str, place: Place) -> Int {
+  if @item == item and @place() == place { @units } else { 0 }
+}
+
 pub spec fn units_listed(holdings: [Holding], item: Str, place: Place) -> Int {
-  holdings.sum(each => if each.item == item and each.place() == place { each.units } else { 0 })
+  holdings.sum(line => line.units_at(item, place))
 }
 
 // Returns what's unsold at the start of `day`, by supplier, lot, item and location, so extra units
@@ -44,10 +50,7 @@ pub spec fn units_listed(holdings: [Holding], item: Str, place: Place) -> Int {
 // contradict each other.
 pub fn find_holdings(records: Records, day: Date) -> List<Holding> {
   claim if succeeds { is_consistent(records) }
-  claim if fails Problem(problem) {
-    not is_consistent(records) or is_true_shortage(problem, records)
-  }
-
+  claim if fails Problem(problem) { refuses_rightly(problem, :refuse, records) }
   claim if succeeds {
     report_holdings(records, day, :refuse) returns report
       and result == report.lines
@@ -59,14 +62,9 @@ pub fn find_holdings(records: Records, day: Date) -> List<Holding> {
 
 // This is `find_holdings`, for a caller that may want short items skipped.
 pub fn report_holdings(records: Records, day: Date, on_shortage: OnShortage) -> Report<Holding> {
-  claim if succeeds { is_consistent(records) }
-  claim if fails Problem(problem) {
-    not is_consistent(records) or (on_shortage == :refuse and is_true_shortage(problem, records))
-  }
-
-  claim if succeeds { on_shortage == :skip or result.skipped.is_empty() }
+  claim if fails Problem(problem) { refuses_rightly(problem, on_shortage, records) }
   claim if succeeds {
-    are_the_short_items(result.skipped, records, timelines(records), Routes(records), day)
+    skips_rightly(result.skipped, on_shortage, records, timelines(records), Routes(records), day)
   }
 
   // Each store and truck is listed with all that the records and counts put there, and no more.
@@ -83,41 +81,32 @@ pub fn report_holdings(records: Records, day: Date, on_shortage: OnShortage) -> 
     }
   }
 
-  routes = validate(records)
-  var holdings = List<Holding>(), skipped = List<Skipped>()
-  by_item = timelines(records)
-  for item, events in by_item {
-    invariant on_shortage == :skip or skipped.is_empty()
-    invariant every each in skipped {
-      not _rest.has(each.item) and each.is_short(records, by_item, routes, day)
-    }
-
-    invariant every other, own in by_item {
-      _rest.has(other) or is_skipped(skipped, other) or replay(other, own, routes, day) returns _
-    }
-
-    invariant every account: Account {
-      if account.day == day {
-        units_listed(holdings, account.item, account.place)
-          == if _rest.has(account.item) or is_skipped(skipped, account.item) {
-            0
-          } else {
-            account.corrected_balance(records)
-          }
-      }
-    }
-
-    stock = replay_or_skip(item, events, routes, day, on_shortage, edit skipped) else continue
-    holdings.append(holdings_in(stock, item))
+  items = report_each_item(records, day, on_shortage, holdings_in)
+  prove every item, own in items.lines { lists_the_balances(own, item, records, day) }
+  prove every account: Account {
+    timelines(records).has(account.item) or account.corrected_balance(records) == 0
   }
 
-  holdings.sort_by(
+  spec grouped = items.lines
+  var report = join(items)
+  report.lines.sort_by(
     each => (each.supplier[..], each.lot[..], each.item[..], Int(each.location), each.name[..])
   )
-  Report(holdings, skipped)
+  proof joining_keeps_the_balances(grouped, report.lines, records, day)
+  report
+}
+
+spec fn lists_the_balances(lines: [Holding], item: Text, records: Records, day: Date) -> Bool {
+  opaque
+  (every line in lines { line.item == item }) and every account: Account {
+    if account.day == day and account.item == item {
+      units_listed(lines, item, account.place) == account.corrected_balance(records)
+    }
+  }
 }
 
 fn holdings_in(stock: Stock, item: Str) -> List<Holding> {
+  claim every line in result { line.item == item }
   claim every other: Text, place: Place {
     units_listed(result, other, place)
       == if other == item and place.is_unsold() { stock.units_at(place) } else { 0 }
@@ -187,5 +176,23 @@ fn locate(place: Place) -> (Location, Text)? {
     :supplier_truck(lot) => (:supplier_truck, lot)
     :transfer_truck(transfer) => (:transfer_truck, transfer)
     :missing(_) | :till(_) | :customer(_, _) | :gone => none
+  }
+}
+
+proof fn joining_keeps_the_balances(
+  by_item: Map<Text, List<Holding>>,
+  lines: [Holding],
+  records: Records,
+  day: Date,
+) {
+  require is_permutation(lines, all_lines(by_item))
+  require every item, own in by_item { lists_the_balances(own, item, records, day) }
+  claim every account: Account {
+    if account.day == day {
+      units_listed(lines, account.item, account.place)
+        == if by_item.has(account.item) { account.corrected_balance(records) } else { 0 }
+    }
+  } by {
+    one_items_total(by_item, account.item, line => line.units_at(account.item, account.place))
   }
 }

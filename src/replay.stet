@@ -8,8 +8,8 @@ import ./round_trips { changes, without_round_trips }
 import ./routes { Routes, Tracer }
 import ./shelves {
   change_by, counts_agree, day_passes, ends_short, has_had_day, holds_its_units, is_day_of,
-  is_morning, nothing_yet, same_morning, store_has_had_day, quiet_days_pass,
-  short_since_every_count, units_held,
+  is_morning, nothing_yet, quiet_days_pass, same_morning, short_since_every_count,
+  store_has_had_day, units_held,
 }
 import ./stock { Place, Stock, send_back }
 import ./timeline { Event, Move, is_in_order, net_change, times_bought, times_cut }

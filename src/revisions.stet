@@ -3,7 +3,7 @@ import time { Date }
 import ./claims { Claim, find_claims, report_claims }
 import ./problem { Problem }
 import ./records { Lot, Money, Records }
-import ./shortages { OnShortage, Report, Skipped, is_skipped }
+import ./reports { OnShortage, Report, Skipped, is_skipped }
 
 // A change to what one cut earned on one lot.
 pub data Revision {
