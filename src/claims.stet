@@ -3,7 +3,7 @@ part lemmas/claims
 
 import csv { Csv }
 import time { Date }
-import ./pile { Refund, refunded_cents }
+import ./pile { Refund, cents_refunded_by_lot_number }
 import ./problem { Problem }
 import ./protection { Cut }
 import ./records { Lot, Name, Price, Records, Units }
@@ -56,16 +56,18 @@ internal spec fn Claim.is_justified(self, records: Records, as_of: Date) -> Bool
 
 // One lot's lines add up to its refunds: in money, and in units for each cut and each cost.
 pub spec fn match_refunds(claims: [Claim], refunds: [Refund], lots: [Lot], id: Str) -> Bool {
-  cents_claimed(claims, id) == cents_refunded(refunds, lots, id) and every day: Date, cost: Price {
-    units_claimed(claims, id, day, cost) == units_refunded(refunds, lots, id, day, cost)
-  }
+  cents_claimed_on_lot(claims, id) == cents_refunded_by_lot_id(refunds, lots, id)
+    and every day: Date, cost: Price {
+      units_claimed_at_cost(claims, id, day, cost)
+        == units_refunded_at_cost(refunds, lots, id, day, cost)
+    }
 }
 
-pub spec fn cents_claimed(claims: [Claim], id: Str) -> Int {
+pub spec fn cents_claimed_on_lot(claims: [Claim], id: Str) -> Int {
   claims.sum(line => if line.lot == id { line.amount.units } else { 0 })
 }
 
-spec fn units_claimed(claims: [Claim], id: Str, day: Date, cost: Price) -> Int {
+spec fn units_claimed_at_cost(claims: [Claim], id: Str, day: Date, cost: Price) -> Int {
   claims.sum(line => line.units_at_cost(id, day, cost))
 }
 
@@ -73,7 +75,7 @@ spec fn Claim.units_at_cost(self, id: Str, day: Date, cost: Price) -> Int {
   if @lot == id and @cut == day and @old_cost == cost { @units } else { 0 }
 }
 
-spec fn cents_refunded(refunds: [Refund], lots: [Lot], id: Str) -> Int {
+spec fn cents_refunded_by_lot_id(refunds: [Refund], lots: [Lot], id: Str) -> Int {
   refunds.sum(refund => if has_id(lots, refund.parcel.lot, id) {
     refund.parcel.units * refund.drop.units
   } else {
@@ -81,7 +83,13 @@ spec fn cents_refunded(refunds: [Refund], lots: [Lot], id: Str) -> Int {
   })
 }
 
-spec fn units_refunded(refunds: [Refund], lots: [Lot], id: Str, day: Date, cost: Price) -> Int {
+spec fn units_refunded_at_cost(
+  refunds: [Refund],
+  lots: [Lot],
+  id: Str,
+  day: Date,
+  cost: Price,
+) -> Int {
   refunds.sum(
     refund => if has_id(lots, refund.parcel.lot, id)
         and refund.day == day
@@ -140,7 +148,7 @@ pub fn report_claims(records: Records, as_of: Date, on_shortage: OnShortage) -> 
   // However many cuts there are, no supplier is asked for more than it was paid for a lot.
   claim if succeeds {
     every lot in records.lots {
-      cents_claimed(result.lines, lot.id) <= lot.units * lot.unit_cost.units
+      cents_claimed_on_lot(result.lines, lot.id) <= lot.units * lot.unit_cost.units
     }
   }
 
@@ -211,14 +219,15 @@ fn add_refund(edit lines: Map<Terms, Claim>, refund: Refund, lots: [Lot]) {
   claim are_keyed_by_terms(lines, lots)
   claim every terms, _ in lines { terms == terms_of(refund) or (old lines).has(terms) }
   claim every id: Text {
-    cents_claimed(lines.values(), id)
-      == cents_claimed((old lines).values(), id) + cents_refunded([refund], lots, id)
+    cents_claimed_on_lot(lines.values(), id)
+      == cents_claimed_on_lot((old lines).values(), id)
+        + cents_refunded_by_lot_id([refund], lots, id)
   }
 
   claim every id: Text, day: Date, cost: Price {
-    units_claimed(lines.values(), id, day, cost)
-      == units_claimed((old lines).values(), id, day, cost)
-        + units_refunded([refund], lots, id, day, cost)
+    units_claimed_at_cost(lines.values(), id, day, cost)
+      == units_claimed_at_cost((old lines).values(), id, day, cost)
+        + units_refunded_at_cost([refund], lots, id, day, cost)
   }
 
   Refund { day, parcel, drop } = refund

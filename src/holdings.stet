@@ -1,9 +1,9 @@
 // Lists the unsold stock on a day, which is the evidence for that day's claims.
 import csv { Csv }
 import time { Date }
-import ./books { Account }
 import ./pile { no_lot }
 import ./problem { Problem }
+import ./record_balances { Account }
 import ./records { Lot, Price, Records, Units }
 import ./reports {
   OnShortage, Report, all_lines, is_skipped, join, one_items_total, refuses_rightly,

@@ -1,5 +1,5 @@
 // Brings back the units that a count overlooked, when a day's records can't do without them.
-import ./shelves { change_by }
+import ./event_balances { change_by }
 import ./stock { Place, Stock }
 import ./timeline { Event }
 

@@ -15,9 +15,9 @@ pub data Parcel { lot: LotNumber, cost: Price, units: Units }
 // The earliest lot comes first. Within a lot the dearest units do, which keeps claims low.
 pub type Pile { pub readonly parcels: List<Parcel> = [], pub readonly units: Int = 0 }
   claim @units == @parcels.sum(parcel => parcel.units)
-  claim is_in_order(@parcels)
+  claim is_in_leaving_order(@parcels)
 
-spec fn is_in_order(parcels: [Parcel]) -> Bool {
+spec fn is_in_leaving_order(parcels: [Parcel]) -> Bool {
   every later in 0..parcels.size {
     every earlier in 0..later {
       not parcels[later].is_ahead_of(parcels[earlier], :earliest_first)
@@ -136,11 +136,11 @@ pub fn Pile.remove_next(edit self, wanted: Units, order: Order = :earliest_first
 // What a parcel earned from the cut on `day`, with the cost that it had before.
 pub data Refund { day: Date, parcel: Parcel, drop: Price }
 
-pub spec fn refunded_cents(refunds: [Refund], lot: Int) -> Int {
+pub spec fn cents_refunded_by_lot_number(refunds: [Refund], lot: Int) -> Int {
   refunds.sum(refund => refund.parcel.units_of(lot) * refund.drop.units)
 }
 
-pub spec fn refunded_units(refunds: [Refund], sample: Parcel) -> Int {
+pub spec fn units_refunded_like(refunds: [Refund], sample: Parcel) -> Int {
   refunds.sum(refund => refund.parcel.units_like(sample))
 }
 
@@ -170,8 +170,8 @@ pub fn Pile.mark_down(edit self, cut: Cut, lots: [Lot], edit refunds: List<Refun
   claim @units == old @units
   claim every lot: Int { @units_of(lot) == (old self).units_of(lot) }
   claim every lot: Int {
-    @cents_of(lot) + refunded_cents(refunds, lot)
-      == (old self).cents_of(lot) + refunded_cents(old refunds, lot)
+    @cents_of(lot) + cents_refunded_by_lot_number(refunds, lot)
+      == (old self).cents_of(lot) + cents_refunded_by_lot_number(old refunds, lot)
   }
 
   claim is_marked_down(old @parcels, @parcels, cut, lots)
@@ -181,7 +181,7 @@ pub fn Pile.mark_down(edit self, cut: Cut, lots: [Lot], edit refunds: List<Refun
   }
 
   claim every sample: Parcel {
-    refunded_units(refunds, sample) - refunded_units(old refunds, sample)
+    units_refunded_like(refunds, sample) - units_refunded_like(old refunds, sample)
       == if sample.qualifies(cut, lots) { (old self).units_like(sample) } else { 0 }
   }
 

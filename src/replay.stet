@@ -1,18 +1,18 @@
 // Reconstructs an item's stock by playing its events in order.
 import time { Date }
+import ./event_balances {
+  change_by, counts_agree, day_passes, ends_short, has_had_day, holds_its_units, is_day_of,
+  is_morning, nothing_yet, quiet_days_pass, same_morning, short_since_every_count,
+  store_has_had_day, units_held,
+}
 import ./miscounts { cover_shortfalls }
 import ./problem { Kind, Problem }
 import ./protection { Cut }
 import ./records { Lot, Quantity, SupplierReturn }
 import ./round_trips { changes, without_round_trips }
 import ./routes { Routes, Tracer }
-import ./shelves {
-  change_by, counts_agree, day_passes, ends_short, has_had_day, holds_its_units, is_day_of,
-  is_morning, nothing_yet, quiet_days_pass, same_morning, short_since_every_count,
-  store_has_had_day, units_held,
-}
 import ./stock { Place, Stock, send_back }
-import ./timeline { Event, Move, is_in_order, net_change, times_bought, times_cut }
+import ./timeline { Event, Move, is_chronological, net_change, times_bought, times_cut }
 
 type Replay { item: Str, tracer: Tracer, stock: Stock, lots: Map<Text, BoughtLot> = Map() }
   // No later cut can find more of a lot than the retailer kept.
@@ -27,7 +27,7 @@ type BoughtLot { number: Size, kept: Quantity }
 
 // Returns the stock at the start of `day`, just after any cuts on that day.
 pub fn replay(item: Str, events: [Event], routes: Routes, day: Date) -> Stock {
-  proved require is_in_order(events) and every event in events { event.is_sound() }
+  proved require is_chronological(events) and every event in events { event.is_sound() }
   proved require counts_agree(events)
 
   // Each move, purchase, count and cut that's due has been played once, and no later one has.
@@ -216,7 +216,7 @@ fn Replay.apply_cuts(edit self, events: [Event]) {
 // Plays the events that follow a day's cuts.
 fn Replay.play_day(edit self, events: [Event]) {
   proved require are_recalled(events, @stock.recalled)
-  proved require is_in_order(events) and counts_agree(events)
+  proved require is_chronological(events) and counts_agree(events)
   proved require every event in events {
     event.is_sound() and event.day == events[0].day and event.phase != :cut
   }
@@ -244,7 +244,7 @@ fn Replay.play_day(edit self, events: [Event]) {
 
 fn Replay.play_phases(edit self, events: [Event]) {
   proved require are_recalled(events, @stock.recalled)
-  proved require is_in_order(events)
+  proved require is_chronological(events)
   proved require every event in events {
     event.is_sound() and event.day == events[0].day and event.phase != :cut
   }
@@ -497,7 +497,7 @@ proof fn none_goes_missing(events: [Event]) {
 }
 
 proof fn one_day(events: [Event], start: Int, end: Int, morning: Date) {
-  require is_in_order(events)
+  require is_chronological(events)
     and counts_agree(events)
     and every event in events { event.is_sound() }
   require splits_at(events, start, morning) and start < end <= events.size
@@ -506,12 +506,12 @@ proof fn one_day(events: [Event], start: Int, end: Int, morning: Date) {
   claim morning <= events[start].day and splits_at(events, start, events[start].day)
   claim every event in events { event.day < morning or event.day >= events[start].day }
   claim every event in events[end..] { event.day > events[start].day }
-  claim is_in_order(events[start..end]) and counts_agree(events[start..end])
+  claim is_chronological(events[start..end]) and counts_agree(events[start..end])
   claim every event in events[start..end] { event.is_sound() }
 }
 
 proof fn cuts_come_first(today: [Event], cuts: Int) {
-  require is_in_order(today) and counts_agree(today)
+  require is_chronological(today) and counts_agree(today)
   require every event in today { event.is_sound() and event.day == today[0].day }
   require cuts == today.partition_point(event => event.phase == :cut)
   claim every event in today[..cuts] {
@@ -525,7 +525,7 @@ proof fn cuts_come_first(today: [Event], cuts: Int) {
     event.is_sound() and event.day == today[0].day and event.phase != :cut
   }
 
-  claim is_in_order(today[cuts..]) and counts_agree(today[cuts..])
+  claim is_chronological(today[cuts..]) and counts_agree(today[cuts..])
 }
 
 proof fn up_to_the_cuts(events: [Event], start: Int, done: Int, end: Int, day: Date) {
@@ -580,7 +580,7 @@ proof fn only_the_due_count(events: [Event], done: Int, day: Date) {
 }
 
 proof fn bought_in_order(events: [Event]) {
-  require is_in_order(events) and every event in events { event.is_sound() }
+  require is_chronological(events) and every event in events { event.is_sound() }
   claim is_earliest_first(purchases(events))
   claim every lot in purchases(events) {
     any event in events { event.action == :buy(lot) }
@@ -591,7 +591,7 @@ proof fn bought_in_order(events: [Event]) {
 
 // A store that loses units in one part of a day gets nothing more that day.
 proof fn stays_short(events: [Event], start: Int, end: Int) {
-  require is_in_order(events)
+  require is_chronological(events)
   require every event in events { event.is_sound() and event.day == events[0].day }
   require 0 <= start < end <= events.size
   require every event in events[start..end] { event.phase == events[start].phase }

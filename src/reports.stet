@@ -1,14 +1,14 @@
 // Builds a report from each item's stock. An item that's short either stops everything, or is left
 // out while the others go on.
 import time { Date }
-import ./books { is_true_shortage }
+import ./event_balances { counts_agree }
 import ./problem { Problem }
+import ./record_balances { is_true_shortage }
 import ./records { Records }
 import ./replay { replay }
 import ./routes { Routes }
-import ./shelves { counts_agree }
 import ./stock { Stock }
-import ./timeline { Event, events_of, is_in_order, timelines }
+import ./timeline { Event, events_of, is_chronological, timelines }
 import ./validation { is_consistent, validate }
 
 pub type OnShortage = refuse | skip
@@ -104,7 +104,7 @@ fn report_item<T: Owned>(
   day: Date,
   lines_of: fn(Stock, Str) -> List<T>,
 ) -> List<T> {
-  proved require is_in_order(events) and every event in events { event.is_sound() }
+  proved require is_chronological(events) and every event in events { event.is_sound() }
   proved require counts_agree(events)
 
   lines_of(replay(item, events, routes, day), item)

@@ -131,7 +131,7 @@ fn validate_filed(filed: [Claim], as_of: Date) {
 // A supplier, a lot and the day of a cut.
 type Subject = (Text, Text, Date)
 
-spec fn claimed_cents(claims: [Claim], subject: Subject) -> Int {
+spec fn cents_claimed_for_subject(claims: [Claim], subject: Subject) -> Int {
   claims.sum(line => if (line.supplier, line.lot, line.cut) == subject {
     line.amount.units
   } else {
@@ -139,11 +139,11 @@ spec fn claimed_cents(claims: [Claim], subject: Subject) -> Int {
   })
 }
 
-spec fn claimed_units(claims: [Claim], subject: Subject) -> Int {
+spec fn units_claimed_for_subject(claims: [Claim], subject: Subject) -> Int {
   claims.sum(line => if (line.supplier, line.lot, line.cut) == subject { line.units } else { 0 })
 }
 
-spec fn adjusted_cents(revisions: [Revision], subject: Subject) -> Int {
+spec fn cents_adjusted_for_subject(revisions: [Revision], subject: Subject) -> Int {
   revisions.sum(each => if (each.supplier, each.lot, each.cut) == subject {
     each.revised_amount.units - each.filed_amount.units
   } else {
@@ -154,10 +154,10 @@ spec fn adjusted_cents(revisions: [Revision], subject: Subject) -> Int {
 // The revision shows what was filed for its lot and cut, and what's owed.
 spec fn Revision.compares(self, filed: [Claim], owed: [Claim]) -> Bool {
   subject = (@supplier, @lot, @cut)
-  @filed_units == claimed_units(filed, subject)
-    and @filed_amount.units == claimed_cents(filed, subject)
-    and @revised_units == claimed_units(owed, subject)
-    and @revised_amount.units == claimed_cents(owed, subject)
+  @filed_units == units_claimed_for_subject(filed, subject)
+    and @filed_amount.units == cents_claimed_for_subject(filed, subject)
+    and @revised_units == units_claimed_for_subject(owed, subject)
+    and @revised_amount.units == cents_claimed_for_subject(owed, subject)
 }
 
 // A lot and a cut have one revision if their units or their amount has changed, and otherwise none.
@@ -166,11 +166,13 @@ spec fn settles(revisions: [Revision], filed: [Claim], owed: [Claim]) -> Bool {
   (every each in revisions { each.compares(filed, owed) })
     and revisions.all_distinct(each => (each.supplier, each.lot, each.cut))
     and every subject: Subject {
-      is_same = claimed_units(filed, subject) == claimed_units(owed, subject)
-        and claimed_cents(filed, subject) == claimed_cents(owed, subject)
+      is_same = units_claimed_for_subject(filed, subject)
+          == units_claimed_for_subject(owed, subject)
+        and cents_claimed_for_subject(filed, subject) == cents_claimed_for_subject(owed, subject)
       revisions.any(each => (each.supplier, each.lot, each.cut) == subject) != is_same
-        and claimed_cents(filed, subject) + adjusted_cents(revisions, subject)
-          == claimed_cents(owed, subject)
+        and cents_claimed_for_subject(filed, subject)
+            + cents_adjusted_for_subject(revisions, subject)
+          == cents_claimed_for_subject(owed, subject)
     }
 }
 
@@ -179,10 +181,10 @@ spec fn is_tally_of(revisions: Map<Subject, Revision>, filed: [Claim], owed: [Cl
     if revisions.get(subject) is some(each) {
       (each.supplier, each.lot, each.cut) == subject and each.compares(filed, owed)
     } else {
-      claimed_units(filed, subject) == 0
-        and claimed_cents(filed, subject) == 0
-        and claimed_units(owed, subject) == 0
-        and claimed_cents(owed, subject) == 0
+      units_claimed_for_subject(filed, subject) == 0
+        and cents_claimed_for_subject(filed, subject) == 0
+        and units_claimed_for_subject(owed, subject) == 0
+        and cents_claimed_for_subject(owed, subject) == 0
     }
   }
 }
@@ -194,7 +196,8 @@ fn differences(filed: [Claim], revised: [Claim]) -> List<Revision> {
   for at, line in filed {
     invariant is_tally_of(by_subject, filed[..at], [])
     invariant every subject: Subject {
-      adjusted_cents(by_subject.values(), subject) == -claimed_cents(filed[..at], subject)
+      cents_adjusted_for_subject(by_subject.values(), subject)
+        == -cents_claimed_for_subject(filed[..at], subject)
     }
 
     Claim { supplier, lot, cut, .. } = line
@@ -206,8 +209,9 @@ fn differences(filed: [Claim], revised: [Claim]) -> List<Revision> {
   for at, line in revised {
     invariant is_tally_of(by_subject, filed, revised[..at])
     invariant every subject: Subject {
-      adjusted_cents(by_subject.values(), subject)
-        == claimed_cents(revised[..at], subject) - claimed_cents(filed, subject)
+      cents_adjusted_for_subject(by_subject.values(), subject)
+        == cents_claimed_for_subject(revised[..at], subject)
+          - cents_claimed_for_subject(filed, subject)
     }
 
     Claim { supplier, lot, cut, .. } = line
@@ -236,7 +240,8 @@ fn differences(filed: [Claim], revised: [Claim]) -> List<Revision> {
   }
 
   prove every subject: Subject {
-    adjusted_cents(changed, subject) == adjusted_cents(by_subject.values(), subject)
+    cents_adjusted_for_subject(changed, subject)
+      == cents_adjusted_for_subject(by_subject.values(), subject)
   }
 
   prove settles(changed, filed, revised)

@@ -126,12 +126,12 @@ pub fn Routes.new(records: Records) -> Routes {
 }
 
 fn group_by_road(take legs: List<Leg>) -> Map<(Text, Text), Roads> {
-  claim has_just(result, old legs)
+  claim is_index_of(result, old legs)
 
   legs.sort_by(leg => leg.arrived)
   var roads = Map<(Text, Text), Roads>()
   for at, leg in legs {
-    invariant has_just(roads, legs[..at])
+    invariant is_index_of(roads, legs[..at])
 
     roads.get_or_insert((leg.item, leg.from), Map()).get_or_insert(leg.to, []).push(leg)
   }
@@ -139,7 +139,7 @@ fn group_by_road(take legs: List<Leg>) -> Map<(Text, Text), Roads> {
   roads
 }
 
-spec fn has_just(roads: Map<(Text, Text), Roads>, legs: [Leg]) -> Bool {
+spec fn is_index_of(roads: Map<(Text, Text), Roads>, legs: [Leg]) -> Bool {
   every item: Text, from: Text, to: Text {
     are_by_arrival(legs_between(roads, item, from, to)) and every leg: Leg {
       legs_between(roads, item, from, to).has(leg)

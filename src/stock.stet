@@ -5,7 +5,8 @@ part swaps
 import csv { Csv }
 import time { Date }
 import ./pile {
-  LotNumber, Order, Parcel, Pile, Refund, is_marked_down, no_lot, refunded_cents, refunded_units,
+  LotNumber, Order, Parcel, Pile, Refund, cents_refunded_by_lot_number, is_marked_down, no_lot,
+  units_refunded_like,
 }
 import ./protection { Cut }
 import ./records { Count, Lot, Quantity, Records, Units }
@@ -63,7 +64,7 @@ pub type Stock {
   // No drop is refunded twice: a lot's refunds and its units' present costs add up to what was
   // paid.
   claim every lot: Int {
-    refunded_cents(@refunds, lot) + cents_of(@piles, lot) + @displaced.cents_of(lot)
+    cents_refunded_by_lot_number(@refunds, lot) + cents_of(@piles, lot) + @displaced.cents_of(lot)
       == if 0 <= lot < @lots.size { @lots[lot].units * @lots[lot].unit_cost.units } else { 0 }
   }
   // No unit costs more than was paid for it, and each refund is what one of the cuts earned.
@@ -318,7 +319,7 @@ pub fn Stock.apply(edit self, cut: Cut) {
   claim (old @refunds).is_prefix_of(@refunds)
   claim every refund in @refunds[(old @refunds).size..] { refund.is_from(cut, @lots) }
   claim every sample: Parcel {
-    refunded_units(@refunds, sample) - refunded_units(old @refunds, sample)
+    units_refunded_like(@refunds, sample) - units_refunded_like(old @refunds, sample)
       == if sample.qualifies(cut, @lots) { unsold_like(old @piles, sample) } else { 0 }
   }
 

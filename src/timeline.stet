@@ -1,10 +1,10 @@
 // Turns records into what happened to each item, in the order that it happened.
 import time { Date }
-import ./books { Account, has_one_count_a_day }
+import ./event_balances { are_from, counts_agree, ends_short, holds_the_balance, units_held }
 import ./problem { Kind }
 import ./protection { Cut, find_cuts }
+import ./record_balances { Account, has_one_count_a_day }
 import ./records { Count, CustomerReturn, Lot, Records, Sale, SupplierReturn, Transfer, Units }
-import ./shelves { are_from, counts_agree, ends_short, holds_the_balance, units_held }
 import ./stock { Place, gain }
 
 // Records have dates and no times, so each day is taken to go in this order. A cut sees the stock
@@ -83,7 +83,7 @@ spec fn Timelines.has_bought(self, lots: [Lot], before: Timelines) -> Bool {
 }
 
 // The timelines have these lots, cuts and counts, each under its item, and no others.
-pub spec fn has_just(
+pub spec fn has_events_for(
   by_item: Map<Text, List<Event>>,
   lots: [Lot],
   cuts: [Cut],
@@ -127,7 +127,7 @@ pub spec fn Event.rank(self) -> (Date, Int, Text, Int) {
   }
 }
 
-pub spec fn is_in_order(events: [Event]) -> Bool {
+pub spec fn is_chronological(events: [Event]) -> Bool {
   every later in 0..events.size {
     every earlier in 0..later { events[earlier].rank() <= events[later].rank() }
   }
@@ -159,10 +159,10 @@ spec fn Timelines.net(self, account: Account) -> Int {
 // Returns each item's events, earliest first. The records have to be valid.
 pub fn timelines(records: Records) -> Map<Text, List<Event>> {
   claim every _, events in result {
-    is_in_order(events) and every event in events { event.is_sound() }
+    is_chronological(events) and every event in events { event.is_sound() }
   }
 
-  claim has_just(
+  claim has_events_for(
     result,
     records.lots,
     find_cuts(records.announcements, records.agreements, records.lots),
@@ -192,33 +192,33 @@ pub fn timelines(records: Records) -> Map<Text, List<Event>> {
   var all = Timelines {}
   protected = find_cuts(records.announcements, records.agreements, records.lots)
   for at, cut in protected {
-    invariant has_just(all.by_item, [], protected[..at], [])
+    invariant has_events_for(all.by_item, [], protected[..at], [])
     invariant every account: Account { all.net(account) == 0 }
 
     all.add(cut.item, cut.day, :cut, :cut(cut))
   }
 
   all.add_lots(records.lots, records.supplier_returns)
-  prove has_just(all.by_item, records.lots, protected, [])
+  prove has_events_for(all.by_item, records.lots, protected, [])
   all.add_sales(records.sales, records.customer_returns)
   all.add_transfers(records.transfers)
-  prove has_just(all.by_item, records.lots, protected, [])
+  prove has_events_for(all.by_item, records.lots, protected, [])
   for at, count in records.counts {
-    invariant has_just(all.by_item, records.lots, protected, records.counts[..at])
+    invariant has_events_for(all.by_item, records.lots, protected, records.counts[..at])
     invariant every account: Account { all.net(account) == account.balance(records) }
 
     all.add(count.item, count.counted, :count, :count(count))
   }
 
   all.sort()
-  prove has_just(all.by_item, records.lots, protected, records.counts)
+  prove has_events_for(all.by_item, records.lots, protected, records.counts)
   prove every account: Account { all.net(account) == account.balance(records) }
-  proof follow_the_books(all, records, protected)
+  proof balances_agree(all, records, protected)
   take all.by_item
 }
 
-proof fn follow_the_books(all: Timelines, records: Records, cuts: [Cut]) {
-  require has_just(all.by_item, records.lots, cuts, records.counts)
+proof fn balances_agree(all: Timelines, records: Records, cuts: [Cut]) {
+  require has_events_for(all.by_item, records.lots, cuts, records.counts)
   require every account: Account { all.net(account) == account.balance(records) }
   claim if has_one_count_a_day(records.counts) {
     (every _, events in all.by_item { counts_agree(events) }) and every account: Account {
@@ -246,7 +246,7 @@ proof fn follow_the_books(all: Timelines, records: Records, cuts: [Cut]) {
 }
 
 fn Timelines.sort(edit self) {
-  claim every _, events in @by_item { is_in_order(events) }
+  claim every _, events in @by_item { is_chronological(events) }
   claim every item: Text {
     is_permutation(events_of(@by_item, item), events_of(old @by_item, item))
   }

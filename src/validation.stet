@@ -1,8 +1,8 @@
 // Refuses records that contradict each other, as far as that shows without replaying them.
 import time { Date }
-import ./books { has_one_count_a_day }
 import ./problem { Kind, Problem, Reason }
 import ./protection { has_one_price_a_day }
+import ./record_balances { has_one_count_a_day }
 import ./records {
   Agreement, Announcement, Count, CustomerReturn, Lot, Price, Records, Sale, SupplierReturn,
   Transfer, Units,

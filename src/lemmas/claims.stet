@@ -24,7 +24,7 @@ proof fn report_keeps_the_claims(
 
   claim every line in lines { grouped.has(line.item) and line.is_justified(records, as_of) }
   claim every lot in records.lots {
-    cents_claimed(lines, lot.id) <= lot.units * lot.unit_cost.units
+    cents_claimed_on_lot(lines, lot.id) <= lot.units * lot.unit_cost.units
   }
 
   claim every lot in records.lots { by_item.has(lot.item) }
@@ -60,7 +60,7 @@ proof fn joining_keeps_the_claims(
   claim every line in lines { by_item.has(line.item) and line.is_justified(records, as_of) }
   claim every lot in records.lots { claim_alike(lines, by_item.get(lot.item) else [], lot.id) }
   claim every lot in records.lots {
-    cents_claimed(lines, lot.id) <= lot.units * lot.unit_cost.units
+    cents_claimed_on_lot(lines, lot.id) <= lot.units * lot.unit_cost.units
   }
 
   prove every lot in records.lots { claim_alike(lines, by_item.get(lot.item) else [], lot.id) } by {
@@ -77,13 +77,13 @@ spec fn are_owed_on(lines: [Claim], item: Text, records: Records, as_of: Date) -
   opaque
   (every line in lines { line.item == item and line.is_justified(records, as_of) })
     and every lot in records.lots {
-      cents_claimed(lines, lot.id) <= lot.units * lot.unit_cost.units
+      cents_claimed_on_lot(lines, lot.id) <= lot.units * lot.unit_cost.units
     }
 }
 
 spec fn claim_alike(a: [Claim], b: [Claim], id: Str) -> Bool {
-  cents_claimed(a, id) == cents_claimed(b, id) and every day: Date, cost: Price {
-    units_claimed(a, id, day, cost) == units_claimed(b, id, day, cost)
+  cents_claimed_on_lot(a, id) == cents_claimed_on_lot(b, id) and every day: Date, cost: Price {
+    units_claimed_at_cost(a, id, day, cost) == units_claimed_at_cost(b, id, day, cost)
   }
 }
 
@@ -105,8 +105,8 @@ proof fn only_its_item_claims(
 
   one_items_total(by_item, lot.item, line => if line.lot == lot.id { line.amount.units } else { 0 })
   prove every day: Date, cost: Price {
-    units_claimed(all_lines(by_item), lot.id, day, cost)
-      == units_claimed(by_item.get(lot.item) else [], lot.id, day, cost)
+    units_claimed_at_cost(all_lines(by_item), lot.id, day, cost)
+      == units_claimed_at_cost(by_item.get(lot.item) else [], lot.id, day, cost)
   } by {
     one_items_total(by_item, lot.item, line => line.units_at_cost(lot.id, day, cost))
   }
@@ -143,7 +143,7 @@ proof fn claims_are_owed(lines: [Claim], stock: Stock, item: Text, records: Reco
 
   lot_ids_differ(records)
   prove every lot in records.lots {
-    cents_claimed(lines, lot.id) <= lot.units * lot.unit_cost.units
+    cents_claimed_on_lot(lines, lot.id) <= lot.units * lot.unit_cost.units
   } by {
     refunds_are_within_cost(stock, lot)
   }
@@ -152,13 +152,15 @@ proof fn claims_are_owed(lines: [Claim], stock: Stock, item: Text, records: Reco
 proof fn refunds_are_within_cost(stock: Stock, lot: Lot) {
   require stock.lots.count_of(lot) <= 1
     and every other in stock.lots { other.id != lot.id or other == lot }
-  claim cents_refunded(stock.refunds, stock.lots, lot.id) <= lot.units * lot.unit_cost.units
+  claim cents_refunded_by_lot_id(stock.refunds, stock.lots, lot.id)
+    <= lot.units * lot.unit_cost.units
 
   if stock.lots.find_where(each => each == lot) is some(number) {
     prove every at in number + 1..stock.lots.size { stock.lots[at] != lot }
     prove every at: Int { has_id(stock.lots, at, lot.id) == (at == number) }
-    prove cents_refunded(stock.refunds, stock.lots, lot.id) == refunded_cents(stock.refunds, number)
+    prove cents_refunded_by_lot_id(stock.refunds, stock.lots, lot.id)
+      == cents_refunded_by_lot_number(stock.refunds, number)
   } else {
-    prove cents_refunded(stock.refunds, stock.lots, lot.id) == 0
+    prove cents_refunded_by_lot_id(stock.refunds, stock.lots, lot.id) == 0
   }
 }

@@ -1,7 +1,7 @@
 // How many units an item's events leave in each place, once counts have corrected the stores. Only
 // claims use this, and it follows no unit.
 import time { Date }
-import ./books { Account, has_one_count_a_day }
+import ./record_balances { Account, has_one_count_a_day }
 import ./records { Records }
 import ./stock { Place, Stock }
 import ./timeline { Event, net_change }
