@@ -10,9 +10,10 @@ import ./problem { Kind, Problem }
 import ./protection { Cut }
 import ./records { Lot, Quantity, SupplierReturn }
 import ./round_trips { changes, without_round_trips }
-import ./routes { Routes, Tracer }
+import ./routes { Routes }
 import ./stock { Place, Stock, send_back }
 import ./timeline { Event, Move, is_chronological, net_change, times_bought, times_cut }
+import ./tracer { Tracer }
 
 type Replay { item: Str, tracer: Tracer, stock: Stock, lots: Map<Text, BoughtLot> = Map() }
   // No later cut can find more of a lot than the retailer kept.

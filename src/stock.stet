@@ -9,8 +9,9 @@ import ./pile {
   units_refunded_like,
 }
 import ./protection { Cut }
+import ./reach { could_hold }
 import ./records { Count, Lot, Quantity, Records, Units }
-import ./routes { Tracer, could_hold }
+import ./tracer { Tracer }
 
 pub type Place =
   | supplier_truck(lot: Text)

@@ -2,12 +2,14 @@
 import time { Date }
 import ./problem { Kind, Problem, Reason }
 import ./protection { has_one_price_a_day }
+import ./reach { could_reach }
 import ./record_balances { has_one_count_a_day }
 import ./records {
   Agreement, Announcement, Count, CustomerReturn, Lot, Price, Records, Sale, SupplierReturn,
   Transfer, Units,
 }
-import ./routes { Routes, Tracer, could_reach }
+import ./routes { Routes }
+import ./tracer { Tracer }
 
 // The checks below accept just the records that this describes.
 pub spec fn is_consistent(records: Records) -> Bool {

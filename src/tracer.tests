@@ -1,6 +1,6 @@
 import random
 import ./problem { Problem }
-import ./records { Name }
+import ./records { Name, Records, Transfer }
 import ./samples { customer_return, day, lot, sale, supplier_return, transfer }
 import ./validation { validate }
 
