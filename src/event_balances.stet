@@ -4,7 +4,7 @@ import time { Date }
 import ./record_balances { Account, has_one_count_a_day }
 import ./records { Records }
 import ./stock { Place, Stock }
-import ./timeline { Event, net_change }
+import ./timeline { Event, change_by, net_change }
 
 pub spec fn counts_agree(events: [Event]) -> Bool {
   opaque
@@ -45,10 +45,6 @@ pub spec fn ends_short(events: [Event], place: Place, day: Date) -> Bool {
         < 0
     }
   }
-}
-
-pub spec fn change_by(events: [Event], place: Place) -> Int {
-  events.sum(event => event.action.change_at(place))
 }
 
 // The stock is as the events before `day` leave it.

@@ -1,7 +1,6 @@
 // Brings back the units that a count overlooked, when a day's records can't do without them.
-import ./event_balances { change_by }
 import ./stock { Place, Stock }
-import ./timeline { Event }
+import ./timeline { Event, change_by }
 
 // Gives each store just enough of its missing units for these events, all taken together, not to
 // leave it below zero. A store that has too few gets them all.

@@ -1,9 +1,9 @@
 // Reconstructs an item's stock by playing its events in order.
 import time { Date }
 import ./event_balances {
-  change_by, counts_agree, day_passes, ends_short, has_had_day, holds_its_units, is_day_of,
-  is_morning, nothing_yet, quiet_days_pass, same_morning, short_since_every_count,
-  store_has_had_day, units_held,
+  counts_agree, day_passes, ends_short, has_had_day, holds_its_units, is_day_of, is_morning,
+  nothing_yet, quiet_days_pass, same_morning, short_since_every_count, store_has_had_day,
+  units_held,
 }
 import ./miscounts { cover_shortfalls }
 import ./problem { Kind, Problem }
@@ -12,7 +12,7 @@ import ./records { Lot, Quantity, SupplierReturn }
 import ./round_trips { changes, without_round_trips }
 import ./routes { Routes }
 import ./stock { Place, Stock, send_back }
-import ./timeline { Event, Move, is_chronological, net_change, times_bought, times_cut }
+import ./timeline { Event, Move, change_by, is_chronological, net_change, times_bought, times_cut }
 import ./tracer { Tracer }
 
 type Replay { item: Str, tracer: Tracer, stock: Stock, lots: Map<Text, BoughtLot> = Map() }
@@ -109,7 +109,7 @@ pub fn replay(item: Str, events: [Event], routes: Routes, day: Date) -> Stock {
     spec after_cuts = state.stock
     proof rest_of_the_day(events, done, end, morning, day)
     proof short_since_every_count(after_cuts, events, today[cuts..], morning)
-    state.play_day(today[cuts..])
+    state.play_rest_of_day(today[cuts..])
     proof day_passes(events, today[cuts..], morning, after_cuts, state.stock)
     prove events[..end] == events[..done] + today[cuts..]
     proof played_in_turn(events[..done], today[cuts..], empty, after_cuts, state.stock)
@@ -172,7 +172,7 @@ spec fn is_due(event: Event, day: Date) -> Bool {
 spec fn has_played(events: [Event], before: Stock, after: Stock, waiting: [Move]) -> Bool {
   (every place: Place {
     after.units_at(place) + changes(waiting, place)
-      == before.units_at(place) + events.sum(event => event.action.change_at(place))
+      == before.units_at(place) + change_by(events, place)
   }) and has_bought_and_cut(events, before, after)
 }
 
@@ -191,8 +191,7 @@ spec fn is_overdrawn(problem: Problem, item: Str, before: Stock, batch: [Event])
     and short_of == item
     and batch.first() is some(first)
     and day == first.day
-    and before.units_at(:store(store)) + batch.sum(event => event.action.change_at(:store(store)))
-      < 0
+    and before.units_at(:store(store)) + change_by(batch, :store(store)) < 0
 }
 
 fn Replay.apply_cuts(edit self, events: [Event]) {
@@ -214,8 +213,9 @@ fn Replay.apply_cuts(edit self, events: [Event]) {
   }
 }
 
-// Plays the events that follow a day's cuts.
-fn Replay.play_day(edit self, events: [Event]) {
+// Plays all that follows a day's cuts: it brings back the missing units that the day needs, moves
+// the goods, and then takes the counts.
+fn Replay.play_rest_of_day(edit self, events: [Event]) {
   proved require are_recalled(events, @stock.recalled)
   proved require is_chronological(events) and counts_agree(events)
   proved require every event in events {
@@ -238,12 +238,13 @@ fn Replay.play_day(edit self, events: [Event]) {
 
   cover_shortfalls(edit @stock, events)
   proof none_goes_missing(events)
-  @play_phases(events)
+  @play_each_phase(events)
   @take_counts(events)
   prove every store: Text { store_has_had_day(events, old @stock, @stock, store) }
 }
 
-fn Replay.play_phases(edit self, events: [Event]) {
+// Buys, moves and sends back a day's goods, one phase after another.
+fn Replay.play_each_phase(edit self, events: [Event]) {
   proved require are_recalled(events, @stock.recalled)
   proved require is_chronological(events)
   proved require every event in events {
@@ -274,7 +275,7 @@ fn Replay.play_phases(edit self, events: [Event]) {
     prove events[..end] == events[..done] + batch
     proof stays_short(events, done, end)
     spec earlier = @stock
-    @play(batch)
+    @play_phase(batch)
     proof moved_in_turn(events[..done], batch, old @stock, earlier, @stock)
     spec done = end
   }
@@ -314,7 +315,7 @@ spec fn has_counted(events: [Event], before: Stock, after: Stock) -> Bool {
 
 // Plays the events of one phase of a day. A move that's short of units waits for the others, since
 // goods may pass through several stores in a day, or leave one and come back.
-fn Replay.play(edit self, batch: [Event]) {
+fn Replay.play_phase(edit self, batch: [Event]) {
   proved require are_recalled(batch, @stock.recalled)
   proved require every event in batch {
     event.is_sound()
@@ -337,13 +338,12 @@ fn Replay.play(edit self, batch: [Event]) {
 
     prove if event.action is :send_back(sent) {
       store = Place.store(sent.store)
-      (old @stock).units_at(store) + batch.sum(each => each.action.change_at(store))
-        <= @stock.units_at(store) - sent.units
+      (old @stock).units_at(store) + change_by(batch, store) <= @stock.units_at(store) - sent.units
     } by {
       if event.action is :send_back(sent) {
         store = Place.store(sent.store)
         prove every each in batch[at + 1..] { each.action.change_at(store) <= 0 }
-        prove batch[at + 1..].sum(each => each.action.change_at(store)) <= 0
+        prove change_by(batch[at + 1..], store) <= 0
       }
     }
 
@@ -562,7 +562,7 @@ proof fn only_earlier_days_move(events: [Event], done: Int, day: Date) {
   require every event in events[..done] { is_due(event, day) }
   require every event in events[done..] { event.day >= day }
   claim every place: Place {
-    net_change(events, place, day) == events[..done].sum(event => event.action.change_at(place))
+    net_change(events, place, day) == change_by(events[..done], place)
   }
 }
 

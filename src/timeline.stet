@@ -143,6 +143,10 @@ pub spec fn Action.change_at(self, place: Place) -> Int {
   }
 }
 
+pub spec fn change_by(events: [Event], place: Place) -> Int {
+  events.sum(event => event.action.change_at(place))
+}
+
 // How many units the events before `day` leave at a place.
 pub spec fn net_change(events: [Event], place: Place, day: Date) -> Int {
   events.sum(event => if event.day < day { event.action.change_at(place) } else { 0 })
