@@ -1,19 +1,20 @@
 // Reconstructs an item's stock by playing its events in order.
 import time { Date }
+import ./counts { cover_shortfalls, take_counts }
 import ./event_balances {
   counts_agree, day_passes, ends_short, has_had_day, holds_its_units, is_day_of, is_morning,
   nothing_yet, quiet_days_pass, same_morning, short_since_every_count, store_has_had_day,
   units_held,
 }
-import ./miscounts { cover_shortfalls }
 import ./problem { Kind, Problem }
 import ./protection { Cut }
 import ./records { Lot, Quantity, SupplierReturn }
-import ./round_trips { changes, without_round_trips }
+import ./round_trips { changes }
 import ./routes { Routes }
 import ./stock { Place, Stock, send_back }
 import ./timeline { Event, Move, change_by, is_chronological, net_change, times_bought, times_cut }
 import ./tracer { Tracer }
+import ./waiting_moves { make_waiting_moves }
 
 type Replay { item: Str, tracer: Tracer, stock: Stock, lots: Map<Text, BoughtLot> = Map() }
   // No later cut can find more of a lot than the retailer kept.
@@ -239,7 +240,7 @@ fn Replay.play_rest_of_day(edit self, events: [Event]) {
   cover_shortfalls(edit @stock, events)
   proof none_goes_missing(events)
   @play_each_phase(events)
-  @take_counts(events)
+  take_counts(edit @stock, events)
   prove every store: Text { store_has_had_day(events, old @stock, @stock, store) }
 }
 
@@ -281,40 +282,7 @@ fn Replay.play_each_phase(edit self, events: [Event]) {
   }
 }
 
-fn Replay.take_counts(edit self, events: [Event]) {
-  proved require counts_agree(events) and every event in events { event.day == events[0].day }
-  claim @item == old @item and @stock.lots == old @stock.lots and @stock.cuts == old @stock.cuts
-  claim has_counted(events, old @stock, @stock)
-
-  for at, event in events {
-    invariant has_counted(events[..at], old @stock, @stock)
-    invariant @item == old @item
-      and @stock.lots == old @stock.lots
-      and @stock.cuts == old @stock.cuts
-
-    if event.action is :count(count) { @stock.correct(count) }
-  }
-}
-
-// Each store that's counted holds what was counted, and nothing else has changed.
-spec fn has_counted(events: [Event], before: Stock, after: Stock) -> Bool {
-  (every place: Place {
-    place is :missing(_)
-      or (any event in events { event.is_count_at(place) })
-      or after.units_at(place) == before.units_at(place)
-  })
-    and (every store: Text {
-      after.units_with_missing(store) == before.units_with_missing(store)
-        or (after.units_with_missing(store) > before.units_with_missing(store)
-          and any event in events { event.is_count_at(:store(store)) })
-    })
-    and every event in events {
-      if event.action is :count(count) { after.units_at(:store(count.store)) == count.units }
-    }
-}
-
-// Plays the events of one phase of a day. A move that's short of units waits for the others, since
-// goods may pass through several stores in a day, or leave one and come back.
+// Plays the events of one phase of a day. A move that's short of units waits for the others.
 fn Replay.play_phase(edit self, batch: [Event]) {
   proved require are_recalled(batch, @stock.recalled)
   proved require every event in batch {
@@ -366,60 +334,9 @@ fn Replay.play_phase(edit self, batch: [Event]) {
   }
 
   if waiting.is_empty() { return }
-  waiting = @settle(waiting)
-  waiting = @settle(without_round_trips(waiting))
-  if waiting.is_empty() { return }
-
-  // A store that's still waiting for goods may only be short because another one is.
-  awaiting = Set.of(waiting.map(move => move.to))
-  short = waiting.first_where(move => not awaiting.has(move.from)) else panic("no loop is left")
-  prove every move in waiting { move.to != short.from }
-  prove changes(waiting, short.from) <= -short.units
-  fail @shortage(short.kind, short.id, short.from, batch[0].day)
-}
-
-// Retries the moves until none of the rest can be made, and returns those.
-fn Replay.settle(edit self, take moves: List<Move>) -> List<Move> {
-  proved require every move in moves { move.from != :gone }
-  claim every move in result {
-    move.from != :gone and @stock.units_at(move.from) < move.units
+  if make_waiting_moves(edit @stock, waiting) is some(short) {
+    fail @shortage(short.kind, short.id, short.from, batch[0].day)
   }
-
-  claim @item == old @item and @stock.lots == old @stock.lots and @stock.cuts == old @stock.cuts
-  claim every place: Place {
-    @stock.units_at(place) + changes(result, place)
-      == (old @stock).units_at(place) + changes(old moves, place)
-  }
-
-  var waiting = take moves
-  loop {
-    before = waiting.size
-    waiting = @retry(waiting)
-    if waiting.size == before { return waiting }
-  }
-}
-
-// Makes the moves that it can, and returns the others.
-fn Replay.retry(edit self, take moves: List<Move>) -> List<Move> {
-  proved require every move in moves { move.from != :gone }
-  claim every move in result { move.from != :gone }
-  claim result.size <= (old moves).size and @item == old @item
-  claim if result.size == (old moves).size {
-    every move in result { @stock.units_at(move.from) < move.units }
-  }
-
-  claim @stock.lots == old @stock.lots and @stock.cuts == old @stock.cuts
-  claim every place: Place {
-    @stock.units_at(place) + changes(result, place)
-      == (old @stock).units_at(place) + changes(old moves, place)
-  }
-
-  var waiting = List<Move>()
-  for move in take moves {
-    if not @try_move(move) { waiting.push(move) }
-  }
-
-  waiting
 }
 
 fn Replay.buy(edit self, lot: Lot) {

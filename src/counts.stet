@@ -1,6 +1,40 @@
-// Brings back the units that a count overlooked, when a day's records can't do without them.
+// Applies a day's counts to the stock, and brings back the units that an earlier count overlooked
+// when a day's records can't do without them.
+import ./event_balances { counts_agree }
 import ./stock { Place, Stock }
 import ./timeline { Event, change_by }
+
+pub fn take_counts(edit stock: Stock, events: [Event]) {
+  proved require counts_agree(events) and every event in events { event.day == events[0].day }
+  claim stock.lots == old stock.lots and stock.cuts == old stock.cuts
+  claim every lot: Int { stock.units_left(lot) == (old stock).units_left(lot) }
+  claim has_counted(events, old stock, stock)
+
+  for at, event in events {
+    invariant has_counted(events[..at], old stock, stock)
+    invariant stock.lots == old stock.lots and stock.cuts == old stock.cuts
+    invariant every lot: Int { stock.units_left(lot) == (old stock).units_left(lot) }
+
+    if event.action is :count(count) { stock.correct(count) }
+  }
+}
+
+// Each store that's counted holds what was counted, and nothing else has changed.
+spec fn has_counted(events: [Event], before: Stock, after: Stock) -> Bool {
+  (every place: Place {
+    place is :missing(_)
+      or (any event in events { event.is_count_at(place) })
+      or after.units_at(place) == before.units_at(place)
+  })
+    and (every store: Text {
+      after.units_with_missing(store) == before.units_with_missing(store)
+        or (after.units_with_missing(store) > before.units_with_missing(store)
+          and any event in events { event.is_count_at(:store(store)) })
+    })
+    and every event in events {
+      if event.action is :count(count) { after.units_at(:store(count.store)) == count.units }
+    }
+}
 
 // Gives each store just enough of its missing units for these events, all taken together, not to
 // leave it below zero. A store that has too few gets them all.
