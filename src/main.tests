@@ -1,22 +1,94 @@
-// These tests run the real main on a simulated machine that has the folder demo/.
+// These tests run the real main on a simulated machine.
 import server/scenarios { CommandResult, read_file, remove_file, run_command, write_file }
+
+table Sheet        | header: Str {
+  agreements       | "supplier,starts,ends,window_days"
+  announcements    | "supplier,item,effective,price"
+  lots             | "id,supplier,item,units,unit_cost,bought,store,arrived"
+  sales            | "id,item,units,store,sold"
+  transfers        | "id,item,units,from,to,shipped,arrived"
+  customer_returns | "id,sale,units,store,returned"
+  supplier_returns | "id,lot,units,store,shipped"
+  counts           | "id,item,units,store,counted"
+}
+
+// The first line that each command prints.
+const claims_header = "supplier,lot,item,cut,units,old_cost,new_price,amount"
+const lots_header = "supplier,lot,amount"
+const suppliers_header = "supplier,amount"
+const stock_header = "supplier,lot,item,bought,location,name,units,unit_cost"
+const counts_header = "id,item,store,counted,expected,units,missing,found,extra"
+
+const revisions_header =
+  "supplier,lot,cut,filed_units,revised_units,filed_amount,revised_amount,adjustment"
+
+// The rows of each file, without its header.
+data Books {
+  agreements: List<Text> = ["Acme,2026-01-01,,90"],
+  announcements: List<Text> = ["Acme,kettle,2026-03-01,19.00"],
+  lots: List<Text>,
+  sales: List<Text> = [],
+  transfers: List<Text> = [],
+  customer_returns: List<Text> = [],
+  supplier_returns: List<Text> = [],
+  counts: List<Text>? = none,
+}
+
+const ten_in_north = "L1,Acme,kettle,10,22.00,2026-02-01,North,2026-02-03"
 
 const demo = embed "../demo/"
 
+// The scene's machine has a copy of the folder demo/.
 fn with_demo(scene: fn()) {
-  scenarios.run(main, autostart: false, () => {
+  with_machine(() => {
     for (name, contents) in demo { write_file("demo/{name}", contents) }
     scene()
   })
 }
 
+// The scene's machine has these records in the folder books/.
+fn with_books(books: Books, scene: fn()) {
+  with_machine(() => {
+    write_sheet("books", :agreements, books.agreements)
+    write_sheet("books", :announcements, books.announcements)
+    write_sheet("books", :lots, books.lots)
+    write_sheet("books", :sales, books.sales)
+    write_sheet("books", :transfers, books.transfers)
+    write_sheet("books", :customer_returns, books.customer_returns)
+    write_sheet("books", :supplier_returns, books.supplier_returns)
+    if books.counts is some(rows) { write_sheet("books", :counts, rows) }
+    scene()
+  })
+}
+
+fn with_machine(scene: fn()) {
+  scenarios.run(main, autostart: false, () => {
+    write_file("nothing_filed.csv", "{claims_header}\n")
+    scene()
+  })
+}
+
+fn write_sheet(folder: Str, sheet: Sheet, rows: [Text]) {
+  write_file("{folder}/{sheet.name}.csv", "{sheet.header}\n" + rows.map(row => "{row}\n").join(""))
+}
+
+fn every_command(folder: Str) -> List<Text> {
+  ["claims", "lots", "suppliers", "stock", "counts"].map(name => "{name} {folder}")
+    + ["revise {folder} nothing_filed.csv"]
+}
+
 fn printed(lines: [Str]) -> CommandResult { CommandResult { stdout: lines.join("\n") + "\n" } }
+
+fn warned(lines: [Str], warnings: [Str]) -> CommandResult {
+  CommandResult {
+    ..printed(lines),
+    stderr: warnings.map(each => "pricedrop: warning: {each}\n").join(""),
+  }
+}
 
 fn refused(exit_code: u8, message: Str) -> CommandResult {
   CommandResult { exit_code, stderr: "pricedrop: {message}\n" }
 }
-
-const claims_header = "supplier,lot,item,cut,units,old_cost,new_price,amount"
 
 test "the demo's claims" with scenarios {
   with_demo(() => {
@@ -33,14 +105,8 @@ test "the demo's claims" with scenarios {
 
 test "a cut that's still to come earns nothing yet" with scenarios {
   with_demo(() => {
-    write_file(
-      "demo/agreements.csv",
-      "supplier,starts,ends,window_days\nAcme,2026-01-01,,9999999\n",
-    )
-    write_file(
-      "demo/announcements.csv",
-      "supplier,item,effective,price\nAcme,kettle,9999-01-01,1\n",
-    )
+    write_sheet("demo", :agreements, ["Acme,2026-01-01,,9999999"])
+    write_sheet("demo", :announcements, ["Acme,kettle,9999-01-01,1"])
     expect run_command("claims demo") == printed([claims_header])
     expect run_command("claims demo --as-of 9999-01-01").stdout.lines().size == 3
   })
@@ -67,20 +133,14 @@ table BadSale | cells: Str            | message: Str {
 test "a bad row is named, and nothing is claimed" with scenarios {
   bad = each(BadSale.all)
   with_demo(() => {
-    write_file(
-      "demo/sales.csv",
-      "id,item,units,store,sold\nS1,kettle,{bad.cells}\nS2,kettle,2,North,2026-03-11\n",
-    )
+    write_sheet("demo", :sales, ["S1,kettle,{bad.cells}", "S2,kettle,2,North,2026-03-11"])
     expect run_command("claims demo --as-of 2026-04-01") == refused(1, bad.message)
   })
 }
 
 test "a price isn't rounded to fit" with scenarios {
   with_demo(() => {
-    write_file(
-      "demo/announcements.csv",
-      "supplier,item,effective,price\nAcme,kettle,2026-03-10,17.995\n",
-    )
+    write_sheet("demo", :announcements, ["Acme,kettle,2026-03-10,17.995"])
     expect run_command("claims demo") == refused(
       1,
       "demo/announcements.csv: price: must be a number with at most 2 decimal places, on line 2",
@@ -104,16 +164,8 @@ test "no file is taken to be empty because it's missing" with scenarios {
 }
 
 test "every command refuses records that contradict each other" with scenarios {
-  command = each(
-    "claims demo",
-    "lots demo",
-    "suppliers demo",
-    "stock demo",
-    "counts demo",
-    "revise demo none.csv",
-  )
+  command = each(every_command("demo"))
   with_demo(() => {
-    write_file("none.csv", claims_header + "\n")
     sales = read_file("demo/sales.csv") else panic("the demo has sales")
     write_file("demo/sales.csv", sales + "S1,kettle,1,North,2026-02-01\n")
     expect run_command(command) == refused(1, "sale S1: it's listed twice")
@@ -122,14 +174,11 @@ test "every command refuses records that contradict each other" with scenarios {
 
 test "a negative window or price is refused" with scenarios {
   with_demo(() => {
-    write_file(
-      "demo/announcements.csv",
-      "supplier,item,effective,price\nAcme,kettle,2026-03-10,-0.01\n",
-    )
+    write_sheet("demo", :announcements, ["Acme,kettle,2026-03-10,-0.01"])
     expect run_command("claims demo")
       == refused(1, "demo/announcements.csv: price: can't be negative, on line 2")
 
-    write_file("demo/agreements.csv", "supplier,starts,ends,window_days\nAcme,2026-01-01,,-1\n")
+    write_sheet("demo", :agreements, ["Acme,2026-01-01,,-1"])
     expect run_command("claims demo")
       == refused(1, "demo/agreements.csv: window_days: can't be negative, on line 2")
   })
@@ -145,11 +194,8 @@ test "a wrong option is an error" with scenarios {
 // The simulated clock starts on the morning of 2027-03-01.
 test "today's cut is claimed, and tomorrow's isn't" with scenarios {
   with_demo(() => {
-    write_file("demo/agreements.csv", "supplier,starts,ends,window_days\nBolt,2026-01-01,,999\n")
-    write_file(
-      "demo/announcements.csv",
-      "supplier,item,effective,price\nBolt,drill,2027-03-01,79\nBolt,drill,2027-03-02,78\n",
-    )
+    write_sheet("demo", :agreements, ["Bolt,2026-01-01,,999"])
+    write_sheet("demo", :announcements, ["Bolt,drill,2027-03-01,79", "Bolt,drill,2027-03-02,78"])
     expect run_command("claims demo")
       == printed([claims_header, "Bolt,L4,drill,2027-03-01,12,80.00,79.00,12.00"])
   })
@@ -158,16 +204,16 @@ test "today's cut is claimed, and tomorrow's isn't" with scenarios {
 test "the demo's totals" with scenarios {
   with_demo(() => {
     expect run_command("lots demo --as-of 2026-04-01")
-      == printed(["supplier,lot,amount", "Acme,L2,380.00", "Acme,L3,75.00", "Bolt,L4,96.00"])
+      == printed([lots_header, "Acme,L2,380.00", "Acme,L3,75.00", "Bolt,L4,96.00"])
     expect run_command("suppliers demo --as-of 2026-04-01")
-      == printed(["supplier,amount", "Acme,455.00", "Bolt,96.00"])
+      == printed([suppliers_header, "Acme,455.00", "Bolt,96.00"])
   })
 }
 
 test "the demo's stock at its first cut" with scenarios {
   with_demo(() => {
     expect run_command("stock demo --as-of 2026-03-10") == printed([
-      "supplier,lot,item,bought,location,name,units,unit_cost",
+      stock_header,
       "Acme,L1,kettle,2026-01-05,transfer_truck,T1,10,20.00",
       "Acme,L2,kettle,2026-02-20,store,North,80,18.00",
       "Acme,L2,kettle,2026-02-20,transfer_truck,T1,20,18.00",
@@ -178,50 +224,19 @@ test "the demo's stock at its first cut" with scenarios {
 }
 
 test "printed claims can be filed, and are revised by a late report" with scenarios {
-  header = "supplier,lot,cut,filed_units,revised_units,filed_amount,revised_amount,adjustment"
   with_demo(() => {
     write_file("filed.csv", run_command("claims demo --as-of 2026-04-01").stdout)
-    expect run_command("revise demo filed.csv --as-of 2026-04-01") == printed([header])
+    expect run_command("revise demo filed.csv --as-of 2026-04-01") == printed([revisions_header])
 
     sales = read_file("demo/sales.csv") else panic("the demo has sales")
     write_file("demo/sales.csv", sales + "S5,kettle,15,North,2026-03-02\n")
 
     // The guard against formulas puts quotes around a row that has a minus sign.
     expect run_command("revise demo filed.csv --as-of 2026-04-01") == printed([
-      header,
+      revisions_header,
       `"Acme","L2","2026-03-10","100","95","200.00","190.00","-10.00"`,
       `"Acme","L2","2026-04-01","72","57","180.00","142.50","-37.50"`,
     ])
-  })
-}
-
-// The rows of each file, without its header.
-data Books {
-  agreements: List<Text> = ["Acme,2026-01-01,,90"],
-  announcements: List<Text> = ["Acme,kettle,2026-03-01,19.00"],
-  lots: List<Text>,
-  sales: List<Text> = [],
-  transfers: List<Text> = [],
-  customer_returns: List<Text> = [],
-  supplier_returns: List<Text> = [],
-  counts: List<Text>? = none,
-}
-
-fn write_sheet(name: Str, header: Str, rows: [Text]) {
-  write_file("books/{name}.csv", "{header}\n" + rows.map(row => "{row}\n").join(""))
-}
-
-fn with_books(books: Books, scene: fn()) {
-  scenarios.run(main, autostart: false, () => {
-    write_sheet("agreements", "supplier,starts,ends,window_days", books.agreements)
-    write_sheet("announcements", "supplier,item,effective,price", books.announcements)
-    write_sheet("lots", "id,supplier,item,units,unit_cost,bought,store,arrived", books.lots)
-    write_sheet("sales", "id,item,units,store,sold", books.sales)
-    write_sheet("transfers", "id,item,units,from,to,shipped,arrived", books.transfers)
-    write_sheet("customer_returns", "id,sale,units,store,returned", books.customer_returns)
-    write_sheet("supplier_returns", "id,lot,units,store,shipped", books.supplier_returns)
-    if books.counts is some(rows) { write_sheet("counts", "id,item,units,store,counted", rows) }
-    scene()
   })
 }
 
@@ -264,56 +279,48 @@ test "only a dearer lot that was bought since the last announcement shows a cut"
   })
 }
 
-const commands: List<Text> = [
-  "claims books", "lots books", "suppliers books", "stock books", "counts books",
-  "revise books none",
-]
-
-const acme_in_north = "A1,Acme,kettle,10,22.00,2026-02-01,North,2026-02-03"
-
 test "every command refuses a return of a lot that never reached the store" with scenarios {
-  command = each(commands)
+  command = each(every_command("books"))
   as_of = each("2026-01-01", "2026-03-31")
   books = Books {
-    lots: [acme_in_north, "B1,Bolt,kettle,10,21.00,2026-02-01,South,2026-02-03"],
-    supplier_returns: ["V1,A1,10,South,2026-02-10"],
+    lots: [ten_in_north, "L2,Bolt,kettle,10,21.00,2026-02-01,South,2026-02-03"],
+    supplier_returns: ["V1,L1,10,South,2026-02-10"],
   }
 
   with_books(books, () => {
-    write_file("none", claims_header + "\n")
     expect run_command("{command} --as-of {as_of}")
-      == refused(1, "supplier return V1: lot A1 couldn't have reached South by 2026-02-10")
+      == refused(1, "supplier return V1: lot L1 couldn't have reached South by 2026-02-10")
   })
 }
 
 test "a lot can't go on by a truck that left before it came" with scenarios {
   books = Books {
-    lots: [acme_in_north, "B1,Bolt,kettle,10,21.00,2026-02-01,East,2026-02-03"],
+    lots: [ten_in_north, "L2,Bolt,kettle,10,21.00,2026-02-01,East,2026-02-03"],
     transfers: [
       "T1,kettle,3,East,South,2026-02-04,2026-02-05",
       "T2,kettle,3,North,East,2026-02-04,2026-02-05",
     ],
-    supplier_returns: ["V1,A1,2,South,2026-04-10"],
+    supplier_returns: ["V1,L1,2,South,2026-04-10"],
   }
 
   with_books(books, () => {
     expect run_command("claims books --as-of 2026-03-31")
-      == refused(1, "supplier return V1: lot A1 couldn't have reached South by 2026-04-10")
+      == refused(1, "supplier return V1: lot L1 couldn't have reached South by 2026-04-10")
   })
 }
 
 test "a lot can reach a store by truck and then with a customer" with scenarios {
   books = Books {
-    lots: [acme_in_north, "B1,Bolt,kettle,10,21.00,2026-01-20,East,2026-01-22"],
+    lots: [ten_in_north, "L2,Bolt,kettle,10,21.00,2026-01-20,East,2026-01-22"],
     sales: ["S1,kettle,2,East,2026-02-05"],
     transfers: ["T1,kettle,3,North,East,2026-02-03,2026-02-05"],
     customer_returns: ["C1,S1,2,South,2026-02-10"],
-    supplier_returns: ["V1,A1,2,South,2026-02-10"],
+    supplier_returns: ["V1,L1,2,South,2026-02-10"],
   }
 
   with_books(books, () => {
     expect run_command("claims books --as-of 2026-03-31")
-      == printed([claims_header, "Acme,A1,kettle,2026-03-01,8,22.00,19.00,24.00"])
+      == printed([claims_header, "Acme,L1,kettle,2026-03-01,8,22.00,19.00,24.00"])
   })
 }
 
@@ -331,10 +338,8 @@ fn there_and_back(back: Int) -> Books {
 
 test "goods can leave a store, come back and leave again in a day" with scenarios {
   with_books(there_and_back(5), () => {
-    expect run_command("stock books --as-of 2026-03-31") == printed([
-      "supplier,lot,item,bought,location,name,units,unit_cost",
-      "Acme,L1,kettle,2026-02-01,store,East,5,19.00",
-    ])
+    expect run_command("stock books --as-of 2026-03-31")
+      == printed([stock_header, "Acme,L1,kettle,2026-02-01,store,East,5,19.00"])
   })
 }
 
@@ -349,14 +354,14 @@ test "a misspelt supplier gets a warning, and the others' claims are printed" wi
   books = Books {
     agreements: ["ACME,2026-01-01,,90", "Bolt,2026-01-01,,90"],
     announcements: ["Acme,kettle,2026-03-01,19.00", "Bolt,mug,2026-03-01,7.00"],
-    lots: [acme_in_north, "B1,Bolt,mug,10,8.00,2026-02-01,North,2026-02-03"],
+    lots: [ten_in_north, "L2,Bolt,mug,10,8.00,2026-02-01,North,2026-02-03"],
   }
 
   with_books(books, () => {
-    expect run_command("claims books --as-of 2026-03-31") == CommandResult {
-      ..printed([claims_header, "Bolt,B1,mug,2026-03-01,10,8.00,7.00,10.00"]),
-      stderr: "pricedrop: warning: no lot is from the supplier ACME\n",
-    }
+    expect run_command("claims books --as-of 2026-03-31") == warned(
+      [claims_header, "Bolt,L2,mug,2026-03-01,10,8.00,7.00,10.00"],
+      ["no lot is from the supplier ACME"],
+    )
   })
 }
 
@@ -386,8 +391,7 @@ test "every command warns once of each supplier that has no lot, in order of nam
   }
 
   with_books(books, () => {
-    write_file("none", claims_header + "\n")
-    for command in commands {
+    for command in every_command("books") {
       result = run_command("{command} --as-of 2026-02-15")
       expect (result.exit_code, result.stderr) == (0, warnings)
     }
@@ -402,14 +406,12 @@ test "a command that fails gives no warning" with scenarios {
 }
 
 test "a warning is one line, whatever the name" with scenarios {
-  books = Books { agreements: ["\"Acme\nLtd\",2026-01-01,,90"], lots: [acme_in_north] }
+  books = Books { agreements: ["\"Acme\nLtd\",2026-01-01,,90"], lots: [ten_in_north] }
   with_books(books, () => {
     expect run_command("claims books").stderr
       == "pricedrop: warning: no lot is from the supplier Acme\\x0aLtd\n"
   })
 }
-
-const ten_in_north = "L1,Acme,kettle,10,22.00,2026-02-01,North,2026-02-03"
 
 table BadCount | row: Str                       | message: Str {
   same_id      | "K1,mug,8,South,2026-04-11"    | "count K1: it's listed twice"
@@ -418,10 +420,9 @@ table BadCount | row: Str                       | message: Str {
 }
 
 test "every command refuses a bad count, whatever the as-of day" with scenarios {
-  (command, bad) = (each(commands), each(BadCount.all))
+  (command, bad) = (each(every_command("books")), each(BadCount.all))
   books = Books { lots: [ten_in_north], counts: ["K1,kettle,8,North,2026-04-10", bad.row] }
   with_books(books, () => {
-    write_file("none", claims_header + "\n")
     expect run_command("{command} --as-of 2026-03-31") == refused(1, bad.message)
   })
 }
@@ -434,7 +435,6 @@ test "counts that can't be read aren't taken to be absent" with scenarios {
 }
 
 const two_cuts: List<Text> = ["Acme,kettle,2026-02-15,20.00", "Acme,kettle,2026-03-01,19.00"]
-const stock_header = "supplier,lot,item,bought,location,name,units,unit_cost"
 
 test "missing units earn nothing after their count, which leaves out the trucks" with scenarios {
   books = Books {
@@ -475,11 +475,9 @@ test "a late sale revises only the cuts before the next count" with scenarios {
     ])
 
     write_file("filed.csv", filed.stdout)
-    write_sheet("sales", "id,item,units,store,sold", ["S1,kettle,3,North,2026-02-10"])
-    expect run_command("revise books filed.csv --as-of 2026-03-31") == printed([
-      "supplier,lot,cut,filed_units,revised_units,filed_amount,revised_amount,adjustment",
-      `"Acme","L1","2026-02-15","10","7","20.00","14.00","-6.00"`,
-    ])
+    write_sheet("books", :sales, ["S1,kettle,3,North,2026-02-10"])
+    expect run_command("revise books filed.csv --as-of 2026-03-31")
+      == printed([revisions_header, `"Acme","L1","2026-02-15","10","7","20.00","14.00","-6.00"`])
   })
 }
 
@@ -530,31 +528,31 @@ test "opening stock moves, sells and returns, and is listed before the lots" wit
 
 test "finding goods never leaves more of a lot than was kept" with scenarios {
   books = Books {
-    lots: [acme_in_north, "B1,Bolt,kettle,10,21.00,2026-02-02,North,2026-02-04"],
+    lots: [ten_in_north, "L2,Bolt,kettle,10,21.00,2026-02-02,North,2026-02-04"],
     sales: ["S1,kettle,2,North,2026-02-05"],
-    supplier_returns: ["V1,A1,8,North,2026-02-10"],
+    supplier_returns: ["V1,L1,8,North,2026-02-10"],
     counts: ["K1,kettle,15,North,2026-02-08", "K2,kettle,10,North,2026-02-20"],
   }
 
   with_books(books, () => {
     expect run_command("stock books --as-of 2026-03-31") == printed([
       stock_header,
-      "Acme,A1,kettle,2026-02-01,store,North,2,19.00",
-      "Bolt,B1,kettle,2026-02-02,store,North,8,21.00",
+      "Acme,L1,kettle,2026-02-01,store,North,2,19.00",
+      "Bolt,L2,kettle,2026-02-02,store,North,8,21.00",
     ])
   })
 }
 
 test "a count gives a lot no route to a store" with scenarios {
   books = Books {
-    lots: [acme_in_north],
-    supplier_returns: ["V1,A1,2,South,2026-02-10"],
+    lots: [ten_in_north],
+    supplier_returns: ["V1,L1,2,South,2026-02-10"],
     counts: ["K1,kettle,8,North,2026-02-08", "K2,kettle,2,South,2026-02-08"],
   }
 
   with_books(books, () => {
     expect run_command("claims books --as-of 2026-03-31")
-      == refused(1, "supplier return V1: lot A1 couldn't have reached South by 2026-02-10")
+      == refused(1, "supplier return V1: lot L1 couldn't have reached South by 2026-02-10")
   })
 }
 
@@ -570,8 +568,6 @@ test "a store is short if too few are missing, whatever it counts that day" with
       == refused(1, "sale S1: North has only 10 of kettle left on 2026-02-12")
   })
 }
-
-const counts_header = "id,item,store,counted,expected,units,missing,found,extra"
 
 test "the counts before the as-of day are listed with what they changed" with scenarios {
   books = Books {
@@ -619,16 +615,6 @@ const kettle_claim = "Acme,L1,kettle,2026-02-15,6,20.00,18.00,12.00"
 const drill_claim = "Bolt,L2,drill,2026-03-01,20,80.00,72.00,160.00"
 const drill_warning = "skipped drill: sale S2: South has only 20 of drill left on 2026-03-20"
 
-const revisions_header =
-  "supplier,lot,cut,filed_units,revised_units,filed_amount,revised_amount,adjustment"
-
-fn warned(lines: [Str], warnings: [Str]) -> CommandResult {
-  CommandResult {
-    ..printed(lines),
-    stderr: warnings.map(each => "pricedrop: warning: {each}\n").join(""),
-  }
-}
-
 fn skipping(command: Str) -> CommandResult {
   run_command("{command} --as-of 2026-03-31 --skip-short")
 }
@@ -648,7 +634,7 @@ test "short items add nothing to a supplier's total" with scenarios {
   books.sales.push("S3,toaster,6,North,2026-02-20")
   with_books(books, () => {
     expect skipping("suppliers books") == warned(
-      ["supplier,amount", "Acme,12.00"],
+      [suppliers_header, "Acme,12.00"],
       [drill_warning, "skipped toaster: sale S3: North has only 5 of toaster left on 2026-02-20"],
     )
   })
@@ -659,7 +645,7 @@ test "if every item is skipped, only the header is printed" with scenarios {
   books.sales.push("S3,kettle,1,South,2026-03-25")
   with_books(books, () => {
     expect skipping("lots books") == warned(
-      ["supplier,lot,amount"],
+      [lots_header],
       [drill_warning, "skipped kettle: sale S3: South has only 0 of kettle left on 2026-03-25"],
     )
   })
@@ -712,29 +698,23 @@ test "what was filed for a short item isn't withdrawn" with scenarios {
 
 test "every command refuses a shortage unless it's told to skip, and any other bad record even then"
     with scenarios {
-  command = each(commands)
+  command = each(every_command("books"))
   with_books(short_of_drills, () => {
-    write_file("none", claims_header + "\n")
     expect run_command(command)
       == refused(1, "sale S2: South has only 20 of drill left on 2026-03-20")
 
-    write_sheet(
-      "sales",
-      "id,item,units,store,sold",
-      short_of_drills.sales + ["S2,drill,1,South,2026-03-22"],
-    )
+    write_sheet("books", :sales, short_of_drills.sales + ["S2,drill,1,South,2026-03-22"])
     expect skipping(command) == refused(1, "sale S2: it's listed twice")
   })
 }
 
 test "every command gives each skipped item a line, by name and before unknown suppliers"
     with scenarios {
-  command = each(commands)
+  command = each(every_command("books"))
   var books = copy short_of_drills
   books.agreements.push("ACME,2026-01-01,,90")
   books.sales.push("S3,\"big\nmug\",1,North,2026-03-25")
   with_books(books, () => {
-    write_file("none", claims_header + "\n")
     result = skipping(command)
     expect result.exit_code == 0
     expect result.stderr
