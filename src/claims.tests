@@ -353,46 +353,3 @@ test "nothing that happens later changes a day's claims or its stock" (seed: u64
     expect find_holdings(records, today) == find_holdings(known, today)
   }
 }
-
-test "the model is busy enough to be owed for a lot at two costs in one cut" {
-  var found = 0
-  for seed in 0..50 {
-    if model.trade(u64(seed)).owed
-        .chunks_by(each => (each.lot, each.cut))
-        .any(lines => lines.size > 1) {
-      found += 1
-    }
-  }
-
-  expect found > 0
-}
-
-test "the model is busy enough to send lots back from other stores than their own" {
-  records = model.trade(0).records
-  expect records.supplier_returns.any(
-    sent => records.lots.any(each => each.id == sent.lot and each.store != sent.store)
-  )
-}
-
-test "the model is busy enough to have ties within a day" {
-  all = List.filled_by(20, seed => model.trade(u64(seed)).records)
-  expect all.any(records => has_tie(records.announcements, each => (each.item, each.effective)))
-  expect all.any(records => has_tie(records.supplier_returns, each => (each.store, each.shipped)))
-  expect all.any(records => has_tie(records.transfers, each => (each.from, each.shipped)))
-}
-
-fn has_tie<T: Copy>(rows: [T], key: fn(T) -> (Text, Date)) -> Bool {
-  rows.group_by(key).size < rows.size
-}
-
-test "a swap's extra units can be sold, however many units were bought" {
-  third = Int.max_value() / 3
-  records = Records {
-    lots: [lot("A", 1, third, 0), lot("B", 2, third, 0), lot("L1", 5, third, 0)],
-    transfers: [transfer("T1", 3, 4, third)],
-    sales: [sale("S1", 6, third), sale("S2", 8, third, store: "South")],
-    supplier_returns: [supplier_return("R1", "A", 7, third)],
-  }
-
-  expect find_holdings(records, day(9)) == []
-}

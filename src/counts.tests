@@ -1,13 +1,8 @@
 import ./claims { find_claims }
-import ./holdings { find_holdings }
+import ./holdings { held }
 import ./problem { Problem }
 import ./records { Records }
 import ./samples { agreement, announcement, count, day, lot, sale, supplier_return, transfer }
-
-// Each holding that morning as "L1 North 2".
-fn held(records: Records, on: Int = 30) -> List<Text> {
-  find_holdings(records, day(on)).map(each => "{each.lot} {each.name} {each.units}")
-}
 
 // North's count overlooks all of A and of B, and finds the two units of C.
 const overlooked = Records {

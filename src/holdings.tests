@@ -1,6 +1,11 @@
 import ./model { Unit }
 import ./problem { Problem }
-import ./samples { agreement, announcement, day, lot, sale, transfer }
+import ./samples { agreement, announcement, day, lot, sale, supplier_return, transfer }
+
+// Each holding that morning as "L1 North 2".
+pub fn held(records: Records, on: Int = 30) -> List<Text> {
+  find_holdings(records, day(on)).map(each => "{each.lot} {each.name} {each.units}")
+}
 
 test "stock is listed where it was the night before, at its cost after the day's cut" {
   records = Records {
@@ -46,6 +51,18 @@ test "a store that sells too much is refused only once that day is over" {
   }
 }
 
+test "a swap's extra units can be sold, however many units were bought" {
+  third = Int.max_value() / 3
+  records = Records {
+    lots: [lot("A", 1, third, 0), lot("B", 2, third, 0), lot("L1", 5, third, 0)],
+    transfers: [transfer("T1", 3, 4, third)],
+    sales: [sale("S1", 6, third), sale("S2", 8, third, store: "South")],
+    supplier_returns: [supplier_return("R1", "A", 7, third)],
+  }
+
+  expect find_holdings(records, day(9)) == []
+}
+
 test "each unit is where a retailer that follows every unit has it" (seed: u64) {
   retailer = model.trade(seed)
   var expected = Map<(Text, Text, Text, Price?), Int>()
@@ -85,26 +102,4 @@ test "no unit is ever listed in a place that its lot couldn't have reached" (see
       expect each.lot == "" or model.could_hold(records, each.name, each.lot, day(eve))
     }
   }
-}
-
-test "the model is busy enough for each kind of place to be out of a swapped unit's reach" {
-  var kinds = Set<Text>()
-  for seed in 0..200 {
-    model.Retailer { records, out_of_reach, .. } = model.trade(u64(seed))
-    for holder in out_of_reach {
-      kinds.add(
-        if records.transfers.any(each => each.id == holder) {
-          "truck"
-        } else if records.customer_returns.any(each => each.id == holder) {
-          "customer"
-        } else if holder.starts_with("?") {
-          "missing"
-        } else {
-          "store"
-        }
-      )
-    }
-  }
-
-  expect kinds.keys().sorted() == ["customer", "missing", "store", "truck"]
 }

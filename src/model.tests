@@ -479,3 +479,62 @@ fn Retailer.shuffle_records(edit self) {
   @rng.shuffle(edit @records.supplier_returns)
   @rng.shuffle(edit @records.counts)
 }
+
+test "the model is busy enough to be owed for a lot at two costs in one cut" {
+  var found = 0
+  for seed in 0..50 {
+    if trade(u64(seed)).owed.chunks_by(each => (each.lot, each.cut)).any(lines => lines.size > 1) {
+      found += 1
+    }
+  }
+
+  expect found > 0
+}
+
+test "the model is busy enough to send lots back from other stores than their own" {
+  records = trade(0).records
+  expect records.supplier_returns.any(
+    sent => records.lots.any(each => each.id == sent.lot and each.store != sent.store)
+  )
+}
+
+test "the model is busy enough to have ties within a day" {
+  all = List.filled_by(20, seed => trade(u64(seed)).records)
+  expect all.any(records => has_tie(records.announcements, each => (each.item, each.effective)))
+  expect all.any(records => has_tie(records.supplier_returns, each => (each.store, each.shipped)))
+  expect all.any(records => has_tie(records.transfers, each => (each.from, each.shipped)))
+}
+
+fn has_tie<T: Copy>(rows: [T], key: fn(T) -> (Text, Date)) -> Bool {
+  rows.group_by(key).size < rows.size
+}
+
+test "the model is busy enough to lose, find and add units, and to sell some that it overlooked" {
+  retailer = trade(1)
+  expect retailer.corrections.any(each => each.missing > 0)
+  expect retailer.corrections.any(each => each.found > 0)
+  expect retailer.corrections.any(each => each.extra > 0)
+  expect retailer.miscounts > 0
+}
+
+test "the model is busy enough for each kind of place to be out of a swapped unit's reach" {
+  var kinds = Set<Text>()
+  for seed in 0..200 {
+    Retailer { records, out_of_reach, .. } = trade(u64(seed))
+    for holder in out_of_reach {
+      kinds.add(
+        if records.transfers.any(each => each.id == holder) {
+          "truck"
+        } else if records.customer_returns.any(each => each.id == holder) {
+          "customer"
+        } else if holder.starts_with("?") {
+          "missing"
+        } else {
+          "store"
+        }
+      )
+    }
+  }
+
+  expect kinds.keys().sorted() == ["customer", "missing", "store", "truck"]
+}

@@ -1,14 +1,9 @@
 // What the order of a day's events decides, as it shows in the stock.
-import ./holdings { find_holdings }
+import ./holdings { held }
 import ./problem { Problem }
 import ./records { Name }
 import ./samples {
   agreement, announcement, count, customer_return, day, lot, sale, supplier_return, transfer,
-}
-
-// Each holding on day 10 as "L1 North 2".
-fn held(records: Records) -> List<Text> {
-  find_holdings(records, day(10)).map(each => "{each.lot} {each.name} {each.units}")
 }
 
 // Whatever leaves North first takes the one unit of A, and whatever is next takes that of B.
@@ -116,7 +111,7 @@ test "a customer's return doesn't change which units an earlier return to the su
 
   expect held(records) == ["L1 East 1"]
 
-  expect held(Records { ..records, customer_returns: [customer_return("C1", "S1", 20, 1)] })
+  expect held(Records { ..records, customer_returns: [customer_return("C1", "S1", 20, 1)] }, on: 10)
     == ["L1 East 1"]
 
   // The retailer kept just one of L1, so the unit that was sold must have been the one of L2.
