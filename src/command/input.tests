@@ -1,7 +1,8 @@
 // How the command reads its options and files, and what it refuses.
 import server/scenarios { read_file, remove_file, run_command, write_file }
 import ../main {
-  Books, demo, every_command, refused, ten_in_north, with_books, with_demo, write_sheet,
+  Books, claims_header, demo, every_command, printed, refused, ten_in_north, with_books, with_demo,
+  write_sheet,
 }
 
 test "a wrong option is an error" with scenarios {
@@ -87,5 +88,53 @@ test "every command refuses records that contradict each other" with scenarios {
     sales = read_file("demo/sales.csv") else panic("the demo has sales")
     write_file("demo/sales.csv", sales + "S1,kettle,1,North,2026-02-01\n")
     expect run_command(command) == refused(1, "sale S1: it's listed twice")
+  })
+}
+
+test "with two short items, the refusal needn't name the earlier shortage" with scenarios {
+  books = Books {
+    lots: [ten_in_north],
+    sales: ["S1,drill,1,North,2026-03-01", "S2,kettle,11,North,2026-03-20"],
+  }
+
+  with_books(books, () => {
+    expect run_command("claims books --as-of 2026-03-31")
+      == refused(1, "sale S2: North has only 10 of kettle left on 2026-03-20")
+  })
+}
+
+test "a filed claim is refused if its cut is after the as-of day" with scenarios {
+  books = Books { lots: [ten_in_north] }
+  with_books(books, () => {
+    write_file("filed.csv", "{claims_header}\nAcme,L1,kettle,2026-03-01,10,22.00,19.00,30.00\n")
+    expect run_command("revise books filed.csv --as-of 2026-02-28")
+      == refused(1, "filed claim on L1: its cut is after 2026-02-28")
+  })
+}
+
+test "no total is given without the sales" with scenarios {
+  books = Books { lots: [ten_in_north] }
+  with_books(books, () => {
+    remove_file("books/sales.csv")
+    expect run_command("suppliers books --as-of 2026-03-31")
+      == refused(2, "books/sales.csv: no such file or folder")
+  })
+}
+
+test "a price may have spare zeros, and a name keeps its leading ones" with scenarios {
+  books = Books {
+    announcements: ["Acme,kettle,2026-03-01,19.500"],
+    lots: ["00123,Acme,kettle,10,22,2026-02-01,North,2026-02-03"],
+  }
+
+  with_books(books, () => {
+    write_file(
+      "books/sales.csv",
+      "sold, note, id, store, item, units\r\n2026-02-10, dented, S1, North , kettle, 4\r\n",
+    )
+    expect run_command("claims books --as-of 2026-03-31") == printed([
+      claims_header,
+      `"Acme","'00123","kettle","2026-03-01","6","22.00","19.50","15.00"`,
+    ])
   })
 }

@@ -159,3 +159,35 @@ test "a swap's extra units can be missing and found, and are no count's extra" w
     ])
   })
 }
+
+test "a swap fills missing units first, then stores and trucks by name, then customers"
+    with scenarios {
+  books = Books {
+    lots: [
+      "A,Acme,kettle,4,22.00,2026-01-05,North,2026-01-05",
+      "B,Acme,kettle,1,22.00,2026-01-06,North,2026-01-06",
+      "C,Acme,kettle,1,22.00,2026-01-07,North,2026-01-07",
+      "D,Acme,kettle,1,22.00,2026-01-08,North,2026-01-08",
+      "E,Acme,kettle,1,22.00,2026-01-09,North,2026-01-09",
+    ],
+    sales: ["S1,kettle,1,North,2026-02-03"],
+    transfers: [
+      "T1,kettle,1,North,South,2026-02-01,2026-02-02",
+      "T2,kettle,1,North,East,2026-02-01,2026-02-02", "T3,kettle,1,North,West,2026-02-01,",
+    ],
+    customer_returns: ["C1,S1,1,West,2026-02-20"],
+    supplier_returns: ["V1,A,3,North,2026-02-10"],
+    counts: ["K1,kettle,0,South,2026-02-05", "K2,kettle,1,South,2026-02-25"],
+  }
+
+  with_books(books, () => {
+    expect run_command("stock books --as-of 2026-03-31") == printed([
+      stock_header,
+      "Acme,A,kettle,2026-01-05,transfer_truck,T3,1,19.00",
+      "Acme,B,kettle,2026-01-06,store,South,1,19.00",
+      "Acme,C,kettle,2026-01-07,store,East,1,19.00",
+      "Acme,D,kettle,2026-01-08,store,West,1,19.00",
+      "Acme,E,kettle,2026-01-09,store,North,1,19.00",
+    ])
+  })
+}
