@@ -216,7 +216,7 @@ The proofs start from a `Records` and end at the library's results. They're abou
 - That records that are accepted without counts are accepted with them.
 - That `revise` accepts good records and filed claims. It takes the filed lines on trust, and checks only that their totals don't overflow and that no cut is after the as-of day.
 - The lines in the list of counts, the lots and costs in the stock list, and the order of the lines in every result.
-- That recalls take seconds. test/chain_recalls.py times chains of many shapes, and test/large_recall.py and test/large_warehouse.py time two more. Routes are searched separately for each store and day that a lot arrived, so many thousands of those that each need a long route can take longer.
+- That recalls take seconds. test/recalls_by_chain_shape.py times chains of many shapes, and test/recall_of_store_lots.py and test/recall_and_round_trips_by_region.py time two more. Routes are searched separately for each store and day that a lot arrived, so many thousands of those that each need a long route can take longer.
 - That another project can add the library, run the example above and make each call, in test/library.sh.
 - That a file that can't be read is never taken for an empty one, in test/unreadable_files.sh.
 - Reading and writing CSV, the command, and that pricedrop.stet passes each call on to the function that the proofs are about.

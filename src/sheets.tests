@@ -20,6 +20,11 @@ test "claims read back as they were written, whatever their names" {
   expect read_rows<Claim>(write_rows(claims)) == claims
 }
 
+test "the last row needs no line ending" {
+  claims = [claim_on("L1", 10, 3)]
+  expect read_rows<Claim>(write_rows(claims).trim_end()) == claims
+}
+
 test "a name can't run as a formula" {
   expect write_rows([claim_on("=1+1", 10, 3)]).contains("'=1+1")
 }

@@ -1,32 +1,11 @@
 #!/usr/bin/env python3
-"""Checks that a recall from every store takes about as long as the chain's other records.
+"""Times a recall of a warehouse's lots from its stores, in chains of many shapes.
 
 Each chain writes its records, and returns how many units the recall should leave in stock.
 """
-import csv
-import datetime
 import itertools
-import math
-import os
-import resource
-import signal
-import subprocess
 
-HEADERS = {
-    "agreements": "supplier,starts,ends,window_days",
-    "announcements": "supplier,item,effective,price",
-    "lots": "id,supplier,item,units,unit_cost,bought,store,arrived",
-    "sales": "id,item,units,store,sold",
-    "transfers": "id,item,units,from,to,shipped,arrived",
-    "customer_returns": "id,sale,units,store,returned",
-    "supplier_returns": "id,lot,units,store,shipped",
-}
-DAYS = [str(datetime.date(2025, 1, 1) + datetime.timedelta(number)) for number in range(400)]
-
-
-def processor_time():
-    usage = resource.getrusage(resource.RUSAGE_CHILDREN)
-    return usage.ru_utime + usage.ru_stime
+from harness import HEADERS, MAX_SLOWDOWN, OutOfTime, date, run, write
 
 
 class Books:
@@ -40,32 +19,21 @@ class Books:
         return f"{len(self.rows[name]):07}"
 
     def buy(self, lot, units, store, day, item="kettle"):
-        self.add("lots", lot, "Acme", item, units, 20, DAYS[day], store, DAYS[day])
+        self.add("lots", lot, "Acme", item, units, 20, date(day=day), store, date(day=day))
 
     def ship(self, units, start, end, day, item="kettle"):
         transfer = self.next_id("transfers")
-        self.add("transfers", transfer, item, units, start, end, DAYS[day], DAYS[day + 1])
+        self.add("transfers", transfer, item, units, start, end, date(day=day), date(day=day + 1))
 
     def recall(self, lot, store, day):
-        self.add("supplier_returns", self.next_id("supplier_returns"), lot, 1, store, DAYS[day])
+        self.add("supplier_returns", self.next_id("supplier_returns"), lot, 1, store, date(day=day))
 
     def units_in_stock(self, leave_out=None, max_seconds=60):
-        """Returns the units in the stock list, or None if it ran out of time, and the time used."""
-        for name, header in HEADERS.items():
-            with open(f"{name}.csv", "w") as file:
-                file.write("\n".join([header] + ([] if name == leave_out else self.rows[name])))
-
-        before = processor_time()
-        arguments = [os.environ["PROGRAM"], "stock", ".", "--as-of", DAYS[-1]]
-        limit = math.ceil(max_seconds) + 1
-        run = subprocess.run(
-            arguments, stdout=subprocess.PIPE, text=True,
-            preexec_fn=lambda: resource.setrlimit(resource.RLIMIT_CPU, (limit, limit)))
-        seconds = processor_time() - before
-        if run.returncode == -signal.SIGKILL:
-            return None, seconds
-        run.check_returncode()
-        return sum(int(row["units"]) for row in csv.DictReader(run.stdout.splitlines())), seconds
+        """Returns the units in the stock list, and the processor time that it took."""
+        for name, rows in self.rows.items():
+            write(name, [] if name == leave_out else rows)
+        rows, seconds = run("stock", as_of=date(day=399), max_seconds=max_seconds)
+        return sum(int(row["units"]) for row in rows), seconds
 
 
 def by_way_of_warehouses(books):
@@ -130,12 +98,14 @@ def is_quick(chain, **shape):
     books = Books()
     expected = chain(books, **shape)
     _, usual = books.units_in_stock(leave_out="supplier_returns")
-    allowed = max(8 * usual, 1)  # A very short run can't be timed well.
-    units, seconds = books.units_in_stock(max_seconds=allowed)
-    outcome = "stopped after" if units is None else "took"
-    print(f"{chain.__name__} {shape}: {outcome} {seconds:.1f} s, and {usual:.1f} s with no recall")
-    if units is None:
+    allowed = max(MAX_SLOWDOWN * usual, 1)  # A very short run can't be timed well.
+    print(f"{chain.__name__} {shape}: {usual:.1f} s with no recall, and ", end="")
+    try:
+        units, seconds = books.units_in_stock(max_seconds=allowed)
+    except OutOfTime as stopped:
+        print(f"{stopped} with it")
         return False
+    print(f"{seconds:.1f} s with it")
     assert units == expected, units
     return seconds < allowed
 
