@@ -118,7 +118,6 @@ fn Replay.play_phase(edit self, batch: [Event]) {
   for at, event in batch {
     invariant has_played(batch[..at], old @stock, @stock, waiting)
     invariant @stock.lots == old @stock.lots + purchases(batch[..at])
-    invariant @item == old @item
     invariant batch.size == 0 or batch[0].phase != :supplier_return or waiting.is_empty()
 
     prove if event.action is :send_back(sent) {
@@ -128,7 +127,6 @@ fn Replay.play_phase(edit self, batch: [Event]) {
       if event.action is :send_back(sent) {
         store = Place.store(sent.store)
         prove every each in batch[at + 1..] { each.action.change_at(store) <= 0 }
-        prove change_by(batch[at + 1..], store) <= 0
       }
     }
 

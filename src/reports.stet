@@ -177,6 +177,5 @@ pub proof fn one_items_total<T: Copy + Owned>(
 
   entries = by_item.entry_list()
   sum_by_pieces(all_lines(by_item), entries.map(entry => entry.value), f)
-  prove all_lines(by_item).sum(f) == entries.sum(entry => entry.value.sum(f))
   prove every entry in entries { entry.key == item or entry.value.sum(f) == 0 }
 }

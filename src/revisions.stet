@@ -80,7 +80,6 @@ pub fn report_revisions(
   now = owed.filter(line => not waiting.has(line.lot))
   lines = differences(before, now)
   proof only_claimed_lots_are_revised(lines, before, now)
-  prove every each in lines { not waiting.has(each.lot) }
   Report { lines, skipped }
 }
 

@@ -182,6 +182,7 @@ fn Stock.move_next(edit self, from: Place, to: Place, wanted: Units) -> Units {
   claim every lot: Int { @units_left(lot) == (old self).units_left(lot) }
 
   parcel = remove_next(edit @piles, from, wanted, :earliest_first)
+  prove was_paid_for(parcel, @lots)  // This saves the prover a long search.
   add(edit @piles, edit @tracked, to, parcel)
   parcel.units
 }
@@ -204,6 +205,7 @@ fn Stock.displace_next(edit self, from: Place, to: Place, wanted: Units) -> Unit
   }
 
   parcel = remove_next(edit @piles, from, wanted, :earliest_first)
+  prove was_paid_for(parcel, @lots)  // This saves the prover a long search.
   @displaced.add(parcel)
   add(edit @piles, edit @tracked, to, extra_parcel(parcel.units))
   parcel.units

@@ -24,7 +24,6 @@ pub fn make_waiting_moves(edit stock: Stock, take moves: List<Move>) -> Move? {
   // A store that's still waiting for goods may only be short because another one is.
   awaiting = Set.of(waiting.map(move => move.to))
   short = waiting.first_where(move => not awaiting.has(move.from)) else panic("no loop is left")
-  prove every move in waiting { move.to != short.from }
   prove changes(waiting, short.from) <= -short.units
   short
 }

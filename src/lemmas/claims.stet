@@ -98,9 +98,11 @@ proof fn only_its_item_claims(
   require every item, own in by_item { are_owed_on(own, item, records, as_of) }
   claim claim_alike(all_lines(by_item), by_item.get(lot.item) else [], lot.id)
 
-  lot_ids_differ(records)
+  // Each line is for a lot of its own item, and no two lots share an id.
   prove every item, own in by_item {
     item == lot.item or every line in own { line.lot != lot.id }
+  } by {
+    lot_ids_differ(records)
   }
 
   one_items_total(by_item, lot.item, line => if line.lot == lot.id { line.amount.units } else { 0 })
