@@ -205,7 +205,7 @@ fn Stock.displace_next(edit self, from: Place, to: Place, wanted: Units) -> Unit
   }
 
   parcel = remove_next(edit @piles, from, wanted, :earliest_first)
-  prove was_paid_for(parcel, @lots)  // This saves the prover a long search.
+  prove is_within_cost(@piles, @lots)  // This saves the prover a long search.
   @displaced.add(parcel)
   add(edit @piles, edit @tracked, to, extra_parcel(parcel.units))
   parcel.units
