@@ -40,7 +40,6 @@
 - A swapped unit that counts as sold, because its lot couldn't have been in the place, never comes back. The extra unit takes its turn in the swap, and no other unit is tried instead.
 
 ### Reading and refusing records
-- A file that's cut short is refused only if its last row no longer reads. One that's cut at the end of a row, or within a price, can't be told from a whole one.
 - Names are compared exactly, apart from spaces around a cell.
 - Money is in one currency, with two decimal places, and nothing is ever rounded. So a price of 19.505 is refused, and 19.500 is read as 19.50.
 - A refusal names the first bad record that the checks come to, and they look for shortages last. With two short items it names either one's first shortage, which may not be the earlier by row, id, date or item.
